@@ -1,0 +1,25 @@
+# Notes
+
+## Open questions
+- **Does "weekly" limit a child to one list a week?** We took it not to. A child's next list is ready as soon as the last one is marked, so that they can practice it, and its test day is a week later. Testing early gets a reminder and isn't refused, so a family can catch up after a holiday.
+- **How much later is the "later check"?** The teacher chooses, and it's three lists unless they do. It's counted in lists and not in days, so a holiday doesn't make every check fall due at once.
+- **What if a word is missed at its check?** It's a missed word again. Once it's relearned, it gets another check.
+- **Can a wrong tick be put right?** No, since a list is marked once. The page names the missed words and asks before it saves.
+
+## Rules that always hold
+### Lists
+1. A list never has the same word twice.
+2. A list is never longer than the teacher has set.
+3. A list takes missed words first, then learned words that are due for their check, then new ones. No word gets a place while one of an earlier kind is left out.
+4. A word that's right at its check never comes back.
+5. A list is marked once, even if two people try together, and its marks never change.
+6. The list that's marked is the one that the child was set, and the one that the person was looking at.
+
+### People
+7. A **parent** sees only their own children. They can read and mark those children's lists, and see their progress.
+8. A **teacher** sees only their own classes. They set a class's words, settings, children and parents, and can mark a list for a child who was tested at school. A teacher can also be a parent.
+9. An **admin** can do what a teacher can in every class, gives out roles, and can hand a class to another teacher.
+10. Anyone else, signed in or not, sees no class and no child.
+
+## Other rules that a user would notice
+- Nobody joins by themselves. An admin invites teachers, and a teacher invites parents.
