@@ -16,8 +16,8 @@ export query mine(user: User, db: State) -> List<ClassSummary> {
   access.classes(db, user).map(((id, class)) => summary(db, id, class))
 }
 
-export mutation add(teacher: Staff, edit db: State, edit tx: Tx, settings: Settings) -> Text {
+export mutation add(_: Staff, edit db: State, edit tx: Tx, settings: Settings) -> Text {
   id = tx.new_id()
-  db.classes.insert(id, Class { teacher_id: teacher.id, settings })
+  db.classes.insert(id, Class { teacher_id: tx.user_id, settings })
   id
 }
