@@ -1,0 +1,52 @@
+// Where a child stands with each word. This is never saved, but worked out from their marks.
+import ./spelling { Word }
+
+// Why a word is on a list. These are in the order in which they take places.
+pub type Reason = missed | check | new
+
+pub data Mark { word: Word, reason: Reason, is_right: Bool }
+
+pub type Standing = untried | missed | learned(in_list: Int) | mastered
+
+table standing_after(is_right: Bool, reason: Reason, list_number: Int) -> Standing {
+  false | _      | _ => :missed
+  true  | :check | _ => :mastered
+  true  | _      | _ => :learned(list_number)
+}
+
+pub type Progress {
+  pub readonly lists_marked: Int = 0,
+  standings: Map<Text, Standing> = Map(),  // by the word's key
+}
+
+pub fn Progress.new() -> Progress { Progress {} }
+
+// `lists` has the marks of each of a child's lists, from the first on.
+pub fn Progress.after(lists: [List<Mark>]) -> Progress {
+  var progress = Progress()
+  for marks in lists { progress.add_list(marks) }
+  progress
+}
+
+pub fn Progress.next_number(self) -> Int { @lists_marked + 1 }
+
+pub fn Progress.standing(self, word: Word) -> Standing { @standings.get(word.key()) else :untried }
+
+pub fn Progress.add_list(edit self, marks: [Mark]) {
+  claim @lists_marked == old @lists_marked + 1
+
+  // A word that was on the list is a missed word just if it wasn't ticked.
+  claim if marks.all_distinct(mark => mark.word.key()) {
+    every mark in marks { (@standing(mark.word) is :missed) == not mark.is_right }
+  }
+
+  // Any other word stays as it was, so a missed word that had no place isn't forgotten.
+  claim every word: Word {
+    (any mark in marks { mark.word.key() == word.key() }) or @standing(word) == old @standing(word)
+  }
+
+  @lists_marked += 1
+  for mark in marks {
+    @standings[mark.word.key()] = standing_after(mark.is_right, mark.reason, @lists_marked)
+  }
+}
