@@ -23,3 +23,6 @@
 
 ## Other rules that a user would notice
 - Nobody joins by themselves. An admin invites teachers, and a teacher invites parents.
+- A list has 1 to 30 words, and a class up to 1,600.
+- Two words are the same if they differ only in capitals. One that the class already has is skipped when words are added.
+- Progress goes by spelling. A word whose spelling is corrected is new to every child, and one that's removed and added again keeps its history.

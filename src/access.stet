@@ -3,6 +3,7 @@
 import calls
 import server/backend { User }
 import ./roles { Role }
+import ./spelling { Word }
 import ./state { Class, State }
 
 fn teaches(user: User, taught: Class) -> Bool {
@@ -17,4 +18,9 @@ pub fn class(db: State, user: User, id: Str) -> Class {
 
 pub fn classes(db: State, user: User) -> List<(Text, Class)> {
   db.classes.all().to_list().filter(((_, found)) => teaches(user, found))
+}
+
+pub fn words(db: State, user: User, class_id: Str) -> List<Word> {
+  _ = class(db, user, class_id)
+  db.words.get(class_id)?.in_order else []
 }

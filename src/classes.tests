@@ -1,10 +1,19 @@
 import test_tabs { css }
-import server/scenarios { anonymous }
+import server/scenarios { TestClient, anonymous }
 import ./account { signed_in }
 import ./main { play }
 import ./people { invited }
+import ./words
 
-const oaks = Settings { name: "Oaks", list_length: 3, check_gap: 2 }
+pub const oaks: Settings = Settings { name: "Oaks", list_length: 3, check_gap: 2 }
+
+// Returns a teacher, and the id of a class of hers that has these words.
+pub fn tess_with_class(text: Str) -> (TestClient, Text) {
+  (tess, _) = invited("tess", :teacher)
+  class_id = tess.send(Server.classes.add(oaks))
+  if not text.is_empty() { _ = tess.send(Server.words.add(class_id, text)) }
+  (tess, class_id)
+}
 
 test "a teacher makes a class, but not one whose lists are empty" with scenarios, test_tabs {
   play(() => {

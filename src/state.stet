@@ -4,6 +4,7 @@ import server/members
 import server/saved_state
 import server/store
 import ./roles { Role }
+import ./spelling { Word, has_no_repeats }
 
 // A form shows the message that follows each `where`.
 pub type UserName = Text
@@ -20,10 +21,17 @@ pub type CheckGap = Int where 2 <= it <= 12, "Choose from 2 to 12 lists."
 pub data Settings { name: ClassName, list_length: ListLength, check_gap: CheckGap = 3 }
 pub data Class { teacher_id: Text, settings: Settings }
 
+// That's enough for the longest list in every week of a year.
+pub const max_words = 1_600
+
+pub data YearWords { in_order: List<Word> }
+  where in_order.size <= max_words and has_no_repeats(in_order)
+
 pub type State {
   // By user id. Show these to others, and not email addresses.
   pub names: store.Table<Text, UserName> = store.Table(),
-  pub classes: store.Table<Text, Class> = store.Table(),  // by id
+  pub classes: store.Table<Text, Class> = store.Table(),    // by id
+  pub words: store.Table<Text, YearWords> = store.Table(),  // by class id
 }
 
 pub State is store.Tables
@@ -50,7 +58,7 @@ pub State is saved_state.Stored {
   // nothing is saved.
   fn rules(before: State, after: State, edit tx: saved_state.Tx) {
     // A new table won't compile until it's listed here.
-    State { names, classes } = after
+    State { names, classes, words } = after
 
     only_own_name = names.all_changes(before.names, (member_id, _, _) => member_id == tx.user_id)
     tx.guard_rule(
@@ -62,10 +70,22 @@ pub State is saved_state.Stored {
       and classes.all_new_values(before.classes, class => class.teacher_id, id => acts_for(tx, id))
     kept_classes = tx.keeps_rule("only its teacher or an admin changes a class", only_own_classes)
     proved require kept_classes
+
+    only_own_words = words.all_changes(before.words, (class_id, _, _) => {
+      before.is_taught_by(tx, class_id) or after.is_taught_by(tx, class_id)
+    })
+
+    kept_words =
+      tx.keeps_rule("only its teacher or an admin changes a class's words", only_own_words)
+    proved require kept_words
   }
 }
 
 // The rules don't call access.stet, so that they'd still catch a mistake there.
 fn acts_for(tx: saved_state.Tx, teacher_id: Str) -> Bool {
   tx.role >= Role.admin.rank() or (tx.role >= Role.teacher.rank() and tx.user_id == teacher_id)
+}
+
+fn State.is_taught_by(self, tx: saved_state.Tx, class_id: Str) -> Bool {
+  @classes.get(class_id) is some(class) and acts_for(tx, class.teacher_id)
 }

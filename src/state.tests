@@ -31,3 +31,9 @@ test "only its teacher or an admin changes a class" {
   expect not is_allowed(each("tess", "tom"), :teacher, db => db.classes.put("oaks", toms))
   expect not is_allowed("tess", :parent, db => db.classes.put("elms", oaks))
 }
+
+test "only its teacher or an admin changes a class's words" {
+  year = YearWords { in_order: [Word { spelling: "owl" }] }
+  expect is_allowed("tess", :teacher, db => db.words.put("oaks", year))
+  expect not is_allowed("tom", :teacher, db => db.words.put("oaks", year))
+}

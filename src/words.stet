@@ -1,0 +1,84 @@
+// The year's words of a class, in the order in which children meet them.
+import calls { Edit }
+import server/backend { User }
+import ./access
+import ./spelling { has_no_repeats }
+import ./state { State, YearWords, max_words }
+import ./word_entry
+
+pub type Word = spelling.Word
+
+// `skipped` has the words that the class already had.
+pub data Addition { added: List<Text> = [], skipped: List<Text> = [] }
+
+export query list(user: User, db: State, class_id: Text) -> List<Word> {
+  access.words(db, user, class_id)
+}
+
+export mutation add(user: User, edit db: State, class_id: Text, text: Text) -> Addition {
+  var words = access.words(db, user, class_id)
+  typed = word_entry.read_words(text)
+  if typed.is_empty() {
+    fail calls.invalid("Enter at least one word.", field: "text")
+  }
+
+  var keys = Set.of(words.map(word => word.key())), addition = Addition {}
+  for word in typed {
+    if keys.add(word.key()) {
+      addition.added.push(word.spelling)
+      words.push(word)
+    } else {
+      addition.skipped.push(word.spelling)
+    }
+  }
+
+  db.words.put(class_id, checked(words))
+  addition
+}
+
+export mutation update(
+  user: User,
+  edit db: State,
+  class_id: Text,
+  old_spelling: Text,
+  change: Edit<Word>,
+) -> Word {
+  var words = access.words(db, user, class_id)
+  at = position(words, old_spelling)
+  typed = change.over(words[at])
+  word =
+    word_entry.tidy_word(typed.spelling, typed.sentence) else fail calls.invalid("Enter a word.")
+  words[at] = word
+  db.words.put(class_id, checked(words))
+  word
+}
+
+// With no `before`, the word goes to the end.
+export mutation move(user: User, edit db: State, class_id: Text, moved: Text, before: Text?) {
+  var words = access.words(db, user, class_id)
+  if before == moved { return }
+  word = words.remove(position(words, moved))
+  words.insert(if before is some(next) { position(words, next) } else { words.size }, word)
+  db.words.put(class_id, checked(words))
+}
+
+export mutation remove(user: User, edit db: State, class_id: Text, spellings: List<Text>) {
+  var words = access.words(db, user, class_id)
+  unwanted = Set.of(spellings)
+  words.retain(word => not unwanted.has(word.spelling))
+  db.words.put(class_id, checked(words))
+}
+
+fn position(words: [Word], wanted: Str) -> Int {
+  words.find_where(word => word.spelling == wanted)
+    else fail calls.invalid("That word has just been changed or removed.")
+}
+
+fn checked(take words: List<Word>) -> YearWords {
+  if words.size > max_words {
+    fail calls.invalid("A class can have up to {max_words.with_commas()} words.")
+  }
+
+  if not has_no_repeats(words) { fail calls.invalid("The class already has that word.") }
+  YearWords { in_order: words }
+}

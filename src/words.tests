@@ -1,0 +1,54 @@
+import server/scenarios { TestClient }
+import ./classes { tess_with_class }
+import ./main { play }
+import ./people { invited }
+
+fn in_order(teacher: TestClient, class_id: Str) -> Text {
+  teacher.send(Server.words.list(class_id)).map(word => Text(word.spelling)).join(" ")
+}
+
+test "words are added in order, and repeats are skipped" with scenarios {
+  play(() => {
+    (tess, oaks) = tess_with_class("owl, ant")
+    expect tess.send(Server.words.add(oaks, "OWL, cat, Cat, bee"))
+      == Addition { added: ["cat", "bee"], skipped: ["OWL", "Cat"] }
+    expect in_order(tess, oaks) == "owl ant cat bee"
+    expect tess.send(Server.words.add(oaks, " , ")) fails e
+      and e.message == "Enter at least one word."
+  })
+}
+
+test "a word is moved, but not to before one that has gone" with scenarios {
+  play(() => {
+    (tess, oaks) = tess_with_class("ant, bee, cat, dog")
+    tess.send(Server.words.move(oaks, "ant", "dog"))
+    expect in_order(tess, oaks) == "bee cat ant dog"
+    tess.send(Server.words.move(oaks, "bee", none))
+    tess.send(Server.words.remove(oaks, ["cat"]))
+    expect tess.send(Server.words.move(oaks, "dog", "cat")) fails e
+      and e.message == "That word has just been changed or removed."
+    expect in_order(tess, oaks) == "ant dog bee"
+  })
+}
+
+test "a full class takes no more words" with scenarios {
+  play(() => {
+    (tess, oaks) = tess_with_class(List.filled_by(max_words, i => "w{i}").join(","))
+    expect tess.send(Server.words.add(oaks, "owl")) fails e
+      and e.message == "A class can have up to 1,600 words."
+  })
+}
+
+test "nobody else can read or change a teacher's words" with scenarios {
+  play(() => {
+    (_, oaks) = tess_with_class("ant, bee")
+    change = Edit.of(Word { spelling: "ant" }, Word { spelling: "owl" })
+    for other in [invited("tom", :teacher).0, invited("ann").0] {
+      expect other.send(Server.words.list(oaks)) fails e and e.kind is :not_found
+      expect other.send(Server.words.add(oaks, "owl")) fails e and e.kind is :not_found
+      expect other.send(Server.words.update(oaks, "ant", change)) fails e and e.kind is :not_found
+      expect other.send(Server.words.move(oaks, "ant", none)) fails e and e.kind is :not_found
+      expect other.send(Server.words.remove(oaks, ["ant"])) fails e and e.kind is :not_found
+    }
+  })
+}
