@@ -13,6 +13,7 @@
 .shell > main { max-width: 70rem }
 .brand { font-family: var(--font-heading); color: var(--primary-text) }
 .short-form { max-width: 30rem }
+.tab-panel { --gap: 1.5rem }
 .cards { display: grid; gap: 1rem; grid-template-columns: repeat(auto-fill, minmax(min(19rem, 100%), 1fr)) }
 a.card { color: inherit; text-decoration: none }
 a.card:hover { border-color: var(--primary) }
@@ -26,3 +27,6 @@ a.card:hover { border-color: var(--primary) }
 .sign-in-again > .row { order: -1 }
 .sign-in-again::backdrop { background: var(--background) }
 fieldset[name=code] { display: contents }
+
+/* A spelling word is always set in the same face, wherever it's shown. */
+.spelling { font-family: var(--font-heading); overflow-wrap: anywhere }

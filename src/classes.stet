@@ -16,6 +16,10 @@ export query mine(user: User, db: State) -> List<ClassSummary> {
   access.classes(db, user).map(((id, class)) => summary(db, id, class))
 }
 
+export query one(user: User, db: State, id: Text) -> ClassSummary {
+  summary(db, id, access.class(db, user, id))
+}
+
 export mutation add(_: Staff, edit db: State, edit tx: Tx, settings: Settings) -> Text {
   id = tx.new_id()
   db.classes.insert(id, Class { teacher_id: tx.user_id, settings })

@@ -1,3 +1,4 @@
+import test_tabs { css }
 import server/scenarios { TestClient }
 import ./classes { tess_with_class }
 import ./main { play }
@@ -50,5 +51,48 @@ test "nobody else can read or change a teacher's words" with scenarios {
       expect other.send(Server.words.move(oaks, "ant", none)) fails e and e.kind is :not_found
       expect other.send(Server.words.remove(oaks, ["ant"])) fails e and e.kind is :not_found
     }
+  })
+}
+
+// ## Through the page
+
+test "pasted words are shown a list at a time, and can be undone" with scenarios, test_tabs {
+  play(() => {
+    (tess, oaks) = tess_with_class("owl, ant")
+    tab = tess.open_tab("/classes/{oaks}?tab=words")
+    tab.type("Words to add", "cat\nAnt\nbee: The bee buzzed.")
+    tab.click("Add words")
+    expect tab.texts(css(".word-group h3")) == ["Words 1 to 3", "Word 4"]
+    expect tab.texts(css(".word-group .spelling")) == ["owl", "ant", "cat", "bee"]
+    expect tab.is_visible("Added 2 words. Skipped 1 that the class already has.")
+    tab.click("Undo")
+    expect tab.texts(css(".word-group .spelling")) == ["owl", "ant"]
+  })
+}
+
+test "a word is corrected, but not into another, and then removed" with scenarios, test_tabs {
+  play(() => {
+    (tess, oaks) = tess_with_class("owl, recieve")
+    tab = tess.open_tab("/classes/{oaks}?tab=words")
+    tab.click("Edit recieve")
+    tab.type("Word", "Owl")
+    tab.click("Save")
+    expect tab.is_visible("The class already has that word.")
+    tab.type("Word", "receive")
+    tab.click("Save")
+    expect in_order(tess, oaks) == "owl receive"
+    tab.click("Edit owl")
+    tab.click("Remove word")
+    expect tab.texts(css(".word-group .spelling")) == ["receive"]
+  })
+}
+
+test "a word that's moved to the end of its group stays before the next" with scenarios, test_tabs {
+  play(() => {
+    (tess, oaks) = tess_with_class("ant, bee, cat, dog")
+    tab = tess.open_tab("/classes/{oaks}?tab=words")
+    tab.click("Move ant")
+    for key in ["down", "down", "enter"] { tab.press(key) }
+    expect in_order(tess, oaks) == "bee cat ant dog"
   })
 }

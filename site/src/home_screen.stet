@@ -1,5 +1,6 @@
 // The first screen, which has a teacher's classes.
 import icons { Icon }
+import router
 import widgets/dialog
 import ../../src/account
 import ../../src/classes { ClassSummary }
@@ -41,8 +42,8 @@ view NewClassDialog(on.close) {
   <dialog.Dialog aria-label="Make a class" on.close={on.close()}>
     <form
       on.submit={
-        _ = await Server.classes.add(form)
-        on.close()
+        id = await Server.classes.add(form)
+        router.push("/classes/{id}?tab=words")
       }
     >
       <h2>"Make a class"</h2>

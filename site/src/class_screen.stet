@@ -1,0 +1,30 @@
+// One class, as its teacher sees it.
+import widgets/tabs
+import ../../src/classes
+import ../../src/words
+import ./layout { Shell }
+import ./words_tab { WordsTab }
+
+table ClassTab | label: Str {
+  words | "Words"
+}
+
+view ClassScreen(id: Text, edit tab: ClassTab = :words) at "/classes/{id}" in Shell {
+  live summary = await Server.classes.one(id)
+  live year = await Server.words.list(id)
+  live settings = @summary.settings
+
+  <title>{@settings.name}</title>
+  <hgroup>
+    <h1>{@settings.name}</h1>
+    <p>"{@summary.teacher} · {@settings.list_length.with_noun("word", "words")} a week"</p>
+  </hgroup>
+  <tabs.Tabs id="class" aria-label="Class" items={ClassTab.all} selected={@tab} on.select={@tab = value}>
+    view label(choice) { {choice.label} }
+  </tabs.Tabs>
+  <tabs.Panel id="class" class="stack tab-panel">
+    match @tab {
+      :words => <WordsTab class_id={id} year={@year} list_length={@settings.list_length}/>
+    }
+  </tabs.Panel>
+}
