@@ -26,3 +26,6 @@
 - A list has 1 to 30 words, and a class up to 1,600.
 - Two words are the same if they differ only in capitals. One that the class already has is skipped when words are added.
 - Progress goes by spelling. A word whose spelling is corrected is new to every child, and one that's removed and added again keeps its history.
+- Two children in one class can't have the same name, so that a parent isn't linked to the wrong one.
+- A parent who already has an account is linked to a child at once, with no mail, and keeps their name.
+- Every teacher can see the list of accounts, and can disable a parent's. That list has no children in it.

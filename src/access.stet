@@ -2,9 +2,12 @@
 // test the user themselves. A row that's someone else's is refused just as a missing one is.
 import calls
 import server/backend { User }
+import server/private_rows { Private }
 import ./roles { Role }
 import ./spelling { Word }
-import ./state { Class, State }
+import ./state { Child, Class, State }
+
+// ## Classes
 
 fn teaches(user: User, taught: Class) -> Bool {
   if user.role >= Role.admin.rank() { return true }
@@ -23,4 +26,51 @@ pub fn classes(db: State, user: User) -> List<(Text, Class)> {
 pub fn words(db: State, user: User, class_id: Str) -> List<Word> {
   _ = class(db, user, class_id)
   db.words.get(class_id)?.in_order else []
+}
+
+// ## Children
+
+// A child whom the user may see. Only this module can make one.
+pub check Pupil { pub readonly id: Text, pub readonly class_id: Text, pub readonly child: Child }
+
+pub fn find_pupil(db: State, user: User, id: Str) -> Pupil? {
+  // A child is shown to their parents, their own teacher and the admins, and to nobody else.
+  claim if result is some(found) {
+    found.id == id
+      and db.children.get(id) == Private(found.class_id, found.child)
+      and (found.child.parent_ids.has(user.id)
+        or user.role >= Role.admin.rank()
+        or (user.role >= Role.teacher.rank()
+          and db.classes.get(found.class_id)?.teacher_id == user.id))
+  }
+
+  stored = try db.children.get(id)
+  child = try stored.read(private_rows.read_as(stored.owner))
+  is_teacher = db.classes.get(stored.owner) is some(taught) and teaches(user, taught)
+  if not is_teacher and not child.parent_ids.has(user.id) { return none }
+  Pupil { id, class_id: stored.owner, child }
+}
+
+pub fn pupil(db: State, user: User, id: Str) -> Pupil {
+  find_pupil(db, user, id)
+    else fail calls.not_found("That child isn't one of yours, or has left the class.")
+}
+
+// For changing a child's name or their parents, which a parent may not do.
+pub fn pupil_to_manage(db: State, user: User, id: Str) -> Pupil {
+  found = pupil(db, user, id)
+  if not manages(db, user, found) { fail calls.forbidden("Only their teacher can change that.") }
+  found
+}
+
+pub fn manages(db: State, user: User, found: Pupil) -> Bool {
+  db.classes.get(found.class_id) is some(taught) and teaches(user, taught)
+}
+
+pub fn pupils_in(db: State, user: User, class_id: Str) -> List<Pupil> {
+  _ = class(db, user, class_id)
+  db.children
+    .all_with_key(it => it.class, class_id)
+    .keys()
+    .filter_map(id => find_pupil(db, user, id))
 }

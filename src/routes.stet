@@ -3,7 +3,9 @@ import server/backend
 import server/http
 import ./account
 import ./account_mail
+import ./children
 import ./classes
+import ./parents
 import ./people
 import ./reset
 import ./state { database }
@@ -19,7 +21,9 @@ pub fn config() -> http.Config {
 // A file's add_routes serves its queries and mutations.
 pub fn add(edit router: backend.Router) {
   account.add_routes(edit router)
+  children.add_routes(edit router)
   classes.add_routes(edit router)
+  parents.add_routes(edit router)
   people.add_routes(edit router)
   reset.add_routes(edit router)
   words.add_routes(edit router)

@@ -1,6 +1,7 @@
 // What the server saves, and the rules that it follows. Rows are held in memory, and each change is
 // synced to a log on disk before the reply is sent.
 import server/members
+import server/private_rows { Private }
 import server/saved_state
 import server/store
 import ./roles { Role }
@@ -27,11 +28,28 @@ pub const max_words = 1_600
 pub data YearWords { in_order: List<Word> }
   where in_order.size <= max_words and has_no_repeats(in_order)
 
+pub type ChildName = Text
+  where not it.is_blank() and it.char_count() <= 60, "Enter a name of up to 60 characters."
+
+pub data Child { name: ChildName, parent_ids: List<Text> = [], added_at: Moment }
+
+pub data ChildIndexes { class: store.Index<Text>, parent: store.Index<Text> }
+
+pub ChildIndexes is store.Indexes<Text, Private<Child>> {
+  fn add_keys(edit self, _id: Text, stored: Private<Child>) {
+    @class.add(stored.owner)
+    for parent_id in stored.read_for_index(@parent).parent_ids { @parent.add(parent_id) }
+  }
+}
+
 pub type State {
   // By user id. Show these to others, and not email addresses.
   pub names: store.Table<Text, UserName> = store.Table(),
   pub classes: store.Table<Text, Class> = store.Table(),    // by id
   pub words: store.Table<Text, YearWords> = store.Table(),  // by class id
+
+  // By id. A child's owner is their class.
+  pub children: store.Table<Text, Private<Child>, store.InMemory, ChildIndexes> = store.Table(),
 }
 
 pub State is store.Tables
@@ -58,7 +76,7 @@ pub State is saved_state.Stored {
   // nothing is saved.
   fn rules(before: State, after: State, edit tx: saved_state.Tx) {
     // A new table won't compile until it's listed here.
-    State { names, classes, words } = after
+    State { names, classes, words, children } = after
 
     only_own_name = names.all_changes(before.names, (member_id, _, _) => member_id == tx.user_id)
     tx.guard_rule(
@@ -78,6 +96,21 @@ pub State is saved_state.Stored {
     kept_words =
       tx.keeps_rule("only its teacher or an admin changes a class's words", only_own_words)
     proved require kept_words
+
+    only_own_children = children.all_old_rows(
+      before.children,
+      row => before.is_taught_by(tx, row.owner),
+    )
+      and children.all_new_values(
+        before.children,
+        row => row.owner,
+        id => after.is_taught_by(tx, id),
+      )
+    kept_children = tx.keeps_rule(
+      "only their teacher or an admin changes a child, or who their parents are",
+      only_own_children,
+    )
+    proved require kept_children
   }
 }
 

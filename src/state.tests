@@ -3,10 +3,13 @@
 
 const oaks = Class { teacher_id: "tess", settings: Settings { name: "Oaks", list_length: 2 } }
 
-// Tess teaches the Oaks.
+const mia = Child { name: "Mia", parent_ids: ["ann"], added_at: Moment.epoch() }
+
+// Tess teaches the Oaks, and Ann's daughter Mia is one of them.
 fn school() -> State {
   var db = State {}
   db.classes.insert("oaks", oaks)
+  db.children.insert("mia", Private("oaks", mia))
   db
 }
 
@@ -36,4 +39,11 @@ test "only its teacher or an admin changes a class's words" {
   year = YearWords { in_order: [Word { spelling: "owl" }] }
   expect is_allowed("tess", :teacher, db => db.words.put("oaks", year))
   expect not is_allowed("tom", :teacher, db => db.words.put("oaks", year))
+}
+
+test "only their teacher or an admin changes a child, or who their parents are" {
+  changed = Private("oaks", Child { ..mia, parent_ids: ["ann", "tom"] })
+  expect is_allowed("tess", :teacher, db => db.children.put("mia", changed))
+  expect not is_allowed("tom", :teacher, db => db.children.put(each("mia", "leo"), changed))
+  expect not is_allowed("ann", :parent, db => db.children.put("mia", changed))
 }

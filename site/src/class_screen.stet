@@ -6,7 +6,7 @@ import ./layout { Shell }
 import ./words_tab { WordsTab }
 
 table ClassTab | label: Str {
-  words | "Words"
+  words        | "Words"
 }
 
 view ClassScreen(id: Text, edit tab: ClassTab = :words) at "/classes/{id}" in Shell {
@@ -19,7 +19,13 @@ view ClassScreen(id: Text, edit tab: ClassTab = :words) at "/classes/{id}" in Sh
     <h1>{@settings.name}</h1>
     <p>"{@summary.teacher} · {@settings.list_length.with_noun("word", "words")} a week"</p>
   </hgroup>
-  <tabs.Tabs id="class" aria-label="Class" items={ClassTab.all} selected={@tab} on.select={@tab = value}>
+  <tabs.Tabs
+    id="class"
+    aria-label="Class"
+    items={ClassTab.all}
+    selected={@tab}
+    on.select={@tab = value}
+  >
     view label(choice) { {choice.label} }
   </tabs.Tabs>
   <tabs.Panel id="class" class="stack tab-panel">

@@ -17,7 +17,12 @@ pub view WordsTab(class_id: Text, year: List<Word>, list_length: Int) {
       <h2>"{year.size.with_noun("word", "words")} this year"</h2>
       <p>"Children meet new words in this order. Drag one to move it, or press it to edit it."</p>
     </hgroup>
-    <WordBoard class_id={class_id} year={year} group_size={list_length} on.choose={@editing = value}/>
+    <WordBoard
+      class_id={class_id}
+      year={year}
+      group_size={list_length}
+      on.choose={@editing = value}
+    />
   }
   if year.first_where(word => word.spelling == @editing) is some(word) {
     <WordEditor class_id={class_id} word={word} on.close={@editing = none}/>
@@ -35,7 +40,12 @@ view AddWordsForm(class_id: Text) {
   >
     <label>
       "Words to add"
-      <textarea name="text" rows="3" required placeholder={"accident, address, answer\nheard: I heard a noise."}></textarea>
+      <textarea
+        name="text"
+        rows="3"
+        required
+        placeholder={"accident, address, answer\nheard: I heard a noise."}
+      ></textarea>
     </label>
     <div class="row">
       <small class="muted">
@@ -64,15 +74,24 @@ view WordBoard(class_id: Text, year: List<Word>, group_size: Int, on.choose: Tex
   // A dropped word stays where it was put while the server is asked.
   var unsaved: sortable.Move<Text>? = none
   live groups = after_move(year, if save.running { @unsaved } else { none })
-    .chunks(group_size).list().map(group => group.list())
-  live board = sortable.board(@groups, word => Text(word.spelling), word => Text(word.spelling), on.move: save(value))
+    .chunks(group_size)
+    .list()
+    .map(group => group.list())
+  live board = sortable.board(
+    @groups,
+    word => Text(word.spelling),
+    word => Text(word.spelling),
+    on.move: save(value),
+  )
 
   action save(dropped: sortable.Move<Text>) {
     queue if running
 
     // The end of one group is just before the start of the next.
-    before = dropped.before else @groups[dropped.to.list + 1..].flatten()
-      .map(word => Text(word.spelling)).first_where(spelling => spelling != dropped.id)
+    before = dropped.before
+      else @groups[dropped.to.list + 1..].flatten()
+        .map(word => Text(word.spelling))
+        .first_where(spelling => spelling != dropped.id)
     @unsaved = sortable.Move { ..dropped, before }
     await Server.words.move(class_id, dropped.id, before)
   }
@@ -84,7 +103,11 @@ view WordBoard(class_id: Text, year: List<Word>, group_size: Int, on.choose: Tex
         <h3>{title}</h3>
         <sortable.Column board={@board} index={at} label={title}>
           view row(word) {
-            <button class="plain" aria-label="Edit {word.spelling}" on.click={on.choose(word.spelling)}>
+            <button
+              class="plain"
+              aria-label="Edit {word.spelling}"
+              on.click={on.choose(word.spelling)}
+            >
               <span class="spelling">{word.spelling}</span>
               <small class="muted">{word.sentence}</small>
             </button>

@@ -1,0 +1,48 @@
+import server/scenarios { TestClient }
+import ./classes { tess_with_class }
+import ./main { play }
+import ./parents { parent_of }
+import ./people { invited }
+
+// Returns the new child's id.
+pub fn enroll(teacher: TestClient, class_id: Str, name: Str) -> Text {
+  teacher.send(Server.children.add(class_id, name))
+  newest = teacher.send(Server.children.families(class_id)).last() else panic("just added")
+  copy newest.child.id
+}
+
+fn names_in(teacher: TestClient, class_id: Str) -> List<Text> {
+  teacher.send(Server.children.families(class_id)).map(family => Text(family.child.name))
+}
+
+test "no two children in a class have the same name" with scenarios {
+  play(() => {
+    (tess, oaks) = tess_with_class("")
+    mia = enroll(tess, oaks, "Mia")
+    tess.send(Server.children.add(oaks, " Leo \n\nZoë"))
+    expect tess.send(Server.children.add(oaks, "Sam\nZOË")) fails e
+      and e.message.starts_with("Two children would be called ZOË.")
+    expect tess.send(Server.children.rename(mia, Edit.of("Mia", "leo"))) fails e
+      and e.message.starts_with("Two children would be called leo.")
+    expect names_in(tess, oaks) == ["Mia", "Leo", "Zoë"]
+  })
+}
+
+test "neither a parent nor another teacher can see or change the register" with scenarios {
+  play(() => {
+    (tess, oaks) = tess_with_class("")
+    mia = enroll(tess, oaks, "Mia")
+    seen = Seen.of(NamedChild { id: mia, name: "Mia" })
+    for (other, refusal) in [
+      (parent_of(tess, mia, "ann"), "Only their teacher can change that."),
+      (invited("tom", :teacher).0, "That child isn't one of yours, or has left the class."),
+    ] {
+      expect other.send(Server.children.families(oaks)) fails e and e.kind is :not_found
+      expect other.send(Server.children.add(oaks, "Sam")) fails e and e.kind is :not_found
+      expect other.send(Server.children.rename(mia, Edit.of("Mia", "Mo"))) fails e
+        and e.message == refusal
+      expect other.send(Server.children.remove(seen)) fails e and e.message == refusal
+      expect other.send(Server.parents.remove(mia, "anyone")) fails e and e.message == refusal
+    }
+  })
+}

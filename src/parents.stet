@@ -1,0 +1,53 @@
+// A teacher says who a child's parents are, and invites those who have no account.
+import server/backend { After, Staff, Tx, User }
+import server/members
+import server/password_reset
+import server/private_rows { Private }
+import ./access
+import ./account { UserName }
+import ./account_mail
+import ./state { Child, State, database }
+
+pub data Parent { key id: Text, name: UserName, email: Text, is_invited: Bool }
+
+// Leaves out anyone whose invitation has been withdrawn, since their account is gone.
+pub fn of_child(db: State, child: Child) -> List<Parent> {
+  child.parent_ids.filter_map(id => {
+    member = try database.members().get(id)
+    Parent { id, name: try db.names.get(id), email: member.name, is_invited: member.invited }
+  })
+}
+
+// Adding the same parent again, before they've accepted, sends them a new invitation.
+export mutation add(_: Staff, child_id: Text, name: UserName, email: Text) -> After<NewParent, ()> {
+  account_mail.check_can_send()
+  After(NewParent { child_id, name, email: email.trim() })
+}
+
+data NewParent { child_id: Text, name: UserName, email: Text }
+
+NewParent is backend.Change {
+  fn save(self, teacher: Staff, edit db: State, edit tx: Tx) {
+    // The rules' proofs know this of a User that the server supplies, but not of a Staff.
+    user = User.of_staff(teacher)
+    if (user.id, user.role) != (tx.user_id, tx.role) { panic("a change is made for its caller") }
+
+    pupil = access.pupil_to_manage(db, user, @child_id)
+    var child = copy pupil.child
+    parent = match tx.members.by_name(@email) {
+      some(known) if not (known.invited and child.parent_ids.has(known.id)) => known
+      else => password_reset.invite(edit tx, @email, members.as_staff(teacher), database)
+    }
+
+    if not db.names.has(parent.id) { db.names.insert(parent.id, @name) }
+    if not child.parent_ids.has(parent.id) { child.parent_ids.push(parent.id) }
+    db.children.put(pupil.id, Private(pupil.class_id, child))
+  }
+}
+
+// They keep their account, and any other children.
+export mutation remove(user: User, edit db: State, child_id: Text, parent_id: Text) {
+  pupil = access.pupil_to_manage(db, user, child_id)
+  parent_ids = pupil.child.parent_ids.filter(id => id != parent_id)
+  db.children.put(pupil.id, Private(pupil.class_id, Child { ..pupil.child, parent_ids }))
+}
