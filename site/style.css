@@ -30,3 +30,6 @@ fieldset[name=code] { display: contents }
 
 /* A spelling word is always set in the same face, wherever it's shown. */
 .spelling { font-family: var(--font-heading); overflow-wrap: anywhere }
+
+/* A dialog that opens from a table's cell would otherwise inherit its alignment. */
+dialog { text-align: start; white-space: normal }

@@ -1,3 +1,4 @@
+import test_tabs { css }
 import server/scenarios { TestClient }
 import ./classes { tess_with_class }
 import ./main { play }
@@ -44,5 +45,24 @@ test "neither a parent nor another teacher can see or change the register" with 
       expect other.send(Server.children.remove(seen)) fails e and e.message == refusal
       expect other.send(Server.parents.remove(mia, "anyone")) fails e and e.message == refusal
     }
+  })
+}
+
+test "a teacher adds, renames and removes children" with scenarios, test_tabs {
+  play(() => {
+    (tess, oaks) = tess_with_class("")
+    tab = tess.open_tab("/classes/{oaks}?tab=families")
+    tab.click("Add children")
+    tab.type("Names, one on each line", "Mia\nLeo\nSam")
+    tab.click("Add to class")
+    expect tab.texts(css("tbody strong")) == ["Leo", "Mia", "Sam"]
+    tab.click("More for Leo")
+    tab.click("Rename")
+    tab.type("Name", "Theo")
+    tab.click("Save")
+    tab.click("More for Sam")
+    tab.click("Remove from class")
+    tab.click("Remove")
+    expect tab.texts(css("tbody strong")) == ["Mia", "Theo"]
   })
 }

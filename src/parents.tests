@@ -1,3 +1,4 @@
+import test_tabs { css }
 import server/scenarios { TestClient, anonymous, checkpoint }
 import ./account { mailed_code, signed_in }
 import ./children { enroll }
@@ -42,5 +43,37 @@ test "nobody can make themselves the parent of someone else's pupil" with scenar
     expect invited("bo").0.send(Server.parents.add(mia, "Bo", "bo@example.com")) fails e
       and e.kind is :forbidden
     expect parents_in(tess, oaks)[0].is_empty()
+  })
+}
+
+test "a parent whose invitation has expired is invited again" with scenarios, test_tabs {
+  play(() => {
+    (tess, oaks) = tess_with_class("")
+    (mia, first_mail) = (enroll(tess, oaks, "Mia"), checkpoint())
+    tess.send(Server.parents.add(mia, "Ann", "ann@example.com"))
+    expired = mailed_code("ann", first_mail)
+    scenarios.move_clock(8 * 24h)
+    expect anonymous().send(Server.reset.set_password(expired, "a-password")) fails _
+
+    (tab, second_mail) = (signed_in("tess").open_tab("/classes/{oaks}?tab=families"), checkpoint())
+    tab.click("Invite again: Ann")
+    anonymous().send(Server.reset.set_password(mailed_code("ann", second_mail), "a-password"))
+    expect not parents_in(tess, oaks)[0][0].is_invited
+  })
+}
+
+test "a teacher adds a parent, and removes them" with scenarios, test_tabs {
+  play(() => {
+    (tess, oaks) = tess_with_class("")
+    _ = enroll(tess, oaks, "Mia")
+    tab = tess.open_tab("/classes/{oaks}?tab=families")
+    tab.click("Add parent for Mia")
+    tab.type("Their name", "Ann")
+    tab.type("Their email", "ann@example.com")
+    tab.click("Add")
+    expect tab.texts(css(".parent > span")) == ["Ann ann@example.com", "Invited"]
+    tab.click("Remove Ann from Mia")
+    tab.click("Remove")
+    expect tab.is_visible("No parent yet")
   })
 }

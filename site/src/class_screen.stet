@@ -1,17 +1,21 @@
 // One class, as its teacher sees it.
 import widgets/tabs
+import ../../src/children
 import ../../src/classes
 import ../../src/words
+import ./families_tab { FamiliesTab }
 import ./layout { Shell }
 import ./words_tab { WordsTab }
 
 table ClassTab | label: Str {
   words        | "Words"
+  families     | "Families"
 }
 
 view ClassScreen(id: Text, edit tab: ClassTab = :words) at "/classes/{id}" in Shell {
   live summary = await Server.classes.one(id)
   live year = await Server.words.list(id)
+  live families = await Server.children.families(id)
   live settings = @summary.settings
 
   <title>{@settings.name}</title>
@@ -31,6 +35,7 @@ view ClassScreen(id: Text, edit tab: ClassTab = :words) at "/classes/{id}" in Sh
   <tabs.Panel id="class" class="stack tab-panel">
     match @tab {
       :words => <WordsTab class_id={id} year={@year} list_length={@settings.list_length}/>
+      :families => <FamiliesTab class_id={id} families={@families}/>
     }
   </tabs.Panel>
 }

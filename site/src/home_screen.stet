@@ -4,7 +4,7 @@ import router
 import widgets/dialog
 import ../../src/account
 import ../../src/classes { ClassSummary }
-import ./layout { Field, Shell }
+import ./layout { DialogButtons, Field, Shell }
 
 view HomeScreen() at "/" in Shell {
   live is_teacher = await Server.account.is_teacher()
@@ -49,10 +49,7 @@ view NewClassDialog(on.close) {
       <h2>"Make a class"</h2>
       <Field label="Class name" name="name" required autofocus autocomplete="off"/>
       <Field label="Words in a weekly list" name="list_length" type="number" value="10" required/>
-      <footer>
-        <button type="button" on.click={on.close()}>"Cancel"</button>
-        <button class="primary">"Make class"</button>
-      </footer>
+      <DialogButtons accept="Make class" on.cancel={on.close()}/>
     </form>
   </dialog.Dialog>
 }
