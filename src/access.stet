@@ -5,7 +5,8 @@ import server/backend { User }
 import server/private_rows { Private }
 import ./roles { Role }
 import ./spelling { Word }
-import ./state { Child, Class, State }
+import ./state { Child, Class, MarkedList, State }
+import ./workbook { Workbook }
 
 // ## Classes
 
@@ -73,4 +74,28 @@ pub fn pupils_in(db: State, user: User, class_id: Str) -> List<Pupil> {
     .all_with_key(it => it.class, class_id)
     .keys()
     .filter_map(id => find_pupil(db, user, id))
+}
+
+pub fn own_children(db: State, user: User) -> List<Pupil> {
+  db.children
+    .all_with_key(it => it.parent, user.id)
+    .keys()
+    .filter_map(id => find_pupil(db, user, id))
+}
+
+// ## Lists
+
+pub fn workbook_of(db: State, found: Pupil) -> Workbook {
+  Workbook {
+    settings: db.classes.get(found.class_id)?.settings else panic("a child's class exists"),
+    words: db.words.get(found.class_id)?.in_order else [],
+    lists: db.lists.all().under(found.id).values().map(stored => marked_list(found, stored)),
+    started_at: found.child.added_at,
+  }
+}
+
+pub fn marked_list(found: Pupil, stored: Private<MarkedList>) -> MarkedList {
+  claim stored.owner == found.id
+
+  copy (stored.read(private_rows.read_as(found.id)) else panic("a list's owner is its child"))
 }

@@ -63,5 +63,10 @@ export mutation rename(user: User, edit db: State, id: Text, change: Edit<ChildN
 export mutation remove(user: User, edit db: State, seen: Seen<NamedChild>) {
   pupil = access.pupil_to_manage(db, user, seen.value.id)
   seen.check_unchanged(NamedChild { id: pupil.id, name: pupil.child.name })
-  db.children.remove(pupil.id)
+  erase(edit db, pupil.id)
+}
+
+fn erase(edit db: State, child_id: Str) {
+  for key in db.lists.keys_in(:under(child_id)) { db.lists.remove(key) }
+  db.children.remove(child_id)
 }

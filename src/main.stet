@@ -17,8 +17,13 @@ import ./people
 import ./routes
 import ./state { database }
 
-// Only access.stet can look inside a child's row. This doesn't cover a copy that it has given out.
-claim never uses private_rows.read_as except [access.find_pupil]
+// Only these can look inside a child's row or their marked lists. This doesn't cover a copy that
+// they've given out.
+claim never uses private_rows.read_as except [
+  access.find_pupil,
+  access.marked_list,
+  state.State.rules,
+]
 
 fn main() {
   system.private_file_modes()  // so that this machine's other users can't read what it saves

@@ -5,6 +5,7 @@ import ./account
 import ./account_mail
 import ./children
 import ./classes
+import ./lists
 import ./parents
 import ./people
 import ./reset
@@ -23,6 +24,7 @@ pub fn add(edit router: backend.Router) {
   account.add_routes(edit router)
   children.add_routes(edit router)
   classes.add_routes(edit router)
+  lists.add_routes(edit router)
   parents.add_routes(edit router)
   people.add_routes(edit router)
   reset.add_routes(edit router)

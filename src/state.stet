@@ -1,9 +1,13 @@
 // What the server saves, and the rules that it follows. Rows are held in memory, and each change is
 // synced to a log on disk before the reply is sent.
+part rules
+
 import server/members
 import server/private_rows { Private }
 import server/saved_state
 import server/store
+import ./planning
+import ./progress { Mark, Progress }
 import ./roles { Role }
 import ./spelling { Word, has_no_repeats }
 
@@ -42,6 +46,8 @@ pub ChildIndexes is store.Indexes<Text, Private<Child>> {
   }
 }
 
+pub data MarkedList { marks: List<Mark>, marked_by: Text, marked_at: Moment }
+
 pub type State {
   // By user id. Show these to others, and not email addresses.
   pub names: store.Table<Text, UserName> = store.Table(),
@@ -50,6 +56,9 @@ pub type State {
 
   // By id. A child's owner is their class.
   pub children: store.Table<Text, Private<Child>, store.InMemory, ChildIndexes> = store.Table(),
+
+  // By the child's id, and the list's number from 1. A list's owner is that child.
+  pub lists: store.Table<(Text, Int), Private<MarkedList>> = store.Table(),
 }
 
 pub State is store.Tables
@@ -76,7 +85,7 @@ pub State is saved_state.Stored {
   // nothing is saved.
   fn rules(before: State, after: State, edit tx: saved_state.Tx) {
     // A new table won't compile until it's listed here.
-    State { names, classes, words, children } = after
+    State { names, classes, words, children, lists } = after
 
     only_own_name = names.all_changes(before.names, (member_id, _, _) => member_id == tx.user_id)
     tx.guard_rule(
@@ -111,14 +120,37 @@ pub State is saved_state.Stored {
       only_own_children,
     )
     proved require kept_children
+
+    marks_stay = lists.all_changes(before.lists, (key, old_list, new_list) => {
+      old_list is none or (new_list is none and not children.has(key.0))
+    })
+
+    kept_marks =
+      tx.keeps_rule("a list is marked once, and only goes when its child does", marks_stay)
+    proved require kept_marks
+
+    only_own_lists = lists.all_changes(before.lists, (key, _, new_list) => {
+      new_list is none or after.may_mark(tx, key.0)
+    })
+
+    kept_markers =
+      tx.keeps_rule("only a child's parent or teacher marks their list", only_own_lists)
+    proved require kept_markers
+
+    as_planned = lists.all_changes(before.lists, (key, _, new_list) => {
+      new_list is none or after.is_as_planned(key.0, key.1)
+    })
+
+    tx.guard_rule("a marked list is the one that the child was set", as_planned)
   }
-}
 
-// The rules don't call access.stet, so that they'd still catch a mistake there.
-fn acts_for(tx: saved_state.Tx, teacher_id: Str) -> Bool {
-  tx.role >= Role.admin.rank() or (tx.role >= Role.teacher.rank() and tx.user_id == teacher_id)
-}
+  fn invariants(before: State, after: State, edit checks: saved_state.Checks) {
+    State { children, lists, .. } = after
 
-fn State.is_taught_by(self, tx: saved_state.Tx, class_id: Str) -> Bool {
-  @classes.get(class_id) is some(class) and acts_for(tx, class.teacher_id)
+    no_lists_left = children.all_changes(before.children, (id, _, _) => {
+      children.has(id) or lists.count_under(id) == 0
+    })
+
+    checks.guard_rule("a child's lists are deleted with them", no_lists_left)
+  }
 }

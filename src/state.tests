@@ -5,11 +5,33 @@ const oaks = Class { teacher_id: "tess", settings: Settings { name: "Oaks", list
 
 const mia = Child { name: "Mia", parent_ids: ["ann"], added_at: Moment.epoch() }
 
-// Tess teaches the Oaks, and Ann's daughter Mia is one of them.
+fn mias_list(marks: [(spelling.Spelling, progress.Reason, Bool)]) -> Private<MarkedList> {
+  Private("mia", MarkedList {
+    marks: marks.map(((text, reason, is_right)) => Mark {
+      word: Word { spelling: text },
+      reason,
+      is_right,
+    }),
+    marked_by: "ann",
+    marked_at: Moment.epoch(),
+  })
+}
+
+// Tess teaches the Oaks. Ann's daughter Mia is one of them, and missed "bee" in her first list.
 fn school() -> State {
   var db = State {}
   db.classes.insert("oaks", oaks)
   db.children.insert("mia", Private("oaks", mia))
+  db.words.insert("oaks", YearWords {
+    in_order: [
+      Word { spelling: "ant" },
+      Word { spelling: "bee" },
+      Word { spelling: "cat" },
+      Word { spelling: "dog" },
+    ],
+  })
+
+  db.lists.insert(("mia", 1), mias_list([("ant", :new, true), ("bee", :new, false)]))
   db
 }
 
@@ -46,4 +68,34 @@ test "only their teacher or an admin changes a child, or who their parents are" 
   expect is_allowed("tess", :teacher, db => db.children.put("mia", changed))
   expect not is_allowed("tom", :teacher, db => db.children.put(each("mia", "leo"), changed))
   expect not is_allowed("ann", :parent, db => db.children.put("mia", changed))
+}
+
+test "a list is marked once, and only goes when its child does" {
+  improved = mias_list([("ant", :new, true), ("bee", :new, true)])
+  expect not is_allowed("tess", :teacher, db => db.lists.put(("mia", 1), improved))
+  expect not is_allowed("tess", :teacher, db => db.lists.remove(("mia", 1)))
+  expect not is_allowed("tess", :teacher, db => db.children.remove("mia"))
+  expect is_allowed("tess", :teacher, db => {
+    db.lists.remove(("mia", 1))
+    db.children.remove("mia")
+  })
+}
+
+test "only a child's parent or teacher marks their list" {
+  second = mias_list([("bee", :missed, true), ("cat", :new, true)])
+  expect is_allowed("ann", :parent, db => db.lists.put(("mia", 2), second))
+  expect is_allowed("tess", :teacher, db => db.lists.put(("mia", 2), second))
+  expect not is_allowed("tom", each(:parent, :teacher), db => db.lists.put(("mia", 2), second))
+}
+
+test "a marked list is the one that the child was set" {
+  for (number, wrong) in [
+    (2, mias_list([("bee", :missed, true), ("bee", :missed, true)])),
+    (2, mias_list([("bee", :missed, true), ("cat", :new, true), ("dog", :new, true)])),
+    (2, mias_list([("cat", :new, true), ("dog", :new, true)])),
+    (3, mias_list([("bee", :missed, true), ("cat", :new, true)])),
+    (0, mias_list([("ant", :new, true), ("bee", :new, true)])),
+  ] {
+    expect not is_allowed("ann", :parent, db => db.lists.put(("mia", number), wrong))
+  }
 }

@@ -1,0 +1,116 @@
+// A child's weekly lists, which a parent or their teacher reads aloud and marks.
+import calls { Seen }
+import server/backend { Now, Tx, User }
+import server/private_rows { Private }
+import ./access
+import ./account
+import ./planning
+import ./progress
+import ./state { MarkedList, State }
+import ./workbook { Workbook }
+
+pub type Entry = planning.Entry
+pub type Mark = progress.Mark
+pub type Reason = progress.Reason
+pub type Timing = workbook.Timing
+
+pub data OpenList { child_id: Text, number: Int, entries: List<Entry> }
+
+pub data PastList {
+  key number: Int,
+  marks: List<Mark>,
+  marked_by: Text,
+  is_marked_by_me: Bool,
+  marked_at: Moment,
+}
+
+pub data Week {
+  child_name: Text,
+  class_name: Text,
+  taught_class_id: Text?,  // It's none for a parent, who can't open the class.
+  list: OpenList,
+  test_day: Moment,
+  timing: Timing,
+}
+
+fn open_list(child_id: Str, book: Workbook) -> OpenList {
+  OpenList { child_id, number: book.lists.size + 1, entries: book.open_list() }
+}
+
+fn week_of(db: State, user: User, pupil: access.Pupil, now: Moment) -> Week {
+  book = access.workbook_of(db, pupil)
+  Week {
+    child_name: pupil.child.name,
+    class_name: book.settings.name,
+    taught_class_id: if access.manages(db, user, pupil) { pupil.class_id } else { none },
+    list: open_list(pupil.id, book),
+    test_day: book.test_day(),
+    timing: book.timing(now),
+  }
+}
+
+export query this_week(user: User, db: State, now: Now, child_id: Text) -> Week {
+  week_of(db, user, access.pupil(db, user, child_id), now)
+}
+
+export query of_my_children(user: User, db: State, now: Now) -> List<Week> {
+  access.own_children(db, user).map(pupil => week_of(db, user, pupil, now))
+}
+
+// Gives the first list first.
+export query past(user: User, db: State, child_id: Text) -> List<PastList> {
+  var found = List<PastList>()
+  for index, list in access.workbook_of(db, access.pupil(db, user, child_id)).lists {
+    found.push(PastList {
+      number: index + 1,
+      marks: list.marks,
+      marked_by: account.name_of(db, list.marked_by),
+      is_marked_by_me: list.marked_by == user.id,
+      marked_at: list.marked_at,
+    })
+  }
+
+  found
+}
+
+// `right` has the words that were ticked. The rest of the list was missed.
+export mutation mark(
+  user: User,
+  edit db: State,
+  edit tx: Tx,
+  seen: Seen<OpenList>,
+  right: List<Text>,
+) {
+  pupil = access.pupil(db, user, seen.value.child_id)
+  book = access.workbook_of(db, pupil)
+  check_unmarked(db, book, seen.value.number)
+  list = open_list(pupil.id, book)
+  seen.check_unchanged(list, "The teacher has just changed this list. Check it, and save again.")
+
+  marked = MarkedList {
+    marks: marks_for(list.entries, right),
+    marked_by: user.id,
+    marked_at: tx.now,
+  }
+
+  db.lists.insert((pupil.id, list.number), Private(pupil.id, marked))
+}
+
+fn check_unmarked(db: State, book: Workbook, number: Int) {
+  if number < 1 or number > book.lists.size { return }
+  marker = account.name_of(db, book.lists[number - 1].marked_by)
+  fail calls.invalid("{marker} has already marked this list, so these ticks weren't saved.")
+}
+
+fn marks_for(entries: [Entry], right: [Text]) -> List<Mark> {
+  if entries.is_empty() { fail calls.invalid("There are no words to mark.") }
+  if not right.all(ticked => entries.any(entry => entry.word.spelling == ticked)) {
+    fail calls.invalid("One of those words isn't on this list.")
+  }
+
+  entries.map(entry => Mark {
+    word: entry.word,
+    reason: entry.reason,
+    is_right: right.has(entry.word.spelling),
+  })
+}

@@ -1,0 +1,38 @@
+// The tests behind `State.rules`. They don't call access.stet, so they'd still catch a mistake
+// there.
+part of state
+
+fn acts_for(tx: saved_state.Tx, teacher_id: Str) -> Bool {
+  tx.role >= Role.admin.rank() or (tx.role >= Role.teacher.rank() and tx.user_id == teacher_id)
+}
+
+fn State.is_taught_by(self, tx: saved_state.Tx, class_id: Str) -> Bool {
+  @classes.get(class_id) is some(class) and acts_for(tx, class.teacher_id)
+}
+
+fn State.may_mark(self, tx: saved_state.Tx, child_id: Str) -> Bool {
+  stored = @children.get(child_id) else return false
+  child = stored.read(private_rows.read_as(stored.owner)) else return false
+  child.parent_ids.has(tx.user_id) or @is_taught_by(tx, stored.owner)
+}
+
+// Whether a marked list has just the words that the child's earlier lists called for.
+fn State.is_as_planned(self, child_id: Str, number: Int) -> Bool {
+  class_id = @children.get(child_id)?.owner else return false
+  settings = @classes.get(class_id)?.settings else return false
+  year = @words.get(class_id) else return false
+
+  var so_far = Progress()
+  for earlier in 1..number { so_far.add_list(@marks(child_id, earlier) else return false) }
+  planned = planning.next_list(year.in_order, so_far, settings.list_length, settings.check_gap)
+
+  marks = @marks(child_id, number) else return false
+  number >= 1
+    and not planned.is_empty()
+    and planned == marks.map(mark => planning.Entry { word: mark.word, reason: mark.reason })
+}
+
+fn State.marks(self, child_id: Str, number: Int) -> List<Mark>? {
+  stored = try @lists.get((child_id, number))
+  stored.read(private_rows.read_as(child_id))?.marks
+}

@@ -1,0 +1,34 @@
+// All that a child's list and progress are worked out from.
+import ./planning { Entry }
+import ./progress { Progress }
+import ./spelling { Word }
+import ./state { MarkedList, Settings }
+
+pub data Workbook {
+  settings: Settings,
+  words: List<Word>,
+  lists: List<MarkedList>,  // from the first on
+  started_at: Moment,
+}
+
+// A child is `:idle` if they have no list, because they've mastered every word or there are none.
+pub type Timing = practicing | due | overdue | idle
+
+const day = 24h
+
+pub fn Workbook.so_far(self) -> Progress { Progress.after(@lists.map(list => copy list.marks)) }
+
+// The list that's waiting to be marked. It isn't saved until then, so it can't fall out of step
+// with the teacher's words and settings.
+pub fn Workbook.open_list(self) -> List<Entry> {
+  planning.next_list(@words, @so_far(), @settings.list_length, @settings.check_gap)
+}
+
+pub fn Workbook.test_day(self) -> Moment { (@lists.last()?.marked_at else @started_at) + day * 7 }
+
+// Families don't test at the same hour each week, so there's some slack on each side.
+pub fn Workbook.timing(self, now: Moment) -> Timing {
+  if @open_list().is_empty() { return :idle }
+  if now < @test_day() - day { return :practicing }
+  if now < @test_day() + day * 3 { :due } else { :overdue }
+}
