@@ -16,13 +16,7 @@ pub type Timing = workbook.Timing
 
 pub data OpenList { child_id: Text, number: Int, entries: List<Entry> }
 
-pub data PastList {
-  key number: Int,
-  marks: List<Mark>,
-  marked_by: Text,
-  is_marked_by_me: Bool,
-  marked_at: Moment,
-}
+pub data PastList { key number: Int, marks: List<Mark>, marked_by: Text, marked_at: Moment }
 
 pub data Week {
   child_name: Text,
@@ -65,7 +59,6 @@ export query past(user: User, db: State, child_id: Text) -> List<PastList> {
       number: index + 1,
       marks: list.marks,
       marked_by: account.name_of(db, list.marked_by),
-      is_marked_by_me: list.marked_by == user.id,
       marked_at: list.marked_at,
     })
   }

@@ -4,11 +4,13 @@ import calls { CallError }
 import site
 import ./layout { Doorway }
 import ./account_screen
+import ./child_screen
 import ./class_screen
 import ./home_screen
 import ./people_screen
 import ./reset_screens
 import ./sign_in { SignInForm }
+import ./test_screen
 
 // The page's settings, which an ordinary app leaves as they are.
 const config = site.Config {}

@@ -1,16 +1,47 @@
-// The first screen, which has a teacher's classes.
+// The first screen, which has a parent's children and a teacher's classes.
+import avatar { Avatar }
 import icons { Icon }
 import router
 import widgets/dialog
 import ../../src/account
 import ../../src/classes { ClassSummary }
+import ../../src/lists { Week }
 import ./layout { DialogButtons, Field, Shell }
+import ./list_parts { TimingStatus }
 
 view HomeScreen() at "/" in Shell {
   live is_teacher = await Server.account.is_teacher()
   live taught = await Server.classes.mine()
+  live weeks = await Server.lists.of_my_children()
 
   if @is_teacher { <Classes taught={@taught}/> }
+  if not @weeks.is_empty() {
+    <h1>"This week's spelling"</h1>
+    for week in @weeks key week.list.child_id { <ChildCard week={week}/> }
+  } else if not @is_teacher {
+    <h1>"Welcome"</h1>
+    <p class="empty">"No child is linked to your account. Ask their teacher to add you."</p>
+  }
+}
+
+view ChildCard(week: Week) {
+  <article class="card stack">
+    <div class="row">
+      <Avatar name={week.child_name}/>
+      <hgroup><h2>{week.child_name}</h2><p>{week.class_name}</p></hgroup>
+    </div>
+    <ul class="chips">
+      for entry in week.list.entries key entry.word.spelling {
+        <li class="spelling reason-{entry.reason.name}">{entry.word.spelling}</li>
+      }
+    </ul>
+    <div class="row">
+      <TimingStatus timing={week.timing} test_day={week.test_day}/>
+      <a class="button primary end" href="/children/{week.list.child_id}">
+        "Open {week.child_name}'s list"
+      </a>
+    </div>
+  </article>
 }
 
 view Classes(taught: List<ClassSummary>) {

@@ -77,3 +77,7 @@ pub view DialogButtons(accept: Str, on.cancel) {
     <button class="primary">{accept}</button>
   </footer>
 }
+
+pub view BackLink(children: view(), ...a) {
+  <a class="back" ...><Icon name={icons.arrow_left}/>children()</a>
+}

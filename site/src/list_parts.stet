@@ -1,0 +1,26 @@
+// The pieces that several screens draw a list with.
+import locale
+import ../../src/lists { Reason, Timing }
+
+table label_of(reason: Reason) -> Str {
+  :missed => "Try again"
+  :check  => "Check"
+  :new    => "New"
+}
+
+pub view ReasonBadge(reason: Reason) {
+  <span class="badge reason-{reason.name}">{label_of(reason)}</span>
+}
+
+pub view TimingStatus(timing: Timing, test_day: Moment) {
+  match timing {
+    :practicing => <span class="status">"Test on {day_text(test_day)}"</span>
+    :due => <span class="status success">"Ready to test"</span>
+    :overdue => <span class="status warning">"Was due {day_text(test_day)}"</span>
+    :idle => <span class="status">"No words to test"</span>
+  }
+}
+
+pub fn day_text(at: Moment) -> Text {
+  "{locale.moment_date(at, :short_weekday)}, {locale.moment_date(at, :month_and_day)}"
+}
