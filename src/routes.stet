@@ -9,6 +9,7 @@ import ./lists
 import ./parents
 import ./people
 import ./reset
+import ./sample
 import ./state { database }
 import ./words
 
@@ -28,6 +29,7 @@ pub fn add(edit router: backend.Router) {
   parents.add_routes(edit router)
   people.add_routes(edit router)
   reset.add_routes(edit router)
+  sample.add_routes(edit router)
   words.add_routes(edit router)
   backend.add_sign_out(edit router, database)
   router.background(() => account_mail.send_codes(database))

@@ -6,6 +6,7 @@ import widgets/dialog
 import ../../src/account
 import ../../src/classes { ClassSummary }
 import ../../src/lists { Week }
+import ../../src/sample
 import ./layout { DialogButtons, Field, Shell }
 import ./list_parts { TimingStatus }
 
@@ -54,7 +55,17 @@ view Classes(taught: List<ClassSummary>) {
     </button>
   </header>
   if taught.is_empty() {
-    <p class="empty">"Make a class, enter the year's words, and then add the children."</p>
+    <div class="empty">
+      <p>"Make a class, enter the year's words, and then add the children."</p>
+      <button
+        on.click={
+          id = await Server.sample.load()
+          router.push("/classes/{id}")
+        }
+      >
+        "Try a sample class"
+      </button>
+    </div>
   }
   <div class="cards">
     for summary in taught { <ClassCard summary={summary}/> }
