@@ -34,3 +34,4 @@
 - When a child has nothing left but checks that aren't due yet, those are brought forward.
 - A list is ready to test six days after the last was marked, or after the child was added. It's overdue after ten, and can still be marked.
 - Removing a child deletes their lists.
+- A word that the teacher removes no longer counts toward anyone's progress.

@@ -8,6 +8,7 @@ import ./classes
 import ./lists
 import ./parents
 import ./people
+import ./reports
 import ./reset
 import ./sample
 import ./state { database }
@@ -28,6 +29,7 @@ pub fn add(edit router: backend.Router) {
   lists.add_routes(edit router)
   parents.add_routes(edit router)
   people.add_routes(edit router)
+  reports.add_routes(edit router)
   reset.add_routes(edit router)
   sample.add_routes(edit router)
   words.add_routes(edit router)

@@ -1,6 +1,6 @@
 // The pieces that several screens draw a list with.
 import locale
-import ../../src/lists { Reason, Timing }
+import ../../src/lists { PastList, Reason, Timing }
 
 table label_of(reason: Reason) -> Str {
   :missed => "Try again"
@@ -24,3 +24,5 @@ pub view TimingStatus(timing: Timing, test_day: Moment) {
 pub fn day_text(at: Moment) -> Text {
   "{locale.moment_date(at, :short_weekday)}, {locale.moment_date(at, :month_and_day)}"
 }
+
+pub fn score(list: PastList) -> Int { list.marks.count(mark => mark.is_right) }

@@ -6,7 +6,7 @@ import locale
 import widgets/dialog
 import ../../src/lists { Entry, PastList, Week }
 import ./layout { BackLink, Shell }
-import ./list_parts { ReasonBadge, day_text }
+import ./list_parts { ReasonBadge, day_text, score }
 
 view TestScreen(id: Text, number: Int) at "/children/{id}/lists/{number}" in Shell {
   live week = await Server.lists.this_week(id)
@@ -105,7 +105,7 @@ view TickRow(entry: Entry, edit ticked: List<Text>) {
 
 view Outcome(child_id: Text, list: PastList) {
   <hgroup>
-    <h1>"{list.marks.count(mark => mark.is_right)} out of {list.marks.size}"</h1>
+    <h1>"{score(list)} out of {list.marks.size}"</h1>
     <p>"List {list.number}, marked by {list.marked_by} on {day_text(list.marked_at)}"</p>
   </hgroup>
   <div class="paper">

@@ -1,0 +1,58 @@
+// How one child is getting on.
+import server/backend { User }
+import ./access
+import ./progress { Standing }
+import ./state { State }
+import ./workbook { Workbook }
+
+pub type Stage = mastered | learned | missed | untried
+
+pub data WordReport { key spelling: Text, stage: Stage, times_missed: Int }
+
+// How many of the year's words are at each stage.
+pub data Tally { mastered: Int, learned: Int, missed: Int, untried: Int }
+
+pub data ChildReport { tally: Tally, words: List<WordReport> }
+
+export query of_child(user: User, db: State, child_id: Text) -> ChildReport {
+  report_on(access.workbook_of(db, access.pupil(db, user, child_id)))
+}
+
+// The report has each of the year's words, in order. A word that has been removed isn't counted.
+pub fn report_on(book: Workbook) -> ChildReport {
+  (so_far, misses) = (book.so_far(), misses_by_key(book))
+  words = book.words.map(word => WordReport {
+    spelling: word.spelling,
+    stage: stage_of(so_far.standing(word)),
+    times_missed: misses.get(word.key()) else 0,
+  })
+
+  ChildReport { tally: tally_of(words), words }
+}
+
+table stage_of(standing: Standing) -> Stage {
+  :mastered   => :mastered
+  :learned(_) => :learned
+  :missed     => :missed
+  :untried    => :untried
+}
+
+fn misses_by_key(book: Workbook) -> Map<Text, Int> {
+  var misses = Map<Text, Int>()
+  for list in book.lists {
+    for mark in list.marks {
+      if not mark.is_right { misses.get_or_insert(mark.word.key(), 0) += 1 }
+    }
+  }
+
+  misses
+}
+
+fn tally_of(words: [WordReport]) -> Tally {
+  Tally {
+    mastered: words.count(word => word.stage is :mastered),
+    learned: words.count(word => word.stage is :learned),
+    missed: words.count(word => word.stage is :missed),
+    untried: words.count(word => word.stage is :untried),
+  }
+}
