@@ -35,3 +35,4 @@
 - A list is ready to test six days after the last was marked, or after the child was added. It's overdue after ten, and can still be marked.
 - Removing a child deletes their lists.
 - A word that the teacher removes no longer counts toward anyone's progress.
+- A word "keeps coming back" if the class has missed it at least twice in all, and some child missed it the last time that they tried it.

@@ -6,6 +6,7 @@ import ./account_mail
 import ./children
 import ./classes
 import ./lists
+import ./overview
 import ./parents
 import ./people
 import ./reports
@@ -27,6 +28,7 @@ pub fn add(edit router: backend.Router) {
   children.add_routes(edit router)
   classes.add_routes(edit router)
   lists.add_routes(edit router)
+  overview.add_routes(edit router)
   parents.add_routes(edit router)
   people.add_routes(edit router)
   reports.add_routes(edit router)

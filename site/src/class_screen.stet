@@ -2,18 +2,22 @@
 import widgets/tabs
 import ../../src/children
 import ../../src/classes
+import ../../src/overview
 import ../../src/words
 import ./families_tab { FamiliesTab }
 import ./layout { Shell }
+import ./overview_tab { OverviewTab }
 import ./words_tab { WordsTab }
 
 table ClassTab | label: Str {
+  overview     | "Overview"
   words        | "Words"
   families     | "Families"
 }
 
-view ClassScreen(id: Text, edit tab: ClassTab = :words) at "/classes/{id}" in Shell {
+view ClassScreen(id: Text, edit tab: ClassTab = :overview) at "/classes/{id}" in Shell {
   live summary = await Server.classes.one(id)
+  live report = await Server.overview.of_class(id)
   live year = await Server.words.list(id)
   live families = await Server.children.families(id)
   live settings = @summary.settings
@@ -34,6 +38,7 @@ view ClassScreen(id: Text, edit tab: ClassTab = :words) at "/classes/{id}" in Sh
   </tabs.Tabs>
   <tabs.Panel id="class" class="stack tab-panel">
     match @tab {
+      :overview => <OverviewTab class_id={id} report={@report}/>
       :words => <WordsTab class_id={id} year={@year} list_length={@settings.list_length}/>
       :families => <FamiliesTab class_id={id} families={@families}/>
     }
