@@ -19,8 +19,6 @@
 .brand { font-family: var(--font-heading); color: var(--primary-text) }
 .short-form { max-width: 30rem }
 .one-column { width: 100%; max-width: 42rem; margin-inline: auto }
-.with-aside { display: grid; gap: 1.5rem; align-items: start }
-@media (min-width: 50rem) { .with-aside { grid-template-columns: minmax(0, 1fr) 22rem } }
 .back { display: inline-flex; gap: 0.375rem; align-items: center; text-decoration: none }
 .tab-panel { --gap: 1.5rem }
 .cards { display: grid; gap: 1rem; grid-template-columns: repeat(auto-fill, minmax(min(19rem, 100%), 1fr)) }

@@ -27,7 +27,7 @@ test "a parent sees where their child stands, and each list's score" with scenar
 
     expect tab.texts(css("li.mastered")) == ["ant", "dog", "eel"]
     expect tab.texts(css("li.learned")) == ["cat", "fox"]
-    expect tab.texts(css("li.missed")) == ["bee missed 7 times"]
+    expect tab.texts(css("li.missed")) == ["bee · missed 7 times"]
     expect tab.texts(css(".towers strong")) == ["2/3", "2/3", "1/3", "0/3", "1/3", "2/3", "2/3"]
     expect tab.count(css(".brick")) == 21 and tab.count(css(".brick.right")) == 10
   })

@@ -1,1 +1,1 @@
-.known { display: grid; grid-template-columns: 2.5rem 1fr; align-items: center }
+.known { display: grid; grid-template-columns: 2rem 1fr; gap: 0.75rem; align-items: center }

@@ -28,7 +28,7 @@ pub view OverviewTab(class_id: Text, report: Overview) {
 }
 
 // These are what the columns sort by.
-data ChildRow { id: Text, name: Text, known: Int, missed: Int, percent: Int, test_day: Int }
+data ChildRow { id: Text, name: Text, known: Int, missed: Int, percent: Int, test_day: Moment }
 
 ChildRow is fields.Fields
 
@@ -39,7 +39,7 @@ fn row_for(child: ChildSummary) -> ChildRow {
     known: child.tally.mastered + child.tally.learned,
     missed: child.tally.missed,
     percent: child.last_score.map(score => 100 * score.right / score.out_of) else -1,
-    test_day: child.test_day.ms(),
+    test_day: child.test_day,
   }
 }
 

@@ -95,7 +95,7 @@ view WordsAt(stage: Stage, words: List<WordReport>) {
         <li class={stage.name}>
           <span class="spelling">{word.spelling}</span>
           if stage is :missed and word.times_missed > 1 {
-            <small>" missed {word.times_missed} times"</small>
+            <small>" · missed {word.times_missed} times"</small>
           }
         </li>
       }

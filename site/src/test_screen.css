@@ -4,5 +4,5 @@
 .tick-row label::after { content: ""; position: absolute; inset: 0 }
 .tick-row label > span:first-child { display: grid; flex: 1 }
 .tick-row small { color: var(--muted-foreground) }
-.tick-row input { z-index: 1; flex: none; width: 1.75rem; height: 1.75rem; margin: 0; --primary: var(--mastered); accent-color: var(--mastered) }
-.tick-row:has(:checked) { background: color-mix(in srgb, var(--mastered) 10%, transparent) }
+.tick-row input { z-index: 1; flex: none; width: 1.75rem; height: 1.75rem; margin: 0 }
+.tick-row:has(:checked) { background: color-mix(in srgb, var(--learned) 10%, transparent) }

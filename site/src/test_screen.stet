@@ -19,7 +19,7 @@ view TestScreen(id: Text, number: Int) at "/children/{id}/lists/{number}" in She
     if @past.first_where(list => list.number == number) is some(marked) {
       if not @ticked.is_empty()
           and marked.marks.any(mark => mark.is_right != @ticked.has(mark.word.spelling)) {
-        <p class="alert warning" role="alert">
+        <p class="alert warning" role="alert" tabindex="-1" autofocus>
           "{marked.marked_by} marked this list first, so the ticks that you made here weren't saved."
         </p>
       }
@@ -90,7 +90,7 @@ view TickRow(entry: Entry, edit ticked: List<Text>) {
         <span class="spelling">{word}</span>
         <small>{entry.word.sentence}</small>
       </span>
-      <ReasonBadge reason={entry.reason}/>
+      <span class="wide-only"><ReasonBadge reason={entry.reason}/></span>
       <input
         type="checkbox"
         aria-label="{word} is right"

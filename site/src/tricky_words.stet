@@ -3,7 +3,7 @@ import fields
 import extra/data_table { Query }
 import ../../src/overview { StuckChild, TrickyWord }
 
-data WordRow { spelling: Text, times_missed: Int, stuck: Int }
+data WordRow { spelling: Text, times_missed: Int }
 
 WordRow is fields.Fields
 
@@ -11,15 +11,12 @@ const page_size = 10
 
 pub view TrickyWords(words: List<TrickyWord>) {
   var query = Query { page_size }
-  live rows = words.map(word => WordRow {
-    spelling: word.spelling,
-    times_missed: word.times_missed,
-    stuck: word.stuck.size,
-  })
+  live rows =
+    words.map(word => WordRow { spelling: word.spelling, times_missed: word.times_missed })
 
   live columns = [
     data_table.column("spelling", "Word"),
-    data_table.column("stuck", "Still coming back for"),
+    data_table.column("stuck", "Still coming back for", sortable: false, has_data: false),
     data_table.column("times_missed", "Misses in the class", numeric: true),
   ]
   live table = data_table.table(

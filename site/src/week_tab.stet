@@ -25,7 +25,7 @@ pub view WeekTab(week: Week) {
       </ol>
     </div>
     <aside class="stack">
-      <div class="card stack">
+      <div class="card stack next-step">
         <TimingStatus timing={week.timing} test_day={week.test_day}/>
         <p>
           "Find a pencil and paper. You read each word aloud, and {week.child_name} writes it down."
