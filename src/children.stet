@@ -66,7 +66,7 @@ export mutation remove(user: User, edit db: State, seen: Seen<NamedChild>) {
   erase(edit db, pupil.id)
 }
 
-fn erase(edit db: State, child_id: Str) {
-  for key in db.lists.keys_in(:under(child_id)) { db.lists.remove(key) }
+pub fn erase(edit db: State, child_id: Str) {
+  _ = db.lists.remove_range(:under(child_id))
   db.children.remove(child_id)
 }

@@ -1,7 +1,10 @@
 // A teacher's classes, and their settings.
+import calls { Edit, Seen }
 import server/backend { Staff, Tx, User }
 import ./access
 import ./account
+import ./children
+import ./roles { Role }
 import ./state { Class, State }
 
 pub type Settings = state.Settings
@@ -24,4 +27,32 @@ export mutation add(_: Staff, edit db: State, edit tx: Tx, settings: Settings) -
   id = tx.new_id()
   db.classes.insert(id, Class { teacher_id: tx.user_id, settings })
   id
+}
+
+export mutation update(user: User, edit db: State, id: Text, change: Edit<Settings>) -> Settings {
+  var class = access.class(db, user, id)
+  class.settings = change.over(class.settings)
+  db.classes.put(id, class)
+  class.settings
+}
+
+export mutation hand_over(user: User, edit db: State, edit tx: Tx, id: Text, teacher_id: Text) {
+  roles.check_at_least(user.role, :admin)
+  class = access.class(db, user, id)
+  can_teach = tx.members.get(teacher_id) is some(member)
+    and member.role >= Role.teacher.rank()
+    and not member.disabled
+  if not can_teach { fail calls.invalid("That person isn't a teacher here.") }
+  db.classes.put(id, Class { ..class, teacher_id })
+}
+
+export mutation delete(user: User, edit db: State, seen: Seen<ClassSummary>) {
+  id = seen.value.id
+  seen.check_unchanged(summary(db, id, access.class(db, user, id)))
+  for child_id in db.children.all().keys() {
+    if db.children.get(child_id)?.owner == id { children.erase(edit db, child_id) }
+  }
+
+  db.words.remove(id)
+  db.classes.remove(id)
 }

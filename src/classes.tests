@@ -1,6 +1,7 @@
 import test_tabs { css }
 import server/scenarios { TestClient, anonymous }
 import ./account { signed_in }
+import ./lists { School, listed_words, mark_week, school }
 import ./main { play }
 import ./people { invited }
 import ./words
@@ -48,5 +49,60 @@ test "neither a parent nor a visitor can make a class" with scenarios {
   play(() => {
     expect invited("ann").0.send(Server.classes.add(oaks)) fails e and e.kind is :forbidden
     expect anonymous().send(Server.classes.add(oaks)) fails e and e.kind is :signed_out
+  })
+}
+
+test "a shorter length applies to the open list, and not to marked ones" with scenarios, test_tabs {
+  play(() => {
+    School { tess, ann, mia, oaks: class_id } = school()
+    mark_week(ann, mia, missed: ["bee", "cat"])
+    tab = tess.open_tab("/classes/{class_id}?tab=settings")
+    expect not tab.is_visible("Hand over")
+    tab.type("Words in a weekly list", "1")
+    tab.click("Save settings")
+    expect tab.is_visible("tess · 1 word a week")
+    expect listed_words(ann, mia) == ["bee"]
+    expect ann.send(Server.lists.past(mia))[0].marks.size == 3
+  })
+}
+
+test "neither a parent nor another teacher can change or delete a class" with scenarios {
+  play(() => {
+    School { tess, ann, oaks: class_id, .. } = school()
+    seen = Seen.of(tess.send(Server.classes.one(class_id)))
+    change = Edit.of(oaks, Settings { ..oaks, list_length: 1 })
+    for other in [ann, invited("tom", :teacher).0] {
+      expect other.send(Server.classes.update(class_id, change)) fails e and e.kind is :not_found
+      expect other.send(Server.classes.delete(seen)) fails e and e.kind is :not_found
+    }
+  })
+}
+
+test "only an admin hands a class over, and only to a teacher" with scenarios, test_tabs {
+  play(() => {
+    School { tess, mia, oaks: class_id, .. } = school()
+    ((tom, tom_id), (_, bo_id), admin) =
+      (invited("tom", :teacher), invited("bo"), signed_in("admin"))
+    expect tess.send(Server.classes.hand_over(class_id, tom_id)) fails e and e.kind is :forbidden
+    expect admin.send(Server.classes.hand_over(class_id, bo_id)) fails e
+      and e.message == "That person isn't a teacher here."
+
+    tab = admin.open_tab("/classes/{class_id}?tab=settings")
+    tab.type("New teacher", tom_id)
+    tab.click("Hand over")
+    expect listed_words(tom, mia) == ["ant", "bee", "cat"]
+    expect listed_words(tess, mia) fails e and e.kind is :not_found
+  })
+}
+
+test "deleting a class deletes its children" with scenarios, test_tabs {
+  play(() => {
+    School { tess, ann, mia, oaks: class_id } = school()
+    mark_week(ann, mia, missed: [])
+    tab = tess.open_tab("/classes/{class_id}?tab=settings")
+    tab.click("Delete this class")
+    tab.click("Delete")
+    expect tab.address() == "/" and tab.is_visible("Try a sample class")
+    expect ann.open_tab("/").has_text(css(".empty"), "No child is linked to your account.")
   })
 }

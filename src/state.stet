@@ -145,7 +145,13 @@ pub State is saved_state.Stored {
   }
 
   fn invariants(before: State, after: State, edit checks: saved_state.Checks) {
-    State { children, lists, .. } = after
+    State { classes, words, children, lists, .. } = after
+
+    nothing_left = classes.all_changes(before.classes, (id, _, _) => {
+      classes.has(id) or (not words.has(id) and children.count_by(it => it.class, id) == 0)
+    })
+
+    checks.guard_rule("a class's words and children are deleted with it", nothing_left)
 
     no_lists_left = children.all_changes(before.children, (id, _, _) => {
       children.has(id) or lists.count_under(id) == 0

@@ -99,3 +99,15 @@ test "a marked list is the one that the child was set" {
     expect not is_allowed("ann", :parent, db => db.lists.put(("mia", number), wrong))
   }
 }
+
+test "a class's words and children are deleted with it" {
+  (removes_words, removes_mia) = (each(true, false), each(true, false))
+  expect (removes_words and removes_mia) == is_allowed("tess", :teacher, db => {
+    db.classes.remove("oaks")
+    if removes_words { db.words.remove("oaks") }
+    if removes_mia {
+      db.lists.remove(("mia", 1))
+      db.children.remove("mia")
+    }
+  })
+}

@@ -1,5 +1,6 @@
 // One class, as its teacher sees it.
 import widgets/tabs
+import ../../src/account
 import ../../src/children
 import ../../src/classes
 import ../../src/overview
@@ -7,12 +8,14 @@ import ../../src/words
 import ./families_tab { FamiliesTab }
 import ./layout { Shell }
 import ./overview_tab { OverviewTab }
+import ./settings_tab { SettingsTab }
 import ./words_tab { WordsTab }
 
 table ClassTab | label: Str {
   overview     | "Overview"
   words        | "Words"
   families     | "Families"
+  settings     | "Settings"
 }
 
 view ClassScreen(id: Text, edit tab: ClassTab = :overview) at "/classes/{id}" in Shell {
@@ -20,6 +23,7 @@ view ClassScreen(id: Text, edit tab: ClassTab = :overview) at "/classes/{id}" in
   live report = await Server.overview.of_class(id)
   live year = await Server.words.list(id)
   live families = await Server.children.families(id)
+  live is_admin = await Server.account.is_admin()
   live settings = @summary.settings
 
   <title>{@settings.name}</title>
@@ -41,6 +45,7 @@ view ClassScreen(id: Text, edit tab: ClassTab = :overview) at "/classes/{id}" in
       :overview => <OverviewTab class_id={id} report={@report}/>
       :words => <WordsTab class_id={id} year={@year} list_length={@settings.list_length}/>
       :families => <FamiliesTab class_id={id} families={@families}/>
+      :settings => <SettingsTab summary={@summary} is_admin={@is_admin}/>
     }
   </tabs.Panel>
 }
