@@ -67,3 +67,5 @@ dialog { text-align: start; white-space: normal }
 .paper li { display: flex; align-items: center; margin: 0; padding: 0.375rem 1rem 0.375rem 0; border-bottom: 1px solid var(--ruling); counter-increment: line }
 .paper li::before { content: counter(line); flex: none; width: 2.75rem; margin-right: 1rem; text-align: center; color: var(--muted-foreground) }
 .paper .spelling { flex: 1; font-size: 1.5rem }
+
+@media print { .screen-only, .shell > header { display: none } }

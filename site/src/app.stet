@@ -8,9 +8,11 @@ import ./child_screen
 import ./class_screen
 import ./home_screen
 import ./people_screen
+import ./practice_screen
 import ./reset_screens
 import ./sign_in { SignInForm }
 import ./test_screen
+import ./worksheet_screen
 
 // The page's settings, which an ordinary app leaves as they are.
 const config = site.Config {}

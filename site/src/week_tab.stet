@@ -33,6 +33,14 @@ pub view WeekTab(week: Week) {
         <a class="button primary" href="/children/{list.child_id}/lists/{list.number}">
           <Icon name={icons.speech}/>"Start the test"
         </a>
+        <div class="row ways-to-practice">
+          <a class="button" href="/children/{list.child_id}/practice">
+            <Icon name={icons.pencil}/>"Practice"
+          </a>
+          <a class="button" href="/children/{list.child_id}/worksheet">
+            <Icon name={icons.printer}/>"Worksheet"
+          </a>
+        </div>
       </div>
       <Explanation week={week}/>
     </aside>

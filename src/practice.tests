@@ -1,0 +1,38 @@
+import test_tabs { css }
+import server/scenarios
+import ./lists { School, mark_week, school }
+import ./main { play }
+
+test "a child practices each word until it's right, and nothing is marked"
+    with scenarios, test_tabs {
+  play(() => {
+    School { ann, mia, .. } = school()
+    tab = ann.open_tab("/children/{mia}")
+    tab.click("Practice")
+    for at, word in ["ant", "bee", "cat"] {
+      expect tab.is_visible("Word {at + 1} of 3") and tab.is_visible(word)
+      tab.click("Cover it")
+      expect not tab.has_text(css(".flashcard"), word)
+      tab.type("Write the word", "{word}t")
+      tab.click("Check it")
+      expect tab.is_visible("You wrote “{word}t”. Can you spot the difference?")
+      tab.click("Cover it again")
+      tab.type("Write the word", "{word} ")
+      tab.click("Check it")
+      tab.click("Next")
+    }
+
+    expect tab.is_visible("You've practiced every word!")
+    expect ann.send(Server.lists.past(mia)).is_empty()
+  })
+}
+
+test "the worksheet has this week's words" with scenarios, test_tabs {
+  play(() => {
+    School { ann, mia, .. } = school()
+    mark_week(ann, mia, missed: ["cat"])
+    tab = ann.open_tab("/children/{mia}")
+    tab.click("Worksheet")
+    expect tab.is_visible("Mia's list 2") and tab.texts(css(".spelling")) == ["cat", "dog", "eel"]
+  })
+}
