@@ -94,3 +94,17 @@ test "the address of someone else's child shows nothing of them" with scenarios,
     expect not tab.received_text().contains("Leo")
   })
 }
+
+test "a question that's left open doesn't mark the next list" with scenarios, test_tabs {
+  play(() => {
+    School { tess, ann, mia, .. } = school()
+    tab = parent_of(tess, mia, "bo").open_tab("/children/{mia}/lists/1")
+    tab.click("ant is right")
+    tab.click("Finish the test")
+    mark_week(ann, mia, missed: ["ant"])
+    wait(20s)
+    if tab.is_visible("Save marks") { tab.click("Save marks") }
+    expect tab.has_text(css(".alert"), "ann marked this list first")
+    expect ann.send(Server.lists.past(mia)).size == 1
+  })
+}
