@@ -28,7 +28,7 @@
 - Progress goes by spelling. A word whose spelling is corrected is new to every child, and one that's removed and added again keeps its history.
 - Two children in one class can't have the same name, so that a parent isn't linked to the wrong one.
 - A parent who already has an account is linked to a child at once, with no mail, and keeps their name.
-- Every teacher can see the list of accounts, and can disable a parent's. That list has no children in it.
+- Only admins see the list of accounts, or disable one. A teacher sees the names and addresses of the parents in their own classes.
 - A list that hasn't been marked follows the teacher's changes to the words and the settings at once. A marked one stays as it was.
 - Words of one kind are listed in the teacher's order. Missed words that don't fit wait for the next list.
 - When a child has nothing left but checks that aren't due yet, those are brought forward.

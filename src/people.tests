@@ -30,21 +30,23 @@ test "an admin invites a teacher, demotes them, and disables them" with scenario
     anonymous().send(Server.reset.set_password(mailed_code("ann", since), "a-password"))
 
     ann = signed_in("ann")
-    expect ann.send(Server.people.list()).size == 2
+    expect ann.send(Server.account.is_teacher())
     office.click("Make ann@example.com parent")
-    expect ann.send(Server.people.list()) fails e and e.kind is :forbidden
+    expect not ann.send(Server.account.is_teacher())
     office.click("Disable ann@example.com")
     expect ann.send(Server.people.list()) fails e and e.kind is :signed_out
   })
 }
 
-test "a teacher can't give a role, or change their equals or an admin" with scenarios {
+test "a teacher can't list, invite, promote or disable anyone" with scenarios {
   play(() => {
-    ((ann, _), _) = (invited("ann", :teacher), invited("bo", :teacher))
+    ((ann, _), _, _) = (invited("ann", :teacher), invited("bo", :teacher), invited("di"))
+    expect ann.send(Server.people.list()) fails e and e.kind is :forbidden
     inviting = Server.people.invite("cy", "cy@example.com", :teacher)
     expect ann.send(inviting) fails e and e.kind is :forbidden
-    for person in ann.send(Server.people.list()) {
+    for person in signed_in("admin").send(Server.people.list()) {
       expect ann.send(Server.people.set_disabled(person.id, true)) fails e and e.kind is :forbidden
+      expect ann.send(Server.people.set_role(person.id, :teacher)) fails e and e.kind is :forbidden
     }
   })
 }

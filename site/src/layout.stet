@@ -32,7 +32,7 @@ pub view Doorway(children: view()) in Layout {
 // Goes around the screens that need an account.
 pub view Shell(children: view()) in Layout {
   live name = await Server.account.my_name()
-  live is_teacher = await Server.account.is_teacher()
+  live is_admin = await Server.account.is_admin()
   live section = router.segments().first() else ""
 
   task live { await Server.follow_changes() }
@@ -44,7 +44,7 @@ pub view Shell(children: view()) in Layout {
         <a href="/" aria-current={if @section == "" { "page" }}>
           <Icon name={icons.house}/>"Home"
         </a>
-        if @is_teacher {
+        if @is_admin {
           <a href="/people" aria-current={if @section == "people" { "page" }}>
             <Icon name={icons.users}/>"People"
           </a>
