@@ -23,6 +23,7 @@ test "an admin invites a teacher, demotes them, and disables them" with scenario
   play(() => {
     (office, since) = (signed_in("admin").open_tab("/account"), checkpoint())
     office.click("People")
+    office.click("Invite someone")
     office.type("Their name", "ann")
     office.type("Their email", "ann@example.com")
     office.type("Their role", "teacher")
@@ -31,9 +32,11 @@ test "an admin invites a teacher, demotes them, and disables them" with scenario
 
     ann = signed_in("ann")
     expect ann.send(Server.account.is_teacher())
-    office.click("Make ann@example.com parent")
+    office.click("Change ann@example.com")
+    office.click("Make parent")
     expect not ann.send(Server.account.is_teacher())
-    office.click("Disable ann@example.com")
+    office.click("Change ann@example.com")
+    office.click("Disable")
     expect ann.send(Server.people.list()) fails e and e.kind is :signed_out
   })
 }
