@@ -64,6 +64,7 @@ test "pasted words are shown a list at a time, and can be undone" with scenarios
     tab.click("Add words")
     expect tab.texts(css(".word-group h3")) == ["Words 1 to 3", "Word 4"]
     expect tab.texts(css(".word-group .spelling")) == ["owl", "ant", "cat", "bee"]
+    expect tab.is_visible("Each is tested and later checked, so they fill at least 3 lists.")
     expect tab.is_visible("Added 2 words. Skipped 1 that the class already has.")
     tab.click("Undo")
     expect tab.texts(css(".word-group .spelling")) == ["owl", "ant"]

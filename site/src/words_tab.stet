@@ -15,6 +15,9 @@ pub view WordsTab(class_id: Text, year: List<Word>, list_length: Int) {
   } else {
     <hgroup>
       <h2>"{year.size.with_noun("word", "words")} this year"</h2>
+      <p>
+        "Each is tested and later checked, so they fill at least {lists_needed(year.size, list_length).with_noun("list", "lists")}."
+      </p>
       <p>"Children meet new words in this order. Drag one to move it, or press it to edit it."</p>
     </hgroup>
     <WordBoard
@@ -28,6 +31,8 @@ pub view WordsTab(class_id: Text, year: List<Word>, list_length: Int) {
     <WordEditor class_id={class_id} word={word} on.close={@editing = none}/>
   }
 }
+
+fn lists_needed(word_count: Int, list_length: Int) -> Int { (2 * word_count).ceil_div(list_length) }
 
 view AddWordsForm(class_id: Text) {
   <form
