@@ -40,6 +40,13 @@ pub fn Progress.add_list(edit self, marks: [Mark]) {
     every mark in marks { (@standing(mark.word) is :missed) == not mark.is_right }
   }
 
+  // It's mastered just if it was ticked at its check.
+  claim if marks.all_distinct(mark => mark.word.key()) {
+    every mark in marks {
+      (@standing(mark.word) is :mastered) == (mark.is_right and mark.reason is :check)
+    }
+  }
+
   // Any other word stays as it was, so a missed word that had no place isn't forgotten.
   claim every word: Word {
     (any mark in marks { mark.word.key() == word.key() }) or @standing(word) == old @standing(word)
