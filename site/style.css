@@ -25,8 +25,8 @@
 a.card { color: inherit; text-decoration: none }
 a.card:hover { border-color: var(--primary) }
 
-.doorway { max-width: 28rem; padding-top: 12vh }
-.doorway .brand { display: flex; gap: 0.5rem; justify-content: center; align-items: center; font-size: 1.5rem; font-weight: 600; text-decoration: none }
+.narrow-page { max-width: 28rem; padding-top: 12vh }
+.narrow-page .brand { display: flex; gap: 0.5rem; justify-content: center; align-items: center; font-size: 1.5rem; font-weight: 600; text-decoration: none }
 .sign-in { width: 100%; max-width: 24rem; margin-inline: auto }
 .signed-out { visibility: hidden }
 .sign-in-again { width: 26rem; border: 0; background: none; box-shadow: none }

@@ -22,8 +22,11 @@ pub view Layout(children: view()) {
 }
 
 // Goes around the screens that a visitor may see.
-pub view Doorway(children: view()) in Layout {
-  <main class="flow narrow doorway">
+pub view VisitorLayout(children: view()) in Layout { <NarrowPage>children()</NarrowPage> }
+
+// The error page draws this itself, since it only gets the layouts of the screen that it replaces.
+pub view NarrowPage(children: view()) {
+  <main class="flow narrow narrow-page">
     <Brand/>
     children()
   </main>
