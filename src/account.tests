@@ -81,3 +81,13 @@ test "nobody joins without the code that was mailed to their address" with scena
     expect anonymous().send(Server.account.sign_in("bo@example.com", "a-password")) fails _
   })
 }
+
+test "someone can correct the name that they were invited under" with scenarios, test_tabs {
+  play(() => {
+    ann = joined("ann")
+    tab = ann.open_tab("/account")
+    tab.type("Your name", "Ann Lee")
+    tab.click("Change name")
+    expect ann.send(Server.account.my_name()) == "Ann Lee"
+  })
+}
