@@ -9,10 +9,22 @@ import ./state { Class, State }
 
 pub type Settings = state.Settings
 
-pub data ClassSummary { key id: Text, settings: Settings, teacher: Text }
+pub data ClassSummary {
+  key id: Text,
+  settings: Settings,
+  teacher: Text,
+  child_count: Int,
+  word_count: Int,
+}
 
 fn summary(db: State, id: Str, class: Class) -> ClassSummary {
-  ClassSummary { id, settings: class.settings, teacher: account.name_of(db, class.teacher_id) }
+  ClassSummary {
+    id,
+    settings: class.settings,
+    teacher: account.name_of(db, class.teacher_id),
+    child_count: db.children.count_by(it => it.class, id),
+    word_count: db.words.read(id, year => year.in_order.size) else 0,
+  }
 }
 
 export query mine(user: User, db: State) -> List<ClassSummary> {

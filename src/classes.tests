@@ -106,3 +106,12 @@ test "deleting a class deletes its children" with scenarios, test_tabs {
     expect ann.open_tab("/").has_text(css(".empty"), "No child is linked to your account.")
   })
 }
+
+test "a class's card counts its own children and words" with scenarios, test_tabs {
+  play(() => {
+    School { tess, .. } = school()
+    _ = tess.send(Server.classes.add(Settings { name: "Elms", list_length: 5 }))
+    expect tess.open_tab("/").texts(css(".badge"))
+      == ["1 child", "8 words", "3 a week", "0 children", "0 words", "5 a week"]
+  })
+}

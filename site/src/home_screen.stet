@@ -76,7 +76,11 @@ view Classes(taught: List<ClassSummary>) {
 view ClassCard(summary: ClassSummary) {
   <a class="card stack" href="/classes/{summary.id}" aria-label={summary.settings.name}>
     <hgroup><h2>{summary.settings.name}</h2><p>{summary.teacher}</p></hgroup>
-    <div class="row"><span class="badge">"{summary.settings.list_length} a week"</span></div>
+    <div class="row">
+      <span class="badge">{summary.child_count.with_noun("child", "children")}</span>
+      <span class="badge">{summary.word_count.with_noun("word", "words")}</span>
+      <span class="badge">"{summary.settings.list_length} a week"</span>
+    </div>
   </a>
 }
 
