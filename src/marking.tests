@@ -108,3 +108,13 @@ test "a question that's left open doesn't mark the next list" with scenarios, te
     expect ann.send(Server.lists.past(mia)).size == 1
   })
 }
+
+test "a parent is asked before they leave ticks unsaved" with scenarios, test_tabs {
+  play(() => {
+    School { ann, mia, .. } = school()
+    tab = ann.open_tab("/children/{mia}/lists/1")
+    tab.click("ant is right")
+    tab.click("Home")  // A test's tab answers no.
+    expect tab.is_checked("ant is right")
+  })
+}

@@ -3,6 +3,7 @@
 import calls
 import icons { Icon }
 import locale
+import router
 import widgets/dialog
 import ../../src/lists { Entry, PastList, Week }
 import ./layout { BackLink, Shell }
@@ -37,6 +38,12 @@ view Marking(week: Week, edit ticked: List<Text>) {
   live words = week.list.entries.map(entry => Text(entry.word.spelling))
   live right = @words.filter(word => @ticked.has(word))
   live missed = @words.filter(word => not @ticked.has(word))
+
+  task guard_ticks {
+    run while not @ticked.is_empty()
+
+    await router.ask_before_leaving("Leave without saving these ticks?")
+  }
 
   action finish() {
     skip if running
