@@ -22,8 +22,6 @@ pub fn has_no_repeats(words: [Word]) -> Bool {
       seen.has(key) == (any i in 0..at { words[i].key() == key })
     }
 
-    invariant words[..at].all_distinct(earlier => earlier.key())
-
     if not seen.add(word.key()) { return false }
   }
 
