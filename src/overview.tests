@@ -48,6 +48,31 @@ test "the overview follows a parent's marks as they're saved" with scenarios, te
   })
 }
 
+test "a test is overdue ten days after the latest one, and no sooner" with scenarios, test_tabs {
+  play(() => {
+    School { tess, oaks, mia, .. } = school()
+    for child in [copy mia, enroll(tess, oaks, "Leo")] { mark_week(tess, child, missed: []) }
+    move_clock(24h * 7)
+    mark_week(signed_in("ann"), mia, missed: [])
+    move_clock(24h * 7)
+
+    tab = signed_in("tess").open_tab("/classes/{oaks}")
+    expect tab.texts(css(".each-child .status")) == ["Was due Mon, Mar 8", "Ready to test"]
+    expect tab.texts(css(".stats dd")) == ["2", "3", "1", "0"]
+  })
+}
+
+test "a child's page links to the class for a teacher, but not a parent" with scenarios, test_tabs {
+  play(() => {
+    School { tess, ann, oaks, mia } = school()
+    expect ann.open_tab("/children/{mia}").count(css("a", text: "Oaks")) == 0
+    tab = tess.open_tab("/classes/{oaks}")
+    tab.click("Mia")
+    tab.click("Oaks")
+    expect tab.address() == "/classes/{oaks}"
+  })
+}
+
 test "a class with no children says what to do next" with scenarios, test_tabs {
   play(() => {
     (tess, oaks) = tess_with_class("")
