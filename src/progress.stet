@@ -1,4 +1,5 @@
 // Where a child stands with each word. This is never saved, but worked out from their marks.
+import ./history { last_mark, standing_from, standing_in }
 import ./spelling { Word }
 
 // Why a word is on a list. These are in the order in which they take places.
@@ -23,8 +24,16 @@ pub fn Progress.new() -> Progress { Progress {} }
 
 // `lists` has the marks of each of a child's lists, from the first on.
 pub fn Progress.after(lists: [List<Mark>]) -> Progress {
+  claim result.lists_marked == lists.size
+  claim every word: Word { result.standing(word) == standing_in(lists, word) }
+
   var progress = Progress()
-  for marks in lists { progress.add_list(marks) }
+  for at, marks in lists {
+    invariant every word: Word { progress.standing(word) == standing_in(lists[..at], word) }
+
+    progress.add_list(marks)
+  }
+
   progress
 }
 
@@ -47,13 +56,34 @@ pub fn Progress.add_list(edit self, marks: [Mark]) {
     }
   }
 
+  // Any other tick means that it was learned in this list, which its check is counted from.
+  claim if marks.all_distinct(mark => mark.word.key()) {
+    every mark in marks {
+      if mark.is_right and mark.reason != :check { @standing(mark.word) == :learned(@lists_marked) }
+    }
+  }
+
   // Any other word stays as it was, so a missed word that had no place isn't forgotten.
   claim every word: Word {
     (any mark in marks { mark.word.key() == word.key() }) or @standing(word) == old @standing(word)
   }
 
+  // If a list did repeat a word, its last mark would count.
+  claim every word: Word {
+    if last_mark(marks, word) is some(mark) {
+      @standing(word) == standing_from(mark, @lists_marked)
+    }
+  }
+
   @lists_marked += 1
-  for mark in marks {
+  for at, mark in marks {
+    invariant every word: Word {
+      match last_mark(marks[..at], word) {
+        some(last) => @standing(word) == standing_from(last, @lists_marked)
+        none => @standing(word) == old @standing(word)
+      }
+    }
+
     @standings[mark.word.key()] = standing_after(mark.is_right, mark.reason, @lists_marked)
   }
 }

@@ -1,0 +1,19 @@
+// What a child's marked lists say about a word. This is for claims, and none of it runs.
+import ./progress { Mark, Standing }
+import ./spelling { Word }
+
+// A word's standing goes by the last time that the child was tested on it.
+pub spec fn standing_in(lists: [List<Mark>], word: Word) -> Standing {
+  latest = lists.last() else return :untried
+  mark = last_mark(latest, word) else return standing_in(lists[..lists.size - 1], word)
+  standing_from(mark, lists.size)
+}
+
+pub spec fn last_mark(marks: [Mark], word: Word) -> Mark? {
+  marks.last_where(mark => mark.word.key() == word.key())
+}
+
+pub spec fn standing_from(mark: Mark, list_number: Int) -> Standing {
+  if not mark.is_right { return :missed }
+  if mark.reason is :check { :mastered } else { :learned(list_number) }
+}
