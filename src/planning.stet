@@ -1,38 +1,58 @@
 // Chooses the words of a child's next list.
-import ./progress { Progress, Reason }
+import ./history { standing_in }
+import ./planning_spec { is_due, is_waiting, labeled, list_called_for, suits }
+import ./progress { Progress, Reason, Standing }
 import ./spelling { Word }
 
 pub data Entry { word: Word, reason: Reason }
 
 // `words` is the year's words, in the teacher's order.
 pub fn next_list(words: [Word], so_far: Progress, length: Size, check_gap: Size) -> List<Entry> {
+  spec history = so_far.history
   claim result.size <= length
   claim if words.all_distinct(word => word.key()) { result.all_distinct(entry => entry.word.key()) }
   claim every entry in result {
-    words.has(entry.word) and so_far.standing(entry.word) != :mastered
+    words.has(entry.word) and standing_in(history, entry.word) != :mastered
   }
 
   // A missed word is only left out of a list that's full of other missed words.
   claim every word in words {
-    if so_far.standing(word) is :missed and not is_listed(result, word) {
-      result.size == length and every entry in result { so_far.standing(entry.word) is :missed }
+    if standing_in(history, word) is :missed and not is_listed(result, word) {
+      result.size == length
+        and every entry in result { standing_in(history, entry.word) is :missed }
     }
   }
 
   // A check that's due is only left out of a full list that has no new words.
   claim every word in words {
-    if so_far.standing(word) is :learned(number)
-        and number + check_gap <= so_far.lists_marked + 1
-        and not is_listed(result, word) {
-      result.size == length and every entry in result { so_far.standing(entry.word) != :untried }
+    if is_due(history, word, check_gap) and not is_listed(result, word) {
+      result.size == length
+        and every entry in result { standing_in(history, entry.word) != :untried }
     }
   }
 
   // A child is never left without a list while they have a word to master.
   claim if length > 0 and result.is_empty() {
-    every word in words { so_far.standing(word) is :mastered }
+    every word in words { standing_in(history, word) is :mastered }
   }
 
+  // Each word is listed for its true reason, so only one that has been learned can be a check.
+  claim every entry in result { suits(entry.reason, standing_in(history, entry.word)) }
+
+  // A check only comes early if the child has nothing else to do.
+  claim if any word in words { is_waiting(history, word, check_gap) } {
+    every entry in result { is_waiting(history, entry.word, check_gap) }
+  }
+
+  // No place is left free while a word waits.
+  claim result.size == length or every word in words {
+    if is_waiting(history, word, check_gap) { is_listed(result, word) }
+  }
+
+  // Missed words are read out first and new ones last, and each kind is in the teacher's order.
+  claim result == list_called_for(history, words, length, check_gap)
+
+  proof candidates_match(words, so_far, check_gap)
   list = fill(words, so_far, length, learned_by: so_far.next_number() - check_gap)
   if not list.is_empty() { return list }
 
@@ -43,8 +63,16 @@ pub fn next_list(words: [Word], so_far: Progress, length: Size, check_gap: Size)
 // A check is due for each word that was learned in the list `learned_by` or an earlier one.
 fn fill(words: [Word], so_far: Progress, length: Size, learned_by: Int) -> List<Entry> {
   claim if length > 0 and result.is_empty() {
-    every word in words { reason_for(word, so_far, learned_by) is none }
+    every word in words {
+      standing_in(so_far.history, word) is :mastered
+        or (standing_in(so_far.history, word) is :learned(number) and number > learned_by)
+    }
   }
+
+  spec missed = candidates(:missed, words, so_far, learned_by)
+  spec checks = candidates(:check, words, so_far, learned_by)
+  spec untried = candidates(:new, words, so_far, learned_by)
+  claim result == (missed + checks + untried).first_items(length)
 
   var list = List<Entry>()
   top_up(edit list, :missed, words, so_far, length, learned_by)
@@ -76,6 +104,8 @@ fn top_up(
     list.all_distinct(entry => entry.word.key())
   }
 
+  claim list == (kept + candidates(reason, words, so_far, learned_by)).first_items(length)
+
   claim list.size == length or every word in words {
     if reason_for(word, so_far, learned_by) == reason { is_listed(list, word) }
   }
@@ -84,6 +114,8 @@ fn top_up(
     invariant every i in kept.size..list.size {
       any j in 0..at { list[i].word == words[j] }
     }
+
+    invariant list == kept + candidates(reason, words[..at], so_far, learned_by)
 
     if list.size == length { return }
     if reason_for(word, so_far, learned_by) == reason { list.push(Entry { word, reason }) }
@@ -101,4 +133,33 @@ fn reason_for(word: Word, so_far: Progress, learned_by: Int) -> Reason? {
 
 spec fn is_listed(list: [Entry], word: Word) -> Bool {
   any entry in list { entry.word == word }
+}
+
+// All the words that are waiting for this reason, however few places there are.
+spec fn candidates(reason: Reason, words: [Word], so_far: Progress, learned_by: Int) -> [Entry] {
+  labeled(
+    words.filter(word => is_for(reason, standing_in(so_far.history, word), learned_by)),
+    reason,
+  )
+}
+
+spec fn is_for(reason: Reason, standing: Standing, learned_by: Int) -> Bool {
+  suits(reason, standing) and not (standing is :learned(number) and number > learned_by)
+}
+
+// The candidates of each `fill` are the words that `list_called_for` takes.
+proof fn candidates_match(words: [Word], so_far: Progress, check_gap: Size) {
+  spec history = so_far.history
+  spec on_time = so_far.lists_marked + 1 - check_gap
+  spec missed = labeled(words.filter(word => standing_in(history, word) is :missed), :missed)
+  spec untried = labeled(words.filter(word => standing_in(history, word) is :untried), :new)
+  claim candidates(:missed, words, so_far, on_time) == missed
+  claim candidates(:new, words, so_far, on_time) == untried
+  claim candidates(:check, words, so_far, on_time)
+    == labeled(words.filter(word => is_due(history, word, check_gap)), :check)
+
+  claim candidates(:missed, words, so_far, Int.max_value()) == missed
+  claim candidates(:new, words, so_far, Int.max_value()) == untried
+  claim candidates(:check, words, so_far, Int.max_value())
+    == labeled(words.filter(word => standing_in(history, word) is :learned(_)), :check)
 }

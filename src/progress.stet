@@ -1,5 +1,5 @@
 // Where a child stands with each word. This is never saved, but worked out from their marks.
-import ./history { last_mark, standing_from, standing_in }
+import ./history { key_of, last_mark, standing_from, standing_in }
 import ./spelling { Word }
 
 // Why a word is on a list. These are in the order in which they take places.
@@ -18,18 +18,25 @@ table standing_after(is_right: Bool, reason: Reason, list_number: Int) -> Standi
 pub type Progress {
   pub readonly lists_marked: Int = 0,
   standings: Map<Text, Standing> = Map(),  // by the word's key
+  pub readonly history: ProofOnly<List<List<Mark>>> = proof_only([]),
 }
+  claim @lists_marked == @history.size and @lists_marked <= Size.max_items()
+  claim every word: Word {
+    if key_of(word) is some(key) {
+      (@standings.get(key) else :untried) == standing_in(@history, word)
+    }
+  }
 
 pub fn Progress.new() -> Progress { Progress {} }
 
 // `lists` has the marks of each of a child's lists, from the first on.
 pub fn Progress.after(lists: [List<Mark>]) -> Progress {
-  claim result.lists_marked == lists.size
+  claim result.history == lists
   claim every word: Word { result.standing(word) == standing_in(lists, word) }
 
   var progress = Progress()
   for at, marks in lists {
-    invariant every word: Word { progress.standing(word) == standing_in(lists[..at], word) }
+    invariant progress.history == lists[..at]
 
     progress.add_list(marks)
   }
@@ -39,10 +46,17 @@ pub fn Progress.after(lists: [List<Mark>]) -> Progress {
 
 pub fn Progress.next_number(self) -> Int { @lists_marked + 1 }
 
-pub fn Progress.standing(self, word: Word) -> Standing { @standings.get(word.key()) else :untried }
+pub fn Progress.standing(self, word: Word) -> Standing {
+  claim result == standing_in(@history, word)
+
+  @standings.get(word.key()) else :untried
+}
 
 pub fn Progress.add_list(edit self, marks: [Mark]) {
+  require @lists_marked < Size.max_items()
+
   claim @lists_marked == old @lists_marked + 1
+  claim @history == old @history + [marks]
 
   // A word that was on the list is a missed word just if it wasn't ticked.
   claim if marks.all_distinct(mark => mark.word.key()) {
@@ -68,22 +82,19 @@ pub fn Progress.add_list(edit self, marks: [Mark]) {
     (any mark in marks { mark.word.key() == word.key() }) or @standing(word) == old @standing(word)
   }
 
-  // If a list did repeat a word, its last mark would count.
-  claim every word: Word {
-    if last_mark(marks, word) is some(mark) {
-      @standing(word) == standing_from(mark, @lists_marked)
-    }
-  }
-
   @lists_marked += 1
   for at, mark in marks {
     invariant every word: Word {
-      match last_mark(marks[..at], word) {
-        some(last) => @standing(word) == standing_from(last, @lists_marked)
-        none => @standing(word) == old @standing(word)
+      if key_of(word) is some(key) {
+        (@standings.get(key) else :untried) == match last_mark(marks[..at], word) {
+          some(last) => standing_from(last, @lists_marked)
+          none => standing_in(@history, word)
+        }
       }
     }
 
     @standings[mark.word.key()] = standing_after(mark.is_right, mark.reason, @lists_marked)
   }
+
+  @history = proof_only(@history + [marks])
 }

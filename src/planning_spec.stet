@@ -1,0 +1,38 @@
+// Which list a child should get, said plainly. This is for claims, and none of it runs.
+// A `history` has the marks of each of the child's lists, from the first on.
+import ./history { standing_in }
+import ./planning { Entry }
+import ./progress { Mark, Reason, Standing }
+import ./spelling { Word }
+
+pub spec fn list_called_for(
+  history: [List<Mark>],
+  words: [Word],
+  length: Size,
+  check_gap: Int,
+) -> [Entry] {
+  missed = words.filter(word => standing_in(history, word) is :missed)
+  due = words.filter(word => is_due(history, word, check_gap))
+  untried = words.filter(word => standing_in(history, word) is :untried)
+  waiting = labeled(missed, :missed) + labeled(due, :check) + labeled(untried, :new)
+  if not waiting.is_empty() { return waiting.first_items(length) }
+
+  learned = words.filter(word => standing_in(history, word) is :learned(_))
+  labeled(learned, :check).first_items(length)
+}
+
+pub spec fn labeled(words: [Word], reason: Reason) -> [Entry] {
+  words.map(word => Entry { word, reason })
+}
+
+pub spec fn is_due(history: [List<Mark>], word: Word, check_gap: Int) -> Bool {
+  standing_in(history, word) is :learned(number) and number + check_gap <= history.size + 1
+}
+
+pub spec fn is_waiting(history: [List<Mark>], word: Word, check_gap: Int) -> Bool {
+  standing_in(history, word) is :missed | :untried or is_due(history, word, check_gap)
+}
+
+pub spec fn suits(reason: Reason, standing: Standing) -> Bool {
+  (reason, standing) is (:missed, :missed) | (:check, :learned(_)) | (:new, :untried)
+}
