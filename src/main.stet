@@ -16,6 +16,7 @@ import ./access
 import ./people
 import ./routes
 import ./state { database }
+import ./whole_year  // so that a release proves it
 
 // Only these can look inside a child's row or their marked lists. This doesn't cover a copy that
 // they've given out.

@@ -36,3 +36,7 @@ pub spec fn is_waiting(history: [List<Mark>], word: Word, check_gap: Int) -> Boo
 pub spec fn suits(reason: Reason, standing: Standing) -> Bool {
   (reason, standing) is (:missed, :missed) | (:check, :learned(_)) | (:new, :untried)
 }
+
+pub spec fn entries_of(marks: [Mark]) -> [Entry] {
+  marks.map(mark => Entry { word: mark.word, reason: mark.reason })
+}

@@ -1,0 +1,147 @@
+// Proofs about all of a child's lists together, whatever was ticked, and however the teacher
+// changed the words and the settings between them. None of this runs.
+import ./history { key_of, standing_in }
+import ./planning_spec { entries_of, is_due, labeled, list_called_for, suits }
+import ./progress { Mark }
+import ./spelling { Word }
+
+// What the teacher had set when a list was marked.
+pub data Setup { words: List<Word>, length: Size, check_gap: Size }
+
+// `State.rules` asks this of each list as it's saved.
+spec fn went_as_set(history: [List<Mark>], setups: [Setup]) -> Bool {
+  setups.size == history.size and every n, setup in setups {
+    setup.words.all_distinct(word => key_of(word))
+      and entries_of(history[n])
+        == list_called_for(history[..n], setup.words, setup.length, setup.check_gap)
+  }
+}
+
+pub proof fn a_passed_check_never_comes_back(
+  history: [List<Mark>],
+  setups: [Setup],
+  earlier: Int,
+  later: Int,
+) {
+  require went_as_set(history, setups), 0 <= earlier < later < history.size
+  claim every passed in history[earlier] {
+    if passed.is_right and passed.reason is :check {
+      every mark in history[later] { key_of(mark.word) != key_of(passed.word) }
+    }
+  }
+
+  every_list_is_sound(history, setups)
+  prove every passed in history[earlier] {
+    if passed.is_right and passed.reason is :check {
+      standing_in(history[..later], passed.word) is :mastered
+    }
+  } by {
+    stays_mastered(history, earlier, later, passed)
+  }
+}
+
+// This doesn't trust the reason that a word was listed for.
+pub proof fn a_mastered_word_was_right_in_two_lists(
+  history: [List<Mark>],
+  setups: [Setup],
+  word: Word,
+) {
+  require went_as_set(history, setups)
+  claim if standing_in(history, word) is :mastered { times_right(history, word) >= 2 }
+
+  every_list_is_sound(history, setups)
+  standing_was_earned(history, history.size, word)
+}
+
+spec fn times_right(history: [List<Mark>], word: Word) -> Int {
+  history.count(marks => marks.any(mark => mark.is_right and key_of(mark.word) == key_of(word)))
+}
+
+// ## Lemmas
+
+spec fn is_sound(earlier: [List<Mark>], marks: [Mark]) -> Bool {
+  marks.all_distinct(mark => key_of(mark.word))
+    and every mark in marks { suits(mark.reason, standing_in(earlier, mark.word)) }
+}
+
+spec fn are_sound(history: [List<Mark>]) -> Bool {
+  every n in 0..history.size { is_sound(history[..n], history[n]) }
+}
+
+proof fn a_set_list_is_sound(earlier: [List<Mark>], marks: [Mark], setup: Setup) {
+  require setup.words.all_distinct(word => key_of(word))
+  require entries_of(marks) == list_called_for(earlier, setup.words, setup.length, setup.check_gap)
+  claim is_sound(earlier, marks)
+
+  has_no_repeats(earlier, setup.words, setup.length, setup.check_gap)
+  prove every i in 0..marks.size { entries_of(marks)[i].word == marks[i].word }
+}
+
+proof fn has_no_repeats(history: [List<Mark>], words: [Word], length: Size, check_gap: Size) {
+  require words.all_distinct(word => key_of(word))
+  claim list_called_for(history, words, length, check_gap).all_distinct(entry => key_of(entry.word))
+
+  spec missed = labeled(words.filter(word => standing_in(history, word) is :missed), :missed)
+  spec due = labeled(words.filter(word => is_due(history, word, check_gap)), :check)
+  spec untried = labeled(words.filter(word => standing_in(history, word) is :untried), :new)
+  spec learned = labeled(words.filter(word => standing_in(history, word) is :learned(_)), :check)
+  prove every a: Word {
+    every b: Word {
+      if key_of(a) == key_of(b) { standing_in(history, a) == standing_in(history, b) }
+    }
+  } by {
+    goes_by_key(history, a, b)
+  }
+
+  prove missed.all_distinct(entry => key_of(entry.word))
+  prove due.all_distinct(entry => key_of(entry.word))
+  prove untried.all_distinct(entry => key_of(entry.word))
+  prove learned.all_distinct(entry => key_of(entry.word))
+  prove (missed + due).all_distinct(entry => key_of(entry.word))
+  prove (missed + due + untried).all_distinct(entry => key_of(entry.word))
+}
+
+proof fn every_list_is_sound(history: [List<Mark>], setups: [Setup]) {
+  require went_as_set(history, setups)
+  claim are_sound(history)
+
+  prove every n in 0..history.size { is_sound(history[..n], history[n]) } by {
+    a_set_list_is_sound(history[..n], history[n], setups[n])
+  }
+}
+
+proof fn stays_mastered(history: [List<Mark>], earlier: Int, later: Int, passed: Mark) {
+  require are_sound(history), 0 <= earlier < later <= history.size
+  require history[earlier].has(passed), passed.is_right, passed.reason is :check
+  claim standing_in(history[..later], passed.word) is :mastered
+
+  if later > earlier + 1 {
+    stays_mastered(history, earlier, later - 1, passed)
+    prove every mark in history[later - 1] { key_of(mark.word) != key_of(passed.word) } by {
+      goes_by_key(history[..later - 1], mark.word, passed.word)
+    }
+  }
+}
+
+proof fn standing_was_earned(history: [List<Mark>], n: Int, word: Word) {
+  require are_sound(history), 0 <= n <= history.size
+  claim if standing_in(history[..n], word) is :learned(_) { times_right(history[..n], word) >= 1 }
+  claim if standing_in(history[..n], word) is :mastered { times_right(history[..n], word) >= 2 }
+
+  if n > 0 {
+    standing_was_earned(history, n - 1, word)
+    prove every mark in history[n - 1] {
+      if key_of(mark.word) == key_of(word) {
+        suits(mark.reason, standing_in(history[..n - 1], word))
+      }
+    } by {
+      goes_by_key(history[..n - 1], mark.word, word)
+    }
+  }
+}
+
+proof fn goes_by_key(history: [List<Mark>], a: Word, b: Word) {
+  claim if key_of(a) == key_of(b) { standing_in(history, a) == standing_in(history, b) }
+
+  if history.size > 0 { goes_by_key(history[..history.size - 1], a, b) }
+}
