@@ -6,6 +6,7 @@ import server/private_rows { Private }
 import ./roles { Role }
 import ./spelling { Word }
 import ./state { Child, Class, MarkedList, State }
+import ./state_spec { history_of }
 import ./workbook { Workbook }
 
 // ## Classes
@@ -86,16 +87,30 @@ pub fn own_children(db: State, user: User) -> List<Pupil> {
 // ## Lists
 
 pub fn workbook_of(db: State, found: Pupil) -> Workbook {
+  // It has their own class's settings and words, and all of their own lists, in order.
+  claim db.classes.row(found.class_id)?.settings == result.settings
+  claim result.words == (db.words.row(found.class_id)?.in_order else [])
+  claim result.words.all_distinct(word => word.key())
+  claim result.lists.size == db.lists.count_under(found.id)
+  claim every index, list in result.lists {
+    db.lists.row((found.id, index + 1)) == Private(found.id, list)
+  }
+
+  claim result.history() == history_of(db, found.id, result.lists.size)
+
   Workbook {
     settings: db.classes.get(found.class_id)?.settings else panic("a child's class exists"),
     words: db.words.get(found.class_id)?.in_order else [],
-    lists: db.lists.all().under(found.id).values().map(stored => marked_list(found, stored)),
+    lists: List.filled_by(db.lists.count_under(found.id), index => {
+      marked_list(found, db.lists.get((found.id, index + 1)) else panic("no list is skipped"))
+    }),
     started_at: found.child.added_at,
   }
 }
 
 pub fn marked_list(found: Pupil, stored: Private<MarkedList>) -> MarkedList {
   claim stored.owner == found.id
+  claim stored == Private(found.id, result)
 
   copy (stored.read(private_rows.read_as(found.id)) else panic("a list's owner is its child"))
 }

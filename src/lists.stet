@@ -7,6 +7,7 @@ import ./account
 import ./planning
 import ./progress
 import ./state { MarkedList, State }
+import ./state_spec { Id, list_after, lists_marked, settings_for }
 import ./workbook { Workbook }
 
 pub type Entry = planning.Entry
@@ -32,6 +33,9 @@ fn open_list(child_id: Str, book: Workbook) -> OpenList {
 }
 
 fn week_of(db: State, user: User, pupil: access.Pupil, now: Moment) -> Week {
+  proved require db.children.row(pupil.id)?.owner == pupil.class_id
+  claim if succeeds { is_open_list(db, pupil.id, result.list) }
+
   book = access.workbook_of(db, pupil)
   Week {
     child_name: pupil.child.name,
@@ -44,10 +48,22 @@ fn week_of(db: State, user: User, pupil: access.Pupil, now: Moment) -> Week {
 }
 
 export query this_week(user: User, db: State, now: Now, child_id: Text) -> Week {
+  claim if succeeds { is_open_list(db, child_id, result.list) }
+
+  claim if succeeds {
+    result.list.entries.all_distinct(entry => entry.word.key())
+      and settings_for(db, child_id) is some(settings)
+      and result.list.entries.size <= settings.list_length
+  }
+
   week_of(db, user, access.pupil(db, user, child_id), now)
 }
 
 export query of_my_children(user: User, db: State, now: Now) -> List<Week> {
+  claim if succeeds {
+    every week in result { is_open_list(db, week.list.child_id, week.list) }
+  }
+
   access.own_children(db, user).map(pupil => week_of(db, user, pupil, now))
 }
 
@@ -106,4 +122,14 @@ fn marks_for(entries: [Entry], right: [Text]) -> List<Mark> {
     reason: entry.reason,
     is_right: right.has(entry.word.spelling),
   })
+}
+
+// Whether it's the list that this child's own marks call for, with their class's words and
+// settings.
+spec fn is_open_list(db: State, child_id: Id, list: OpenList) -> Bool {
+  count = lists_marked(db, child_id)
+  list.child_id == child_id
+    and list.number == count + 1
+    and count <= Size.max_items()
+    and list.entries == list_after(db, child_id, count)
 }

@@ -1,6 +1,8 @@
 // All that a child's list and progress are worked out from.
+import ./history { standing_in }
 import ./planning { Entry }
-import ./progress { Progress }
+import ./planning_spec { list_called_for }
+import ./progress { Mark, Progress }
 import ./spelling { Word }
 import ./state { MarkedList, Settings }
 
@@ -16,11 +18,32 @@ pub type Timing = practicing | due | overdue | idle
 
 const day = 24h
 
-pub fn Workbook.so_far(self) -> Progress { Progress.after(@lists.map(list => copy list.marks)) }
+pub spec fn Workbook.history(self) -> [List<Mark>] { @lists.map(list => list.marks) }
+
+pub fn Workbook.so_far(self) -> Progress {
+  claim result.history == @history()
+
+  Progress.after(@lists.map(list => copy list.marks))
+}
 
 // The list that's waiting to be marked. It isn't saved until then, so it can't fall out of step
 // with the teacher's words and settings.
 pub fn Workbook.open_list(self) -> List<Entry> {
+  claim result == list_called_for(@history(), @words, @settings.list_length, @settings.check_gap)
+  claim result.size <= @settings.list_length
+  claim if @words.all_distinct(word => word.key()) {
+    result.all_distinct(entry => entry.word.key())
+  }
+
+  // No new word has a place while a missed one is left out.
+  claim if any entry in result { standing_in(@history(), entry.word) is :untried } {
+    every word in @words {
+      if standing_in(@history(), word) is :missed {
+        any entry in result { entry.word == word }
+      }
+    }
+  }
+
   planning.next_list(@words, @so_far(), @settings.list_length, @settings.check_gap)
 }
 
