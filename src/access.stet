@@ -6,7 +6,7 @@ import server/private_rows { Private }
 import ./roles { Role }
 import ./spelling { Word }
 import ./state { Child, Class, MarkedList, State }
-import ./state_spec { history_of }
+import ./state_spec { history_of, may_see, runs_class, runs_class_of }
 import ./workbook { Workbook }
 
 // ## Classes
@@ -17,11 +17,15 @@ fn teaches(user: User, taught: Class) -> Bool {
 }
 
 pub fn class(db: State, user: User, id: Str) -> Class {
+  claim succeeds == runs_class(db, user, id)
+
   if db.classes.get(id) is some(found) and teaches(user, found) { return found }
   fail calls.not_found("That class isn't one of yours, or has been deleted.")
 }
 
 pub fn classes(db: State, user: User) -> List<(Text, Class)> {
+  claim every entry in result { runs_class(db, user, entry.0) }
+
   db.classes.all().to_list().filter(((_, found)) => teaches(user, found))
 }
 
@@ -36,6 +40,8 @@ pub fn words(db: State, user: User, class_id: Str) -> List<Word> {
 pub check Pupil { pub readonly id: Text, pub readonly class_id: Text, pub readonly child: Child }
 
 pub fn find_pupil(db: State, user: User, id: Str) -> Pupil? {
+  claim (result is not none) == may_see(db, user, id)
+
   // A child is shown to their parents, their own teacher and the admins, and to nobody else.
   claim if result is some(found) {
     found.id == id
@@ -60,6 +66,8 @@ pub fn pupil(db: State, user: User, id: Str) -> Pupil {
 
 // For changing a child's name or their parents, which a parent may not do.
 pub fn pupil_to_manage(db: State, user: User, id: Str) -> Pupil {
+  claim succeeds == runs_class_of(db, user, id)
+
   found = pupil(db, user, id)
   if not manages(db, user, found) { fail calls.forbidden("Only their teacher can change that.") }
   found
@@ -70,6 +78,11 @@ pub fn manages(db: State, user: User, found: Pupil) -> Bool {
 }
 
 pub fn pupils_in(db: State, user: User, class_id: Str) -> List<Pupil> {
+  claim succeeds == runs_class(db, user, class_id)
+  claim if succeeds {
+    every found in result { db.children.row(found.id)?.owner == class_id }
+  }
+
   _ = class(db, user, class_id)
   db.children
     .all_with_key(it => it.class, class_id)

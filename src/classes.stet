@@ -6,6 +6,7 @@ import ./account
 import ./children
 import ./roles { Role }
 import ./state { Class, State }
+import ./state_spec { runs_class }
 
 pub type Settings = state.Settings
 
@@ -28,10 +29,14 @@ fn summary(db: State, id: Str, class: Class) -> ClassSummary {
 }
 
 export query mine(user: User, db: State) -> List<ClassSummary> {
+  claim succeeds and every class in result { runs_class(db, user, class.id) }
+
   access.classes(db, user).map(((id, class)) => summary(db, id, class))
 }
 
 export query one(user: User, db: State, id: Text) -> ClassSummary {
+  claim succeeds == runs_class(db, user, id)
+
   summary(db, id, access.class(db, user, id))
 }
 
@@ -49,6 +54,8 @@ export mutation update(user: User, edit db: State, id: Text, change: Edit<Settin
 }
 
 export mutation hand_over(user: User, edit db: State, edit tx: Tx, id: Text, teacher_id: Text) {
+  claim if succeeds { user.role >= Role.admin.rank() }
+
   roles.check_at_least(user.role, :admin)
   class = access.class(db, user, id)
   can_teach = tx.members.get(teacher_id) is some(member)

@@ -7,7 +7,7 @@ import ./account
 import ./planning
 import ./progress
 import ./state { MarkedList, State }
-import ./state_spec { Id, list_after, lists_marked, settings_for }
+import ./state_spec { Id, list_after, lists_marked, may_see, settings_for }
 import ./workbook { Workbook }
 
 pub type Entry = planning.Entry
@@ -48,6 +48,8 @@ fn week_of(db: State, user: User, pupil: access.Pupil, now: Moment) -> Week {
 }
 
 export query this_week(user: User, db: State, now: Now, child_id: Text) -> Week {
+  claim succeeds == may_see(db, user, child_id)
+
   claim if succeeds { is_open_list(db, child_id, result.list) }
 
   claim if succeeds {
@@ -60,6 +62,8 @@ export query this_week(user: User, db: State, now: Now, child_id: Text) -> Week 
 }
 
 export query of_my_children(user: User, db: State, now: Now) -> List<Week> {
+  claim succeeds and every week in result { may_see(db, user, week.list.child_id) }
+
   claim if succeeds {
     every week in result { is_open_list(db, week.list.child_id, week.list) }
   }
@@ -69,6 +73,8 @@ export query of_my_children(user: User, db: State, now: Now) -> List<Week> {
 
 // Gives the first list first.
 export query past(user: User, db: State, child_id: Text) -> List<PastList> {
+  claim succeeds == may_see(db, user, child_id)
+
   var found = List<PastList>()
   for index, list in access.workbook_of(db, access.pupil(db, user, child_id)).lists {
     found.push(PastList {

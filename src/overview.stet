@@ -3,6 +3,7 @@ import server/backend { Now, User }
 import ./access
 import ./reports { Tally }
 import ./state { State }
+import ./state_spec { runs_class }
 import ./workbook { Timing }
 
 pub data Score { right: Int, out_of: Int }
@@ -25,6 +26,11 @@ pub data TrickyWord { key spelling: Text, times_missed: Int = 0, stuck: List<Stu
 pub data Overview { children: List<ChildSummary>, tricky_words: List<TrickyWord> }
 
 export query of_class(user: User, db: State, now: Now, class_id: Text) -> Overview {
+  claim succeeds == runs_class(db, user, class_id)
+  claim if succeeds {
+    every child in result.children { db.children.row(child.id)?.owner == class_id }
+  }
+
   var words = access.words(db, user, class_id).map(word => TrickyWord { spelling: word.spelling })
   var children = List<ChildSummary>()
   for pupil in access.pupils_in(db, user, class_id) {

@@ -3,6 +3,7 @@ import server/backend { User }
 import ./access
 import ./progress { Standing }
 import ./state { State }
+import ./state_spec { may_see }
 import ./workbook { Workbook }
 
 pub type Stage = mastered | learned | missed | untried
@@ -15,6 +16,8 @@ pub data Tally { mastered: Int, learned: Int, missed: Int, untried: Int }
 pub data ChildReport { tally: Tally, words: List<WordReport> }
 
 export query of_child(user: User, db: State, child_id: Text) -> ChildReport {
+  claim succeeds == may_see(db, user, child_id)
+
   report_on(access.workbook_of(db, access.pupil(db, user, child_id)))
 }
 

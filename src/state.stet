@@ -41,6 +41,10 @@ pub data ChildIndexes { class: store.Index<Text>, parent: store.Index<Text> }
 
 pub ChildIndexes is store.Indexes<Text, Private<Child>> {
   fn add_keys(edit self, _id: Text, stored: Private<Child>) {
+    claim every id: Text {
+      @class.has(id) == ((old @class).has(id) or id == stored.owner)
+    }
+
     @class.add(stored.owner)
     for parent_id in stored.read_for_index(@parent).parent_ids { @parent.add(parent_id) }
   }

@@ -1,14 +1,40 @@
-// What the saved rows say about a child. This is for claims, and none of it runs.
+// What the saved rows say about people and lists. This is for claims, and none of it runs.
+import server/backend { User }
 import server/private_rows
 import ./planning { Entry }
 import ./planning_spec { list_called_for }
 import ./progress { Mark }
+import ./roles { Role }
 import ./spelling { Word }
 import ./state { Settings, State }
 
 // A proof's texts and numbers have no limits, so these give them the code's.
 pub type Id = Text where it.size <= Size.max_items()
 pub type Count = Int where 0 <= it <= Size.max_items()
+
+// ## People
+
+// Whether they teach this class, or are an admin.
+pub spec fn runs_class(db: State, user: User, class_id: Id) -> Bool {
+  class = db.classes.row(class_id) else return false
+  user.role >= Role.admin.rank()
+    or (user.role >= Role.teacher.rank() and class.teacher_id == user.id)
+}
+
+pub spec fn runs_class_of(db: State, user: User, child_id: Id) -> Bool {
+  db.children.row(child_id) is some(stored) and runs_class(db, user, stored.owner)
+}
+
+pub spec fn is_parent_of(db: State, user: User, child_id: Id) -> Bool {
+  stored = db.children.row(child_id) else return false
+  stored.read(private_rows.read_as(stored.owner)) is some(child) and child.parent_ids.has(user.id)
+}
+
+pub spec fn may_see(db: State, user: User, child_id: Id) -> Bool {
+  is_parent_of(db, user, child_id) or runs_class_of(db, user, child_id)
+}
+
+// ## Lists
 
 pub spec fn lists_marked(db: State, child_id: Id) -> Int { db.lists.count_under(child_id) }
 

@@ -4,6 +4,7 @@ import server/backend { User }
 import ./access
 import ./spelling { has_no_repeats }
 import ./state { State, YearWords, max_words }
+import ./state_spec { runs_class }
 import ./word_entry
 
 pub type Word = spelling.Word
@@ -12,6 +13,8 @@ pub type Word = spelling.Word
 pub data Addition { added: List<Text> = [], skipped: List<Text> = [] }
 
 export query list(user: User, db: State, class_id: Text) -> List<Word> {
+  claim succeeds == runs_class(db, user, class_id)
+
   access.words(db, user, class_id)
 }
 
