@@ -5,9 +5,10 @@ import server/private_rows { Private }
 import ./access
 import ./account
 import ./planning
+import ./planning_spec { entries_of }
 import ./progress
 import ./state { MarkedList, State }
-import ./state_spec { Id, list_after, lists_marked, may_see, settings_for }
+import ./state_spec { Id, list_after, lists_marked, marked_list, marks_in, may_see, settings_for }
 import ./workbook { Workbook }
 
 pub type Entry = planning.Entry
@@ -73,6 +74,12 @@ export query of_my_children(user: User, db: State, now: Now) -> List<Week> {
 
 // Gives the first list first.
 export query past(user: User, db: State, child_id: Text) -> List<PastList> {
+  claim if succeeds {
+    result.size == lists_marked(db, child_id) and every index, list in result {
+      list.number == index + 1 and list.marks == marks_in(db, child_id, index + 1)
+    }
+  }
+
   claim succeeds == may_see(db, user, child_id)
 
   var found = List<PastList>()
@@ -96,6 +103,28 @@ export mutation mark(
   seen: Seen<OpenList>,
   right: List<Text>,
 ) {
+  spec shown = seen.value
+  spec key = (shown.child_id, shown.number)
+
+  // The right person can mark the list that's open, and nothing else can be marked.
+  claim succeeds
+    == (may_see(old db, user, shown.child_id)
+      and is_open_list(old db, shown.child_id, shown)
+      and ticks_fit(shown.entries, right))
+
+  // What's saved is the list that they were looking at, with their ticks and their name.
+  claim if succeeds {
+    record_ticks(marks_in(db, shown.child_id, shown.number), shown.entries, right)
+      and marked_list(db, shown.child_id, shown.number)?.marked_by == user.id
+  }
+
+  // It wasn't marked before, and no other list is touched.
+  claim if succeeds {
+    (old db).lists.row(key) is none and db.lists.differs_only_at((old db).lists, key)
+  }
+
+  claim if fails { identical(db, old db) }
+
   pupil = access.pupil(db, user, seen.value.child_id)
   book = access.workbook_of(db, pupil)
   check_unmarked(db, book, seen.value.number)
@@ -118,6 +147,9 @@ fn check_unmarked(db: State, book: Workbook, number: Int) {
 }
 
 fn marks_for(entries: [Entry], right: [Text]) -> List<Mark> {
+  claim succeeds == ticks_fit(entries, right)
+  claim if succeeds { record_ticks(result, entries, right) }
+
   if entries.is_empty() { fail calls.invalid("There are no words to mark.") }
   if not right.all(ticked => entries.any(entry => entry.word.spelling == ticked)) {
     fail calls.invalid("One of those words isn't on this list.")
@@ -138,4 +170,16 @@ spec fn is_open_list(db: State, child_id: Id, list: OpenList) -> Bool {
     and list.number == count + 1
     and count <= Size.max_items()
     and list.entries == list_after(db, child_id, count)
+}
+
+spec fn ticks_fit(entries: [Entry], right: [Text]) -> Bool {
+  not entries.is_empty() and every ticked in right {
+    any entry in entries { entry.word.spelling == ticked }
+  }
+}
+
+// Whether the marks have just the list's words and reasons, and just the ticked words are right.
+spec fn record_ticks(marks: [Mark], entries: [Entry], right: [Text]) -> Bool {
+  entries_of(marks) == entries
+    and every mark in marks { mark.is_right == right.has(mark.word.spelling) }
 }

@@ -6,7 +6,7 @@ import ./planning_spec { list_called_for }
 import ./progress { Mark }
 import ./roles { Role }
 import ./spelling { Word }
-import ./state { Settings, State }
+import ./state { MarkedList, Settings, State }
 
 // A proof's texts and numbers have no limits, so these give them the code's.
 pub type Id = Text where it.size <= Size.max_items()
@@ -47,8 +47,12 @@ pub spec fn words_for(db: State, child_id: Id) -> [Word] {
   db.words.row(class_id)?.in_order else []
 }
 
-pub spec fn marks_in(db: State, child_id: Id, number: Count) -> [Mark] {
-  db.lists.row((child_id, number))?.read(private_rows.read_as(child_id))?.marks else []
+pub spec fn marked_list(db: State, child_id: Id, number: Size) -> MarkedList? {
+  db.lists.row((child_id, number))?.read(private_rows.read_as(child_id))
+}
+
+pub spec fn marks_in(db: State, child_id: Id, number: Size) -> [Mark] {
+  marked_list(db, child_id, number)?.marks else []
 }
 
 // The marks of their first `count` lists.
