@@ -22,9 +22,10 @@ fn State.is_as_planned(self, child_id: Str, number: Int) -> Bool {
   settings = @classes.get(class_id)?.settings else return false
   year = @words.get(class_id) else return false
 
-  var so_far = Progress()
-  for earlier in 1..number { so_far.add_list(@marks(child_id, earlier) else return false) }
-  planned = planning.next_list(year.in_order, so_far, settings.list_length, settings.check_gap)
+  var earlier = List<List<Mark>>()
+  for past in 1..number { earlier.push(@marks(child_id, past) else return false) }
+  planned =
+    second_opinion.expected_list(earlier, year.in_order, settings.list_length, settings.check_gap)
 
   marks = @marks(child_id, number) else return false
   number >= 1

@@ -7,8 +7,9 @@ import server/private_rows { Private }
 import server/saved_state
 import server/store
 import ./planning
-import ./progress { Mark, Progress }
+import ./progress { Mark }
 import ./roles { Role }
+import ./second_opinion
 import ./spelling { Word, has_no_repeats }
 
 // A form shows the message that follows each `where`.

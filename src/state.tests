@@ -93,11 +93,28 @@ test "a marked list is the one that the child was set" {
     (2, mias_list([("bee", :missed, true), ("bee", :missed, true)])),
     (2, mias_list([("bee", :missed, true), ("cat", :new, true), ("dog", :new, true)])),
     (2, mias_list([("cat", :new, true), ("dog", :new, true)])),
+    (2, mias_list([("bee", :check, true), ("cat", :new, true)])),
+    (2, mias_list([("bee", :missed, true), ("cat", :check, true)])),
+    (2, mias_list([("bee", :missed, true), ("ant", :check, true)])),
+    (2, mias_list([("cat", :new, true), ("bee", :missed, true)])),
+    (2, mias_list([("bee", :missed, true), ("dog", :new, true)])),
+    (2, mias_list([("bee", :missed, true)])),
+    (2, mias_list([])),
     (3, mias_list([("bee", :missed, true), ("cat", :new, true)])),
     (0, mias_list([("ant", :new, true), ("bee", :new, true)])),
   ] {
     expect not is_allowed("ann", :parent, db => db.lists.put(("mia", number), wrong))
   }
+}
+
+test "a word can only be saved again after its check if it was missed there" {
+  (passed, reason) = (each(true, false), each(progress.Reason.all))
+  expect (not passed and reason is :missed) == is_allowed("ann", :parent, db => {
+    db.lists.put(("mia", 2), mias_list([("bee", :missed, true), ("cat", :new, true)]))
+    db.lists.put(("mia", 3), mias_list([("dog", :new, true)]))
+    db.lists.put(("mia", 4), mias_list([("ant", :check, passed)]))
+    db.lists.put(("mia", 5), mias_list([("ant", reason, true), ("bee", :check, true)]))
+  })
 }
 
 test "a class's words and children are deleted with it" {

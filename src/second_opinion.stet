@@ -1,0 +1,88 @@
+// Works out a child's list again, for `State.rules`. It calls nothing in planning.stet or
+// progress.stet, so a slip there can't get a wrong list saved.
+import ./history { key_of, last_mark, standing_from, standing_in }
+import ./planning { Entry }
+import ./planning_spec { is_due, labeled, list_called_for }
+import ./progress { Mark, Standing }
+import ./spelling { Word }
+
+pub fn expected_list(
+  earlier: [List<Mark>],
+  words: [Word],
+  length: Size,
+  check_gap: Size,
+) -> List<Entry> {
+  claim result == list_called_for(earlier, words, length, check_gap)
+
+  tries = last_tries(earlier)
+  var missed = List<Entry>(), due = List<Entry>(), untried = List<Entry>(), learned = List<Entry>()
+  for at, word in words {
+    spec done = words[..at]
+
+    invariant missed == labeled(done.filter(it => standing_in(earlier, it) is :missed), :missed)
+    invariant due == labeled(done.filter(it => is_due(earlier, it, check_gap)), :check)
+    invariant untried == labeled(done.filter(it => standing_in(earlier, it) is :untried), :new)
+    invariant learned == labeled(done.filter(it => standing_in(earlier, it) is :learned(_)), :check)
+
+    match tries.get(word.key()) {
+      none => untried.push(Entry { word, reason: :new })
+      some(last) if not last.is_right => missed.push(Entry { word, reason: :missed })
+      some(last) if last.was_check => {}
+      some(last) => {
+        learned.push(Entry { word, reason: :check })
+        if earlier.size + 1 - last.number >= check_gap { due.push(Entry { word, reason: :check }) }
+      }
+    }
+  }
+
+  var list = missed + due + untried
+  if list.is_empty() { list = learned }
+  list.truncate(length)
+  list
+}
+
+data Try { number: Int, is_right: Bool, was_check: Bool }
+
+// By the word's key.
+fn last_tries(lists: [List<Mark>]) -> Map<Text, Try> {
+  claim every word: Word {
+    if key_of(word) is some(key) { standing_after(result.get(key)) == standing_in(lists, word) }
+  }
+
+  var tries = Map<Text, Try>()
+  for index, marks in lists {
+    invariant every word: Word {
+      if key_of(word) is some(key) {
+        standing_after(tries.get(key)) == standing_in(lists[..index], word)
+      }
+    }
+
+    for at, mark in marks {
+      invariant every word: Word {
+        if key_of(word) is some(key) {
+          standing_after(tries.get(key)) == match last_mark(marks[..at], word) {
+            some(last) => standing_from(last, index + 1)
+            none => standing_in(lists[..index], word)
+          }
+        }
+      }
+
+      tries[mark.word.key()] = Try {
+        number: index + 1,
+        is_right: mark.is_right,
+        was_check: mark.reason is :check,
+      }
+    }
+  }
+
+  tries
+}
+
+spec fn standing_after(last: Try?) -> Standing {
+  match last {
+    none => :untried
+    some(Try { is_right: false, .. }) => :missed
+    some(Try { was_check: true, .. }) => :mastered
+    some(Try { number, .. }) => :learned(number)
+  }
+}
