@@ -69,6 +69,10 @@ export mutation delete(user: User, edit db: State, seen: Seen<ClassSummary>) {
   id = seen.value.id
   seen.check_unchanged(summary(db, id, access.class(db, user, id)))
   for child_id in db.children.all().keys() {
+    invariant every key: (Text, Int) {
+      db.lists.row(key) is none or identical(db.lists.row(key), (old db).lists.row(key))
+    }
+
     if db.children.get(child_id)?.owner == id { children.erase(edit db, child_id) }
   }
 

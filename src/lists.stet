@@ -8,7 +8,10 @@ import ./planning
 import ./planning_spec { entries_of }
 import ./progress
 import ./state { MarkedList, State }
-import ./state_spec { Id, list_after, lists_marked, marked_list, marks_in, may_see, settings_for }
+import ./state_spec {
+  Id, list_after, lists_marked, marked_list, marks_in, may_see, same_rows_give_same_list,
+  settings_for, was_set,
+}
 import ./workbook { Workbook }
 
 pub type Entry = planning.Entry
@@ -118,6 +121,8 @@ export mutation mark(
       and marked_list(db, shown.child_id, shown.number)?.marked_by == user.id
   }
 
+  claim if succeeds { was_set(db, shown.child_id, shown.number) }
+
   // It wasn't marked before, and no other list is touched.
   claim if succeeds {
     (old db).lists.row(key) is none and db.lists.differs_only_at((old db).lists, key)
@@ -138,6 +143,10 @@ export mutation mark(
   }
 
   db.lists.insert((pupil.id, list.number), Private(pupil.id, marked))
+  proof same_rows_give_same_list(old db, db, pupil.id, book.lists.size)
+  prove every number in 1..list.number {
+    marked_list(db, pupil.id, number) == book.lists[number - 1]
+  }
 }
 
 fn check_unmarked(db: State, book: Workbook, number: Int) {

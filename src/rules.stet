@@ -18,12 +18,23 @@ fn State.may_mark(self, tx: saved_state.Tx, child_id: Str) -> Bool {
 
 // Whether a marked list has just the words that the child's earlier lists called for.
 fn State.is_as_planned(self, child_id: Str, number: Int) -> Bool {
+  claim result == was_set(self, child_id, number)
+
   class_id = @children.get(child_id)?.owner else return false
   settings = @classes.get(class_id)?.settings else return false
   year = @words.get(class_id) else return false
 
   var earlier = List<List<Mark>>()
-  for past in 1..number { earlier.push(@marks(child_id, past) else return false) }
+  for past in 1..number {
+    invariant earlier.size == past - 1
+    invariant every done in 1..past {
+      marked_list(self, child_id, done)?.marks == earlier[done - 1]
+    }
+
+    earlier.push(@marks(child_id, past) else return false)
+  }
+
+  prove earlier == history_of(self, child_id, earlier.size)
   planned =
     second_opinion.expected_list(earlier, year.in_order, settings.list_length, settings.check_gap)
 

@@ -11,6 +11,7 @@ import ./progress { Mark }
 import ./roles { Role }
 import ./second_opinion
 import ./spelling { Word, has_no_repeats }
+import ./state_spec { history_of, marked_list, marks_in, was_set }
 
 // A form shows the message that follows each `where`.
 pub type UserName = Text
@@ -145,7 +146,8 @@ pub State is saved_state.Stored {
       new_list is none or after.is_as_planned(key.0, key.1)
     })
 
-    tx.guard_rule("a marked list is the one that the child was set", as_planned)
+    kept_plan = tx.keeps_rule("a marked list is the one that the child was set", as_planned)
+    proved require kept_plan
   }
 
   fn invariants(before: State, after: State, edit checks: saved_state.Checks) {

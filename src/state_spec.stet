@@ -2,7 +2,7 @@
 import server/backend { User }
 import server/private_rows
 import ./planning { Entry }
-import ./planning_spec { list_called_for }
+import ./planning_spec { entries_of, list_called_for }
 import ./progress { Mark }
 import ./roles { Role }
 import ./spelling { Word }
@@ -69,4 +69,24 @@ pub spec fn list_after(db: State, child_id: Id, count: Count) -> [Entry] {
     settings.list_length,
     settings.check_gap,
   )
+}
+
+// Whether this list has been marked, as have all before it, and is the one that those called for.
+pub spec fn was_set(db: State, child_id: Id, number: Int) -> Bool {
+  1 <= number <= Size.max_items() + 1
+    and (every past in 1..=number { marked_list(db, child_id, past) is not none })
+    and not marks_in(db, child_id, number).is_empty()
+    and entries_of(marks_in(db, child_id, number)) == list_after(db, child_id, number - 1)
+}
+
+pub proof fn same_rows_give_same_list(a: State, b: State, child_id: Id, count: Count) {
+  require settings_for(a, child_id) == settings_for(b, child_id)
+  require words_for(a, child_id) == words_for(b, child_id)
+  require every past in 1..=count {
+    a.lists.row((child_id, past)) == b.lists.row((child_id, past))
+  }
+
+  claim list_after(a, child_id, count) == list_after(b, child_id, count)
+
+  prove history_of(a, child_id, count) == history_of(b, child_id, count)
 }
