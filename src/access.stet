@@ -6,7 +6,7 @@ import server/private_rows { Private }
 import ./roles { Role }
 import ./spelling { Word }
 import ./state { Child, Class, MarkedList, State }
-import ./state_spec { history_of, may_see, runs_class, runs_class_of }
+import ./state_spec { history_of, lists_marked, may_see, runs_class, runs_class_of }
 import ./workbook { Workbook }
 
 // ## Classes
@@ -103,10 +103,11 @@ pub fn workbook_of(db: State, found: Pupil) -> Workbook {
   // It has their own class's settings and words, and all of their own lists, in order.
   claim db.classes.row(found.class_id)?.settings == result.settings
   claim result.words == (db.words.row(found.class_id)?.in_order else [])
+  claim result.started_at == found.child.added_at
   claim result.words.all_distinct(word => word.key())
-  claim result.lists.size == db.lists.count_under(found.id)
+  claim result.lists.size == lists_marked(db, found.id)
   claim every index, list in result.lists {
-    db.lists.row((found.id, index + 1)) == Private(found.id, list)
+    state_spec.marked_list(db, found.id, index + 1) == list
   }
 
   claim result.history() == history_of(db, found.id, result.lists.size)

@@ -79,11 +79,19 @@ export query of_my_children(user: User, db: State, now: Now) -> List<Week> {
 export query past(user: User, db: State, child_id: Text) -> List<PastList> {
   claim if succeeds {
     result.size == lists_marked(db, child_id) and every index, list in result {
-      list.number == index + 1 and list.marks == marks_in(db, child_id, index + 1)
+      marked_list(db, child_id, index + 1) is some(saved)
+        and (list.number, list.marks, list.marked_at) == (index + 1, saved.marks, saved.marked_at)
+        and list.marked_by == (db.names.row(saved.marked_by) else "")
     }
   }
 
   claim succeeds == may_see(db, user, child_id)
+
+  claim if fails {
+    fails calls.CallError(refusal)
+      and access.pupil(db, user, child_id) fails reason
+      and identical(refusal, reason)
+  }
 
   var found = List<PastList>()
   for index, list in access.workbook_of(db, access.pupil(db, user, child_id)).lists {

@@ -36,7 +36,7 @@ pub spec fn may_see(db: State, user: User, child_id: Id) -> Bool {
 
 // ## Lists
 
-pub spec fn lists_marked(db: State, child_id: Id) -> Int { db.lists.count_under(child_id) }
+pub spec fn lists_marked(db: State, child_id: Id) -> Int { db.lists.count_in(:under(child_id)) }
 
 pub spec fn settings_for(db: State, child_id: Id) -> Settings? {
   db.classes.row(try db.children.row(child_id)?.owner)?.settings
