@@ -1,15 +1,15 @@
 import calls { Edit, Seen }
 import server/access_test { Customer }
-import server/scenarios { anonymous }
+import server/scenarios { TestClient, anonymous }
 import server/two_worlds
 import ./account { joined, signed_in }
 import ./children { enroll }
 import ./classes { Settings, oaks }
-import ./lists { School, mark_week, school }
+import ./lists { OpenList, School, mark_week, school, seen_list }
 import ./parents { parent_of }
-import ./words
+import ./words { Word }
 import ./main { play }
-import ./people { invited }
+import ./people { id_of, invited }
 
 // This fails if a user can see or change what's another's, or use what's only for staff. It finds
 // each export by itself.
@@ -21,52 +21,141 @@ test "each route keeps users apart" with scenarios {
   ])
 }
 
-// Each of the next three tests plays a scene twice, changing only a secret, and fails if any route
-// then sends an outsider something different.
+// Each of the next tests plays a scene twice, changing only a secret, and fails if any route then
+// sends an outsider something different.
 test "nobody outside the family and the class's teacher can tell how a child did" with scenarios {
   set_time_limit(5m)
+  kind = each(Outsider.all)
   two_worlds.run(play, worlds => {
-    School { tess, ann, mia, oaks: class_id } = school()
-    leo = enroll(tess, class_id, "Leo")
-    (bo, (tom, _)) = (parent_of(tess, leo, "bo"), invited("tom", :teacher))
-    seen = Seen.of(ann.send(Server.lists.this_week(mia)).list)
+    here = school()
+    outsiders = [outsider(kind, here), anonymous()]
+    seen = seen_list(here.ann, here.mia)
     _ = worlds.secretly_either(
-      owner: ann,
-      outsiders: [bo, tom, anonymous()],
-      () => ann.post_call(Server.lists.mark(seen, ["ant", "bee"])),
-      () => ann.post_call(Server.lists.mark(seen, ["cat"])),
+      owner: here.ann,
+      outsiders: outsiders,
+      () => here.ann.post_call(Server.lists.mark(seen, ["ant", "bee"])),
+      () => here.ann.post_call(Server.lists.mark(seen, ["cat"])),
     )
 
-    mark_week(bo, leo, missed: ["ant"])
-    _ = bo.post_call(Server.lists.mark(seen, []))
-    _ = tom.post_call(Server.lists.mark(seen, []))
+    for client in outsiders { pry(client, here, seen) }
   })
 }
 
-test "a parent can't tell who else is in the class" with scenarios {
+test "no outsider can tell whether a child has been tested" with scenarios {
   set_time_limit(5m)
+  kind = each(Outsider.all)
   two_worlds.run(play, worlds => {
-    School { tess, ann, oaks: class_id, .. } = school()
+    here = school()
+    (bo, seen) = (outsider(kind, here), seen_list(here.ann, here.mia))
+    marking = Server.lists.mark(seen, ["ant"])
+    _ = worlds.secretly(owner: here.ann, outsiders: [bo], () => here.ann.post_call(marking))
+    pry(bo, here, seen)
+  })
+}
+
+test "a parent or another teacher can't tell who else is in the class" with scenarios {
+  set_time_limit(5m)
+  kind = each(Outsider.all)
+  two_worlds.run(play, worlds => {
+    here = school()
+    outsiders = [outsider(kind, here), copy here.ann, anonymous()]
     _ = worlds.secretly_either(
-      owner: tess,
-      outsiders: [ann, anonymous()],
-      () => tess.post_call(Server.children.add(class_id, "Leo")),
-      () => tess.post_call(Server.children.add(class_id, "Sam")),
+      owner: here.tess,
+      outsiders: outsiders,
+      () => here.tess.post_call(Server.children.add(here.oaks, "Zoe")),
+      () => here.tess.post_call(Server.children.add(here.oaks, "Sam")),
     )
+
+    for client in outsiders { pry(client, here, seen_list(here.ann, here.mia)) }
+  })
+}
+
+test "a teacher can't read the year's words of a class that isn't theirs" with scenarios {
+  set_time_limit(5m)
+  kind = each(Outsider.former_teacher, :teacher_and_parent)
+
+  // A parent's progress report has the words that are still to come, but not their sentences.
+  other_word = if kind is :teacher_and_parent { "owl: It flew." } else { "yak: It hooted." }
+  two_worlds.run(play, worlds => {
+    here = school()
+    bo = outsider(kind, here)
+    _ = worlds.secretly_either(
+      owner: here.tess,
+      outsiders: [bo],
+      () => here.tess.post_call(Server.words.add(here.oaks, "owl: It hooted.")),
+      () => here.tess.post_call(Server.words.add(here.oaks, other_word)),
+    )
+
+    pry(bo, here, seen_list(here.ann, here.mia))
   })
 }
 
 test "a parent can't tell what another's email address is" with scenarios {
   set_time_limit(5m)
   two_worlds.run(play, worlds => {
-    (admin, (bo, _)) = (signed_in("admin"), invited("bo"))
+    (here, admin) = (school(), signed_in("admin"))
+    outsiders = [invited("bo").0, copy here.ann, anonymous()]
     _ = worlds.secretly_either(
       owner: admin,
-      outsiders: [bo, anonymous()],
-      () => admin.post_call(Server.people.invite("Ann", "ann@example.com", :parent)),
-      () => admin.post_call(Server.people.invite("Ann", "amy@example.com", :parent)),
+      outsiders: outsiders,
+      () => admin.post_call(Server.people.invite("Amy", "amy@example.com", :parent)),
+      () => admin.post_call(Server.people.invite("Amy", "ami@example.com", :parent)),
     )
+
+    for client in outsiders { pry(client, here, seen_list(here.ann, here.mia)) }
   })
+}
+
+// These are as close to Mia as someone can be who may not see her.
+type Outsider =
+  | classmates_parent
+  | removed_parent
+  | other_teacher
+  | former_teacher
+  | teacher_and_parent
+
+fn outsider(kind: Outsider, here: School) -> TestClient {
+  School { tess, mia, oaks: class_id, .. } = here
+  is_teacher = kind is :other_teacher | :former_teacher | :teacher_and_parent
+  (bo, bo_id) = invited("bo", if is_teacher { :teacher } else { :parent })
+  match kind {
+    :classmates_parent | :teacher_and_parent => {
+      tess.send(Server.parents.add(enroll(tess, class_id, "Leo"), "bo", "bo@example.com"))
+    }
+    :removed_parent => {
+      tess.send(Server.parents.add(mia, "bo", "bo@example.com"))
+      _ = seen_list(bo, mia)
+      tess.send(Server.parents.remove(mia, bo_id))
+    }
+    :other_teacher => _ = enroll(bo, bo.send(Server.classes.add(oaks)), "Leo")
+    :former_teacher => {
+      admin = signed_in("admin")
+      admin.send(Server.classes.hand_over(class_id, bo_id))
+      _ = seen_list(bo, mia)
+      admin.send(Server.classes.hand_over(class_id, id_of(admin, "tess")))
+    }
+  }
+
+  // This shows two_worlds how to change a password. In `pry`, it would end their session.
+  bo.with_login(bo.post_call(Server.account.change_password("a-password", "a-password")))
+}
+
+// Sends the writes whose arguments have to agree, which two_worlds can't make up.
+fn pry(client: TestClient, here: School, mias_list: Seen<OpenList>) {
+  shorter = Edit.of(oaks, Settings { ..oaks, list_length: 1 })
+  respelled = Edit.of(Word { spelling: "ant" }, Word { spelling: "owl" })
+  _ = client.post_call(Server.lists.mark(mias_list, []))
+  _ = client.post_call(Server.classes.update(here.oaks, shorter))
+  _ = client.post_call(Server.words.update(here.oaks, "ant", respelled))
+  _ = client.post_call(Server.words.move(here.oaks, "ant", none))
+  _ = client.post_call(Server.account.change_password("a-wrong-password", "a-new-password"))
+
+  own_children = client.send(Server.lists.of_my_children()) catch e {
+    expect e.kind is :signed_out
+    return
+  }
+
+  for week in own_children { mark_week(client, week.list.child_id, missed: ["ant"]) }
 }
 
 // List what a lower role may use after `except`, so that a route that's added later is refused too.

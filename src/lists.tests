@@ -17,7 +17,7 @@ pub fn school() -> School {
   School { ann: parent_of(tess, mia, "ann"), tess, oaks, mia }
 }
 
-fn seen_list(reader: TestClient, child_id: Str) -> Seen<OpenList> {
+pub fn seen_list(reader: TestClient, child_id: Str) -> Seen<OpenList> {
   Seen.of(reader.send(Server.lists.this_week(child_id)).list)
 }
 
