@@ -45,20 +45,47 @@ test "each child's next list follows from their own marks" with scenarios {
 
 test "when two parents and the teacher mark together, just one of them counts" with scenarios {
   set_time_limit(5m)
+  (first, gap) = (each(0..3), each(0ms, 1ms, 4ms))
   play(() => {
-    simulate(only: [], () => {
-      School { tess, ann, mia, .. } = school()
-      (names, ticks) = (["ann", "bo", "tess"], ["ant", "bee", "cat"])
-      seen = seen_list(ann, mia)
-      markers = [ann, parent_of(tess, mia, "bo"), copy tess]
-      replies = tasks.map_index(3, i => markers[i].post_call(Server.lists.mark(seen, [ticks[i]])))
-
-      winner = replies.find_where(reply => reply.status() == 200) else panic("nobody marked it")
-      expect replies.count(reply => reply.contains("{names[winner]} has already marked")) == 2
-      saved = tess.send(Server.lists.past(mia))
-      expect saved.size == 1 and saved[0].marked_by == names[winner]
-      expect saved[0].marks.map(it => it.is_right) == List.filled_by(3, i => i == winner)
+    School { tess, ann, mia, .. } = school()
+    (names, ticks) = (["ann", "bo", "tess"], ["ant", "bee", "cat"])
+    seen = seen_list(ann, mia)
+    markers = [ann, parent_of(tess, mia, "bo"), copy tess]
+    replies = simulate(only: [], () => {
+      tasks.map_index(3, i => {
+        scenarios.wait(gap * (i - first).floor_mod(3))
+        markers[i].post_call(Server.lists.mark(seen, [ticks[i]]))
+      })
     })
+
+    winner = replies.find_where(reply => reply.status() == 200) else panic("nobody marked it")
+    expect replies.count(reply => reply.contains("{names[winner]} has already marked")) == 2
+    saved = tess.send(Server.lists.past(mia))
+    expect saved.size == 1 and saved[0].marked_by == names[winner]
+    expect saved[0].marks.map(it => it.is_right) == List.filled_by(3, i => i == winner)
+  })
+}
+
+test "if the server fails while two parents mark, just one counts, and no saved marks are lost"
+    with scenarios {
+  set_time_limit(5m)
+  play(() => {
+    School { tess, ann, mia, .. } = school()
+    (seen, ticks) = (seen_list(ann, mia), ["ant", "bee"])
+    markers = [ann, parent_of(tess, mia, "bo")].map(it => it.with_header("idempotency-key", "k1"))
+    markings = List.filled_by(2, i => markers[i].new_call(Server.lists.mark(seen, [ticks[i]])))
+    first_tries = simulate(() => tasks.map(markings, marking => marking.send()))
+
+    // The page sends a save again if it may have been lost.
+    statuses = tasks.map(markings, marking => marking.send().status())
+    expect statuses.sorted() == [200, 400]
+    for i, reply in first_tries {
+      if reply.end is :status(200) { expect statuses[i] == 200 }
+    }
+
+    saved = tess.send(Server.lists.past(mia))
+    expect saved.size == 1
+    expect saved[0].marks.map(it => it.is_right) == [statuses[0] == 200, statuses[1] == 200, false]
   })
 }
 
