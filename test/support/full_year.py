@@ -1,105 +1,158 @@
 """Plays a year of the longest lists, from the most words, with a large class.
 
-Each list is sent by two callers at once. The server is then killed and started again.
+Each list is marked by two parents at once. The server is then killed and started again.
 """
 import contextlib
 import http.cookiejar
 import json
-import os
+import re
 import socket
 import subprocess
 import sys
 import tempfile
+import threading
 import time
 import urllib.error
 import urllib.request
 import uuid
+from collections import Counter
 from concurrent.futures import ThreadPoolExecutor
+from pathlib import Path
 
 WORDS, LENGTH, CHILDREN, WEEKS = 1600, 30, 35, 52
-ADMIN = {"email": "admin@example.com", "password": "a-long-test-password"}
+PARENTS = ["ann", "bo"]
+PASSWORD = "a-long-test-password"
 
 with socket.create_server(("127.0.0.1", 0)) as probe:
     PORT = probe.getsockname()[1]
 SITE = f"http://127.0.0.1:{PORT}"
-browser = urllib.request.build_opener(
-    urllib.request.ProxyHandler({}),
-    urllib.request.HTTPCookieProcessor(http.cookiejar.CookieJar()),
-)
+browsers = {
+    person: urllib.request.build_opener(
+        urllib.request.ProxyHandler({}),
+        urllib.request.HTTPCookieProcessor(http.cookiejar.CookieJar()),
+    )
+    for person in ["admin", *PARENTS]
+}
 
 
-def call(export, **arguments):
+def call(person, export, **arguments):
     headers = {"content-type": "application/json", "origin": SITE, "idempotency-key": uuid.uuid4().hex}
     request = urllib.request.Request(f"{SITE}/_calls/{export}", json.dumps(arguments).encode(), headers)
-    with browser.open(request, timeout=30) as reply:
+    with browsers[person].open(request, timeout=30) as reply:
         return json.load(reply)
 
 
+def sign_in(person):
+    call(person, "account/sign_in", email=f"{person}@example.com", password=PASSWORD)
+
+
 @contextlib.contextmanager
-def server(data):
+def server(folder):
+    """Yields the server's log, which its invitations are printed in."""
     settings = {
         "PORT": str(PORT),
-        "DATA": data,
-        "ADMIN_EMAIL": ADMIN["email"],
-        "ADMIN_PASSWORD": ADMIN["password"],
+        "DATA": str(folder / "data"),
+        "SMTP": "log",
+        "ADMIN_EMAIL": "admin@example.com",
+        "ADMIN_PASSWORD": PASSWORD,
     }
-    with subprocess.Popen([sys.argv[1]], env=settings, stderr=subprocess.DEVNULL) as process:
+    log = folder / "log"
+    with log.open("w") as output, subprocess.Popen([sys.argv[1]], env=settings, stderr=output) as process:
         try:
             wait_until_up()
-            call("account/sign_in", **ADMIN)
-            yield
+            sign_in("admin")
+            yield log
         finally:
             process.kill()
 
 
 def wait_until_up():
     for _ in range(300):
-        with contextlib.suppress(OSError), browser.open(f"{SITE}/healthz", timeout=1):
+        with contextlib.suppress(OSError), browsers["admin"].open(f"{SITE}/healthz", timeout=1):
             return
         time.sleep(0.1)
     sys.exit("The server didn't start.")
 
 
-def try_marking(seen, right):
+def accept_invitation(parent, log):
+    """Follows the one link in the server's log that hasn't been used yet, and signs in."""
+    for _ in range(300):
+        codes = list(dict.fromkeys(re.findall(r"/reset#([\w.-]+)", log.read_text())))
+        if len(codes) > PARENTS.index(parent):
+            call(parent, "reset/set_password", code=codes[-1], password=PASSWORD)
+            return sign_in(parent)
+        time.sleep(0.1)
+    sys.exit(f"No invitation was sent to {parent}.")
+
+
+def try_marking(parent, seen, right, start):
+    start.wait(timeout=30)
     try:
-        call("lists/mark", seen=seen, right=right)
-        return True
+        call(parent, "lists/mark", seen=seen, right=right)
+        return None
     except urllib.error.HTTPError as refusal:
-        message = refusal.read().decode()
-        assert "already marked" in message, message
-        return False
+        return refusal.read().decode()
 
 
 def play_week(pool, child_id, week):
-    """Every child misses the first word every week, and gets the rest right."""
-    seen = call("lists/this_week", child_id=child_id)["list"]
+    """Every child misses the first word every week, and Bo thinks that they missed the last too.
+
+    Returns whose marks were accepted, and the words that they left unticked.
+    """
+    seen = call("ann", "lists/this_week", child_id=child_id)["list"]
     words = [entry["word"]["spelling"] for entry in seen["entries"]]
     assert seen["number"] == week and words[0] == "word0", seen
     assert len(words) == len(set(words)) == LENGTH, words
-    assert sorted(pool.map(lambda _: try_marking(seen, words[1:]), range(2))) == [False, True]
+
+    ticks, start = {"ann": words[1:], "bo": words[1:-1]}, threading.Barrier(2)
+    tries = {parent: pool.submit(try_marking, parent, seen, ticks[parent], start) for parent in PARENTS}
+    [winner] = [parent for parent in PARENTS if tries[parent].result() is None]
+    [refusal] = [tries[parent].result() for parent in PARENTS if parent != winner]
+    assert f"{winner} has already marked" in refusal, refusal
+    return winner, [word for word in words if word not in ticks[winner]]
 
 
-def play_year():
-    class_id = call("classes/add", settings={"name": "Oaks", "list_length": LENGTH})
-    call("words/add", class_id=class_id, text="\n".join(f"word{n}: {'s' * 200}" for n in range(WORDS)))
-    call("children/add", class_id=class_id, names="\n".join(f"Child {n}" for n in range(CHILDREN)))
-    with ThreadPoolExecutor(2) as pool:
-        for family in call("children/families", class_id=class_id):
-            for week in range(1, WEEKS + 1):
-                play_week(pool, family["child"]["id"], week)
-    return class_id
+def set_up_class(log):
+    """Ann and Bo are the parents of every child. Returns the class's id, and the children's."""
+    class_id = call("admin", "classes/add", settings={"name": "Oaks", "list_length": LENGTH})
+    call("admin", "words/add", class_id=class_id, text="\n".join(f"word{n}: {'s' * 200}" for n in range(WORDS)))
+    call("admin", "children/add", class_id=class_id, names="\n".join(f"Child {n}" for n in range(CHILDREN)))
+    child_ids = [family["child"]["id"] for family in call("admin", "children/families", class_id=class_id)]
+    for parent in PARENTS:
+        for child_id in child_ids:
+            call("admin", "parents/add", child_id=child_id, name=parent, email=f"{parent}@example.com")
+        accept_invitation(parent, log)
+    return class_id, child_ids
 
 
-def check_overview(class_id):
+def check_saved(child_id, accepted):
+    saved = [
+        (past["marked_by"], [mark["word"]["spelling"] for mark in past["marks"] if not mark["is_right"]])
+        for past in call("bo", "lists/past", child_id=child_id)
+    ]
+    assert saved == accepted, (saved, accepted)
+
+
+def check_overview(class_id, years):
     started = time.monotonic()
-    overview = call("overview/of_class", class_id=class_id)
+    overview = call("admin", "overview/of_class", class_id=class_id)
     print(f"The overview took {time.monotonic() - started:.2f} s.")
     tricky = [(word["spelling"], word["times_missed"]) for word in overview["tricky_words"]]
-    assert tricky == [("word0", CHILDREN * WEEKS)], tricky
+    assert tricky[0] == ("word0", CHILDREN * WEEKS), tricky
+
+    # Each missed word is on the next list, so a child is only stuck on those from their last.
+    misses = Counter(word for year in years for _, missed in year for word in missed)
+    stuck = {word for year in years for word in year[-1][1]}
+    in_order = (f"word{n}" for n in range(WORDS))
+    assert tricky == [(word, misses[word]) for word in in_order if word in stuck and misses[word] >= 2], tricky
 
 
 with tempfile.TemporaryDirectory() as folder:
-    with server(folder):
-        played = play_year()
-    with server(folder):
-        check_overview(played)
+    with server(Path(folder)) as server_log, ThreadPoolExecutor(2) as threads:
+        oaks, children = set_up_class(server_log)
+        played = {child: [play_week(threads, child, week) for week in range(1, WEEKS + 1)] for child in children}
+    print("Races won:", dict(Counter(winner for year in played.values() for winner, _ in year)))
+    with server(Path(folder)):
+        for child in children:
+            check_saved(child, played[child])
+        check_overview(oaks, played.values())
