@@ -55,6 +55,7 @@ export mutation update(user: User, edit db: State, id: Text, change: Edit<Settin
 
 export mutation hand_over(user: User, edit db: State, edit tx: Tx, id: Text, teacher_id: Text) {
   claim if succeeds { user.role >= Role.admin.rank() }
+  claim if succeeds { db.classes.row(id)?.teacher_id == teacher_id }
 
   roles.check_at_least(user.role, :admin)
   class = access.class(db, user, id)

@@ -7,6 +7,7 @@ import ./access
 import ./account { UserName }
 import ./account_mail
 import ./state { Child, State, database }
+import ./state_spec { is_parent_of, runs_class_of }
 
 pub data Parent { key id: Text, name: UserName, email: Text, is_invited: Bool }
 
@@ -47,6 +48,9 @@ NewParent is backend.Change {
 
 // They keep their account, and any other children.
 export mutation remove(user: User, edit db: State, child_id: Text, parent_id: Text) {
+  claim succeeds == runs_class_of(old db, user, child_id)
+  claim if succeeds { not is_parent_of(db, parent_id, child_id) }
+
   pupil = access.pupil_to_manage(db, user, child_id)
   parent_ids = pupil.child.parent_ids.filter(id => id != parent_id)
   db.children.put(pupil.id, Private(pupil.class_id, Child { ..pupil.child, parent_ids }))

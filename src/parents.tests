@@ -6,6 +6,7 @@ import ./classes { tess_with_class }
 import ./main { play }
 import ./people { invited }
 import ./reset
+import ./roles { Role }
 
 // Returns a parent whom the teacher has invited, and who has followed the link in their mail.
 pub fn parent_of(teacher: TestClient, child_id: Str, name: Str) -> TestClient {
@@ -59,6 +60,24 @@ test "a parent whose invitation has expired is invited again" with scenarios, te
     tab.click("Invite again: Ann")
     anonymous().send(Server.reset.set_password(mailed_code("ann", second_mail), "a-password"))
     expect not parents_in(tess, oaks)[0][0].is_invited
+  })
+}
+
+test "a teacher who makes an invited colleague a parent doesn't change their role or name"
+    with scenarios {
+  role = each(Role.teacher, :admin)
+  play(() => {
+    ((tess, oaks), admin) = (tess_with_class(""), signed_in("admin"))
+    mia = enroll(tess, oaks, "Mia")
+    admin.send(Server.people.invite("Tom", "tom@example.com", role))
+    adding = Server.parents.add(mia, "Mia's dad", "tom@example.com")
+    tess.send(adding)
+
+    // Adding him again would end the invitation that the admin sent.
+    expect tess.send(adding) fails e and e.kind is :forbidden
+
+    tom = admin.send(Server.people.list()).filter(person => person.email == "tom@example.com")
+    expect tom.map(person => (copy person.name, person.role)) == [("Tom", role)]
   })
 }
 

@@ -25,13 +25,13 @@ pub spec fn runs_class_of(db: State, user: User, child_id: Id) -> Bool {
   db.children.row(child_id) is some(stored) and runs_class(db, user, stored.owner)
 }
 
-pub spec fn is_parent_of(db: State, user: User, child_id: Id) -> Bool {
+pub spec fn is_parent_of(db: State, user_id: Id, child_id: Id) -> Bool {
   stored = db.children.row(child_id) else return false
-  stored.read(private_rows.read_as(stored.owner)) is some(child) and child.parent_ids.has(user.id)
+  stored.read(private_rows.read_as(stored.owner)) is some(child) and child.parent_ids.has(user_id)
 }
 
 pub spec fn may_see(db: State, user: User, child_id: Id) -> Bool {
-  is_parent_of(db, user, child_id) or runs_class_of(db, user, child_id)
+  is_parent_of(db, user.id, child_id) or runs_class_of(db, user, child_id)
 }
 
 // ## Lists
