@@ -77,6 +77,7 @@ export query of_my_children(user: User, db: State, now: Now) -> List<Week> {
 
 // Gives the first list first.
 export query past(user: User, db: State, child_id: Text) -> List<PastList> {
+  claim succeeds == may_see(db, user, child_id)
   claim if succeeds {
     result.size == lists_marked(db, child_id) and every index, list in result {
       marked_list(db, child_id, index + 1) is some(saved)
@@ -85,8 +86,7 @@ export query past(user: User, db: State, child_id: Text) -> List<PastList> {
     }
   }
 
-  claim succeeds == may_see(db, user, child_id)
-
+  // privacy.stet needs to know that this adds no refusal of its own.
   claim if fails {
     fails calls.CallError(refusal)
       and access.pupil(db, user, child_id) fails reason

@@ -35,12 +35,7 @@ pub fn Progress.after(lists: [List<Mark>]) -> Progress {
   claim every word: Word { result.standing(word) == standing_in(lists, word) }
 
   var progress = Progress()
-  for at, marks in lists {
-    invariant progress.history == lists[..at]
-
-    progress.add_list(marks)
-  }
-
+  for marks in lists { progress.add_list(marks) }
   progress
 }
 

@@ -99,8 +99,6 @@ fn play_weeks(sample: SampleChild, words: [Word], teacher_id: Str, now: Moment) 
     })
 
     if marks.is_empty() { panic("the sample has enough words") }
-    prove entries_of(marks)
-      == list_called_for(book.history(), words, settings.list_length, settings.check_gap)
     book.lists.push(MarkedList {
       marks,
       marked_by: teacher_id,

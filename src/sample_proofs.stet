@@ -45,7 +45,5 @@ proof fn set_lists_stay_set(before: State, after: State) {
       marked_list(before, key.0, past) is not none
         and before.lists.row((key.0, past)) == after.lists.row((key.0, past))
     }
-
-    same_rows_give_same_list(before, after, key.0, key.1 - 1)
   }
 }

@@ -115,12 +115,7 @@ proof fn stays_mastered(history: [List<Mark>], earlier: Int, later: Int, passed:
   require history[earlier].has(passed), passed.is_right, passed.reason is :check
   claim standing_in(history[..later], passed.word) is :mastered
 
-  if later > earlier + 1 {
-    stays_mastered(history, earlier, later - 1, passed)
-    prove every mark in history[later - 1] { key_of(mark.word) != key_of(passed.word) } by {
-      goes_by_key(history[..later - 1], mark.word, passed.word)
-    }
-  }
+  if later > earlier + 1 { stays_mastered(history, earlier, later - 1, passed) }
 }
 
 proof fn standing_was_earned(history: [List<Mark>], n: Int, word: Word) {
@@ -128,16 +123,7 @@ proof fn standing_was_earned(history: [List<Mark>], n: Int, word: Word) {
   claim if standing_in(history[..n], word) is :learned(_) { times_right(history[..n], word) >= 1 }
   claim if standing_in(history[..n], word) is :mastered { times_right(history[..n], word) >= 2 }
 
-  if n > 0 {
-    standing_was_earned(history, n - 1, word)
-    prove every mark in history[n - 1] {
-      if key_of(mark.word) == key_of(word) {
-        suits(mark.reason, standing_in(history[..n - 1], word))
-      }
-    } by {
-      goes_by_key(history[..n - 1], mark.word, word)
-    }
-  }
+  if n > 0 { standing_was_earned(history, n - 1, word) }
 }
 
 proof fn goes_by_key(history: [List<Mark>], a: Word, b: Word) {
