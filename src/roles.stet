@@ -11,6 +11,11 @@ pub table Role.rank(self) -> Int {
   :admin   => 5
 }
 
+// The claims about who may do what compare ranks, so they rest on this. A new account has rank 0.
+pub proof fn ranks_are_in_order() {
+  claim Role.parent.rank() == 0 and 0 < Role.teacher.rank() < Role.admin.rank()
+}
+
 pub fn with_rank(rank: Int) -> Role {
   Role.all.filter(role => role.rank() <= rank).max_by(role => role.rank()) else :parent
 }

@@ -3,3 +3,15 @@ test "a word repeats another whatever its capitals or its sentence" {
   expect has_no_repeats([march, may])
   expect not has_no_repeats([march, may, Word { spelling: "march", sentence: "We march." }])
 }
+
+// Every claim about lists takes `key` on trust, so only this would notice if it ran words together.
+test "two words are only the same if they differ just in their capitals" {
+  expect Word { spelling: "Éclair" }.key() == Word { spelling: "éCLAIR" }.key()
+  pairs: [(Spelling, Spelling)] = [
+    ("its", "it's"), ("resume", "résumé"), ("every day", "everyday"), ("re-sign", "resign"),
+    ("bee", "been"),
+  ]
+  for (one, other) in pairs {
+    expect Word { spelling: one }.key() != Word { spelling: other }.key()
+  }
+}
