@@ -5,6 +5,8 @@
 - **How much later is the "later check"?** The teacher chooses, and it's three lists unless they do. It's counted in lists and not in days, so a holiday doesn't make every check fall due at once.
 - **What if a word is missed at its check?** It's a missed word again. Once it's relearned, it gets another check.
 - **Can a wrong tick be put right?** No, since a list is marked once. The page names the missed words and asks before it saves.
+- **May a parent see the words that are still to come?** We took it that they may. The page only counts them, but the progress report that it's sent has their spellings.
+- **May a teacher find out who has an account?** One who adds an address as a parent in their own class sees whether it already has an account, and the name on it. They see nothing of that person's other children.
 
 ## Rules that always hold
 ### Lists
@@ -27,7 +29,8 @@
 - Two words are the same if they differ only in capitals. One that the class already has is skipped when words are added.
 - Progress goes by spelling. A word whose spelling is corrected is new to every child, and one that's removed and added again keeps its history.
 - Two children in one class can't have the same name, so that a parent isn't linked to the wrong one.
-- A parent who already has an account is linked to a child at once, with no mail, and keeps their name.
+- A parent who already has an account is linked to a child at once, with no mail, and keeps their name and their role.
+- Only an admin can send a teacher or an admin their invitation again.
 - Only admins see the list of accounts, or disable one. A teacher sees the names and addresses of the parents in their own classes.
 - A list that hasn't been marked follows the teacher's changes to the words and the settings at once. A marked one stays as it was.
 - Words of one kind are listed in the teacher's order. Missed words that don't fit wait for the next list.

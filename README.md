@@ -18,17 +18,27 @@ Open http://127.0.0.1:8080, sign in, and press "Try a sample class". To see it a
 To read the code, start at src/planning.stet, which chooses a list, src/state.stet, which has the saved data and its rules, and src/access.stet, which says who may see what. The page is in site/src/.
 
 ## What's proved, and what's only tested
-| Proved | Only tested |
-|-|-|
-| The function that chooses a list never exceeds the length, and never repeats a word if the year's words don't. It never leaves out a missed word for another kind, or a due check for a new word. It never lists a mastered word, and gives an empty list only when all are mastered. | That it's given the right child's progress and their class's settings, the order within a list, that every free place is filled, and that a check doesn't come early. |
-| Recording a list makes just its unticked words missed, and just its passed checks mastered, and leaves other words alone. | That the ticks on the screen are the ones that are saved, and that all of a child's lists are recorded in order. |
-| No change can replace or edit a marked list, or remove one without its child. | That one of several people who mark together succeeds, and the others are told. |
-| Only a child's parent, their teacher or an admin can mark their list. Only its teacher or an admin can change a class, its words, its children or who their parents are. | That those people can. |
-| The function that opens a child's record does so only for their parents, their teacher and the admins. | That no reply gives away anything else about another family. |
+The numbers are those of the rules in NOTES.md.
 
-The server checks on every save that the year's words have no repeats, and that a marked list is the one that the child was set. The compiler checks that only src/access.stet and those save-time rules can open a child's record or their lists. The proofs trust Stet's store and its sign-in, and say nothing of a call that panics.
+| Rules | Proved | Only tested |
+|-|-|-|
+| 1–3 | The list that the server gives for a child is just the one that their own marks call for, with their class's words and settings. It has no repeats, and is within the class's length. It has missed words, then due checks, then new words, each kind in the teacher's order and with its true reason. No place is free while such a word waits, and a check only comes early if there's nothing else to do. | That the page shows that list. Which two spellings count as the same word. That the words and settings are saved as the teacher typed them. |
+| 4 | If each of a child's lists was the one that they were set, a word that's right at its check is on no later list, and a word is only mastered once it has been right in two lists. That holds however the words and settings change between lists. | The progress figures, and the teacher's overview. |
+| 5 | No change can replace or edit a marked list, or remove one without its child. | That one of several people who mark together succeeds, and the others are told who. That marks outlast a crash. |
+| 6 | No change can save a list other than the one that the child was set, even in the sample class. Marking succeeds just when someone who may see the child sends their open list, it isn't empty, and each ticked word is on it. It saves just those ticks, under that person's name. Past lists are given back as they were saved. | That the page sends the list and the ticks that are on the screen. |
+| 7–10 | A child's list, past lists and progress are given to their parents, their teacher and the admins, and refused to anyone else. Changing a child's marked list makes no difference to those three replies, or their refusals, for someone who may not see that child. A class's details, words and overview are given to just its teacher and the admins. The home screen's queries name no other child or class. | That no other reply gives anything away. Who sees a class's families. That the home screen leaves nobody out. That a visitor who isn't signed in is refused. |
+| 7–9 | Only a child's parent, their teacher or an admin can mark their list. Only its teacher or an admin can change a class, its words, its children or who their parents are. A parent who is removed is no longer that child's. The calls that list or manage accounts, or hand a class over, refuse anyone but an admin. | That teachers and admins can make those changes. That inviting a parent leaves an existing account's role alone. |
 
-Nothing about the page, the progress figures or the teacher's overview is proved. Tests read them back, and compare them with answers that were worked out by hand.
+The claims are worded in src/history.stet, src/planning_spec.stet and src/state_spec.stet, none of which runs. src/whole_year.stet proves rule 4, and src/privacy.stet proves that marks make no difference to an outsider.
+
+**Where the proofs stop.** They trust Stet's store, its sign-in and its JSON, and say nothing of a call that panics, of how long a reply takes, or of the page. Rule 4's proof starts from what those of rules 5 and 6 show of each change, and no one proof joins the three. The proofs about changes don't cover rows that an earlier release saved.
+
+**Checked as the server runs.** Each save is checked against all of `State.rules`, proved or not. For a marked list, src/second_opinion.stet works the list out again without the planner. These are checked on each save, and not proved: the year's words have no repeats, only a teacher or an admin sets someone else's name, and a deleted class or child leaves no rows behind. The compiler checks that only src/access.stet and those rules can open a child's record or their lists.
+
+**How the rest is tested.**
+- **Secrecy.** src/access.tests plays a scene twice with a different secret, and compares what an outsider is sent by each route. The outsiders include a classmate's parent, a removed parent, another teacher, a teacher whose class was handed over, a teacher who is a parent in the class, and a visitor.
+- **Races.** Three people mark together in about 200 orders on the store alone, and about 90 through the server. Two do so while the server crashes or its disk fails. In test/full_year.sh, two parents race on each of 1,820 lists through the built server.
+- **The page and its figures** are read back, and compared with answers that were worked out by hand.
 
 ## Stet's parts
 The page uses the starter's look, data_table, sortable, dialog, toasts, tabs, menus, avatar and icons. It doesn't use combobox, since words are pasted by the hundred with their sentences, and a plain select holds a school's teachers. It doesn't use tooltips, since most parents will be on a phone, so each explanation is on the page.
