@@ -58,3 +58,14 @@ test "a child who has just begun has every word to come" with scenarios, test_ta
     expect tab.is_visible("No list has been marked yet.")
   })
 }
+
+test "a parent isn't sent the words that are still to come" with scenarios, test_tabs {
+  play(() => {
+    School { tess, ann, oaks, mia } = school()
+    _ = tess.send(Server.words.add(oaks, "walrus"))
+    mark_week(ann, mia, missed: ["bee"])
+    tab = ann.open_tab("/children/{mia}?tab=progress")
+    expect tab.texts(css(figures)) == ["0", "2", "1", "6"]
+    expect tab.received_text().contains("bee") and not tab.received_text().contains("walrus")
+  })
+}
