@@ -70,12 +70,10 @@ test "a parent or another teacher can't tell who else is in the class" with scen
   })
 }
 
-test "a teacher can't read the year's words of a class that isn't theirs" with scenarios {
+test "only a class's teacher and the admins can read the words that are still to come"
+    with scenarios {
   set_time_limit(5m)
-  kind = each(Outsider.former_teacher, :teacher_and_parent)
-
-  // A parent's progress report has the words that are still to come, but not their sentences.
-  other_word = if kind is :teacher_and_parent { "owl: It flew." } else { "yak: It hooted." }
+  kind = each(Outsider.all)
   two_worlds.run(play, worlds => {
     here = school()
     bo = outsider(kind, here)
@@ -83,7 +81,7 @@ test "a teacher can't read the year's words of a class that isn't theirs" with s
       owner: here.tess,
       outsiders: [bo],
       () => here.tess.post_call(Server.words.add(here.oaks, "owl: It hooted.")),
-      () => here.tess.post_call(Server.words.add(here.oaks, other_word)),
+      () => here.tess.post_call(Server.words.add(here.oaks, "yak: It grazed.")),
     )
 
     pry(bo, here, seen_list(here.ann, here.mia))

@@ -3,7 +3,7 @@ import server/backend { User }
 import ./access
 import ./progress { Standing }
 import ./state { State }
-import ./state_spec { may_see }
+import ./state_spec { has_tried, may_see }
 import ./workbook { Workbook }
 
 pub type Stage = mastered | learned | missed | untried
@@ -17,6 +17,11 @@ pub data ChildReport { tally: Tally, words: List<WordReport> }
 
 export query of_child(user: User, db: State, child_id: Text) -> ChildReport {
   claim succeeds == may_see(db, user, child_id)
+
+  // A parent learns of no word that their child hasn't been tested on.
+  claim if succeeds {
+    every word in result.words { has_tried(db, child_id, word.spelling) }
+  }
 
   report_on(access.workbook_of(db, access.pupil(db, user, child_id)))
 }

@@ -1,6 +1,7 @@
 // What the saved rows say about people and lists. This is for claims, and none of it runs.
 import server/backend { User }
 import server/private_rows
+import ./history { standing_in }
 import ./planning { Entry }
 import ./planning_spec { entries_of, list_called_for }
 import ./progress { Mark }
@@ -58,6 +59,14 @@ pub spec fn marks_in(db: State, child_id: Id, number: Size) -> [Mark] {
 // The marks of their first `count` lists.
 pub spec fn history_of(db: State, child_id: Id, count: Count) -> [List<Mark>] {
   range_list(0, count).map(index => marks_in(db, child_id, index + 1))
+}
+
+// Whether it's one of their class's words, and was on a list of theirs that has been marked.
+pub spec fn has_tried(db: State, child_id: Id, text: Str) -> Bool {
+  count = lists_marked(db, child_id)
+  count <= Size.max_items() and any word in words_for(db, child_id) {
+    word.spelling == text and standing_in(history_of(db, child_id, count), word) != :untried
+  }
 }
 
 // The list that should follow their first `count`.
