@@ -5,7 +5,6 @@
 - **How much later is the "later check"?** The teacher chooses, and it's three lists unless they do. It's counted in lists and not in days, so a holiday doesn't make every check fall due at once.
 - **What if a word is missed at its check?** It's a missed word again. Once it's relearned, it gets another check.
 - **Can a wrong tick be put right?** No, since a list is marked once. The page names the missed words and asks before it saves.
-- **May a parent see the words that are still to come?** We took it that they may. The page only counts them, but the progress report that it's sent has their spellings.
 - **May a teacher find out who has an account?** One who adds an address as a parent in their own class sees whether it already has an account, and the name on it. They see nothing of that person's other children.
 
 ## Rules that always hold
@@ -18,7 +17,7 @@
 6. The list that's marked is the one that the child was set, and the one that the person was looking at.
 
 ### People
-7. A **parent** sees only their own children. They can read and mark those children's lists, and see their progress.
+7. A **parent** sees only their own children. They can read and mark those children's lists, and see their progress. Of the words that are still to come after this week's, they see only how many there are.
 8. A **teacher** sees only their own classes. They set a class's words, settings, children and parents, and can mark a list for a child who was tested at school. A teacher can also be a parent.
 9. An **admin** can do what a teacher can in every class, gives out roles, and can hand a class to another teacher.
 10. Anyone else, signed in or not, sees no class and no child.

@@ -40,7 +40,7 @@ export query of_class(user: User, db: State, now: Now, class_id: Text) -> Overvi
     children.push(ChildSummary {
       id: pupil.id,
       name: pupil.child.name,
-      tally: report.tally,
+      tally: reports.tally_of(report),
       lists_marked: book.lists.size,
       last_score: book.lists.last().map(list => score_of(list)),
       timing: book.timing(now),
@@ -54,8 +54,8 @@ export query of_class(user: User, db: State, now: Now, class_id: Text) -> Overvi
 }
 
 // `words` and the report both have the year's words, in the same order.
-fn add_misses(edit words: List<TrickyWord>, pupil: access.Pupil, report: reports.ChildReport) {
-  for at, word in report.words {
+fn add_misses(edit words: List<TrickyWord>, pupil: access.Pupil, report: [reports.WordReport]) {
+  for at, word in report {
     words[at].times_missed += word.times_missed
     if word.stage is :missed {
       words[at].stuck.push(StuckChild {

@@ -13,6 +13,7 @@ pub data WordReport { key spelling: Text, stage: Stage, times_missed: Int }
 // How many of the year's words are at each stage.
 pub data Tally { mastered: Int, learned: Int, missed: Int, untried: Int }
 
+// The words that are still to come are counted in `tally`, and left out of `words`.
 pub data ChildReport { tally: Tally, words: List<WordReport> }
 
 export query of_child(user: User, db: State, child_id: Text) -> ChildReport {
@@ -23,19 +24,18 @@ export query of_child(user: User, db: State, child_id: Text) -> ChildReport {
     every word in result.words { has_tried(db, child_id, word.spelling) }
   }
 
-  report_on(access.workbook_of(db, access.pupil(db, user, child_id)))
+  words = report_on(access.workbook_of(db, access.pupil(db, user, child_id)))
+  ChildReport { tally: tally_of(words), words: words.filter(word => word.stage != :untried) }
 }
 
 // The report has each of the year's words, in order. A word that has been removed isn't counted.
-pub fn report_on(book: Workbook) -> ChildReport {
+pub fn report_on(book: Workbook) -> List<WordReport> {
   (so_far, misses) = (book.so_far(), misses_by_key(book))
-  words = book.words.map(word => WordReport {
+  book.words.map(word => WordReport {
     spelling: word.spelling,
     stage: stage_of(so_far.standing(word)),
     times_missed: misses.get(word.key()) else 0,
   })
-
-  ChildReport { tally: tally_of(words), words }
 }
 
 table stage_of(standing: Standing) -> Stage {
@@ -56,7 +56,7 @@ fn misses_by_key(book: Workbook) -> Map<Text, Int> {
   misses
 }
 
-fn tally_of(words: [WordReport]) -> Tally {
+pub fn tally_of(words: [WordReport]) -> Tally {
   Tally {
     mastered: words.count(word => word.stage is :mastered),
     learned: words.count(word => word.stage is :learned),
