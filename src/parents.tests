@@ -4,7 +4,7 @@ import ./account { mailed_code, signed_in }
 import ./children { enroll }
 import ./classes { tess_with_class }
 import ./main { play }
-import ./people { invited }
+import ./people { id_of, invited }
 import ./reset
 import ./roles { Role }
 
@@ -94,5 +94,27 @@ test "a teacher adds a parent, and removes them" with scenarios, test_tabs {
     tab.click("Remove Ann from Mia")
     tab.click("Remove")
     expect tab.is_visible("No parent yet")
+  })
+}
+
+test "an Invite again that arrives late doesn't bring back a parent who was removed"
+    with scenarios, test_tabs {
+  is_withdrawn = each(false, true)
+  play(() => {
+    ((tess, oaks), admin) = (tess_with_class(""), signed_in("admin"))
+    mia = enroll(tess, oaks, "Mia")
+    tess.send(Server.parents.add(mia, "Bo", "bo@example.com"))
+    (tab, bo_id) = (tess.open_tab("/classes/{oaks}?tab=families"), id_of(admin, "bo"))
+    tab.set_network(:late_request(5s))
+    tab.click("Invite again: Bo")
+    if is_withdrawn {
+      admin.send(Server.people.withdraw(bo_id))
+    } else {
+      admin.send(Server.parents.remove(mia, bo_id))
+    }
+
+    tab.set_network(:ok)
+    scenarios.wait(20s)
+    expect parents_in(tess, oaks)[0].is_empty()
   })
 }
