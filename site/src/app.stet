@@ -2,10 +2,12 @@
 // import that file here.
 import calls { CallError }
 import site
+import ../../src/parents
 import ./layout { Layout, NarrowPage }
 import ./account_screen
 import ./child_screen
 import ./class_screen
+import ./family_forms
 import ./home_screen
 import ./people_screen
 import ./practice_screen
@@ -13,6 +15,10 @@ import ./reset_screens
 import ./sign_in { SignInForm }
 import ./test_screen
 import ./worksheet_screen
+
+// Only the form that asks for a new parent can let someone see a child. A button beside a parent
+// mustn't, since they may have been removed by the time that its call arrives.
+claim never uses parents.add except [family_forms.AddParentDialog]
 
 // The page's settings, which an ordinary app leaves as they are.
 const config = site.Config {}
