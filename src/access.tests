@@ -142,7 +142,9 @@ fn outsider(kind: Outsider, here: School) -> TestClient {
 fn pry(client: TestClient, here: School, mias_list: Seen<OpenList>) {
   shorter = Edit.of(oaks, Settings { ..oaks, list_length: 1 })
   respelled = Edit.of(Word { spelling: "ant" }, Word { spelling: "owl" })
+  ann_id = copy here.tess.send(Server.children.families(here.oaks))[0].parents[0].id
   _ = client.post_call(Server.lists.mark(mias_list, []))
+  _ = client.post_call(Server.parents.invite_again(here.mia, ann_id))
   _ = client.post_call(Server.classes.update(here.oaks, shorter))
   _ = client.post_call(Server.words.update(here.oaks, "ant", respelled))
   _ = client.post_call(Server.words.move(here.oaks, "ant", none))
@@ -179,6 +181,8 @@ fn set_up_users(name: Str) -> Customer {
     teacher.send(Server.parents.add(child_id, name, address))
   }
 
+  teacher.send(Server.parents.add(child_id, "slow-{name}", "slow-{name}@example.com"))
+  teacher.send(Server.parents.invite_again(child_id, id_of(admin, "slow-{name}")))
   mark_week(parent, child_id, missed: ["{name}-b"])
 
   Customer {

@@ -1,4 +1,5 @@
 // A teacher says who a child's parents are, and invites those who have no account.
+import calls
 import server/backend { After, Staff, Tx, User }
 import server/members
 import server/password_reset
@@ -43,6 +44,28 @@ NewParent is backend.Change {
     if not db.names.has(parent.id) { db.names.insert(parent.id, @name) }
     if not child.parent_ids.has(parent.id) { child.parent_ids.push(parent.id) }
     db.children.put(pupil.id, Private(pupil.class_id, child))
+  }
+}
+
+export mutation invite_again(_: Staff, child_id: Text, parent_id: Text) -> After<Reminder, ()> {
+  account_mail.check_can_send()
+  After(Reminder { child_id, parent_id })
+}
+
+data Reminder { child_id: Text, parent_id: Text }
+
+Reminder is backend.Change {
+  fn save(self, teacher: Staff, edit db: State, edit tx: Tx) {
+    claim identical(db, old db)
+    claim if succeeds { is_parent_of(db, @parent_id, @child_id) }
+
+    pupil = access.pupil_to_manage(db, User.of_staff(teacher), @child_id)
+    match tx.members.get(@parent_id) {
+      some(parent) if pupil.child.parent_ids.has(@parent_id) => {
+        _ = password_reset.invite(edit tx, parent.name, members.as_staff(teacher), database)
+      }
+      else => fail calls.invalid("That parent has just been removed.")
+    }
   }
 }
 

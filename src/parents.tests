@@ -75,6 +75,8 @@ test "a teacher who makes an invited colleague a parent doesn't change their rol
 
     // Adding him again would end the invitation that the admin sent.
     expect tess.send(adding) fails e and e.kind is :forbidden
+    reminding = Server.parents.invite_again(mia, id_of(admin, "tom"))
+    expect tess.send(reminding) fails e and e.kind is :forbidden
 
     tom = admin.send(Server.people.list()).filter(person => person.email == "tom@example.com")
     expect tom.map(person => (copy person.name, person.role)) == [("Tom", role)]
@@ -116,5 +118,6 @@ test "an Invite again that arrives late doesn't bring back a parent who was remo
     tab.set_network(:ok)
     scenarios.wait(20s)
     expect parents_in(tess, oaks)[0].is_empty()
+    expect tab.is_visible("That parent has just been removed.")
   })
 }

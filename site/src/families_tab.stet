@@ -65,7 +65,7 @@ view ParentLine(child: NamedChild, parent: Parent) {
         class="link small"
         aria-label="Invite again: {parent.name}"
         on.click={
-          await Server.parents.add(child.id, parent.name, parent.email)
+          await Server.parents.invite_again(child.id, parent.id)
           toasts.show("A new invitation is on its way to {parent.email}.", kind: :success)
         }
       >
