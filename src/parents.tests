@@ -7,6 +7,7 @@ import ./main { play }
 import ./people { id_of, invited }
 import ./reset
 import ./roles { Role }
+import ./lists
 
 // Returns a parent whom the teacher has invited, and who has followed the link in their mail.
 pub fn parent_of(teacher: TestClient, child_id: Str, name: Str) -> TestClient {
@@ -119,5 +120,17 @@ test "an Invite again that arrives late doesn't bring back a parent who was remo
     scenarios.wait(20s)
     expect parents_in(tess, oaks)[0].is_empty()
     expect tab.is_visible("That parent has just been removed.")
+  })
+}
+
+test "a parent whose invitation has expired gets another with their next child" with scenarios {
+  play(() => {
+    (tess, oaks) = tess_with_class("")
+    (mia, leo, since) = (enroll(tess, oaks, "Mia"), enroll(tess, oaks, "Leo"), checkpoint())
+    tess.send(Server.parents.add(mia, "ann", "ann@example.com"))
+    _ = mailed_code("ann", since)
+    scenarios.move_clock(8 * 24h)
+    ann = parent_of(signed_in("tess"), leo, "ann")
+    expect ann.send(Server.lists.of_my_children()).size == 2
   })
 }
