@@ -134,3 +134,34 @@ test "a parent whose invitation has expired gets another with their next child" 
     expect ann.send(Server.lists.of_my_children()).size == 2
   })
 }
+
+type Earlier = added_for_mia | added_for_leo | removed | invited_by_admin | withdrawn | expired
+type History = List<Earlier> where it.size <= 6
+
+test "whatever came before, adding a parent who can't sign in mails them a way in" (
+  history: History,
+) with scenarios {
+  play(() => {
+    (tess, oaks) = tess_with_class("")
+    (mia, leo) = (enroll(tess, oaks, "Mia"), enroll(tess, oaks, "Leo"))
+    for step in history {
+      admin = signed_in("admin")
+      ann_id = admin.send(Server.people.list()).first_where(person => person.name == "ann")?.id
+      match (step, ann_id) {
+        (:added_for_mia, _) => admin.send(Server.parents.add(mia, "ann", "ann@example.com"))
+        (:added_for_leo, _) => admin.send(Server.parents.add(leo, "ann", "ann@example.com"))
+        (:invited_by_admin, _) =>
+          admin.send(Server.people.invite("ann", "ann@example.com", :parent))
+        (:removed, some(id)) => admin.send(Server.parents.remove(mia, id))
+        (:withdrawn, some(id)) => admin.send(Server.people.withdraw(id))
+        (:removed | :withdrawn, none) => {}
+        (:expired, _) => scenarios.move_clock(8 * 24h)
+      }
+
+      scenarios.wait(1m)  // for its mail to go
+    }
+
+    ann = parent_of(signed_in("tess"), mia, "ann")
+    expect ann.send(Server.lists.this_week(mia)).child_name == "Mia"
+  })
+}
