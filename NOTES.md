@@ -29,6 +29,7 @@
 - Progress goes by spelling. A word whose spelling is corrected is new to every child, and one that's removed and added again keeps its history.
 - Two children in one class can't have the same name, so that a parent isn't linked to the wrong one.
 - A parent who already has an account is linked to a child at once, with no mail, and keeps their name and their role.
+- A parent who has yet to accept gets a new invitation each time that they're added, and only the newest link works.
 - Only an admin can send a teacher or an admin their invitation again.
 - Only admins see the list of accounts, or disable one. A teacher sees the names and addresses of the parents in their own classes.
 - A list that hasn't been marked follows the teacher's changes to the words and the settings at once. A marked one stays as it was.

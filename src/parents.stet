@@ -7,6 +7,7 @@ import server/private_rows { Private }
 import ./access
 import ./account { UserName }
 import ./account_mail
+import ./roles { Role }
 import ./state { Child, State, database }
 import ./state_spec { is_parent_of, runs_class_of }
 
@@ -20,7 +21,6 @@ pub fn of_child(db: State, child: Child) -> List<Parent> {
   })
 }
 
-// Adding the same parent again, before they've accepted, sends them a new invitation.
 export mutation add(_: Staff, child_id: Text, name: UserName, email: Text) -> After<NewParent, ()> {
   account_mail.check_can_send()
   After(NewParent { child_id, name, email: email.trim() })
@@ -37,7 +37,7 @@ NewParent is backend.Change {
     pupil = access.pupil_to_manage(db, user, @child_id)
     var child = copy pupil.child
     parent = match tx.members.by_name(@email) {
-      some(known) if not (known.invited and child.parent_ids.has(known.id)) => known
+      some(known) if not needs_invitation(known) => known
       else => password_reset.invite(edit tx, @email, members.as_staff(teacher), database)
     }
 
@@ -45,6 +45,12 @@ NewParent is backend.Change {
     if not child.parent_ids.has(parent.id) { child.parent_ids.push(parent.id) }
     db.children.put(pupil.id, Private(pupil.class_id, child))
   }
+}
+
+// A parent who hasn't accepted gets a new invitation, since their last may have expired. That of a
+// teacher or an admin is left as the admin sent it.
+fn needs_invitation(known: members.Member) -> Bool {
+  known.invited and not known.disabled and known.role == Role.parent.rank()
 }
 
 export mutation invite_again(_: Staff, child_id: Text, parent_id: Text) -> After<Reminder, ()> {

@@ -69,15 +69,17 @@ test "a teacher who makes an invited colleague a parent doesn't change their rol
   role = each(Role.teacher, :admin)
   play(() => {
     ((tess, oaks), admin) = (tess_with_class(""), signed_in("admin"))
-    mia = enroll(tess, oaks, "Mia")
+    (mia, since) = (enroll(tess, oaks, "Mia"), checkpoint())
     admin.send(Server.people.invite("Tom", "tom@example.com", role))
-    adding = Server.parents.add(mia, "Mia's dad", "tom@example.com")
-    tess.send(adding)
+    admins_link = mailed_code("tom", since)
+    for _ in 0..2 {
+      tess.send(Server.parents.add(mia, "Mia's dad", "tom@example.com"))
+    }
 
-    // Adding him again would end the invitation that the admin sent.
-    expect tess.send(adding) fails e and e.kind is :forbidden
+    // Inviting him again would end the invitation that the admin sent.
     reminding = Server.parents.invite_again(mia, id_of(admin, "tom"))
     expect tess.send(reminding) fails e and e.kind is :forbidden
+    anonymous().send(Server.reset.set_password(admins_link, "a-password"))
 
     tom = admin.send(Server.people.list()).filter(person => person.email == "tom@example.com")
     expect tom.map(person => (copy person.name, person.role)) == [("Tom", role)]
