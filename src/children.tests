@@ -29,6 +29,15 @@ test "no two children in a class have the same name" with scenarios {
   })
 }
 
+test "two names aren't told apart by spacing that the page doesn't show" with scenarios {
+  play(() => {
+    (tess, oaks) = tess_with_class("")
+    _ = enroll(tess, oaks, "Mia Lee")
+    expect tess.send(Server.children.add(oaks, "Mia\tLee")) fails e
+      and e.message.starts_with("Two children would be called")
+  })
+}
+
 test "neither a parent nor another teacher can see or change the register" with scenarios {
   play(() => {
     (tess, oaks) = tess_with_class("")

@@ -1,5 +1,7 @@
 import test_tabs { css }
 import server/scenarios
+import ./children { enroll }
+import ./classes { tess_with_class }
 import ./lists { School, mark_week, school }
 import ./main { play }
 
@@ -24,6 +26,17 @@ test "a child practices each word until it's right, and nothing is marked"
 
     expect tab.is_visible("You've practiced every word!")
     expect ann.send(Server.lists.past(mia)).is_empty()
+  })
+}
+
+test "a child can get a word right that was pasted from a PDF" with scenarios, test_tabs {
+  play(() => {
+    (tess, oaks) = tess_with_class("\u{fb01}sh")
+    tab = tess.open_tab("/children/{enroll(tess, oaks, "Mia")}/practice")
+    tab.click("Cover it")
+    tab.type("Write the word", "fish")
+    tab.click("Check it")
+    expect tab.is_visible("That's right!")
   })
 }
 

@@ -19,6 +19,14 @@ test "words are added in order, and repeats are skipped" with scenarios {
   })
 }
 
+test "a word that's pasted from a web page or a PDF repeats the one that was typed" with scenarios {
+  play(() => {
+    (tess, oaks) = tess_with_class("because, ice cream, 'tis, co-op")
+    pasted = "be\u{ad}cause, because\u{200b}, ice\u{a0}cream, ‘tis, co\u{2011}op"
+    expect tess.send(Server.words.add(oaks, pasted)).added.is_empty()
+  })
+}
+
 test "a word is moved, but not to before one that has gone" with scenarios {
   play(() => {
     (tess, oaks) = tess_with_class("ant, bee, cat, dog")
