@@ -3,6 +3,7 @@ import calls { Edit, Seen }
 import unicode
 import server/backend { Tx, User }
 import server/private_rows { Private }
+import ../share/typing
 import ./access
 import ./parents { Parent }
 import ./state { Child, State, database }
@@ -23,15 +24,15 @@ export query families(user: User, class_id: Text) -> List<Family> {
 // `names` has one name on each line.
 export mutation add(user: User, edit db: State, edit tx: Tx, class_id: Text, names: Text) {
   var taken =
-    Set.of(access.pupils_in(db, user, class_id).map(pupil => unicode.name_key(pupil.child.name)))
+    Set.of(access.pupils_in(db, user, class_id).map(pupil => typing.key(pupil.child.name)))
   for name in read_names(names) {
-    if not taken.add(unicode.name_key(name)) { fail name_is_taken(name) }
+    if not taken.add(typing.key(name)) { fail name_is_taken(name) }
     db.children.insert(tx.new_id(), Private(class_id, Child { name, added_at: tx.now }))
   }
 }
 
 fn read_names(text: Str) -> List<ChildName> {
-  typed = text.lines().map(line => Text(unicode.trim(line))).filter(line => not line.is_empty())
+  typed = text.lines().map(line => Text(unicode.trim(line))).filter(line => not line.is_blank())
   if typed.is_empty() {
     fail calls.invalid("Enter at least one name.", field: "names")
   }
@@ -52,7 +53,7 @@ export mutation rename(user: User, edit db: State, id: Text, change: Edit<ChildN
   pupil = access.pupil_to_manage(db, user, id)
   name = change.over(pupil.child.name)
   is_taken = access.pupils_in(db, user, pupil.class_id).any(other => {
-    other.id != id and unicode.name_key(other.child.name) == unicode.name_key(name)
+    other.id != id and typing.key(other.child.name) == typing.key(name)
   })
 
   if is_taken { fail name_is_taken(name) }

@@ -1,6 +1,6 @@
 // Reads the words that a teacher types or pastes.
 import calls
-import unicode
+import ../share/typing { tidy }
 import ./spelling { Sentence, Spelling, Word }
 
 // A line has one word, or several with commas between them. A sentence may follow after a colon, or
@@ -10,7 +10,7 @@ pub fn read_words(text: Str) -> List<Word> {
   for index, line in text.lines() {
     (spellings, sentence) = line.cut(if line.has('\t') { '\t' } else { ':' })
     for typed in spellings.split(',') {
-      if tidy(typed).is_empty() { continue }
+      if tidy(typed).is_blank() { continue }
       word = tidy_word(typed, sentence else "") else fail too_long(index + 1)
       words.push(word)
     }
@@ -22,11 +22,6 @@ pub fn read_words(text: Str) -> List<Word> {
 // Returns none if the spelling is blank, or if either part is too long.
 pub fn tidy_word(typed: Str, sentence: Str) -> Word? {
   Word { spelling: try Spelling.of(tidy(typed)), sentence: try Sentence.of(tidy(sentence)) }
-}
-
-// A word processor curls apostrophes, which would otherwise let "don't" be entered twice.
-fn tidy(typed: Str) -> Text {
-  unicode.trim(typed).words().list().map(part => part.replace("’", "'")).join(" ")
 }
 
 fn too_long(line_number: Int) -> calls.CallError {

@@ -1,6 +1,7 @@
 // The year's words of a class, in the order in which children meet them.
 import calls { Edit }
 import server/backend { User }
+import ../share/typing
 import ./access
 import ./spelling { has_no_repeats }
 import ./state { State, YearWords, max_words }
@@ -25,9 +26,16 @@ export mutation add(user: User, edit db: State, class_id: Text, text: Text) -> A
     fail calls.invalid("Enter at least one word.", field: "text")
   }
 
-  var keys = Set.of(words.map(word => word.key())), addition = Addition {}
+  addition = add_new(edit words, typed)
+  db.words.put(class_id, checked(words))
+  addition
+}
+
+fn add_new(edit words: List<Word>, typed: [Word]) -> Addition {
+  // An earlier release may have saved a word that isn't tidy.
+  var keys = Set.of(words.map(word => typing.key(word.spelling))), addition = Addition {}
   for word in typed {
-    if keys.add(word.key()) {
+    if keys.add(typing.key(word.spelling)) {
       addition.added.push(word.spelling)
       words.push(word)
     } else {
@@ -35,7 +43,6 @@ export mutation add(user: User, edit db: State, class_id: Text, text: Text) -> A
     }
   }
 
-  db.words.put(class_id, checked(words))
   addition
 }
 
@@ -48,12 +55,18 @@ export mutation update(
 ) -> Word {
   var words = access.words(db, user, class_id)
   at = position(words, old_spelling)
-  typed = change.over(words[at])
-  word =
-    word_entry.tidy_word(typed.spelling, typed.sentence) else fail calls.invalid("Enter a word.")
+  word = after_edit(words[at], change.over(words[at]))
   words[at] = word
   db.words.put(class_id, checked(words))
   word
+}
+
+fn after_edit(saved: Word, typed: Word) -> Word {
+  word =
+    word_entry.tidy_word(typed.spelling, typed.sentence) else fail calls.invalid("Enter a word.")
+
+  // Tidying a spelling that the teacher left alone could make it a new word for every child.
+  if typed.spelling == saved.spelling { Word { ..word, spelling: saved.spelling } } else { word }
 }
 
 // With no `before`, the word goes to the end.

@@ -1,5 +1,6 @@
 // Look, cover, write, check, for a child to do by themselves during the week. Nothing is saved.
 import icons { Icon }
+import ../../share/typing { tidy }
 import ../../src/lists
 import ../../src/words { Word }
 import ./layout { BackLink, Shell }
@@ -36,9 +37,8 @@ type Step = looking | writing | right | wrong(attempt: Text)
 view Flashcard(word: Word, on.done) {
   var step = Step.looking
 
-  // A phone curls apostrophes as they're typed.
   fn check(attempt: Text) {
-    @step = if attempt.trim().replace("’", "'") == word.spelling { :right } else { :wrong(attempt) }
+    @step = if tidy(attempt) == tidy(word.spelling) { :right } else { :wrong(attempt) }
   }
 
   if @step is not :writing { <p class="spelling">{word.spelling}</p> }
