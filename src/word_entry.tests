@@ -13,3 +13,48 @@ expect read_back("cat\n\tdog\n\tfish") == ["cat|", "dog|", "fish|"]
 expect read_back("heard: I heard it.\t") == ["heard|I heard it."]
 expect read_back("heard:\tI heard it.") == ["heard|I heard it."]
 expect read_back("cat\n: The cat sat.") fails e and e.message.starts_with("Line 2 has no word")
+
+table Gap  | text: Str {
+  nothing  | ""
+  space    | " "
+  tab      | "\t"
+  tabs     | "\t \t"
+  no_break | "\u{a0}"
+}
+
+table Divider | text: Str {
+  colon       | ":"
+  tab         | "\t"
+}
+
+table Sample | text: Str {
+  cat        | "cat"
+  ice_cream  | "ice cream"
+  oclock     | "o'clock"
+}
+
+table Remark | text: Str {
+  blank      | ""
+  plain      | "It sat."
+  punctuated | "Look: it's 3:00, Rex."
+}
+
+type Samples = List<Sample> where not it.is_empty()
+data Line { samples: Samples, sentence: (Divider, Remark)?, gaps: (Gap, Gap, Gap) }
+
+test "each word and its sentence are read back, however the lines are spaced" (lines: List<Line>) {
+  var text = "", expected = List<Text>()
+  for line in lines {
+    (indent, middle, end) = line.gaps
+    text.add("{indent.text}{line.samples.map(it => it.text).join(", ")}")
+    if line.sentence is some((divider, remark)) {
+      text.add("{divider.text}{middle.text}{remark.text}")
+    }
+
+    text.add("{end.text}\n")
+    sentence = line.sentence.map(((_, remark)) => remark.text) else ""
+    for sample in line.samples { expected.push("{sample.text}|{sentence}") }
+  }
+
+  expect read_back(text) == expected
+}
