@@ -1,16 +1,20 @@
 // Reads the words that a teacher types or pastes.
 import calls
+import unicode
 import ../share/typing { tidy }
 import ./spelling { Sentence, Spelling, Word }
+
+const dividers = ascii_set(":\t")
 
 // A line has one word, or several with commas between them. A sentence may follow after a colon, or
 // after a tab, which is how a spreadsheet's second column is pasted.
 pub fn read_words(text: Str) -> List<Word> {
   var words = List<Word>()
   for index, line in text.lines() {
-    (spellings, sentence) = line.cut(if line.has('\t') { '\t' } else { ':' })
-    for typed in spellings.split(',') {
-      if tidy(typed).is_blank() { continue }
+    (spellings, sentence) = unicode.trim(line).cut_in(dividers)
+    typed_words = spellings.split(',').list().filter(typed => not tidy(typed).is_blank())
+    if typed_words.is_empty() and sentence is not none { fail no_word(index + 1) }
+    for typed in typed_words {
       word = tidy_word(typed, sentence else "") else fail too_long(index + 1)
       words.push(word)
     }
@@ -22,6 +26,10 @@ pub fn read_words(text: Str) -> List<Word> {
 // Returns none if the spelling is blank, or if either part is too long.
 pub fn tidy_word(typed: Str, sentence: Str) -> Word? {
   Word { spelling: try Spelling.of(tidy(typed)), sentence: try Sentence.of(tidy(sentence)) }
+}
+
+fn no_word(line_number: Int) -> calls.CallError {
+  calls.invalid("Line {line_number} has no word before its sentence.", field: "text")
 }
 
 fn too_long(line_number: Int) -> calls.CallError {
