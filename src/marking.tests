@@ -118,3 +118,19 @@ test "a parent is asked before they leave ticks unsaved" with scenarios, test_ta
     expect tab.is_checked("ant is right")
   })
 }
+
+test "ticks outlast a reload, and stay with their own list" with scenarios, test_tabs {
+  play(() => {
+    School { tess, oaks, mia, .. } = school()
+    tab = tess.open_tab("/children/{mia}/lists/1")
+    tab.set_allowed(:dialogs, true)  // A phone doesn't ask before it discards a tab.
+    for word in ["ant", "cat"] { tab.click("{word} is right") }
+    tab.reload()
+    expect tab.is_visible("2 of 3 ticked")
+    for target in ["Finish the test", "Save marks"] { tab.click(target) }
+    expect tab.texts(css(".paper .badge")) == ["Learned", "Missed", "Learned"]
+
+    tab.visit("/children/{enroll(tess, oaks, "Leo")}/lists/1")
+    expect tab.is_visible("0 of 3 ticked")
+  })
+}
