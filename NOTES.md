@@ -35,6 +35,7 @@
 - Only an admin can send a teacher or an admin their invitation again.
 - Only admins see the list of accounts, or disable one. A teacher sees the names and addresses of the parents in their own classes.
 - A list that hasn't been marked follows the teacher's changes to the words and the settings at once. A marked one stays as it was.
+- Ticks that haven't been saved outlast a reload. They go if the person chooses to leave the test, or closes its tab.
 - Words of one kind are listed in the teacher's order. Missed words that don't fit wait for the next list.
 - When a child has nothing left but checks that aren't due yet, those are brought forward.
 - A list is ready to test six days after the last was marked, or after the child was added. It's overdue after ten, and can still be marked.

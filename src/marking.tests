@@ -116,6 +116,10 @@ test "a parent is asked before they leave ticks unsaved" with scenarios, test_ta
     tab.click("ant is right")
     tab.click("Home")  // A test's tab answers no.
     expect tab.is_checked("ant is right")
+
+    tab.set_allowed(:dialogs, true)
+    for target in ["Home", "Open Mia's list", "Start the test"] { tab.click(target) }
+    expect tab.is_visible("0 of 3 ticked")
   })
 }
 
@@ -132,5 +136,18 @@ test "ticks outlast a reload, and stay with their own list" with scenarios, test
 
     tab.visit("/children/{enroll(tess, oaks, "Leo")}/lists/1")
     expect tab.is_visible("0 of 3 ticked")
+  })
+}
+
+test "a list can be marked in a browser that can't store its ticks" with scenarios, test_tabs {
+  play(() => {
+    School { ann, mia, .. } = school()
+    tab = ann.open_tab("/children/{mia}/lists/1")
+    tab.set_storage_full(true)
+    for target in ["ant is right", "cat is right", "Finish the test", "Save marks"] {
+      tab.click(target)
+    }
+
+    expect tab.is_visible("2 out of 3")
   })
 }

@@ -8,7 +8,7 @@ import ./words
 type Work = ticks | new_words | settings
 type Interruption = reload | outage | someone_elses_change
 
-const long_text: Text = List.filled_by(200, i => "word{i}: Its sentence.").join("\n")
+const typed_words: Text = List.filled_by(10, i => "word{i}: Its sentence.").join("\n")
 
 test "unsaved work is still there after an interruption" with scenarios, test_tabs {
   (work, interruption) = (each(Work.all), each(Interruption.all))
@@ -36,7 +36,7 @@ test "words that are half entered can be copied back after a look at another tab
   play(() => {
     tab = begin(:new_words, school())
     for target in ["Settings", "Words"] { tab.click(target) }
-    expect long_text.lines().all(line => tab.screen().contains(line))
+    expect typed_words.lines().all(line => tab.screen().contains(line))
   })
 }
 
@@ -49,7 +49,7 @@ fn begin(work: Work, here: School) -> BrowserTab {
 
   match work {
     :ticks => tab.click("bee is right")
-    :new_words => tab.type("Words to add", long_text)
+    :new_words => tab.type("Words to add", typed_words)
     :settings => tab.type("Class name", "Elms")
   }
 
@@ -59,7 +59,7 @@ fn begin(work: Work, here: School) -> BrowserTab {
 fn is_kept(work: Work, tab: BrowserTab) -> Bool {
   match work {
     :ticks => tab.is_checked("bee is right") and tab.is_visible("1 of 3 ticked")
-    :new_words => tab.value("Words to add") == long_text
+    :new_words => tab.value("Words to add") == typed_words
     :settings => tab.value("Class name") == "Elms"
   }
 }

@@ -2,17 +2,42 @@
 // if someone else marks it first, ticks that were meant for it can't land on the next one.
 import calls
 import icons { Icon }
+import json { Json }
 import locale
 import router
+import storage
 import widgets/dialog
 import ../../src/lists { Entry, PastList, Week }
 import ./layout { BackLink, Shell }
 import ./list_parts { ReasonBadge, day_text, score }
 
+data Tick { word: Text, is_right: Bool }
+data Ticks { words: List<Text> = [] }
+
+Ticks is Json
+
 view TestScreen(id: Text, number: Int) at "/children/{id}/lists/{number}" in Shell {
   live week = await Server.lists.this_week(id)
   live past = await Server.lists.past(id)
-  var ticked: List<Text> = []
+
+  // These are stored with the tab, since a phone may reload it in the middle of a test.
+  live ticks = storage.slot("ticks {id} {number}", Ticks {}, area: :session)
+  live ticked = @ticks.value.words
+
+  task forget_ticks_on_leaving {
+    on_exit(() => @ticks.set(Ticks {}))
+    await sleep(forever)
+  }
+
+  fn keep(tick: Tick) {
+    @ticks.change(it => {
+      if tick.is_right {
+        it.words.push(tick.word)
+      } else {
+        it.words.retain(word => word != tick.word)
+      }
+    })
+  }
 
   <title>"{@week.child_name}'s list {number}"</title>
   <div class="stack one-column">
@@ -26,21 +51,21 @@ view TestScreen(id: Text, number: Int) at "/children/{id}/lists/{number}" in She
       }
       <Outcome child_id={id} list={marked}/>
     } else if @week.list.number == number and not @week.list.entries.is_empty() {
-      <Marking week={@week} ticked={edit @ticked}/>
+      <Marking week={@week} ticked={@ticked} on.tick={keep(value)}/>
     } else {
       <h1>"There's no list {number} yet."</h1>
     }
   </div>
 }
 
-view Marking(week: Week, edit ticked: List<Text>) {
+view Marking(week: Week, ticked: List<Text>, on.tick: Tick) {
   live decision = calls.deciding_on(week.list)
   live words = week.list.entries.map(entry => Text(entry.word.spelling))
-  live right = @words.filter(word => @ticked.has(word))
-  live missed = @words.filter(word => not @ticked.has(word))
+  live right = @words.filter(word => ticked.has(word))
+  live missed = @words.filter(word => not ticked.has(word))
 
   task guard_ticks {
-    run while not @ticked.is_empty()
+    run while not ticked.is_empty()
 
     await router.ask_before_leaving("Leave without saving these ticks?")
   }
@@ -68,7 +93,7 @@ view Marking(week: Week, edit ticked: List<Text>) {
   <div class="paper">
     <ol>
       for entry in week.list.entries key entry.word.spelling {
-        <TickRow entry={entry} ticked={edit @ticked}/>
+        <TickRow entry={entry} ticked={ticked} on.tick={on.tick(value)}/>
       }
     </ol>
   </div>
@@ -88,7 +113,7 @@ fn warning(missed: [Text]) -> Text {
   "To try again: {locale.list(missed)}. Marks can't be changed afterward."
 }
 
-view TickRow(entry: Entry, edit ticked: List<Text>) {
+view TickRow(entry: Entry, ticked: List<Text>, on.tick: Tick) {
   word = entry.word.spelling
 
   <li class="tick-row">
@@ -101,10 +126,8 @@ view TickRow(entry: Entry, edit ticked: List<Text>) {
       <input
         type="checkbox"
         aria-label="{word} is right"
-        checked={@ticked.has(word)}
-        on.change={
-          if checked { @ticked.push(word) } else { @ticked.retain(other => other != word) }
-        }
+        checked={ticked.has(word)}
+        on.change={on.tick(Tick { word, is_right: checked })}
       />
     </label>
   </li>
