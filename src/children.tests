@@ -38,6 +38,15 @@ test "two names aren't told apart by spacing that the page doesn't show" with sc
   })
 }
 
+test "one paste can't make a class too large to open" with scenarios {
+  play(() => {
+    (tess, oaks) = tess_with_class("")
+    expect tess.send(
+      Server.children.add(oaks, List.filled_by(2_000, i => "{i}").join("\n"))
+    ) fails e and e.message == "A class can have up to 300 children."
+  })
+}
+
 test "neither a parent nor another teacher can see or change the register" with scenarios {
   play(() => {
     (tess, oaks) = tess_with_class("")
