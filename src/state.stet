@@ -37,6 +37,9 @@ pub data YearWords { in_order: List<Word> }
 pub type ChildName = Text
   where not it.is_blank() and it.char_count() <= 60, "Enter a name of up to 60 characters."
 
+// That's enough for a whole year group. A class's overview takes time for each child.
+pub const max_children = 300
+
 pub data Child { name: ChildName, parent_ids: List<Text> = [], added_at: Moment }
 
 pub data ChildIndexes { class: store.Index<Text>, parent: store.Index<Text> }
@@ -125,6 +128,13 @@ pub State is saved_state.Stored {
       only_own_children,
     )
     proved require kept_children
+
+    has_room = children.all_new_values(
+      before.children,
+      row => row.owner,
+      id => children.count_by(it => it.class, id) <= max_children,
+    )
+    tx.guard_rule("a child only joins a class that has room", has_room)
 
     marks_stay = lists.all_changes(before.lists, (key, old_list, new_list) => {
       old_list is none or (new_list is none and not children.has(key.0))

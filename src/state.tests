@@ -70,6 +70,13 @@ test "only their teacher or an admin changes a child, or who their parents are" 
   expect not is_allowed("ann", :parent, db => db.children.put("mia", changed))
 }
 
+test "a child only joins a class that has room" {
+  newcomers = each(299, 300)  // Mia is there already.
+  expect (newcomers == 299) == is_allowed("tess", :teacher, db => {
+    for i in 0..newcomers { db.children.put("{i}", Private("oaks", mia)) }
+  })
+}
+
 test "a list is marked once, and only goes when its child does" {
   improved = mias_list([("ant", :new, true), ("bee", :new, true)])
   expect not is_allowed("tess", :teacher, db => db.lists.put(("mia", 1), improved))
