@@ -24,7 +24,7 @@
 
 ## Other rules that a user would notice
 - Nobody joins by themselves. An admin invites teachers, and a teacher invites parents.
-- A list has 1 to 30 words, and a class up to 1,600.
+- A list has 1 to 30 words. A class has up to 1,600 words, and up to 300 children.
 - Two words are the same if they differ only in capitals. One that the class already has is skipped when words are added.
 - In a line of words, the first colon or tab starts the sentence. Any indent is ignored, and a sentence with no word is refused.
 - A pasted word is saved as a keyboard would type it, with plain apostrophes, hyphens and spaces, and no ligatures or soft hyphens. Children's names and answers in practice are compared in that form too.

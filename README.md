@@ -33,7 +33,7 @@ The claims are worded in src/history.stet, src/planning_spec.stet and src/state_
 
 **Where the proofs stop.** They trust Stet's store, its sign-in and its JSON, and say nothing of a call that panics, of how long a reply takes, or of the page. Rule 4's proof starts from what those of rules 5 and 6 show of each change, and no one proof joins the three. The proofs about changes don't cover rows that an earlier release saved.
 
-**Checked as the server runs.** Each save is checked against all of `State.rules`, proved or not. For a marked list, src/second_opinion.stet works the list out again without the planner. These are checked on each save, and not proved: the year's words have no repeats, only a teacher or an admin sets someone else's name, and a deleted class or child leaves no rows behind. The compiler checks that only src/access.stet and those rules can open a child's record or their lists.
+**Checked as the server runs.** Each save is checked against all of `State.rules`, proved or not. For a marked list, src/second_opinion.stet works the list out again without the planner. These are checked on each save, and not proved: the year's words have no repeats, a child only joins a class that has room, only a teacher or an admin sets someone else's name, and a deleted class or child leaves no rows behind. The compiler checks that only src/access.stet and those rules can open a child's record or their lists.
 
 **How the rest is tested.**
 - **Secrecy.** src/access.tests plays a scene twice with a different secret, and compares what an outsider is sent by each route. The outsiders include a classmate's parent, a removed parent, another teacher, a teacher whose class was handed over, a teacher who is a parent in the class, and a visitor.

@@ -6,7 +6,7 @@ import server/private_rows { Private }
 import ../share/typing
 import ./access
 import ./parents { Parent }
-import ./state { Child, State, database }
+import ./state { Child, State, database, max_children }
 
 pub type ChildName = state.ChildName
 
@@ -27,6 +27,10 @@ export mutation add(user: User, edit db: State, edit tx: Tx, class_id: Text, nam
     Set.of(access.pupils_in(db, user, class_id).map(pupil => typing.key(pupil.child.name)))
   for name in read_names(names) {
     if not taken.add(typing.key(name)) { fail name_is_taken(name) }
+    if db.children.count_by(it => it.class, class_id) >= max_children {
+      fail calls.invalid("A class can have up to {max_children} children.")
+    }
+
     db.children.insert(tx.new_id(), Private(class_id, Child { name, added_at: tx.now }))
   }
 }

@@ -20,6 +20,7 @@ from concurrent.futures import ThreadPoolExecutor
 from pathlib import Path
 
 WORDS, LENGTH, CHILDREN, WEEKS = 1600, 30, 35, 52
+MAX_CHILDREN = 300
 PARENTS = ["ann", "bo"]
 PASSWORD = "a-long-test-password"
 
@@ -148,6 +149,14 @@ def check_overview(class_id, years):
     assert tricky == [(word, misses[word]) for word in in_order if word in stuck and misses[word] >= 2], tricky
 
 
+def check_full_class(class_id):
+    """The largest class still opens, and takes nobody else."""
+    call("admin", "children/add", class_id=class_id, names="\n".join(map(str, range(CHILDREN, MAX_CHILDREN))))
+    with contextlib.suppress(urllib.error.HTTPError):
+        call("admin", "children/add", class_id=class_id, names="One too many")
+    assert len(call("admin", "overview/of_class", class_id=class_id)["children"]) == MAX_CHILDREN
+
+
 with tempfile.TemporaryDirectory() as folder:
     with server(Path(folder)) as server_log, ThreadPoolExecutor(2) as threads:
         oaks, children = set_up_class(server_log)
@@ -157,3 +166,4 @@ with tempfile.TemporaryDirectory() as folder:
         for child in children:
             check_saved(child, played[child])
         check_overview(oaks, played.values())
+        check_full_class(oaks)
