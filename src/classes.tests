@@ -95,6 +95,15 @@ test "only an admin hands a class over, and only to a teacher" with scenarios, t
   })
 }
 
+test "an admin can tell two teachers of one name apart" with scenarios, test_tabs {
+  play(() => {
+    ((_, class_id), admin) = (tess_with_class(""), signed_in("admin"))
+    admin.send(Server.people.invite("tess", "tess.b@example.com", :teacher))
+    choices = admin.open_tab("/classes/{class_id}?tab=settings").texts(css("option"))
+    expect choices.size == 4 and Set.of(choices).size == 4
+  })
+}
+
 test "deleting a class deletes its children" with scenarios, test_tabs {
   play(() => {
     School { tess, ann, mia, oaks: class_id } = school()
