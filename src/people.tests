@@ -1,7 +1,9 @@
-import test_tabs { open_tab }
+import test_tabs { css, open_tab }
 import server/scenarios { TestClient, anonymous, checkpoint }
 import ./account { mailed_code, signed_in }
+import ./lists { school }
 import ./main { play }
+import ./parents
 import ./people
 import ./reset
 import ./roles { Role }
@@ -38,6 +40,18 @@ test "an admin invites a teacher, demotes them, and disables them" with scenario
     office.click("Change ann@example.com")
     office.click("Disable")
     expect ann.send(Server.people.list()) fails e and e.kind is :signed_out
+  })
+}
+
+// Anyone can take another's name, so only an address says who they are.
+test "each screen that gives or takes someone's access shows their address"
+    with scenarios, test_tabs {
+  screen = each("/people", "/classes/ID?tab=families", "/classes/ID?tab=settings")
+  play(() => {
+    (here, _) = (school(), invited("bo", :teacher))
+    here.tess.send(Server.parents.add(here.mia, "bo", "bo@example.com"))
+    tab = signed_in("admin").open_tab(screen.replace("ID", here.oaks))
+    expect tab.texts(css("tr, option")).any(row => row.contains("bo@example.com"))
   })
 }
 
