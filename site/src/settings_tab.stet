@@ -68,7 +68,7 @@ view HandOverForm(class_id: Text) {
       <select name="teacher_id" required>
         <option value="">"Choose a teacher"</option>
         for person in (@everyone else []) if person.role != :parent and not person.is_disabled {
-          <option value={person.id}>{person.name}</option>
+          <option value={person.id}>"{person.name} ({person.email})"</option>
         }
       </select>
     </label>
