@@ -27,7 +27,7 @@ The numbers are those of the rules in NOTES.md.
 | 5 | No change can replace or edit a marked list, or remove one without its child. | That one of several people who mark together succeeds, and the others are told who. That marks outlast a crash. |
 | 6 | No change can save a list other than the one that the child was set, even in the sample class. Marking succeeds just when someone who may see the child sends their open list, it isn't empty, and each ticked word is on it. It saves just those ticks, under that person's name. Past lists are given back as they were saved. | That the page sends the list and the ticks that are on the screen. |
 | 7–10 | A child's list, past lists and progress are given to their parents, their teacher and the admins, and refused to anyone else. Changing a child's marked list makes no difference to those three replies, or their refusals, for someone who may not see that child. The calls for a class's details, words and overview answer just its teacher and the admins. A child's progress names no word that they haven't been tested on. The home screen's queries name no other child or class. | That no other reply gives anything away. Who sees a class's families. That the home screen leaves nobody out. That a visitor who isn't signed in is refused. |
-| 7–9 | Only a child's parent, their teacher or an admin can mark their list. Only its teacher or an admin can change a class, its words, its children or who their parents are. A parent who is removed is no longer that child's, and sending an invitation again gives nobody a child. The calls that list or manage accounts, or hand a class over, refuse anyone but an admin. | That teachers and admins can make those changes. That inviting a parent leaves an existing account's role alone. |
+| 7–9 | Only a child's parent, their teacher or an admin can mark their list. Only its teacher or an admin can change a class, its words, its children or who their parents are. Removing a parent takes just that person from just that child, and sending an invitation again gives nobody a child. Removing a child leaves every other child and their lists alone, and deleting a class does the same for every other class. The calls that list or manage accounts, or hand a class over, refuse anyone but an admin. | That teachers and admins can make those changes. That adding a parent links the person who has that address, and leaves an existing account's role alone. |
 
 The claims are worded in src/history.stet, src/planning_spec.stet and src/state_spec.stet, none of which runs. src/whole_year.stet proves rule 4, and src/privacy.stet proves that marks make no difference to an outsider.
 

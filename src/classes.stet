@@ -6,7 +6,7 @@ import ./account
 import ./children
 import ./roles { Role }
 import ./state { Class, State }
-import ./state_spec { runs_class }
+import ./state_spec { Id, child_is_kept, runs_class }
 
 pub type Settings = state.Settings
 
@@ -67,6 +67,16 @@ export mutation hand_over(user: User, edit db: State, edit tx: Tx, id: Text, tea
 }
 
 export mutation delete(user: User, edit db: State, seen: Seen<ClassSummary>) {
+  spec deleted = seen.value.id
+  claim if succeeds { db.classes.row(deleted) is none }
+
+  // Every other class keeps its settings, its words, its children and their lists.
+  claim db.classes.differs_only_at((old db).classes, deleted)
+  claim db.words.differs_only_at((old db).words, deleted)
+  claim every child: Id {
+    (old db).children.row(child)?.owner == deleted or child_is_kept(old db, db, child)
+  }
+
   id = seen.value.id
   seen.check_unchanged(summary(db, id, access.class(db, user, id)))
   for child_id in db.children.all().keys() {

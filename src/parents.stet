@@ -9,7 +9,7 @@ import ./account { UserName }
 import ./account_mail
 import ./roles { Role }
 import ./state { Child, State, database }
-import ./state_spec { is_parent_of, runs_class_of }
+import ./state_spec { Id, is_parent_of, runs_class_of }
 
 pub data Parent { key id: Text, name: UserName, email: Text, is_invited: Bool }
 
@@ -79,6 +79,14 @@ Reminder is backend.Change {
 export mutation remove(user: User, edit db: State, child_id: Text, parent_id: Text) {
   claim succeeds == runs_class_of(old db, user, child_id)
   claim if succeeds { not is_parent_of(db, parent_id, child_id) }
+
+  // Nobody else loses a child, or gains one.
+  claim every person: Id {
+    every child: Id {
+      (person == parent_id and child == child_id)
+        or is_parent_of(db, person, child) == is_parent_of(old db, person, child)
+    }
+  }
 
   pupil = access.pupil_to_manage(db, user, child_id)
   parent_ids = pupil.child.parent_ids.filter(id => id != parent_id)

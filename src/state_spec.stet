@@ -35,6 +35,14 @@ pub spec fn may_see(db: State, user: User, child_id: Id) -> Bool {
   is_parent_of(db, user.id, child_id) or runs_class_of(db, user, child_id)
 }
 
+// Whether the child's record and all of their lists are the same in both.
+pub spec fn child_is_kept(before: State, after: State, child_id: Id) -> Bool {
+  identical(after.children.row(child_id), before.children.row(child_id))
+    and every key: (Text, Int) {
+      key.0 != child_id or identical(after.lists.row(key), before.lists.row(key))
+    }
+}
+
 // ## Lists
 
 pub spec fn lists_marked(db: State, child_id: Id) -> Int { db.lists.count_in(:under(child_id)) }
