@@ -1,11 +1,15 @@
 # Notes
 
 ## Open questions
-- **Does "weekly" limit a child to one list a week?** We took it not to. A child's next list is ready as soon as the last one is marked, so that they can practice it, and its test day is a week later. Testing early gets a reminder and isn't refused, so a family can catch up after a holiday.
+- **Does "weekly" limit a child to one list a week?** We took it not to. A child's next list is ready as soon as the last one is marked, so that they can practice it, and its test day is a week later. Testing early gets a reminder and isn't refused, so a family can catch up after a holiday. But one family can then master a word in a day, swell the teacher's count of misses, or with a script save 3,000 lists (up to 26 MB) in two minutes, which only go if the child is removed. The alternative is a limit of a few lists a day.
 - **How much later is the "later check"?** The teacher chooses, and it's three lists unless they do. It's counted in lists and not in days, so a holiday doesn't make every check fall due at once.
+- **Should a check ever come early?** We bring it forward when a child has nothing else to do. So if a teacher enters words a week at a time, one can be checked in the very next list, whatever gap they set, and never come back. The alternative is to give no list until there are more words.
 - **What if a word is missed at its check?** It's a missed word again. Once it's relearned, it gets another check.
 - **Can a wrong tick be put right?** No, since a list is marked once. The page names the missed words and asks before it saves.
-- **May a teacher find out who has an account?** One who adds an address as a parent in their own class sees whether it already has an account, and the name on it. They see nothing of that person's other children.
+- **May a teacher find out who has an account?** One who adds an address as a parent in their own class sees whether it already has an account, and the name on it. They see nothing of that person's other children. The name is the first that was typed, perhaps by another teacher, and a teacher can't correct it. The alternative is for each class to keep its own name for a parent, and for the parent to accept each child.
+- **Is a test overdue if the child had no list to practice?** Today it is. If the words are entered three weeks after the children, every first list is overdue at once. The alternative is to save when a child last had no words, and count from then.
+- **Should a teacher be shown that a parent's account is disabled?** Today such a parent can be added, and is listed like any other, though they can't sign in.
+- **May a class have both "March" and "march"?** Today the second is skipped, as is "Masse" after "Maße". The alternative is to tell them apart, which would also let a stray capital repeat a word.
 
 ## Rules that always hold
 ### Lists
@@ -33,6 +37,7 @@
 - A parent who already has an account is linked to a child at once, with no mail, and keeps their name and their role.
 - A parent who has yet to accept gets a new invitation each time that they're added, and only the newest link works.
 - Only an admin can send a teacher or an admin their invitation again.
+- If a teacher's invitation is withdrawn after they were handed a class, it has no teacher until an admin hands it on.
 - Only admins see the list of accounts, or disable one. A teacher sees the names and addresses of the parents in their own classes.
 - A list that hasn't been marked follows the teacher's changes to the words and the settings at once. A marked one stays as it was.
 - Ticks that haven't been saved outlast a reload. They go if the person chooses to leave the test, or closes its tab.

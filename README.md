@@ -33,11 +33,12 @@ The claims are worded in src/history.stet, src/planning_spec.stet and src/state_
 
 **Where the proofs stop.** They trust Stet's store, its sign-in and its JSON, and say nothing of a call that panics, of how long a reply takes, or of the page. Rule 4's proof starts from what those of rules 5 and 6 show of each change, and no one proof joins the three. The proofs about changes don't cover rows that an earlier release saved.
 
-**Checked as the server runs.** Each save is checked against all of `State.rules`, proved or not. For a marked list, src/second_opinion.stet works the list out again without the planner. These are checked on each save, and not proved: the year's words have no repeats, a child only joins a class that has room, only a teacher or an admin sets someone else's name, and a deleted class or child leaves no rows behind. The compiler checks that only src/access.stet and those rules can open a child's record or their lists.
+**Checked as the server runs.** Each save is checked against all of `State.rules`, proved or not. For a marked list, src/second_opinion.stet works the list out again without the planner. These are checked on each save, and not proved: the year's words have no repeats, a child only joins a class that has room, only a teacher or an admin sets someone else's name, and a deleted class or child leaves no rows behind. The compiler checks that only src/access.stet and those rules can open a child's record or their lists, apart from the index of who their parents are. It also checks that only the page's Add parent form calls `parents.add`.
 
 **How the rest is tested.**
 - **Secrecy.** src/access.tests plays a scene twice with a different secret, and compares what an outsider is sent by each route. The outsiders include a classmate's parent, a removed parent, another teacher, a teacher whose class was handed over, a teacher who is a parent in the class, and a visitor.
 - **Races.** Three people mark together in about 200 orders on the store alone, and about 90 through the server. Two do so while the server crashes or its disk fails. In test/full_year.sh, two parents race on each of 1,820 lists through the built server.
+- **Pasted text.** src/lookalikes.tests draws texts that look alike, and tries them as words, as children's names and in practice. Letters of different alphabets that look alike still count as different.
 - **The page and its figures** are read back, and compared with answers that were worked out by hand.
 
 ## Stet's parts
