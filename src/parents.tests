@@ -137,6 +137,19 @@ test "a parent whose invitation has expired gets another with their next child" 
   })
 }
 
+test "a second teacher who adds a parent doesn't end the first one's invitation" with scenarios {
+  play(() => {
+    ((tess, oaks), (tom, _)) = (tess_with_class(""), invited("tom", :teacher))
+    (mia, since) = (enroll(tess, oaks, "Mia"), checkpoint())
+    leo = enroll(tom, tom.send(Server.classes.add(classes.oaks)), "Leo")
+    tess.send(Server.parents.add(mia, "ann", "ann@example.com"))
+    first_link = mailed_code("ann", since)
+    tom.send(Server.parents.add(leo, "ann", "ann@example.com"))
+    anonymous().send(Server.reset.set_password(first_link, "a-password"))
+    expect signed_in("ann").send(Server.lists.of_my_children()).size == 2
+  })
+}
+
 type Earlier = added_for_mia | added_for_leo | removed | invited_by_admin | withdrawn | expired
 type History = List<Earlier> where it.size <= 6
 
