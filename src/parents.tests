@@ -153,13 +153,16 @@ test "a second teacher who adds a parent doesn't end the first one's invitation"
 type Earlier = added_for_mia | added_for_leo | removed | invited_by_admin | withdrawn | expired
 type History = List<Earlier> where it.size <= 6
 
-test "whatever came before, adding a parent who can't sign in mails them a way in" (
+test "whatever came before, an added parent keeps a link that works, or is sent one" (
   history: History,
 ) with scenarios {
   play(() => {
     (tess, oaks) = tess_with_class("")
     (mia, leo) = (enroll(tess, oaks, "Mia"), enroll(tess, oaks, "Leo"))
+    since = checkpoint()
+    var has_link = false
     for step in history {
+      if step != :removed { has_link = not (step is :withdrawn | :expired) }
       admin = signed_in("admin")
       ann_id = admin.send(Server.people.list()).first_where(person => person.name == "ann")?.id
       match (step, ann_id) {
@@ -176,7 +179,11 @@ test "whatever came before, adding a parent who can't sign in mails them a way i
       scenarios.wait(1m)  // for its mail to go
     }
 
-    ann = parent_of(signed_in("tess"), mia, "ann")
-    expect ann.send(Server.lists.this_week(mia)).child_name == "Mia"
+    earlier_link = if has_link { some(mailed_code("ann", since)) } else { none }
+    adding = checkpoint()
+    signed_in("tess").send(Server.parents.add(mia, "ann", "ann@example.com"))
+    link = earlier_link else mailed_code("ann", adding)
+    anonymous().send(Server.reset.set_password(link, "a-password"))
+    expect signed_in("ann").send(Server.lists.this_week(mia)).child_name == "Mia"
   })
 }
