@@ -35,7 +35,7 @@
 - Progress goes by spelling. A word whose spelling is corrected is new to every child, and one that's removed and added again keeps its history.
 - Two children in one class can't have the same name, so that a parent isn't linked to the wrong one.
 - A parent who already has an account is linked to a child at once, with no mail, and keeps their name and their role.
-- A parent who has yet to accept gets a new invitation each time that they're added, and only the newest link works.
+- A parent who has yet to accept gets a new invitation when they're added only if their last has expired, which takes a week. "Invite again" always sends one, and ends the old link.
 - Only an admin can send a teacher or an admin their invitation again.
 - If a teacher's invitation is withdrawn after they were handed a class, it has no teacher until an admin hands it on.
 - Only admins see the list of accounts, or disable one. A teacher sees the names and addresses of the parents in their own classes.

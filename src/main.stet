@@ -10,9 +10,11 @@ import server/compression
 import server/config
 import server/earlier_pages
 import server/http
+import server/password_reset
 import server/private_rows
 import server/saved_state
 import ./access
+import ./invitations
 import ./people
 import ./privacy  // so that a release proves it
 import ./routes
@@ -26,6 +28,9 @@ claim never uses private_rows.read_as except [
   access.marked_list,
   state.State.rules,
 ]
+
+// So no invitation is sent without its time being saved.
+claim never uses password_reset.invite except [invitations.send]
 
 fn main() {
   system.private_file_modes()  // so that this machine's other users can't read what it saves

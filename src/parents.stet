@@ -2,11 +2,11 @@
 import calls
 import server/backend { After, Staff, Tx, User }
 import server/members
-import server/password_reset
 import server/private_rows { Private }
 import ./access
 import ./account { UserName }
 import ./account_mail
+import ./invitations
 import ./roles { Role }
 import ./state { Child, State, database }
 import ./state_spec { Id, is_parent_of, runs_class_of }
@@ -37,8 +37,8 @@ NewParent is backend.Change {
     pupil = access.pupil_to_manage(db, user, @child_id)
     var child = copy pupil.child
     parent = match tx.members.by_name(@email) {
-      some(known) if not needs_invitation(known) => known
-      else => password_reset.invite(edit tx, @email, members.as_staff(teacher), database)
+      some(known) if not needs_invitation(db, known, tx.now) => known
+      else => invitations.send(edit db, edit tx, teacher, @email)
     }
 
     if not db.names.has(parent.id) { db.names.insert(parent.id, @name) }
@@ -47,10 +47,12 @@ NewParent is backend.Change {
   }
 }
 
-// A parent who hasn't accepted gets a new invitation, since their last may have expired. That of a
-// teacher or an admin is left as the admin sent it.
-fn needs_invitation(known: members.Member) -> Bool {
-  known.invited and not known.disabled and known.role == Role.parent.rank()
+// The invitation of a teacher or an admin is left as the admin sent it, even once it has expired.
+fn needs_invitation(db: State, known: members.Member, now: Moment) -> Bool {
+  known.invited
+    and not known.disabled
+    and known.role == Role.parent.rank()
+    and invitations.has_expired(db, known.id, now)
 }
 
 export mutation invite_again(_: Staff, child_id: Text, parent_id: Text) -> After<Reminder, ()> {
@@ -62,13 +64,13 @@ data Reminder { child_id: Text, parent_id: Text }
 
 Reminder is backend.Change {
   fn save(self, teacher: Staff, edit db: State, edit tx: Tx) {
-    claim identical(db, old db)
+    claim identical(db.children, (old db).children)
     claim if succeeds { is_parent_of(db, @parent_id, @child_id) }
 
     pupil = access.pupil_to_manage(db, User.of_staff(teacher), @child_id)
     match tx.members.get(@parent_id) {
       some(parent) if pupil.child.parent_ids.has(@parent_id) => {
-        _ = password_reset.invite(edit tx, parent.name, members.as_staff(teacher), database)
+        _ = invitations.send(edit db, edit tx, teacher, parent.name)
       }
       else => fail calls.invalid("That parent has just been removed.")
     }

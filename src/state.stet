@@ -68,6 +68,9 @@ pub type State {
 
   // By the child's id, and the list's number from 1. A list's owner is that child.
   pub lists: store.Table<(Text, Int), Private<MarkedList>> = store.Table(),
+
+  // When each person's latest invitation was sent, by user id.
+  pub invited_at: store.Table<Text, Moment> = store.Table(),
 }
 
 pub State is store.Tables
@@ -93,7 +96,7 @@ pub State is saved_state.Stored {
   // nothing is saved. Each `proved require` has `stet prove` show that no change breaks its rule.
   fn rules(before: State, after: State, edit tx: saved_state.Tx) {
     // A new table won't compile until it's listed here.
-    State { names, classes, words, children, lists } = after
+    State { names, classes, words, children, lists, invited_at: _ } = after
 
     only_own_name = names.all_changes(before.names, (member_id, _, _) => member_id == tx.user_id)
     tx.guard_rule(

@@ -32,7 +32,7 @@ pub view AddParentDialog(child: NamedChild, on.close) {
     >
       <hgroup>
         <h2>"Add a parent for {child.name}"</h2>
-        <p>"We'll email them an invitation, unless they already have an account."</p>
+        <p>"We'll email them an invitation, unless they have a current one, or an account."</p>
       </hgroup>
       <Field label="Their name" name="name" required autofocus autocomplete="off"/>
       <Field label="Their email" name="email" type="email" required autocomplete="off"/>

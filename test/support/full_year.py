@@ -122,8 +122,7 @@ def set_up_class(log):
     for parent in PARENTS:
         for child_id in child_ids:
             call("admin", "parents/add", child_id=child_id, name=parent, email=f"{parent}@example.com")
-            if child_id == child_ids[0]:
-                accept_invitation(parent, log)
+        accept_invitation(parent, log)
     return class_id, child_ids
 
 
