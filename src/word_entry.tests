@@ -58,3 +58,7 @@ test "each word and its sentence are read back, however the lines are spaced" (l
 
   expect read_back(text) == expected
 }
+
+test "a line of many words and much padding is read within the time limit" {
+  expect read_words("{"a,".repeat(50_000)}:{" ".repeat(200_000)}It sat.").size == 50_000
+}
