@@ -62,3 +62,17 @@ test "each word and its sentence are read back, however the lines are spaced" (l
 test "a line of many words and much padding is read within the time limit" {
   expect read_words("{"a,".repeat(50_000)}:{" ".repeat(200_000)}It sat.").size == 50_000
 }
+
+const fillers: List<Text> = ["a,", "a", " ", "\n", "\u{316}\u{301}"]
+
+// Other people's saves wait while this is read, so it mustn't take time for each pair of its parts.
+test "long text of any shape is read or refused within the time limit" {
+  run_as_written()
+  text: Text = "{each(fillers).repeat(30_000)}:{each(fillers).repeat(100_000)}."
+  words = read_words(text) catch e {
+    expect e.message.starts_with("Line ")
+    return
+  }
+
+  expect not words.is_empty()
+}
