@@ -11,11 +11,14 @@ const dividers = ascii_set(":\t")
 pub fn read_words(text: Str) -> List<Word> {
   var words = List<Word>()
   for index, line in text.lines() {
-    (spellings, sentence) = unicode.trim(line).cut_in(dividers)
+    (spellings, rest) = unicode.trim(line).cut_in(dividers)
     typed_words = spellings.split(',').list().filter(typed => not tidy(typed).is_blank())
-    if typed_words.is_empty() and sentence is not none { fail no_word(index + 1) }
+    if typed_words.is_empty() and rest is not none { fail no_word(index + 1) }
+
+    // A line may have many words, so any padding in their sentence is dropped just once.
+    sentence = tidy(rest else "")
     for typed in typed_words {
-      word = tidy_word(typed, sentence else "") else fail too_long(index + 1)
+      word = tidy_word(typed, sentence) else fail too_long(index + 1)
       words.push(word)
     }
   }

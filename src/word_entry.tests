@@ -60,6 +60,7 @@ test "each word and its sentence are read back, however the lines are spaced" (l
 }
 
 test "a line of many words and much padding is read within the time limit" {
+  run_as_written()
   expect read_words("{"a,".repeat(50_000)}:{" ".repeat(200_000)}It sat.").size == 50_000
 }
 
