@@ -103,8 +103,7 @@ test "a corrected spelling starts a week for a child who had finished" with scen
   play(() => {
     (oaks, mia) = class_where_mia_has_finished()
     tess = days_later(14)
-    corrected = Edit.of(Word { spelling: "cat" }, Word { spelling: "cart" })
-    _ = tess.send(Server.words.update(oaks, "cat", corrected))
+    respell(tess, oaks, Word { spelling: "cat" }, "cart")
     expect listed_words(tess, mia) == ["cart"]
     expect test_days(tess, oaks) == [21, 7]
   })
@@ -121,5 +120,115 @@ test "a child whose list was taken away has a full week for their next" with sce
     tess = days_later(15)
     _ = tess.send(Server.words.add(oaks, "eel"))
     expect test_days(tess, oaks) == [37, 7]
+  })
+}
+
+type Animal = ant | bee | cat
+type Who = first_child | newest_child
+
+type Step =
+  | add_word(Animal)
+  | remove_word(Animal)
+  | respell(Animal, Animal)
+  | capitalize(Animal)
+  | move_to_end(Animal)
+  | switch_settings
+  | add_child
+  | miss_all(Who)
+  | pass(Who)
+  | master_all(Who)
+  | restart
+
+type Gap = Int where 0 <= it <= 12  // in days
+type Term = List<(Gap, Step)> where it.size <= 14
+
+// A step that names a word which the class doesn't have, or a list that isn't there, does nothing.
+fn take_step(tess: TestClient, oaks: Str, step: Step) {
+  year = tess.send(Server.words.list(oaks))
+  ids = tess.send(Server.children.families(oaks)).map(family => copy family.child.id)
+  match step {
+    :add_word(animal) => _ = tess.send(Server.words.add(oaks, animal.name))
+    :remove_word(animal) => {
+      word = word_for(year, animal) else return
+      tess.send(Server.words.remove(oaks, [word.spelling]))
+    }
+    :respell(animal, other) => {
+      word = word_for(year, animal) else return
+      if word_for(year, other) is none { respell(tess, oaks, word, other.name) }
+    }
+    :capitalize(animal) => {
+      word = word_for(year, animal) else return
+      respell(tess, oaks, word, animal.name.upper_ascii())
+    }
+    :move_to_end(animal) => {
+      word = word_for(year, animal) else return
+      tess.send(Server.words.move(oaks, word.spelling, none))
+    }
+    :switch_settings => {
+      saved = tess.send(Server.classes.one(oaks)).settings
+      other = Settings { ..classes.oaks, list_length: 1, check_gap: 12 }
+      next = if saved == other { classes.oaks } else { other }
+      _ = tess.send(Server.classes.update(oaks, Edit.of(saved, next)))
+    }
+    :add_child => _ = enroll(tess, oaks, "Child {ids.size}")
+    :miss_all(who) | :pass(who) | :master_all(who) => {
+      id = ids[if who is :first_child { 0 } else { ids.size - 1 }]
+      while not listed_words(tess, id).is_empty() {
+        mark_week(tess, id, missed: if step is :miss_all(_) { listed_words(tess, id) } else { [] })
+        if step is not :master_all(_) { return }
+      }
+    }
+    :restart => {
+      kill()
+      start([])
+    }
+  }
+}
+
+fn word_for(year: [Word], animal: Animal) -> Word? {
+  year.first_where(word => word.spelling.lower_ascii() == animal.name)
+}
+
+fn respell(tess: TestClient, oaks: Str, word: Word, text: Str) {
+  typed = Word { spelling: spelling.Spelling.of(text) else panic("that's a word") }
+  _ = tess.send(Server.words.update(oaks, word.spelling, Edit.of(word, typed)))
+}
+
+// What a family would write down, if they looked at their child's list after every change.
+data Diary { list_number: Int, has_list: Bool, test_day: Int }
+
+test "whatever happens, a test is a week after the child was added, marked or given a list" (
+  has_finished: Bool,
+  term: Term,
+) with scenarios {
+  set_time_limit(5m)
+  play(() => {
+    (_, oaks) = tess_with_class("")
+    var steps: List<(Gap, Step)> = [(0, :add_child)]
+    if has_finished {
+      steps.extend([(0, :add_word(:ant)), (0, :master_all(:first_child))])
+    }
+
+    var today = 0, diaries = Map<Text, Diary>()
+    for (gap, step) in steps + term {
+      tess = days_later(gap)
+      today += gap
+      take_step(tess, oaks, step)
+      for child in tess.send(Server.overview.of_class(oaks)).children {
+        list = tess.send(Server.lists.this_week(child.id)).list
+        has_list = not list.entries.is_empty()
+        test_day = match diaries.get(child.id) {
+          none => today + 7
+          some(last) if list.number > last.list_number => today + 7
+          some(last) if has_list and not last.has_list => today + 7
+          some(last) => last.test_day
+        }
+
+        expect (child.timing is :overdue) == (has_list and today >= test_day + 3)
+        diaries[child.id] = Diary { list_number: list.number, has_list, test_day }
+      }
+
+      expect test_days(tess, oaks) == diaries.map((_, diary) => diary.test_day)
+    }
   })
 }
