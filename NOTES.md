@@ -1,7 +1,6 @@
 # Notes
 
 ## Open questions
-- **Is a test overdue if the child had no list to practice?** Today it is. If the words are entered three weeks after the children, every first list is overdue at once. The alternative is to save when a child last had no words, and count from then.
 - **Should a teacher be shown that a parent's account is disabled?** Today such a parent can be added, and is listed like any other, though they can't sign in.
 
 ## Rules that always hold
@@ -18,6 +17,10 @@
 8. A **teacher** sees only their own classes. They set a class's words, settings, children and parents, and can mark a list for a child who was tested at school. A teacher can also be a parent.
 9. An **admin** can do what a teacher can in every class, gives out roles, and can hand a class to another teacher.
 10. Anyone else, signed in or not, sees no class and no child.
+
+### Test days
+11. A child who gets a list after having none isn't overdue until they've had one for ten days.
+12. A change to the words or the settings never moves the test day of a child who has a list both before and after it.
 
 ## Other rules that a user would notice
 - Nobody joins by themselves. An admin invites teachers, and a teacher invites parents.
@@ -42,7 +45,8 @@
 - The gap before a word's check is counted in lists, and not in days. It's three lists unless the teacher chooses another.
 - When a child has nothing left but checks that aren't due yet, those are brought forward, even to the very next list.
 - A word that's missed at its check is a missed word again. Once it's relearned, it gets another check.
-- A list is ready to test six days after the last was marked, or after the child was added. It's overdue after ten, and can still be marked.
+- A child's test day is seven days after the latest of these: they were added, their last list was marked, or they went from having no list to having one. Earlier releases didn't save the last of those, so it doesn't count for a list that appeared under one of them.
+- A list is ready to test from the day before its test day. It's overdue three days after that test day, and can still be marked.
 - Removing a child deletes their lists.
 - A word that the teacher removes no longer counts toward anyone's progress.
 - A word "keeps coming back" if the class has missed it at least twice in all, and some child missed it the last time that they tried it.

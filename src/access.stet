@@ -119,6 +119,7 @@ pub fn workbook_of(db: State, found: Pupil) -> Workbook {
       marked_list(found, db.lists.get((found.id, index + 1)) else panic("no list is skipped"))
     }),
     started_at: found.child.added_at,
+    late_list: found.child.late_list,
   }
 }
 

@@ -47,6 +47,10 @@ pub fn Progress.standing(self, word: Word) -> Standing {
   @standings.get(word.key()) else :untried
 }
 
+pub fn Progress.has_mastered(self, words: [Word]) -> Bool {
+  words.all(word => @standing(word) is :mastered)
+}
+
 pub fn Progress.add_list(edit self, marks: [Mark]) {
   require @lists_marked < Size.max_items()
 

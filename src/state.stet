@@ -40,7 +40,15 @@ pub type ChildName = Text
 // That's enough for a whole year group. A class's overview takes time for each child.
 pub const max_children = 300
 
-pub data Child { name: ChildName, parent_ids: List<Text> = [], added_at: Moment }
+// A list that a child was given after a time with none.
+pub data LateList { number: Int, given_at: Moment }
+
+pub data Child {
+  name: ChildName,
+  parent_ids: List<Text> = [],
+  added_at: Moment,
+  late_list: LateList? = none,  // their latest
+}
 
 pub data ChildIndexes { class: store.Index<Text>, parent: store.Index<Text> }
 

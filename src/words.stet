@@ -1,10 +1,11 @@
 // The year's words of a class, in the order in which children meet them.
 import calls { Edit }
-import server/backend { User }
+import server/backend { Tx, User }
+import server/private_rows { Private }
 import ../share/typing
 import ./access
 import ./spelling { has_no_repeats }
-import ./state { State, YearWords, max_words }
+import ./state { Child, LateList, State, YearWords, max_words }
 import ./state_spec { runs_class }
 import ./word_entry
 
@@ -19,7 +20,13 @@ export query list(user: User, db: State, class_id: Text) -> List<Word> {
   access.words(db, user, class_id)
 }
 
-export mutation add(user: User, edit db: State, class_id: Text, text: Text) -> Addition {
+export mutation add(
+  user: User,
+  edit db: State,
+  edit tx: Tx,
+  class_id: Text,
+  text: Text,
+) -> Addition {
   var words = access.words(db, user, class_id)
   typed = word_entry.read_words(text)
   if typed.is_empty() {
@@ -27,7 +34,7 @@ export mutation add(user: User, edit db: State, class_id: Text, text: Text) -> A
   }
 
   addition = add_new(edit words, typed)
-  db.words.put(class_id, checked(words))
+  save(edit db, user, class_id, checked(words), tx.now)
   addition
 }
 
@@ -49,6 +56,7 @@ fn add_new(edit words: List<Word>, typed: [Word]) -> Addition {
 export mutation update(
   user: User,
   edit db: State,
+  edit tx: Tx,
   class_id: Text,
   old_spelling: Text,
   change: Edit<Word>,
@@ -57,7 +65,7 @@ export mutation update(
   at = position(words, old_spelling)
   word = after_edit(words[at], change.over(words[at]))
   words[at] = word
-  db.words.put(class_id, checked(words))
+  save(edit db, user, class_id, checked(words), tx.now)
   word
 }
 
@@ -70,19 +78,54 @@ fn after_edit(saved: Word, typed: Word) -> Word {
 }
 
 // With no `before`, the word goes to the end.
-export mutation move(user: User, edit db: State, class_id: Text, moved: Text, before: Text?) {
+export mutation move(
+  user: User,
+  edit db: State,
+  edit tx: Tx,
+  class_id: Text,
+  moved: Text,
+  before: Text?,
+) {
   var words = access.words(db, user, class_id)
   if before == moved { return }
   word = words.remove(position(words, moved))
   words.insert(if before is some(next) { position(words, next) } else { words.size }, word)
-  db.words.put(class_id, checked(words))
+  save(edit db, user, class_id, checked(words), tx.now)
 }
 
-export mutation remove(user: User, edit db: State, class_id: Text, spellings: List<Text>) {
+export mutation remove(
+  user: User,
+  edit db: State,
+  edit tx: Tx,
+  class_id: Text,
+  spellings: List<Text>,
+) {
   var words = access.words(db, user, class_id)
   unwanted = Set.of(spellings)
   words.retain(word => not unwanted.has(word.spelling))
-  db.words.put(class_id, checked(words))
+  save(edit db, user, class_id, checked(words), tx.now)
+}
+
+fn save(edit db: State, user: User, class_id: Str, take year: YearWords, now: Moment) {
+  // Only a new word can give a child a list, so other changes needn't read the class's marks.
+  known = Set.of(access.words(db, user, class_id).map(word => word.key()))
+  if not year.in_order.all(word => known.has(word.key())) {
+    start_late_lists(edit db, user, class_id, year.in_order, now)
+  }
+
+  db.words.put(class_id, year)
+}
+
+// Starts a week for each child who has no list, and will have one once these words are saved.
+fn start_late_lists(edit db: State, user: User, class_id: Str, words: [Word], now: Moment) {
+  for pupil in access.pupils_in(db, user, class_id) {
+    book = access.workbook_of(db, pupil)
+    so_far = book.so_far()
+    if so_far.has_mastered(book.words) and not so_far.has_mastered(words) {
+      late_list = LateList { number: so_far.next_number(), given_at: now }
+      db.children.put(pupil.id, Private(class_id, Child { ..pupil.child, late_list }))
+    }
+  }
 }
 
 fn position(words: [Word], wanted: Str) -> Int {

@@ -4,13 +4,14 @@ import ./planning { Entry }
 import ./planning_spec { list_called_for }
 import ./progress { Mark, Progress }
 import ./spelling { Word }
-import ./state { MarkedList, Settings }
+import ./state { LateList, MarkedList, Settings }
 
 pub data Workbook {
   settings: Settings,
   words: List<Word>,
   lists: List<MarkedList>,  // from the first on
   started_at: Moment,
+  late_list: LateList? = none,
 }
 
 // A child is `:idle` if they have no list, because they've mastered every word or there are none.
@@ -47,7 +48,15 @@ pub fn Workbook.open_list(self) -> List<Entry> {
   planning.next_list(@words, @so_far(), @settings.list_length, @settings.check_gap)
 }
 
-pub fn Workbook.test_day(self) -> Moment { (@lists.last()?.marked_at else @started_at) + day * 7 }
+// This goes by the order of events and not by their times, since a clock can be set back.
+pub fn Workbook.test_day(self) -> Moment {
+  week_began = match @late_list {
+    some(late) if late.number == @lists.size + 1 => late.given_at
+    else => @lists.last()?.marked_at else @started_at
+  }
+
+  week_began + day * 7
+}
 
 // Families don't test at the same hour each week, so there's some slack on each side.
 pub fn Workbook.timing(self, now: Moment) -> Timing {

@@ -123,6 +123,16 @@ test "a child whose list was taken away has a full week for their next" with sce
   })
 }
 
+test "a list that was given while the clock was fast doesn't hold back the next" with scenarios {
+  play(() => {
+    (oaks, mia) = class_where_mia_has_finished()
+    _ = days_later(400).send(Server.words.add(oaks, "dog"))
+    tess = days_later(-390)
+    mark_week(tess, mia, missed: ["dog"])
+    expect test_days(tess, oaks) == [17, 7]
+  })
+}
+
 type Animal = ant | bee | cat
 type Who = first_child | newest_child
 

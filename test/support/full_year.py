@@ -156,6 +156,23 @@ def check_full_class(class_id):
     assert len(call("admin", "overview/of_class", class_id=class_id)["children"]) == MAX_CHILDREN
 
 
+def check_late_lists(class_id):
+    """In the largest class, a new word starts a week only once the children have been without a list."""
+    def test_days():
+        return [child["test_day"] for child in call("admin", "overview/of_class", class_id=class_id)["children"]]
+
+    def remove_and_add(words):
+        call("admin", "words/remove", class_id=class_id, spellings=words)
+        call("admin", "words/add", class_id=class_id, text="\n".join(words))
+
+    before = test_days()
+    remove_and_add(["word0"])
+    assert test_days() == before
+    remove_and_add([f"word{n}" for n in range(WORDS)])
+    [new_day] = set(test_days())
+    assert new_day not in before, new_day
+
+
 with tempfile.TemporaryDirectory() as folder:
     with server(Path(folder)) as server_log, ThreadPoolExecutor(2) as threads:
         oaks, children = set_up_class(server_log)
@@ -166,3 +183,4 @@ with tempfile.TemporaryDirectory() as folder:
             check_saved(child, played[child])
         check_overview(oaks, played.values())
         check_full_class(oaks)
+        check_late_lists(oaks)
