@@ -150,6 +150,61 @@ test "a second teacher who adds a parent doesn't end the first one's invitation"
   })
 }
 
+test "a disabled parent is shown as one, until they're enabled" with scenarios, test_tabs {
+  play(() => {
+    ((tess, oaks), admin) = (tess_with_class(""), signed_in("admin"))
+    mia = enroll(tess, oaks, "Mia")
+    _ = parent_of(tess, mia, "ann")
+    tess.send(Server.parents.add(mia, "Bo", "bo@example.com"))
+    tab = tess.open_tab("/classes/{oaks}?tab=families")
+    for name in ["ann", "bo"] {
+      admin.send(Server.people.set_disabled(id_of(admin, name), true))
+    }
+
+    scenarios.wait(5s)
+
+    (ann, bo, lines) = ("ann ann@example.com", "Bo bo@example.com", css(".parent > span"))
+    expect tab.texts(lines) == [ann, "Disabled", bo, "Disabled"]
+    expect tab.texts(css(".parent .badge.warning")) == ["Disabled", "Disabled"]
+    expect tab.count(css("small", text: "They can't sign in until an admin enables them.")) == 2
+    expect not tab.screen().contains("Invite")
+
+    adding = checkpoint()
+    tess.send(Server.parents.add(enroll(tess, oaks, "Leo"), "ann", "ann@example.com"))
+    scenarios.wait(1m)
+    expect adding.outgoing_calls("MAIL").is_empty()
+    expect tab.texts(lines) == [ann, "Disabled", ann, "Disabled", bo, "Disabled"]
+
+    admin.send(Server.people.set_disabled(id_of(admin, "ann"), false))
+    scenarios.wait(5s)
+    expect tab.texts(lines) == [ann, ann, bo, "Disabled"]
+    weeks = signed_in("ann").send(Server.lists.of_my_children())
+    expect weeks.map(week => copy week.child_name) == ["Mia", "Leo"]
+
+    tab.click("Remove Bo from Mia")
+    tab.click("Remove")
+    expect tab.texts(lines) == [ann, ann] and not tab.screen().contains("can't sign in")
+  })
+}
+
+test "an Invite again that arrives after its parent was disabled is refused, and sends nothing"
+    with scenarios, test_tabs {
+  play(() => {
+    ((tess, oaks), admin) = (tess_with_class(""), signed_in("admin"))
+    tess.send(Server.parents.add(enroll(tess, oaks, "Mia"), "Bo", "bo@example.com"))
+    scenarios.wait(1m)  // for its mail to go
+
+    (tab, since) = (tess.open_tab("/classes/{oaks}?tab=families"), checkpoint())
+    tab.set_network(:late_request(5s))
+    tab.click("Invite again: Bo")
+    admin.send(Server.people.set_disabled(id_of(admin, "bo"), true))
+    tab.set_network(:ok)
+    scenarios.wait(20s)
+    expect tab.is_visible("That account is disabled. An admin can enable it.")
+    expect since.outgoing_calls("MAIL").is_empty()
+  })
+}
+
 type Earlier = added_for_mia | added_for_leo | removed | invited_by_admin | withdrawn | expired
 type History = List<Earlier> where it.size <= 6
 
