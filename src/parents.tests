@@ -242,3 +242,59 @@ test "whatever came before, an added parent keeps a link that works, or is sent 
     expect signed_in("ann").send(Server.lists.this_week(mia)).child_name == "Mia"
   })
 }
+
+type Event = accepted | disabled | enabled | added_again | invited_again | week_passed
+type Events = List<Event> where it.size <= 6
+
+test "whatever happens to an account, Families says truly whether that parent can sign in" (
+  events: Events,
+) with scenarios, test_tabs {
+  set_time_limit(5m)
+  play(() => {
+    (tess, oaks) = tess_with_class("")
+    mia = enroll(tess, oaks, "Mia")
+    tess.send(Server.parents.add(mia, "ann", "ann@example.com"))
+    ann_id = id_of(signed_in("admin"), "ann")
+    reminding = Server.parents.invite_again(mia, ann_id)
+    var has_accepted = false, is_disabled = false
+    scenarios.wait(1m)  // for its mail to go
+    for event in events {
+      (admin, since) = (signed_in("admin"), checkpoint())
+      match event {
+        :disabled | :enabled => {
+          is_disabled = event is :disabled
+          admin.send(Server.people.set_disabled(ann_id, is_disabled))
+        }
+        :added_again => {
+          admin.send(Server.parents.remove(mia, ann_id))
+          admin.send(Server.parents.add(mia, "ann", "ann@example.com"))
+        }
+        :accepted | :invited_again if is_disabled => {
+          expect admin.send(reminding) fails e
+            and e.message == "That account is disabled. An admin can enable it."
+        }
+        :accepted | :invited_again if has_accepted => {}
+        :accepted | :invited_again => {
+          admin.send(reminding)
+          link = mailed_code("ann", since)
+          has_accepted = event is :accepted
+          if has_accepted {
+            anonymous().send(Server.reset.set_password(link, "a-password"))
+          }
+        }
+        :week_passed => scenarios.move_clock(8 * 24h)
+      }
+
+      scenarios.wait(1m)
+      if is_disabled { expect since.outgoing_calls("MAIL").is_empty() }
+    }
+
+    tab = signed_in("tess").open_tab("/classes/{oaks}?tab=families")
+    badges = tab.texts(css(".parent .badge"))
+    signing_in = anonymous().post_call(Server.account.sign_in("ann@example.com", "a-password"))
+    expect badges.is_empty() == (signing_in.status() == 200)
+    expect badges.has("Disabled") == is_disabled
+    expect badges.has("Invited") == (not has_accepted and not is_disabled)
+    expect tab.is_visible("Invite again: ann") == badges.has("Invited")
+  })
+}
