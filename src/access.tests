@@ -10,6 +10,7 @@ import ./parents { parent_of }
 import ./words { Word }
 import ./main { play }
 import ./people { id_of, invited }
+import ./overview
 
 // This fails if a user can see or change what's another's, or use what's only for staff. It finds
 // each export by itself.
@@ -104,6 +105,30 @@ test "a parent can't tell what another's email address is" with scenarios {
   })
 }
 
+test "nobody outside the class's teacher and the admins can tell that a parent is disabled"
+    with scenarios {
+  set_time_limit(5m)
+  kind = each(Outsider.all)
+  two_worlds.run(play, worlds => {
+    (here, admin) = (school(), signed_in("admin"))
+
+    // Cy doesn't accept, since an outsider would then sign in with the password that tests share.
+    here.tess.send(Server.parents.add(here.mia, "cy", "cy@example.com"))
+    (bo, cy_id) = (outsider(kind, here), id_of(admin, "cy"))
+    disabling = Server.people.set_disabled(cy_id, true)
+    _ = worlds.secretly(owner: admin, outsiders: [bo], () => admin.post_call(disabling))
+
+    // Invite again mustn't tell either, even for a child whom they do teach.
+    for class in admin.send(Server.classes.mine()) {
+      for child in admin.send(Server.overview.of_class(class.id)).children {
+        _ = bo.post_call(Server.parents.invite_again(child.id, cy_id))
+      }
+    }
+
+    pry(bo, here, seen_list(here.ann, here.mia))
+  })
+}
+
 // These are as close to Mia as someone can be who may not see her.
 type Outsider =
   | classmates_parent
@@ -145,6 +170,7 @@ fn pry(client: TestClient, here: School, mias_list: Seen<OpenList>) {
   ann_id = copy here.tess.send(Server.children.families(here.oaks))[0].parents[0].id
   _ = client.post_call(Server.lists.mark(mias_list, []))
   _ = client.post_call(Server.parents.invite_again(here.mia, ann_id))
+  _ = client.post_call(Server.children.rename(here.mia, Edit.of("Mia", "Mo")))
   _ = client.post_call(Server.classes.update(here.oaks, shorter))
   _ = client.post_call(Server.words.update(here.oaks, "ant", respelled))
   _ = client.post_call(Server.words.move(here.oaks, "ant", none))

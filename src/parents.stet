@@ -11,13 +11,19 @@ import ./roles { Role }
 import ./state { Child, State, database }
 import ./state_spec { Id, is_parent_of, runs_class_of }
 
-pub data Parent { key id: Text, name: UserName, email: Text, is_invited: Bool }
+pub data Parent { key id: Text, name: UserName, email: Text, is_invited: Bool, is_disabled: Bool }
 
 // Leaves out anyone whose invitation has been withdrawn, since their account is gone.
 pub fn of_child(db: State, child: Child) -> List<Parent> {
   child.parent_ids.filter_map(id => {
     member = try database.members().get(id)
-    Parent { id, name: try db.names.get(id), email: member.name, is_invited: member.invited }
+    Parent {
+      id,
+      name: try db.names.get(id),
+      email: member.name,
+      is_invited: member.invited,
+      is_disabled: member.disabled,
+    }
   })
 }
 
@@ -70,6 +76,10 @@ Reminder is backend.Change {
     pupil = access.pupil_to_manage(db, User.of_staff(teacher), @child_id)
     match tx.members.get(@parent_id) {
       some(parent) if pupil.child.parent_ids.has(@parent_id) => {
+        if parent.disabled {
+          fail calls.invalid("That account is disabled. An admin can enable it.")
+        }
+
         _ = invitations.send(edit db, edit tx, teacher, parent.name)
       }
       else => fail calls.invalid("That parent has just been removed.")

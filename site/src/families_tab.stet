@@ -59,7 +59,9 @@ view Parents(family: Family) {
 view ParentLine(child: NamedChild, parent: Parent) {
   <div class="row parent">
     <span>{parent.name} " " <small class="muted">{parent.email}</small></span>
-    if parent.is_invited {
+    if parent.is_disabled {
+      <span class="badge warning">"Disabled"</span>
+    } else if parent.is_invited {
       <span class="badge">"Invited"</span>
       <button
         class="link small"
@@ -87,6 +89,9 @@ view ParentLine(child: NamedChild, parent: Parent) {
     >
       <Icon name={icons.x}/>
     </button>
+    if parent.is_disabled {
+      <small class="muted">"They can't sign in until an admin enables them."</small>
+    }
   </div>
 }
 
