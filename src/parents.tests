@@ -205,6 +205,22 @@ test "an Invite again that arrives after its parent was disabled is refused, and
   })
 }
 
+test "a parent who was disabled before they accepted gets a new link with their next child"
+    with scenarios {
+  play(() => {
+    ((tess, oaks), admin) = (tess_with_class(""), signed_in("admin"))
+    (mia, leo, since) = (enroll(tess, oaks, "Mia"), enroll(tess, oaks, "Leo"), checkpoint())
+    tess.send(Server.parents.add(mia, "bo", "bo@example.com"))
+    first_link = mailed_code("bo", since)
+    for is_disabled in [true, false] {
+      admin.send(Server.people.set_disabled(id_of(admin, "bo"), is_disabled))
+    }
+
+    expect anonymous().send(Server.reset.set_password(first_link, "a-password")) fails _
+    expect parent_of(tess, leo, "bo").send(Server.lists.of_my_children()).size == 2
+  })
+}
+
 type Earlier = added_for_mia | added_for_leo | removed | invited_by_admin | withdrawn | expired
 type History = List<Earlier> where it.size <= 6
 
