@@ -221,7 +221,16 @@ test "a parent who was disabled before they accepted gets a new link with their 
   })
 }
 
-type Earlier = added_for_mia | added_for_leo | removed | invited_by_admin | withdrawn | expired
+type Earlier =
+  | added_for_mia
+  | added_for_leo
+  | removed
+  | invited_by_admin
+  | withdrawn
+  | expired
+  | disabled_and_enabled
+  | enabled
+
 type History = List<Earlier> where it.size <= 6
 
 test "whatever came before, an added parent keeps a link that works, or is sent one" (
@@ -233,7 +242,10 @@ test "whatever came before, an added parent keeps a link that works, or is sent 
     since = checkpoint()
     var has_link = false
     for step in history {
-      if step != :removed { has_link = not (step is :withdrawn | :expired) }
+      if step is not :removed | :enabled {
+        has_link = not (step is :withdrawn | :expired | :disabled_and_enabled)
+      }
+
       admin = signed_in("admin")
       ann_id = admin.send(Server.people.list()).first_where(person => person.name == "ann")?.id
       match (step, ann_id) {
@@ -243,7 +255,13 @@ test "whatever came before, an added parent keeps a link that works, or is sent 
           admin.send(Server.people.invite("ann", "ann@example.com", :parent))
         (:removed, some(id)) => admin.send(Server.parents.remove(mia, id))
         (:withdrawn, some(id)) => admin.send(Server.people.withdraw(id))
-        (:removed | :withdrawn, none) => {}
+        (:disabled_and_enabled, some(id)) => {
+          for is_disabled in [true, false] {
+            admin.send(Server.people.set_disabled(id, is_disabled))
+          }
+        }
+        (:enabled, some(id)) => admin.send(Server.people.set_disabled(id, false))
+        (:removed | :withdrawn | :disabled_and_enabled | :enabled, none) => {}
         (:expired, _) => scenarios.move_clock(8 * 24h)
       }
 
