@@ -34,7 +34,7 @@ None.
 - Two children in one class can't have the same name, so that a parent isn't linked to the wrong one.
 - A parent who already has an account is linked to a child at once, with no mail, and keeps their name and their role.
 - A teacher who adds a parent may learn that the address has an account, and the name on it, but nothing of their other children. The parent can correct that name, and the teacher can't.
-- A parent who has yet to accept gets a new invitation when they're added only if their last has expired, which takes a week. "Invite again" sends one at any time, and ends the old link.
+- A parent who has yet to accept gets a new invitation when they're added only if their last has expired, which takes a week, or ended because they were disabled. Enabling them sends nothing. "Invite again" sends one at any time, and ends the old link.
 - Under Families, a disabled parent is shown as "Disabled", with no "Invited" or "Invite again", and the page says that they can't sign in until an admin enables them. A teacher learns this only of the parents in their own classes.
 - A disabled parent can be added to a child, with no mail, and removed. An "Invite again" that arrives for one is refused, and sends nothing.
 - Only an admin can send a teacher or an admin their invitation again.

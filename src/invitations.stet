@@ -14,6 +14,7 @@ pub fn send(edit db: State, edit tx: Tx, staff: Staff, email: Str) -> Member {
 }
 
 pub fn has_expired(db: State, member_id: Str, now: Moment) -> Bool {
-  sent = db.invited_at.get(member_id) else return true  // An earlier release invited them.
+  // There's no time if an earlier release invited them, or they've been disabled and enabled since.
+  sent = db.invited_at.get(member_id) else return true
   now >= sent + lifetime
 }

@@ -97,7 +97,7 @@ export mutation set_role(staff: Staff, edit _db: State, edit tx: Tx, id: Text, r
 // For someone who has left. They're signed out and can't sign in, and their rows stay.
 export mutation set_disabled(
   staff: Staff,
-  edit _db: State,
+  edit db: State,
   edit tx: Tx,
   id: Text,
   is_disabled: Bool,
@@ -108,6 +108,8 @@ export mutation set_disabled(
   if is_disabled {
     members.disable(edit tx, id, members.as_staff(staff), database)
   } else {
+    // Any invitation ended when they were disabled.
+    if tx.members.get(id)?.disabled == true { db.invited_at.remove(id) }
     members.enable(edit tx, id, members.as_staff(staff), database)
   }
 }
