@@ -6,7 +6,7 @@ import server/private_rows { Private }
 import ./roles { Role }
 import ./spelling { Word }
 import ./state { Child, Class, MarkedList, State }
-import ./state_spec { history_of, lists_marked, may_see, runs_class, runs_class_of }
+import ./state_spec { Id, history_of, lists_marked, may_see, runs_class, runs_class_of }
 import ./workbook { Workbook }
 
 // ## Classes
@@ -38,6 +38,10 @@ pub fn words(db: State, user: User, class_id: Str) -> List<Word> {
 
 // A child whom the user may see. Only this module can make one.
 pub check Pupil { pub readonly id: Text, pub readonly class_id: Text, pub readonly child: Child }
+
+pub spec fn Pupil.is_saved_in(self, db: State) -> Bool {
+  db.children.row(@id) == Private(@class_id, @child)
+}
 
 pub fn find_pupil(db: State, user: User, id: Str) -> Pupil? {
   claim (result is not none) == may_see(db, user, id)
@@ -80,7 +84,17 @@ pub fn manages(db: State, user: User, found: Pupil) -> Bool {
 pub fn pupils_in(db: State, user: User, class_id: Str) -> List<Pupil> {
   claim succeeds == runs_class(db, user, class_id)
   claim if succeeds {
-    every found in result { db.children.row(found.id)?.owner == class_id }
+    every found in result {
+      db.children.row(found.id)?.owner == class_id and found.is_saved_in(db)
+    }
+  }
+
+  claim if succeeds {
+    every id: Id {
+      if db.children.row(id)?.owner == class_id {
+        any found in result { found.id == id }
+      }
+    }
   }
 
   _ = class(db, user, class_id)
@@ -91,6 +105,8 @@ pub fn pupils_in(db: State, user: User, class_id: Str) -> List<Pupil> {
 }
 
 pub fn own_children(db: State, user: User) -> List<Pupil> {
+  claim every found in result { may_see(db, user, found.id) and found.is_saved_in(db) }
+
   db.children
     .all_with_key(it => it.parent, user.id)
     .keys()
@@ -103,7 +119,7 @@ pub fn workbook_of(db: State, found: Pupil) -> Workbook {
   // It has their own class's settings and words, and all of their own lists, in order.
   claim db.classes.row(found.class_id)?.settings == result.settings
   claim result.words == (db.words.row(found.class_id)?.in_order else [])
-  claim result.started_at == found.child.added_at
+  claim result.started_at == found.child.added_at and result.late_list == found.child.late_list
   claim result.words.all_distinct(word => word.key())
   claim result.lists.size == lists_marked(db, found.id)
   claim every index, list in result.lists {

@@ -9,6 +9,12 @@ pub spec fn standing_in(lists: [List<Mark>], word: Word) -> Standing {
   standing_from(mark, lists.size)
 }
 
+pub proof fn standing_goes_by_key(lists: [List<Mark>], a: Word, b: Word) {
+  claim if key_of(a) == key_of(b) { standing_in(lists, a) == standing_in(lists, b) }
+
+  if not lists.is_empty() { standing_goes_by_key(lists[..lists.size - 1], a, b) }
+}
+
 pub spec fn last_mark(marks: [Mark], word: Word) -> Mark? {
   marks.last_where(mark => key_of(mark.word) == key_of(word))
 }

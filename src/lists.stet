@@ -9,8 +9,8 @@ import ./planning_spec { entries_of }
 import ./progress
 import ./state { MarkedList, State }
 import ./state_spec {
-  Id, list_after, lists_marked, marked_list, marks_in, may_see, same_rows_give_same_list,
-  settings_for, was_set,
+  Id, has_list, is_timed, list_after, lists_marked, marked_list, marks_in, may_see,
+  same_rows_give_same_list, settings_for, was_set,
 }
 import ./workbook { Workbook }
 
@@ -37,8 +37,9 @@ fn open_list(child_id: Str, book: Workbook) -> OpenList {
 }
 
 fn week_of(db: State, user: User, pupil: access.Pupil, now: Moment) -> Week {
-  proved require db.children.row(pupil.id)?.owner == pupil.class_id
+  proved require pupil.is_saved_in(db)
   claim if succeeds { is_open_list(db, pupil.id, result.list) }
+  claim if succeeds { is_timed(db, pupil.id, now, result.test_day, result.timing) }
 
   book = access.workbook_of(db, pupil)
   Week {
@@ -55,6 +56,8 @@ export query this_week(user: User, db: State, now: Now, child_id: Text) -> Week 
   claim succeeds == may_see(db, user, child_id)
 
   claim if succeeds { is_open_list(db, child_id, result.list) }
+  claim if succeeds { result.list.entries.is_empty() == not has_list(db, child_id) }
+  claim if succeeds { is_timed(db, child_id, now, result.test_day, result.timing) }
 
   claim if succeeds {
     result.list.entries.all_distinct(entry => entry.word.key())
@@ -70,6 +73,12 @@ export query of_my_children(user: User, db: State, now: Now) -> List<Week> {
 
   claim if succeeds {
     every week in result { is_open_list(db, week.list.child_id, week.list) }
+  }
+
+  claim if succeeds {
+    every week in result {
+      is_timed(db, week.list.child_id, now, week.test_day, week.timing)
+    }
   }
 
   access.own_children(db, user).map(pupil => week_of(db, user, pupil, now))

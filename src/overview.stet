@@ -3,7 +3,7 @@ import server/backend { Now, User }
 import ./access
 import ./reports { Tally }
 import ./state { State }
-import ./state_spec { runs_class }
+import ./state_spec { is_timed, runs_class }
 import ./workbook { Timing }
 
 pub data Score { right: Int, out_of: Int }
@@ -31,9 +31,15 @@ export query of_class(user: User, db: State, now: Now, class_id: Text) -> Overvi
     every child in result.children { db.children.row(child.id)?.owner == class_id }
   }
 
+  claim if succeeds {
+    every child in result.children { is_timed(db, child.id, now, child.test_day, child.timing) }
+  }
+
   var words = access.words(db, user, class_id).map(word => TrickyWord { spelling: word.spelling })
   var children = List<ChildSummary>()
   for pupil in access.pupils_in(db, user, class_id) {
+    invariant every child in children { is_timed(db, child.id, now, child.test_day, child.timing) }
+
     book = access.workbook_of(db, pupil)
     report = reports.report_on(book)
     add_misses(edit words, pupil, report)

@@ -48,6 +48,8 @@ pub fn Progress.standing(self, word: Word) -> Standing {
 }
 
 pub fn Progress.has_mastered(self, words: [Word]) -> Bool {
+  claim result == every word in words { standing_in(@history, word) is :mastered }
+
   words.all(word => @standing(word) is :mastered)
 }
 

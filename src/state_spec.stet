@@ -8,6 +8,7 @@ import ./progress { Mark }
 import ./roles { Role }
 import ./spelling { Word }
 import ./state { MarkedList, Settings, State }
+import ./workbook { Timing }
 
 // A proof's texts and numbers have no limits, so these give them the code's.
 pub type Id = Text where it.size <= Size.max_items()
@@ -106,4 +107,53 @@ pub proof fn same_rows_give_same_list(a: State, b: State, child_id: Id, count: C
   claim list_after(a, child_id, count) == list_after(b, child_id, count)
 
   prove history_of(a, child_id, count) == history_of(b, child_id, count)
+}
+
+// ## Test days
+
+pub spec fn has_list(db: State, child_id: Id) -> Bool {
+  has_more_to_learn(db, child_id, words_for(db, child_id))
+}
+
+pub spec fn has_more_to_learn(db: State, child_id: Id, words: [Word]) -> Bool {
+  count = lists_marked(db, child_id)
+  count <= Size.max_items() and any word in words {
+    standing_in(history_of(db, child_id, count), word) != :mastered
+  }
+}
+
+// What their test day is counted from.
+pub spec fn week_began(db: State, child_id: Id) -> Moment? {
+  stored = try db.children.row(child_id)
+  child = try stored.read(private_rows.read_as(stored.owner))
+  count = lists_marked(db, child_id)
+  if count > Size.max_items() { return none }
+  if child.late_list is some(late) and late.number == count + 1 { return late.given_at }
+  if count == 0 { child.added_at } else { marked_list(db, child_id, count)?.marked_at }
+}
+
+// Whether a week begins now for each child who has just been given a list, and for nobody else.
+pub spec fn weeks_follow_lists(before: State, after: State, now: Moment) -> Bool {
+  every id: Id {
+    week_began(after, id)
+      == if has_list(after, id) and not has_list(before, id) {
+        some(now)
+      } else {
+        week_began(before, id)
+      }
+  }
+}
+
+// Whether a screen that shows this test day and timing is right.
+pub spec fn is_timed(
+  db: State,
+  child_id: Id,
+  now: Moment,
+  test_day: Moment,
+  timing: Timing,
+) -> Bool {
+  began = week_began(db, child_id) else return false
+  test_day == began + 24h * 7
+    and (timing is :idle) == not has_list(db, child_id)
+    and (timing is :overdue) == (has_list(db, child_id) and now >= began + 24h * 10)
 }

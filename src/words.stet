@@ -1,12 +1,18 @@
 // The year's words of a class, in the order in which children meet them.
+part words_proofs
+
 import calls { Edit }
 import server/backend { Tx, User }
 import server/private_rows { Private }
 import ../share/typing
 import ./access
+import ./history { key_of, standing_goes_by_key, standing_in }
 import ./spelling { has_no_repeats }
 import ./state { Child, LateList, State, YearWords, max_words }
-import ./state_spec { runs_class }
+import ./state_spec {
+  Id, has_list, has_more_to_learn, history_of, lists_marked, runs_class, week_began,
+  weeks_follow_lists,
+}
 import ./word_entry
 
 pub type Word = spelling.Word
@@ -27,6 +33,8 @@ export mutation add(
   class_id: Text,
   text: Text,
 ) -> Addition {
+  claim if succeeds { weeks_follow_lists(old db, db, tx.now) }
+
   var words = access.words(db, user, class_id)
   typed = word_entry.read_words(text)
   if typed.is_empty() {
@@ -61,6 +69,8 @@ export mutation update(
   old_spelling: Text,
   change: Edit<Word>,
 ) -> Word {
+  claim if succeeds { weeks_follow_lists(old db, db, tx.now) }
+
   var words = access.words(db, user, class_id)
   at = position(words, old_spelling)
   word = after_edit(words[at], change.over(words[at]))
@@ -86,6 +96,8 @@ export mutation move(
   moved: Text,
   before: Text?,
 ) {
+  claim if succeeds { weeks_follow_lists(old db, db, tx.now) }
+
   var words = access.words(db, user, class_id)
   if before == moved { return }
   word = words.remove(position(words, moved))
@@ -100,6 +112,8 @@ export mutation remove(
   class_id: Text,
   spellings: List<Text>,
 ) {
+  claim if succeeds { weeks_follow_lists(old db, db, tx.now) }
+
   var words = access.words(db, user, class_id)
   unwanted = Set.of(spellings)
   words.retain(word => not unwanted.has(word.spelling))
@@ -107,25 +121,62 @@ export mutation remove(
 }
 
 fn save(edit db: State, user: User, class_id: Str, take year: YearWords, now: Moment) {
+  claim if succeeds { weeks_follow_lists(old db, db, now) }
+
   // Only a new word can give a child a list, so other changes needn't read the class's marks.
-  known = Set.of(access.words(db, user, class_id).map(word => word.key()))
+  saved = access.words(db, user, class_id)
+  known = Set.of(saved.map(word => word.key()))
   if not year.in_order.all(word => known.has(word.key())) {
     start_late_lists(edit db, user, class_id, year.in_order, now)
+  } else {
+    proof old_words_give_no_list(db, class_id, saved, year.in_order)
   }
 
   db.words.put(class_id, year)
+  proof same_lists_same_history(old db, db)
 }
 
 // Starts a week for each child who has no list, and will have one once these words are saved.
 fn start_late_lists(edit db: State, user: User, class_id: Str, words: [Word], now: Moment) {
-  for pupil in access.pupils_in(db, user, class_id) {
-    book = access.workbook_of(db, pupil)
-    so_far = book.so_far()
-    if so_far.has_mastered(book.words) and not so_far.has_mastered(words) {
-      late_list = LateList { number: so_far.next_number(), given_at: now }
-      db.children.put(pupil.id, Private(class_id, Child { ..pupil.child, late_list }))
+  claim identical(db, State { ..old db, children: db.children })
+  claim every id: Id {
+    db.children.row(id)?.owner == (old db).children.row(id)?.owner
+  }
+
+  claim if succeeds {
+    every id: Id {
+      week_began(db, id)
+        == if gains_list(old db, id, class_id, words) { some(now) } else { week_began(old db, id) }
     }
   }
+
+  pupils = access.pupils_in(db, user, class_id).filter(pupil => would_gain_list(db, pupil, words))
+  prove every id: Id {
+    gains_list(db, id, class_id, words) == any pupil in pupils { pupil.id == id }
+  }
+
+  for at, pupil in pupils {
+    invariant every id: Id {
+      db.children.row(id)?.owner == (old db).children.row(id)?.owner
+    }
+
+    invariant every done in 0..at { week_began(db, pupils[done].id) == now }
+    invariant every id: Id {
+      (any other in pupils { other.id == id })
+        or identical(db.children.row(id), (old db).children.row(id))
+    }
+
+    late_list = LateList { number: db.lists.count_under(pupil.id) + 1, given_at: now }
+    db.children.put(pupil.id, Private(class_id, Child { ..pupil.child, late_list }))
+  }
+}
+
+fn would_gain_list(db: State, pupil: access.Pupil, words: [Word]) -> Bool {
+  claim if pupil.is_saved_in(db) { result == gains_list(db, pupil.id, pupil.class_id, words) }
+
+  book = access.workbook_of(db, pupil)
+  so_far = book.so_far()
+  so_far.has_mastered(book.words) and not so_far.has_mastered(words)
 }
 
 fn position(words: [Word], wanted: Str) -> Int {

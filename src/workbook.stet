@@ -60,6 +60,9 @@ pub fn Workbook.test_day(self) -> Moment {
 
 // Families don't test at the same hour each week, so there's some slack on each side.
 pub fn Workbook.timing(self, now: Moment) -> Timing {
+  claim (result is :idle) == every word in @words { standing_in(@history(), word) is :mastered }
+  claim (result is :overdue) == (result != :idle and now >= @test_day() + day * 3)
+
   if @open_list().is_empty() { return :idle }
   if now < @test_day() - day { return :practicing }
   if now < @test_day() + day * 3 { :due } else { :overdue }

@@ -1,0 +1,39 @@
+// What it takes to prove that a change to the words starts a week for just the right children.
+part of words
+
+spec fn gains_list(db: State, child_id: Id, class_id: Str, words: [Word]) -> Bool {
+  db.children.row(child_id)?.owner == class_id
+    and not has_list(db, child_id)
+    and has_more_to_learn(db, child_id, words)
+}
+
+proof fn same_lists_same_history(a: State, b: State) {
+  require identical(a.lists, b.lists)
+  claim every id: Id {
+    if lists_marked(a, id) <= Size.max_items() {
+      history_of(a, id, lists_marked(a, id)) == history_of(b, id, lists_marked(b, id))
+    }
+  }
+}
+
+proof fn old_words_give_no_list(db: State, class_id: Str, known: [Word], words: [Word]) {
+  require known == (db.words.row(class_id)?.in_order else [])
+  require every word in words {
+    any other in known { key_of(other) == key_of(word) }
+  }
+
+  claim every id: Id { not gains_list(db, id, class_id, words) } by {
+    if lists_marked(db, id) <= Size.max_items() {
+      history = history_of(db, id, lists_marked(db, id))
+      prove every word in words {
+        every other in known {
+          if key_of(other) == key_of(word) {
+            standing_in(history, other) == standing_in(history, word)
+          }
+        }
+      } by {
+        standing_goes_by_key(history, other, word)
+      }
+    }
+  }
+}
