@@ -6,7 +6,7 @@ import ./account
 import ./children
 import ./roles { Role }
 import ./state { Class, State }
-import ./state_spec { Id, child_is_kept, has_list, runs_class, week_began }
+import ./state_spec { Id, child_is_kept, runs_class, weeks_are_kept }
 
 pub type Settings = state.Settings
 
@@ -47,11 +47,7 @@ export mutation add(_: Staff, edit db: State, edit tx: Tx, settings: Settings) -
 }
 
 export mutation update(user: User, edit db: State, id: Text, change: Edit<Settings>) -> Settings {
-  // No setting gives a child a list, takes theirs away, or moves their test day.
-  claim every child: Id {
-    has_list(db, child) == has_list(old db, child)
-      and week_began(db, child) == week_began(old db, child)
-  }
+  claim weeks_are_kept(old db, db)
 
   var class = access.class(db, user, id)
   class.settings = change.over(class.settings)

@@ -72,6 +72,7 @@ Reminder is backend.Change {
   fn save(self, teacher: Staff, edit db: State, edit tx: Tx) {
     claim identical(db.children, (old db).children)
     claim if succeeds { is_parent_of(db, @parent_id, @child_id) }
+    claim if (old tx).members.get(@parent_id)?.disabled == true { fails }
 
     pupil = access.pupil_to_manage(db, User.of_staff(teacher), @child_id)
     match tx.members.get(@parent_id) {

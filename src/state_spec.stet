@@ -7,7 +7,7 @@ import ./planning_spec { entries_of, list_called_for }
 import ./progress { Mark }
 import ./roles { Role }
 import ./spelling { Word }
-import ./state { MarkedList, Settings, State }
+import ./state { Child, MarkedList, Settings, State }
 import ./workbook { Timing }
 
 // A proof's texts and numbers have no limits, so these give them the code's.
@@ -144,6 +144,13 @@ pub spec fn weeks_follow_lists(before: State, after: State, now: Moment) -> Bool
   }
 }
 
+// Whether no child has gained a list, lost one, or had their test day moved.
+pub spec fn weeks_are_kept(before: State, after: State) -> Bool {
+  every id: Id {
+    has_list(after, id) == has_list(before, id) and week_began(after, id) == week_began(before, id)
+  }
+}
+
 // Whether a screen that shows this test day and timing is right.
 pub spec fn is_timed(
   db: State,
@@ -156,4 +163,21 @@ pub spec fn is_timed(
   test_day == began + 24h * 7
     and (timing is :idle) == not has_list(db, child_id)
     and (timing is :overdue) == (has_list(db, child_id) and now >= began + 24h * 10)
+}
+
+// What a family can rely on after a change to the words, at any time `now`.
+pub proof fn test_days_are_fair(
+  before: State,
+  after: State,
+  changed_at: Moment,
+  id: Id,
+  now: Moment,
+  test_day: Moment,
+  timing: Timing,
+) {
+  require weeks_follow_lists(before, after, changed_at), is_timed(after, id, now, test_day, timing)
+  claim if not has_list(before, id) and timing is :overdue { now >= changed_at + 24h * 10 }
+  claim if has_list(before, id) and has_list(after, id) {
+    is_timed(before, id, now, test_day, timing)
+  }
 }
