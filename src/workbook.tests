@@ -144,6 +144,7 @@ type Step =
   | move_to_end(Animal)
   | switch_settings
   | add_child
+  | edit_family
   | miss_all(Who)
   | pass(Who)
   | master_all(Who)
@@ -181,6 +182,12 @@ fn take_step(tess: TestClient, oaks: Str, step: Step) {
       _ = tess.send(Server.classes.update(oaks, Edit.of(saved, next)))
     }
     :add_child => _ = enroll(tess, oaks, "Child {ids.size}")
+    :edit_family => {
+      tess.send(Server.parents.add(ids[0], "tess", "tess@example.com"))
+      family = copy tess.send(Server.children.families(oaks))[0]
+      tess.send(Server.parents.remove(ids[0], family.parents[0].id))
+      _ = tess.send(Server.children.rename(ids[0], Edit.of(family.child.name, "Mia")))
+    }
     :miss_all(who) | :pass(who) | :master_all(who) => {
       id = ids[if who is :first_child { 0 } else { ids.size - 1 }]
       while not listed_words(tess, id).is_empty() {
