@@ -1,12 +1,13 @@
 // When a child's test falls due. Days are counted from the scene's first, which is Monday, March 1.
 import calls { Edit }
+import tasks
 import test_tabs { css }
 import time
 import server/scenarios { TestClient, kill, move_clock, start }
 import ./account { signed_in }
 import ./children { enroll }
 import ./classes { tess_with_class }
-import ./lists { listed_words, mark_week }
+import ./lists { listed_words, mark_week, seen_list }
 import ./main { play }
 import ./overview
 import ./parents { parent_of }
@@ -130,6 +131,33 @@ test "a list that was given while the clock was fast doesn't hold back the next"
     tess = days_later(-390)
     mark_week(tess, mia, missed: ["dog"])
     expect test_days(tess, oaks) == [17, 7]
+  })
+}
+
+test "if a word is added as a child's last list is marked, their test day follows whichever won"
+    with scenarios {
+  set_time_limit(5m)
+  (first, gap) = (each(0, 1), each(0ms, 4ms))
+  play(() => {
+    (teacher, oaks) = tess_with_class("ant")
+    mia = enroll(teacher, oaks, "Mia")
+    mark_week(parent_of(teacher, mia, "ann"), mia, missed: [])
+    (tess, ann) = (days_later(14), signed_in("ann"))
+    saves = [
+      ann.new_call(Server.lists.mark(seen_list(ann, mia), ["ant"])),
+      tess.new_call(Server.words.add(oaks, "dog")),
+    ]
+    replies = simulate(only: [], () => {
+      tasks.map_index(2, i => {
+        if i != first { scenarios.wait(gap) }
+        saves[i].send()
+      })
+    })
+
+    was_marked = replies[0].status() == 200
+    expect was_marked or replies[0].contains("The teacher has just changed this list.")
+    expect listed_words(ann, mia) == ["dog"]
+    expect test_days(tess, oaks) == [if was_marked { 21 } else { 7 }]
   })
 }
 
