@@ -31,8 +31,9 @@ The numbers are those of the rules in NOTES.md.
 | 4 | If each of a child's lists was the one that they were set, a word that's right at its check is on no later list, and a word is only mastered once it has been right in two lists. That holds however the words and settings change between lists. | The progress figures, and the teacher's overview. |
 | 5 | No change can replace or edit a marked list, or remove one without its child. | That one of several people who mark together succeeds, and the others are told who. That marks outlast a crash. |
 | 6 | No change can save a list other than the one that the child was set, even in the sample class. Marking succeeds just when someone who may see the child sends their open list, it isn't empty, and each ticked word is on it. It saves just those ticks, under that person's name. Past lists are given back as they were saved. | That the page sends the list and the ticks that are on the screen. |
-| 7–10 | A child's list, past lists and progress are given to their parents, their teacher and the admins, and refused to anyone else. Changing a child's marked list makes no difference to those three replies, or their refusals, for someone who may not see that child. The calls for a class's details, words and overview answer just its teacher and the admins. A child's progress names no word that they haven't been tested on. The home screen's queries name no other child or class. | That no other reply gives anything away. Who sees a class's families. That the home screen leaves nobody out. That a visitor who isn't signed in is refused. |
-| 7–9 | Only a child's parent, their teacher or an admin can mark their list. Only its teacher or an admin can change a class, its words, its children or who their parents are. Removing a parent takes just that person from just that child, and sending an invitation again gives nobody a child. Removing a child leaves every other child and their lists alone, and deleting a class does the same for every other class. The calls that list or manage accounts, or hand a class over, refuse anyone but an admin. | That teachers and admins can make those changes. That adding a parent links the person who has that address, and leaves an existing account's role alone. |
+| 7–10 | A child's list, past lists and progress are given to their parents, their teacher and the admins, and refused to anyone else. Changing a child's marked list makes no difference to those three replies, or their refusals, for someone who may not see that child. The calls for a class's details, words and overview answer just its teacher and the admins. A child's progress names no word that they haven't been tested on. The home screen's queries name no other child or class. | That no other reply gives anything away. Who sees a class's families, and that those show which parents are disabled. That the home screen leaves nobody out. That a visitor who isn't signed in is refused. |
+| 7–9 | Only a child's parent, their teacher or an admin can mark their list. Only its teacher or an admin can change a class, its words, its children or who their parents are. Removing a parent takes just that person from just that child, and sending an invitation again gives nobody a child, and is refused for a disabled account. Removing a child leaves every other child and their lists alone, and deleting a class does the same for every other class. The calls that list or manage accounts, or hand a class over, refuse anyone but an admin. | That teachers and admins can make those changes. That adding a parent links the person who has that address, and leaves an existing account's role alone. That no invitation is mailed to a disabled parent. |
+| 11–12 | Adding, correcting, moving or removing words starts a new week for just the children who had no list before, and have one after. A change of settings gives nobody a list, takes none away, and moves no test day. For a child's page, the home screen and the teacher's overview, the server gives a test day seven days after the week began, and calls a child overdue just if they have a list and ten days have passed. | That a week begins when a child is added or their list is marked, and that no other call moves it. When a list turns from practicing to ready to test. That the page shows all this, and counts those who are overdue. |
 
 The claims are worded in src/history.stet, src/planning_spec.stet and src/state_spec.stet, none of which runs. src/whole_year.stet proves rule 4, and src/privacy.stet proves that marks make no difference to an outsider.
 
@@ -43,6 +44,7 @@ The claims are worded in src/history.stet, src/planning_spec.stet and src/state_
 **How the rest is tested.**
 - **Secrecy.** src/access.tests plays a scene twice with a different secret, and compares what an outsider is sent by each route. The outsiders include a classmate's parent, a removed parent, another teacher, a teacher whose class was handed over, a teacher who is a parent in the class, and a visitor.
 - **Races.** Three people mark together in about 200 orders on the store alone, and about 90 through the server. Two do so while the server crashes or its disk fails. In test/full_year.sh, two parents race on each of 1,820 lists through the built server.
+- **Test days.** src/workbook.tests draws terms of changes, marks and restarts, and compares each child's test day with a diary of when they had a list.
 - **Pasted text.** src/lookalikes.tests draws texts that look alike, and tries them as words, as children's names and in practice. Letters of different alphabets that look alike still count as different.
 - **The page and its figures** are read back, and compared with answers that were worked out by hand.
 
