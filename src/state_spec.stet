@@ -7,7 +7,7 @@ import ./planning_spec { entries_of, list_called_for }
 import ./progress { Mark }
 import ./roles { Role }
 import ./spelling { Word }
-import ./state { Child, MarkedList, Settings, State }
+import ./state { MarkedList, Settings, State }
 import ./workbook { Timing }
 
 // A proof's texts and numbers have no limits, so these give them the code's.
