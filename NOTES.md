@@ -1,26 +1,31 @@
 # Notes
 
 ## Open questions
-None.
+- **Is a word passed over if it was the child's own when the start was picked, and is then removed from their own?** The ticket says that it's "passed over again only if it was before". We took that to mean that it isn't, unless an earlier start had passed it over and it's before the latest start too. So the child may meet one word more, and never loses one unseen. Picking the start again passes it over.
 
 ## Rules that always hold
 ### Lists
 1. A list never has the same word twice.
-2. A list is never longer than the teacher has set.
+2. A list is never longer than the teacher has set for that child, which is their own length, or else the class's.
 3. A list takes missed words first, then learned words that are due for their check, then new ones. No word gets a place while one of an earlier kind is left out.
 4. A word that's right at its check never comes back.
 5. A list is marked once, even if two people try together, and its marks never change.
 6. The list that's marked is the one that the child was set, and the one that the person was looking at.
 
 ### People
-7. A **parent** sees only their own children. They can read and mark those children's lists, and see their progress. Of the words that are still to come after this week's, they see only how many there are.
+7. A **parent** sees only their own children. They can read and mark those children's lists, and see their progress. Of the words that are still to come after this week's, the child's own among them, they see only how many there are.
 8. A **teacher** sees only their own classes. They set a class's words, settings, children and parents, and can mark a list for a child who was tested at school. A teacher can also be a parent.
 9. An **admin** can do what a teacher can in every class, gives out roles, and can hand a class to another teacher.
 10. Anyone else, signed in or not, sees no class and no child.
 
 ### Test days
 11. A child who gets a list after having none isn't overdue until they've had one for ten days.
-12. A change to the words or the settings never moves the test day of a child who has a list both before and after it.
+12. A change to the words, the settings or a plan never moves the test day of a child who has a list both before and after it.
+
+### Plans
+13. A passed-over word is on no list, and a word that the child has been tested on is never passed over.
+14. Only a child's teacher or an admin can read or change their plan.
+15. A child's plan never changes another child's list, progress or test day.
 
 ## Other rules that a user would notice
 - Nobody joins by themselves. An admin invites teachers, and a teacher invites parents.
@@ -40,15 +45,23 @@ None.
 - Only an admin can send a teacher or an admin their invitation again.
 - If a teacher's invitation is withdrawn after they were handed a class, it has no teacher until an admin hands it on.
 - Only admins see the list of accounts, or disable one. A teacher sees the names and addresses of the parents in their own classes.
-- A list that hasn't been marked follows the teacher's changes to the words and the settings at once. A marked one stays as it was.
+- A child's plan has three parts: a length, a start and words of their own. The overview says "Own plan" while they have a length of their own, a word that's passed over or an own word.
+- A child's own length stays when the class's changes, until it's cleared.
+- Picking a child's start passes over the class's words before it that they've never been tested on, in place of any earlier choice. Those don't count in their progress.
+- A passed-over word stays so when it's moved or corrected, unless it's corrected to one that the child has been tested on or has as their own. Moving words passes over no others, and a word that's added to the class isn't passed over, even if it was before it was removed.
+- A child has up to 100 words of their own, counting those that they've since mastered. A paste that would leave more is refused whole. A word that's already their own, or that they've mastered, is left out, and the page names it and says why.
+- An own word that the class also has is one word with one history. While it's their own, it has its own place, spelling and sentence, and isn't passed over. Correcting the class's word leaves the child's as it is.
+- An own word that's removed keeps its history. If the class has it, it goes on as a class word, and is passed over again only if it was before and is still untested.
+- A child has no list once they've mastered all of their words, leaving out those that are passed over.
+- A list that hasn't been marked follows the teacher's changes to the words, the settings and the child's plan at once. A marked one stays as it was.
 - A saved tick can't be changed. The page names the missed words, and asks before it saves.
 - Ticks that haven't been saved outlast a reload. They go if the person chooses to leave the test, or closes its tab.
-- Words of one kind are listed in the teacher's order. Missed words that don't fit wait for the next list.
+- Among words of one kind, a child's own come first, in the order entered, and then the class's, in the teacher's order. Missed words that don't fit wait for the next list.
 - The gap before a word's check is counted in lists, and not in days. It's three lists unless the teacher chooses another.
 - When a child has nothing left but checks that aren't due yet, those are brought forward, even to the very next list.
 - A word that's missed at its check is a missed word again. Once it's relearned, it gets another check.
 - A child's test day is seven days after the latest of these: they were added, their last list was marked, or they went from having no list to having one. Earlier releases didn't save the last of those, so it doesn't count for a list that appeared under one of them.
 - A list is ready to test from the day before its test day. It's overdue three days after that test day, and can still be marked.
-- Removing a child deletes their lists.
-- A word that the teacher removes no longer counts toward anyone's progress.
-- A word "keeps coming back" if the class has missed it at least twice in all, and some child missed it the last time that they tried it.
+- Removing a child deletes their lists and their plan.
+- A word only counts toward a child's progress while they have it, as the class's or their own.
+- A word "keeps coming back" if the children who have it now, as the class's or their own, have missed it at least twice in all, and one of them missed it the last time that they tried it. It has one row, with the class's spelling if the class has it.
