@@ -5,8 +5,10 @@ import server/backend { User }
 import server/private_rows { Private }
 import ./roles { Role }
 import ./spelling { Word }
-import ./state { Child, Class, MarkedList, State }
-import ./state_spec { Id, history_of, lists_marked, may_see, runs_class, runs_class_of }
+import ./state { Child, Class, MarkedList, Settings, State }
+import ./state_spec {
+  Id, history_of, lists_marked, may_see, runs_class, runs_class_of, settings_with,
+}
 import ./workbook { Workbook }
 
 // ## Classes
@@ -68,7 +70,7 @@ pub fn pupil(db: State, user: User, id: Str) -> Pupil {
     else fail calls.not_found("That child isn't one of yours, or has left the class.")
 }
 
-// For changing a child's name or their parents, which a parent may not do.
+// For a child's plan, or changing their name or their parents, none of which is open to a parent.
 pub fn pupil_to_manage(db: State, user: User, id: Str) -> Pupil {
   claim succeeds == runs_class_of(db, user, id)
 
@@ -116,8 +118,11 @@ pub fn own_children(db: State, user: User) -> List<Pupil> {
 // ## Lists
 
 pub fn workbook_of(db: State, found: Pupil) -> Workbook {
-  // It has their own class's settings and words, and all of their own lists, in order.
-  claim db.classes.row(found.class_id)?.settings == result.settings
+  // It has their own class's settings and words as their plan has them, and all of their own lists,
+  // in order.
+  claim db.classes.row(found.class_id) is some(taught)
+    and result.settings == settings_with(found.child.plan, taught.settings)
+
   claim result.words == (db.words.row(found.class_id)?.in_order else [])
   claim result.started_at == found.child.added_at and result.late_list == found.child.late_list
   claim result.words.all_distinct(word => word.key())
@@ -128,8 +133,10 @@ pub fn workbook_of(db: State, found: Pupil) -> Workbook {
 
   claim result.history() == history_of(db, found.id, result.lists.size)
 
+  plan = found.child.plan
+  settings = db.classes.get(found.class_id)?.settings else panic("a child's class exists")
   Workbook {
-    settings: db.classes.get(found.class_id)?.settings else panic("a child's class exists"),
+    settings: Settings { ..settings, list_length: plan.list_length else settings.list_length },
     words: db.words.get(found.class_id)?.in_order else [],
     lists: List.filled_by(db.lists.count_under(found.id), index => {
       marked_list(found, db.lists.get((found.id, index + 1)) else panic("no list is skipped"))

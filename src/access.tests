@@ -11,6 +11,7 @@ import ./words { Word }
 import ./main { play }
 import ./people { id_of, invited }
 import ./overview
+import ./plans
 
 // This fails if a user can see or change what's another's, or use what's only for staff. It finds
 // each export by itself.
@@ -171,6 +172,7 @@ fn pry(client: TestClient, here: School, mias_list: Seen<OpenList>) {
   _ = client.post_call(Server.lists.mark(mias_list, []))
   _ = client.post_call(Server.parents.invite_again(here.mia, ann_id))
   _ = client.post_call(Server.children.rename(here.mia, Edit.of("Mia", "Mo")))
+  _ = client.post_call(Server.plans.set_length(here.mia, Edit.of(none, 1)))
   _ = client.post_call(Server.classes.update(here.oaks, shorter))
   _ = client.post_call(Server.words.update(here.oaks, "ant", respelled))
   _ = client.post_call(Server.words.move(here.oaks, "ant", none))

@@ -11,6 +11,7 @@ pub data Score { right: Int, out_of: Int }
 pub data ChildSummary {
   key id: Text,
   name: Text,
+  has_own_plan: Bool,
   tally: Tally,
   lists_marked: Int,
   last_score: Score?,
@@ -46,6 +47,7 @@ export query of_class(user: User, db: State, now: Now, class_id: Text) -> Overvi
     children.push(ChildSummary {
       id: pupil.id,
       name: pupil.child.name,
+      has_own_plan: pupil.child.plan.list_length is not none,
       tally: reports.tally_of(report),
       lists_marked: book.lists.size,
       last_score: book.lists.last().map(list => score_of(list)),

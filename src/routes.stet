@@ -9,6 +9,7 @@ import ./lists
 import ./overview
 import ./parents
 import ./people
+import ./plans
 import ./reports
 import ./reset
 import ./sample
@@ -31,6 +32,7 @@ pub fn add(edit router: backend.Router) {
   overview.add_routes(edit router)
   parents.add_routes(edit router)
   people.add_routes(edit router)
+  plans.add_routes(edit router)
   reports.add_routes(edit router)
   reset.add_routes(edit router)
   sample.add_routes(edit router)

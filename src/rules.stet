@@ -20,9 +20,10 @@ fn State.may_mark(self, tx: saved_state.Tx, child_id: Str) -> Bool {
 fn State.is_as_planned(self, child_id: Str, number: Int) -> Bool {
   claim result == was_set(self, child_id, number)
 
-  class_id = @children.get(child_id)?.owner else return false
-  settings = @classes.get(class_id)?.settings else return false
-  year = @words.get(class_id) else return false
+  stored = @children.get(child_id) else return false
+  plan = stored.read(private_rows.read_as(stored.owner))?.plan else return false
+  settings = @classes.get(stored.owner)?.settings else return false
+  year = @words.get(stored.owner) else return false
 
   var earlier = List<List<Mark>>()
   for past in 1..number {
@@ -35,8 +36,8 @@ fn State.is_as_planned(self, child_id: Str, number: Int) -> Bool {
   }
 
   prove earlier == history_of(self, child_id, earlier.size)
-  planned =
-    second_opinion.expected_list(earlier, year.in_order, settings.list_length, settings.check_gap)
+  length = plan.list_length else settings.list_length
+  planned = second_opinion.expected_list(earlier, year.in_order, length, settings.check_gap)
 
   marks = @marks(child_id, number) else return false
   number >= 1

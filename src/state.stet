@@ -43,11 +43,15 @@ pub const max_children = 300
 // A list that a child was given after a time with none.
 pub data LateList { number: Int, given_at: Moment }
 
+// How one child's lists differ from their class's.
+pub data Plan { list_length: ListLength? = none }
+
 pub data Child {
   name: ChildName,
   parent_ids: List<Text> = [],
   added_at: Moment,
   late_list: LateList? = none,  // their latest
+  plan: Plan = Plan {},
 }
 
 pub data ChildIndexes { class: store.Index<Text>, parent: store.Index<Text> }

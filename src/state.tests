@@ -114,6 +114,14 @@ test "a marked list is the one that the child was set" {
   }
 }
 
+test "a marked list has the child's own length" {
+  length: ListLength = each(1, 2, 3)
+  expect (length == 1) == is_allowed("tess", :teacher, db => {
+    db.children.put("mia", Private("oaks", Child { ..mia, plan: Plan { list_length: length } }))
+    db.lists.put(("mia", 2), mias_list([("bee", :missed, true)]))
+  })
+}
+
 test "a word can only be saved again after its check if it was missed there" {
   (passed, reason) = (each(true, false), each(progress.Reason.all))
   expect (not passed and reason is :missed) == is_allowed("ann", :parent, db => {

@@ -7,7 +7,7 @@ import ./planning_spec { entries_of, list_called_for }
 import ./progress { Mark }
 import ./roles { Role }
 import ./spelling { Word }
-import ./state { MarkedList, Settings, State }
+import ./state { MarkedList, Plan, Settings, State }
 import ./workbook { Timing }
 
 // A proof's texts and numbers have no limits, so these give them the code's.
@@ -48,8 +48,22 @@ pub spec fn child_is_kept(before: State, after: State, child_id: Id) -> Bool {
 
 pub spec fn lists_marked(db: State, child_id: Id) -> Int { db.lists.count_in(:under(child_id)) }
 
+pub spec fn plan_of(db: State, child_id: Id) -> Plan? {
+  stored = try db.children.row(child_id)
+  stored.read(private_rows.read_as(stored.owner))?.plan
+}
+
+pub spec fn settings_with(plan: Plan, settings: Settings) -> Settings {
+  if plan.list_length is some(list_length) {
+    Settings { ..settings, list_length }
+  } else {
+    settings
+  }
+}
+
 pub spec fn settings_for(db: State, child_id: Id) -> Settings? {
-  db.classes.row(try db.children.row(child_id)?.owner)?.settings
+  class = try db.classes.row(try db.children.row(child_id)?.owner)
+  settings_with(try plan_of(db, child_id), class.settings)
 }
 
 pub spec fn words_for(db: State, child_id: Id) -> [Word] {

@@ -1,6 +1,6 @@
 // The pieces that several screens draw a list with.
 import locale
-import ../../src/lists { PastList, Reason, Timing }
+import ../../src/lists { OpenList, PastList, Reason, Timing }
 
 table label_of(reason: Reason) -> Str {
   :missed => "Try again"
@@ -10,6 +10,19 @@ table label_of(reason: Reason) -> Str {
 
 pub view ReasonBadge(reason: Reason) {
   <span class="badge reason-{reason.name}">{label_of(reason)}</span>
+}
+
+pub view ListPaper(list: OpenList) {
+  <div class="paper">
+    <h2>"List {list.number}"</h2>
+    <ol>
+      for entry in list.entries key entry.word.spelling {
+        <li>
+          <span class="spelling">{entry.word.spelling}</span> <ReasonBadge reason={entry.reason}/>
+        </li>
+      }
+    </ol>
+  </div>
 }
 
 pub view TimingStatus(timing: Timing, test_day: Moment) {

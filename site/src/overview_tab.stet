@@ -60,7 +60,10 @@ view ChildTable(summaries: List<ChildSummary>) {
       view cell(row, field) {
         child = summaries.first_where(it => it.id == row.id) else return
         match field {
-          "name" => <a href="/children/{child.id}">{child.name}</a>
+          "name" => {
+            <a href="/children/{child.id}">{child.name}</a>
+            if child.has_own_plan { " " <span class="badge">"Own plan"</span> }
+          }
           "known" => <div class="known">
             <span>"{row.known}"</span><TallyBar tally={child.tally}/>
           </div>

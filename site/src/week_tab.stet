@@ -1,7 +1,7 @@
 // The list that a child is working on.
 import icons { Icon }
 import ../../src/lists { Reason, Week }
-import ./list_parts { ReasonBadge, TimingStatus }
+import ./list_parts { ListPaper, ReasonBadge, TimingStatus }
 
 pub view WeekTab(week: Week) {
   list = week.list
@@ -14,16 +14,7 @@ pub view WeekTab(week: Week) {
   }
 
   <div class="with-aside">
-    <div class="paper">
-      <h2>"List {list.number}"</h2>
-      <ol>
-        for entry in list.entries key entry.word.spelling {
-          <li>
-            <span class="spelling">{entry.word.spelling}</span> <ReasonBadge reason={entry.reason}/>
-          </li>
-        }
-      </ol>
-    </div>
+    <ListPaper list={list}/>
     <aside class="stack">
       <div class="card stack next-step">
         <TimingStatus timing={week.timing} test_day={week.test_day}/>
