@@ -3,9 +3,10 @@
 import calls
 import server/backend { User }
 import server/private_rows { Private }
+import ./planning_spec { words_called_for }
 import ./roles { Role }
 import ./spelling { Word }
-import ./state { Child, Class, MarkedList, Settings, State }
+import ./state { Child, Class, MarkedList, State }
 import ./state_spec {
   Id, history_of, lists_marked, may_see, runs_class, runs_class_of, settings_with,
 }
@@ -123,7 +124,8 @@ pub fn workbook_of(db: State, found: Pupil) -> Workbook {
   claim db.classes.row(found.class_id) is some(taught)
     and result.settings == settings_with(found.child.plan, taught.settings)
 
-  claim result.words == (db.words.row(found.class_id)?.in_order else [])
+  claim result.words
+    == words_called_for(db.words.row(found.class_id)?.in_order else [], found.child.plan)
   claim result.started_at == found.child.added_at and result.late_list == found.child.late_list
   claim result.words.all_distinct(word => word.key())
   claim result.lists.size == lists_marked(db, found.id)
@@ -133,10 +135,8 @@ pub fn workbook_of(db: State, found: Pupil) -> Workbook {
 
   claim result.history() == history_of(db, found.id, result.lists.size)
 
-  plan = found.child.plan
-  settings = db.classes.get(found.class_id)?.settings else panic("a child's class exists")
-  Workbook {
-    settings: Settings { ..settings, list_length: plan.list_length else settings.list_length },
+  var book = Workbook {
+    settings: db.classes.get(found.class_id)?.settings else panic("a child's class exists"),
     words: db.words.get(found.class_id)?.in_order else [],
     lists: List.filled_by(db.lists.count_under(found.id), index => {
       marked_list(found, db.lists.get((found.id, index + 1)) else panic("no list is skipped"))
@@ -144,6 +144,9 @@ pub fn workbook_of(db: State, found: Pupil) -> Workbook {
     started_at: found.child.added_at,
     late_list: found.child.late_list,
   }
+
+  book.follow(found.child.plan)
+  book
 }
 
 pub fn marked_list(found: Pupil, stored: Private<MarkedList>) -> MarkedList {

@@ -2,7 +2,8 @@
 import server/backend { Now, User }
 import ./access
 import ./reports { Tally }
-import ./state { State }
+import ./spelling { Word }
+import ./state { Plan, State }
 import ./state_spec { is_timed, runs_class }
 import ./workbook { Timing }
 
@@ -21,7 +22,8 @@ pub data ChildSummary {
 
 pub data StuckChild { key id: Text, name: Text, times_missed: Int }
 
-// `times_missed` is for the whole class, including the children who have learned the word since.
+// `times_missed` is for all the children who have the word, including those who have learned it
+// since.
 pub data TrickyWord { key spelling: Text, times_missed: Int = 0, stuck: List<StuckChild> = [] }
 
 pub data Overview { children: List<ChildSummary>, tricky_words: List<TrickyWord> }
@@ -36,18 +38,21 @@ export query of_class(user: User, db: State, now: Now, class_id: Text) -> Overvi
     every child in result.children { is_timed(db, child.id, now, child.test_day, child.timing) }
   }
 
-  var words = access.words(db, user, class_id).map(word => TrickyWord { spelling: word.spelling })
+  var words = Map.of(access.words(db, user, class_id), word => {
+    (word.key(), TrickyWord { spelling: word.spelling })
+  })
+
   var children = List<ChildSummary>()
   for pupil in access.pupils_in(db, user, class_id) {
     invariant every child in children { is_timed(db, child.id, now, child.test_day, child.timing) }
 
     book = access.workbook_of(db, pupil)
     report = reports.report_on(book)
-    add_misses(edit words, pupil, report)
+    add_misses(edit words, pupil, book.words, report)
     children.push(ChildSummary {
       id: pupil.id,
       name: pupil.child.name,
-      has_own_plan: pupil.child.plan.list_length is not none,
+      has_own_plan: pupil.child.plan != Plan {},
       tally: reports.tally_of(report),
       lists_marked: book.lists.size,
       last_score: book.lists.last().map(list => score_of(list)),
@@ -57,16 +62,24 @@ export query of_class(user: User, db: State, now: Now, class_id: Text) -> Overvi
   }
 
   // One slip by one child isn't a pattern.
-  words.retain(word => word.times_missed >= 2 and not word.stuck.is_empty())
-  Overview { children, tricky_words: words }
+  words.retain((_, word) => word.times_missed >= 2 and not word.stuck.is_empty())
+  Overview { children, tricky_words: words.values() }
 }
 
-// `words` and the report both have the year's words, in the same order.
-fn add_misses(edit words: List<TrickyWord>, pupil: access.Pupil, report: [reports.WordReport]) {
+// `rows` goes by a word's key. `words` and the report both have the child's words, in the same
+// order.
+fn add_misses(
+  edit rows: Map<Text, TrickyWord>,
+  pupil: access.Pupil,
+  words: [Word],
+  report: [reports.WordReport],
+) {
   for at, word in report {
-    words[at].times_missed += word.times_missed
+    if word.times_missed == 0 { continue }
+    edit row = rows.get_or_insert(words[at].key(), TrickyWord { spelling: word.spelling })
+    row.times_missed += word.times_missed
     if word.stage is :missed {
-      words[at].stuck.push(StuckChild {
+      row.stuck.push(StuckChild {
         id: pupil.id,
         name: pupil.child.name,
         times_missed: word.times_missed,

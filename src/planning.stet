@@ -1,12 +1,22 @@
 // Chooses the words of a child's next list.
 import ./history { standing_in }
-import ./planning_spec { is_due, is_waiting, labeled, list_called_for, suits }
+import ./planning_spec { is_due, is_waiting, labeled, list_called_for, suits, words_called_for }
 import ./progress { Progress, Reason, Standing }
 import ./spelling { Word }
+import ./state { Plan }
 
 pub data Entry { word: Word, reason: Reason }
 
-// `words` is the year's words, in the teacher's order.
+// The words that a child has, with their own first.
+pub fn words_to_learn(class_words: [Word], plan: Plan) -> List<Word> {
+  claim result == words_called_for(class_words, plan)
+  claim if class_words.all_distinct(word => word.key()) { result.all_distinct(word => word.key()) }
+
+  own = Set.of(plan.own_words.map(word => word.key()))
+  plan.own_words + class_words.filter(word => not own.has(word.key()))
+}
+
+// `words` is the child's words, in the teacher's order.
 pub fn next_list(words: [Word], so_far: Progress, length: Size, check_gap: Size) -> List<Entry> {
   spec history = so_far.history
   claim result.size <= length

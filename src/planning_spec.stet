@@ -1,9 +1,19 @@
 // Which list a child should get, said plainly. This is for claims, and none of it runs.
 // A `history` has the marks of each of the child's lists, from the first on.
-import ./history { standing_in }
+import ./history { key_of, standing_in }
 import ./planning { Entry }
 import ./progress { Mark, Reason, Standing }
 import ./spelling { Word }
+import ./state { Plan }
+
+// The words that a child has, in the order in which they take places within each kind.
+pub spec fn words_called_for(class_words: [Word], plan: Plan) -> [Word] {
+  plan.own_words + class_words.filter(word => not is_own(plan, word))
+}
+
+pub spec fn is_own(plan: Plan, word: Word) -> Bool {
+  any own in plan.own_words { key_of(own) == key_of(word) }
+}
 
 pub spec fn list_called_for(
   history: [List<Mark>],

@@ -1,14 +1,26 @@
 // A child's own plan, which their teacher sets.
 import calls { Edit }
-import server/backend { User }
+import server/backend { Tx, User }
 import server/private_rows { Private }
+import ../share/typing
 import ./access
-import ./state { Child, Plan, State }
+import ./progress { Progress }
+import ./spelling
+import ./state { Plan, State, max_own_words }
 import ./state_spec { runs_class_of }
+import ./word_entry
 
 pub type ListLength = state.ListLength
+pub type Word = spelling.Word
 
-pub data PlanDetails { class_length: ListLength, own_length: ListLength? }
+pub data PlanDetails { class_length: ListLength, own_length: ListLength?, own_words: List<Word> }
+
+// What became of the words in a paste.
+pub data OwnAddition {
+  added: List<Text> = [],
+  already_own: List<Text> = [],
+  mastered: List<Text> = [],
+}
 
 export query of_child(user: User, db: State, child_id: Text) -> PlanDetails {
   claim succeeds == runs_class_of(db, user, child_id)
@@ -17,6 +29,7 @@ export query of_child(user: User, db: State, child_id: Text) -> PlanDetails {
   PlanDetails {
     class_length: access.class(db, user, pupil.class_id).settings.list_length,
     own_length: pupil.child.plan.list_length,
+    own_words: pupil.child.plan.own_words,
   }
 }
 
@@ -24,15 +37,78 @@ export query of_child(user: User, db: State, child_id: Text) -> PlanDetails {
 export mutation set_length(
   user: User,
   edit db: State,
+  edit tx: Tx,
   child_id: Text,
   change: Edit<ListLength?>,
 ) -> ListLength? {
   pupil = access.pupil_to_manage(db, user, child_id)
   list_length = change.over(pupil.child.plan.list_length)
-  save(edit db, pupil, Plan { ..pupil.child.plan, list_length })
+  save(edit db, user, pupil, Plan { ..pupil.child.plan, list_length }, tx.now)
   list_length
 }
 
-fn save(edit db: State, pupil: access.Pupil, take plan: Plan) {
-  db.children.put(pupil.id, Private(pupil.class_id, Child { ..pupil.child, plan }))
+export mutation add_words(
+  user: User,
+  edit db: State,
+  edit tx: Tx,
+  child_id: Text,
+  text: Text,
+) -> OwnAddition {
+  pupil = access.pupil_to_manage(db, user, child_id)
+  typed = keyed_as(access.words(db, user, pupil.class_id), word_entry.read_some_words(text))
+  var own_words = copy pupil.child.plan.own_words
+  addition = add_new(edit own_words, typed, access.workbook_of(db, pupil).so_far())
+  if own_words.size > max_own_words {
+    fail calls.invalid("A child can have up to {max_own_words} words of their own.", field: "text")
+  }
+
+  save(edit db, user, pupil, Plan { ..pupil.child.plan, own_words }, tx.now)
+  addition
+}
+
+// An earlier release may have saved a class's word that isn't tidy. A typed word that looks like it
+// takes its spelling, so that the two are one word with one history.
+fn keyed_as(class_words: [Word], typed: [Word]) -> List<Word> {
+  keys = Set.of(class_words.map(word => word.key()))
+  by_look = Map.of(class_words, word => (typing.key(word.spelling), word.spelling))
+  typed.map(word => match by_look.get(typing.key(word.spelling)) {
+    some(saved) if not keys.has(word.key()) => Word { ..word, spelling: saved }
+    else => word
+  })
+}
+
+fn add_new(edit own_words: List<Word>, typed: [Word], so_far: Progress) -> OwnAddition {
+  var keys = Set.of(own_words.map(word => typing.key(word.spelling))), addition = OwnAddition {}
+  for word in typed {
+    key = typing.key(word.spelling)
+    if keys.has(key) {
+      addition.already_own.push(word.spelling)
+    } else if so_far.standing(word) is :mastered {
+      addition.mastered.push(word.spelling)
+    } else {
+      _ = keys.add(key)
+      addition.added.push(word.spelling)
+      own_words.push(word)
+    }
+  }
+
+  addition
+}
+
+export mutation remove_word(
+  user: User,
+  edit db: State,
+  edit tx: Tx,
+  child_id: Text,
+  unwanted: Text,
+) {
+  pupil = access.pupil_to_manage(db, user, child_id)
+  own_words = pupil.child.plan.own_words.filter(word => word.spelling != unwanted)
+  save(edit db, user, pupil, Plan { ..pupil.child.plan, own_words }, tx.now)
+}
+
+fn save(edit db: State, user: User, pupil: access.Pupil, take plan: Plan, now: Moment) {
+  class_words = access.words(db, user, pupil.class_id)
+  child = access.workbook_of(db, pupil).replan(pupil.child, plan, class_words, now)
+  db.children.put(pupil.id, Private(pupil.class_id, child))
 }

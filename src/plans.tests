@@ -1,16 +1,24 @@
-import test_tabs { BrowserTab, css }
+import test_tabs { BrowserTab, css, wait }
 import server/scenarios { TestClient, anonymous }
 import ./account { signed_in }
 import ./children { enroll }
-import ./classes { Settings }
-import ./lists { School, listed_words, school }
+import ./classes { Settings, tess_with_class }
+import ./lists { School, listed_words, mark_week, school, seen_list }
 import ./main { play }
 import ./parents { parent_of }
 import ./people { invited }
+import ./planning
+import ./progress { Mark }
+import ./reports
+import ./words
 
 pub fn give_length(teacher: TestClient, child_id: Str, length: ListLength?) {
   saved = teacher.send(Server.plans.of_child(child_id)).own_length
   _ = teacher.send(Server.plans.set_length(child_id, Edit.of(saved, length)))
+}
+
+pub fn give_words(teacher: TestClient, child_id: Str, text: Str) {
+  _ = teacher.send(Server.plans.add_words(child_id, text))
 }
 
 // The names of the children whom the overview marks.
@@ -22,6 +30,8 @@ fn with_own_plan(teacher: TestClient, class_id: Str) -> List<Text> {
 }
 
 fn shown_list(tab: BrowserTab) -> Text { tab.texts(css(".paper .spelling")).join(", ") }
+
+// ## Length
 
 test "a child's own length outlasts a change to the class's, until it's cleared"
     with scenarios, test_tabs {
@@ -51,6 +61,119 @@ test "a child's own length outlasts a change to the class's, until it's cleared"
   })
 }
 
+// ## Own words
+
+test "own words come first, and one that the class has keeps their spelling and sentence"
+    with scenarios, test_tabs {
+  play(() => {
+    School { tess, ann, oaks, mia } = school()
+    leo = enroll(tess, oaks, "Leo")
+    tab = tess.open_tab("/children/{mia}?tab=plan")
+    tab.type("Words to add", "said\nBee: A Bee stung me.")
+    tab.click("Add words")
+    expect tab.texts(css(".own-words .spelling")) == ["said", "Bee"]
+    expect shown_list(tab) == "said, Bee, ant" and with_own_plan(tess, oaks) == ["Mia"]
+    expect seen_list(ann, mia).value.entries[1].word.sentence == "A Bee stung me."
+    expect listed_words(tess, leo) == ["ant", "bee", "cat"]
+
+    mark_week(ann, mia, missed: ["Bee"])
+    for target in ["Remove said", "Remove Bee"] { tab.click(target) }
+    expect shown_list(tab) == "bee, cat, dog" and with_own_plan(tess, oaks).is_empty()
+    expect seen_list(ann, mia).value.entries[0].word.sentence == "The bee buzzed."
+    expect ann.send(Server.lists.past(mia))[0].marks.map(mark => Text(mark.word.spelling))
+      == ["said", "Bee", "ant"]
+  })
+}
+
+test "a class with no words can still test a child on their own" with scenarios {
+  play(() => {
+    (tess, oaks) = tess_with_class("")
+    mia = enroll(tess, oaks, "Mia")
+    give_words(tess, mia, "said")
+    for _ in 0..2 { mark_week(tess, mia, missed: []) }
+    expect tess.send(Server.reports.of_child(mia)).tally.mastered == 1
+  })
+}
+
+test "a word keeps coming back for just the children who have it now" with scenarios, test_tabs {
+  play(() => {
+    School { tess, oaks, mia, .. } = school()
+    leo = enroll(tess, oaks, "Leo")
+    for child in [mia, leo] {
+      give_words(tess, child, "said")
+      expect listed_words(tess, child) == ["said", "ant", "bee"]
+      mark_week(tess, child, missed: ["said"])
+    }
+
+    tab = tess.open_tab("/classes/{oaks}")
+    cells = css(".tricky :is(.spelling, li, td:last-child)")
+    expect tab.texts(cells) == ["said", "Mia", "Leo", "2"]
+
+    tess.send(Server.plans.remove_word(leo, "said"))
+    wait(5s)
+    expect tab.is_visible("None at the moment.")
+    expect listed_words(tess, leo) == ["cat", "dog", "eel"]
+
+    _ = tess.send(Server.words.add(oaks, "said"))
+    wait(5s)
+    expect tab.texts(cells) == ["said", "Mia", "Leo", "2"]
+    for child in [mia, leo] {
+      expect listed_words(tess, child) == ["said", "cat", "dog"]
+      expect seen_list(tess, child).value.entries[0].reason is :missed
+    }
+  })
+}
+
+test "ticks from before a paste are refused, and its later words are only a number to a parent"
+    with scenarios, test_tabs {
+  play(() => {
+    School { tess, ann, mia, .. } = school()
+    (tab, seen) = (ann.open_tab("/children/{mia}/lists/1"), seen_list(ann, mia))
+    for target in ["ant is right", "Finish the test"] { tab.click(target) }
+    give_words(tess, mia, "said, were, they, come")
+    tab.click("Save marks")
+    refusal = "The teacher has just changed this list. Check it, and save again."
+    expect tab.has_text(css("body"), refusal)
+    expect ann.send(Server.lists.mark(seen, ["ant"])) fails e and e.message == refusal
+    expect shown_list(tab) == "said, were, they" and ann.send(Server.lists.past(mia)).is_empty()
+
+    tab.set_allowed(:dialogs, true)
+    for target in ["Home", "Open Mia's list", "Progress"] { tab.click(target) }
+    expect tab.texts(css(".stats dd:nth-of-type(1)")) == ["0", "0", "0", "12"]
+    expect tab.received_text().contains("they") and not tab.received_text().contains("come")
+  })
+}
+
+test "a paste that would leave more than 100 own words is refused whole" with scenarios, test_tabs {
+  play(() => {
+    School { tess, mia, .. } = school()
+    give_words(tess, mia, List.filled_by(99, i => "w{i}").join(","))
+    tab = tess.open_tab("/children/{mia}?tab=plan")
+    tab.type("Words to add", "said, were")
+    tab.click("Add words")
+    expect tab.is_visible("A child can have up to 100 words of their own.")
+    expect tab.count(css(".own-words li")) == 99
+
+    tab.type("Words to add", "said, W7")
+    tab.click("Add words")
+    expect tab.is_visible("Left out, as already Mia's own: W7.")
+    expect tab.count(css(".own-words li")) == 100
+  })
+}
+
+test "an own word is one with a class word that was saved untidy" {
+  year: List<Word> = [Word { spelling: "be\u{ad}cause" }, Word { spelling: "bee" }]
+  typed = keyed_as(year, word_entry.read_words("because\nBee: Buzz."))
+  expect planning.words_to_learn(year, Plan { own_words: typed })
+    == [year[0], Word { spelling: "Bee", sentence: "Buzz." }]
+
+  var own_words = List<Word>()
+  so_far = Progress.after([[Mark { word: year[0], reason: :check, is_right: true }]])
+  expect add_new(edit own_words, typed, so_far).added == ["Bee"]
+}
+
+// ## Who may
+
 test "a parent has no Plan tab, even at its address" with scenarios, test_tabs {
   play(() => {
     School { ann, mia, .. } = school()
@@ -64,6 +187,7 @@ test "only their teacher or an admin can read or change a child's plan" with sce
   play(() => {
     School { tess, ann, oaks, mia } = school()
     give_length(signed_in("admin"), mia, 2)
+    give_words(tess, mia, "said")
     saved = tess.send(Server.plans.of_child(mia))
     outsiders: [(TestClient, Int)] = [
       (ann, 403),
@@ -75,6 +199,8 @@ test "only their teacher or an admin can read or change a child's plan" with sce
       replies = [
         other.post_call(Server.plans.of_child(mia)),
         other.post_call(Server.plans.set_length(mia, Edit.of(2, 1))),
+        other.post_call(Server.plans.add_words(mia, "were")),
+        other.post_call(Server.plans.remove_word(mia, "said")),
       ]
       expect replies.all(reply => reply.status() == status)
     }

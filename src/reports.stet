@@ -10,7 +10,7 @@ pub type Stage = mastered | learned | missed | untried
 
 pub data WordReport { key spelling: Text, stage: Stage, times_missed: Int }
 
-// How many of the year's words are at each stage.
+// How many of the child's words are at each stage.
 pub data Tally { mastered: Int, learned: Int, missed: Int, untried: Int }
 
 // The words that are still to come are counted in `tally`, and left out of `words`.
@@ -28,7 +28,7 @@ export query of_child(user: User, db: State, child_id: Text) -> ChildReport {
   ChildReport { tally: tally_of(words), words: words.filter(word => word.stage != :untried) }
 }
 
-// The report has each of the year's words, in order. A word that has been removed isn't counted.
+// The report has each of the child's words, in order. One that they no longer have isn't counted.
 pub fn report_on(book: Workbook) -> List<WordReport> {
   (so_far, misses) = (book.so_far(), misses_by_key(book))
   book.words.map(word => WordReport {

@@ -23,7 +23,7 @@ fn State.is_as_planned(self, child_id: Str, number: Int) -> Bool {
   stored = @children.get(child_id) else return false
   plan = stored.read(private_rows.read_as(stored.owner))?.plan else return false
   settings = @classes.get(stored.owner)?.settings else return false
-  year = @words.get(stored.owner) else return false
+  class_words = @words.get(stored.owner)?.in_order else []
 
   var earlier = List<List<Mark>>()
   for past in 1..number {
@@ -37,7 +37,8 @@ fn State.is_as_planned(self, child_id: Str, number: Int) -> Bool {
 
   prove earlier == history_of(self, child_id, earlier.size)
   length = plan.list_length else settings.list_length
-  planned = second_opinion.expected_list(earlier, year.in_order, length, settings.check_gap)
+  words = second_opinion.expected_words(class_words, plan)
+  planned = second_opinion.expected_list(earlier, words, length, settings.check_gap)
 
   marks = @marks(child_id, number) else return false
   number >= 1

@@ -2,9 +2,24 @@
 // progress.stet, so a slip there can't get a wrong list saved.
 import ./history { key_of, last_mark, standing_from, standing_in }
 import ./planning { Entry }
-import ./planning_spec { is_due, labeled, list_called_for }
+import ./planning_spec { is_due, labeled, list_called_for, words_called_for }
 import ./progress { Mark, Standing }
 import ./spelling { Word }
+import ./state { Plan }
+
+pub fn expected_words(class_words: [Word], plan: Plan) -> List<Word> {
+  claim result == words_called_for(class_words, plan)
+
+  var own = Set<Text>()
+  for word in plan.own_words { _ = own.add(word.key()) }
+
+  var words = copy plan.own_words
+  for word in class_words {
+    if not own.has(word.key()) { words.push(word) }
+  }
+
+  words
+}
 
 pub fn expected_list(
   earlier: [List<Mark>],

@@ -43,8 +43,13 @@ pub const max_children = 300
 // A list that a child was given after a time with none.
 pub data LateList { number: Int, given_at: Moment }
 
+pub const max_own_words = 100
+
 // How one child's lists differ from their class's.
-pub data Plan { list_length: ListLength? = none }
+pub data Plan {
+  list_length: ListLength? = none,
+  own_words: List<Word> = [],  // in the order entered
+} where own_words.size <= max_own_words and has_no_repeats(own_words)
 
 pub data Child {
   name: ChildName,

@@ -3,7 +3,7 @@ import server/backend { User }
 import server/private_rows
 import ./history { standing_in }
 import ./planning { Entry }
-import ./planning_spec { entries_of, list_called_for }
+import ./planning_spec { entries_of, list_called_for, words_called_for }
 import ./progress { Mark }
 import ./roles { Role }
 import ./spelling { Word }
@@ -66,9 +66,14 @@ pub spec fn settings_for(db: State, child_id: Id) -> Settings? {
   settings_with(try plan_of(db, child_id), class.settings)
 }
 
-pub spec fn words_for(db: State, child_id: Id) -> [Word] {
+pub spec fn class_words_for(db: State, child_id: Id) -> [Word] {
   class_id = db.children.row(child_id)?.owner else return []
   db.words.row(class_id)?.in_order else []
+}
+
+pub spec fn words_for(db: State, child_id: Id) -> [Word] {
+  plan = plan_of(db, child_id) else return []
+  words_called_for(class_words_for(db, child_id), plan)
 }
 
 pub spec fn marked_list(db: State, child_id: Id, number: Size) -> MarkedList? {
@@ -84,7 +89,7 @@ pub spec fn history_of(db: State, child_id: Id, count: Count) -> [List<Mark>] {
   range_list(0, count).map(index => marks_in(db, child_id, index + 1))
 }
 
-// Whether it's one of their class's words, and was on a list of theirs that has been marked.
+// Whether it's one of their words, and was on a list of theirs that has been marked.
 pub spec fn has_tried(db: State, child_id: Id, text: Str) -> Bool {
   count = lists_marked(db, child_id)
   count <= Size.max_items() and any word in words_for(db, child_id) {

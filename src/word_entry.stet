@@ -26,6 +26,15 @@ pub fn read_words(text: Str) -> List<Word> {
   words
 }
 
+pub fn read_some_words(text: Str) -> List<Word> {
+  words = read_words(text)
+  if words.is_empty() {
+    fail calls.invalid("Enter at least one word.", field: "text")
+  }
+
+  words
+}
+
 // Returns none if the spelling is blank, or if either part is too long.
 pub fn tidy_word(typed: Str, sentence: Str) -> Word? {
   Word { spelling: try Spelling.of(tidy(typed)), sentence: try Sentence.of(tidy(sentence)) }

@@ -36,12 +36,7 @@ export mutation add(
   claim if succeeds { weeks_follow_lists(old db, db, tx.now) }
 
   var words = access.words(db, user, class_id)
-  typed = word_entry.read_words(text)
-  if typed.is_empty() {
-    fail calls.invalid("Enter at least one word.", field: "text")
-  }
-
-  addition = add_new(edit words, typed)
+  addition = add_new(edit words, word_entry.read_some_words(text))
   save(edit db, user, class_id, checked(words), tx.now)
   addition
 }
@@ -150,33 +145,10 @@ fn start_late_lists(edit db: State, user: User, class_id: Str, words: [Word], no
     }
   }
 
-  pupils = access.pupils_in(db, user, class_id).filter(pupil => would_gain_list(db, pupil, words))
-  prove every id: Id {
-    gains_list(db, id, class_id, words) == any pupil in pupils { pupil.id == id }
+  for pupil in access.pupils_in(db, user, class_id) {
+    child = access.workbook_of(db, pupil).replan(pupil.child, pupil.child.plan, words, now)
+    if child != pupil.child { db.children.put(pupil.id, Private(class_id, child)) }
   }
-
-  for at, pupil in pupils {
-    invariant every id: Id {
-      db.children.row(id)?.owner == (old db).children.row(id)?.owner
-    }
-
-    invariant every done in 0..at { week_began(db, pupils[done].id) == now }
-    invariant every id: Id {
-      (any other in pupils { other.id == id })
-        or identical(db.children.row(id), (old db).children.row(id))
-    }
-
-    late_list = LateList { number: db.lists.count_under(pupil.id) + 1, given_at: now }
-    db.children.put(pupil.id, Private(class_id, Child { ..pupil.child, late_list }))
-  }
-}
-
-fn would_gain_list(db: State, pupil: access.Pupil, words: [Word]) -> Bool {
-  claim if pupil.is_saved_in(db) { result == gains_list(db, pupil.id, pupil.class_id, words) }
-
-  book = access.workbook_of(db, pupil)
-  so_far = book.so_far()
-  so_far.has_mastered(book.words) and not so_far.has_mastered(words)
 }
 
 fn position(words: [Word], wanted: Str) -> Int {

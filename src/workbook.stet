@@ -4,7 +4,7 @@ import ./planning { Entry }
 import ./planning_spec { list_called_for }
 import ./progress { Mark, Progress }
 import ./spelling { Word }
-import ./state { LateList, MarkedList, Settings }
+import ./state { Child, LateList, MarkedList, Plan, Settings }
 
 pub data Workbook {
   settings: Settings,
@@ -25,6 +25,28 @@ pub fn Workbook.so_far(self) -> Progress {
   claim result.history == @history()
 
   Progress.after(@lists.map(list => copy list.marks))
+}
+
+// Turns the class's settings and words into those of a child who has this plan.
+pub fn Workbook.follow(edit self, plan: Plan) {
+  if plan.list_length is some(length) { @settings.list_length = length }
+  if not plan.own_words.is_empty() { @words = planning.words_to_learn(@words, plan) }
+}
+
+// Gives the record of this book's child for when they have this plan, and their class has these
+// words. If that gives them a list after none, their week starts now.
+pub fn Workbook.replan(
+  self,
+  child: Child,
+  take plan: Plan,
+  class_words: [Word],
+  now: Moment,
+) -> Child {
+  so_far = @so_far()
+  gains_list = so_far.has_mastered(@words)
+    and not so_far.has_mastered(planning.words_to_learn(class_words, plan))
+  if not gains_list { return Child { ..child, plan } }
+  Child { ..child, plan, late_list: LateList { number: @lists.size + 1, given_at: now } }
 }
 
 // The list that's waiting to be marked. It isn't saved until then, so it can't fall out of step

@@ -1,10 +1,13 @@
 // A child's own plan, beside the list that it gives them.
 import editing { Draft }
+import icons { Icon }
+import locale
 import widgets/toasts
 import ../../src/lists { Week }
-import ../../src/plans { PlanDetails }
+import ../../src/plans { OwnAddition, PlanDetails }
 import ./layout { Field }
 import ./list_parts { ListPaper }
+import ./words_tab { PasteFields }
 
 pub view PlanTab(week: Week) {
   live child_id = week.list.child_id
@@ -17,6 +20,7 @@ pub view PlanTab(week: Week) {
   <div class="with-aside">
     <div class="stack">
       <LengthForm child_id={@child_id} plan={plan}/>
+      <OwnWords child_id={@child_id} child_name={week.child_name} plan={plan}/>
     </div>
     if week.list.entries.is_empty() {
       <p class="empty">"{week.child_name} has no words left to learn, and so has no list."</p>
@@ -47,4 +51,53 @@ view LengthForm(child_id: Text, plan: PlanDetails) {
     <Field label="Words in this child's list" type="number" value={edit @draft}/>
     <footer><button>"Save length"</button></footer>
   </form>
+}
+
+view OwnWords(child_id: Text, child_name: Text, plan: PlanDetails) {
+  var pasted = OwnAddition {}
+
+  <div class="card stack own-words">
+    <hgroup>
+      <h2>"Own words"</h2>
+      <p>"These are for {child_name} alone, and come before the class's."</p>
+    </hgroup>
+    <form
+      on.submit={
+        @pasted = OwnAddition {}
+        @pasted = await Server.plans.add_words(child_id, form)
+        form.reset()
+        if not @pasted.added.is_empty() {
+          toasts.show("Added {@pasted.added.size.with_noun("word", "words")}.", kind: :success)
+        }
+      }
+    >
+      <PasteFields/>
+    </form>
+    <LeftOut words={@pasted.already_own} why="already {child_name}'s own"/>
+    <LeftOut words={@pasted.mastered} why="already mastered"/>
+    if plan.own_words.is_empty() {
+      <p class="muted">"There are none yet."</p>
+    } else {
+      <ul class="list">
+        for word in plan.own_words key word.spelling {
+          <li>
+            <div><span class="spelling">{word.spelling}</span><small>{word.sentence}</small></div>
+            <button
+              class="ghost icon"
+              aria-label="Remove {word.spelling}"
+              on.click={await Server.plans.remove_word(child_id, word.spelling)}
+            >
+              <Icon name={icons.x}/>
+            </button>
+          </li>
+        }
+      </ul>
+    }
+  </div>
+}
+
+view LeftOut(words: List<Text>, why: Text) {
+  if words.is_empty() { return }
+
+  <p class="alert warning" role="alert">"Left out, as {why}: {locale.list(words)}."</p>
 }

@@ -43,22 +43,27 @@ view AddWordsForm(class_id: Text) {
       offer_undo(class_id, addition)
     }
   >
-    <label>
-      "Words to add"
-      <textarea
-        name="text"
-        rows="3"
-        required
-        placeholder={"accident, address, answer\nheard: I heard a noise."}
-      ></textarea>
-    </label>
-    <div class="row">
-      <small class="muted">
-        "Separate words with lines or commas. After a colon, you can add a sentence to read aloud."
-      </small>
-      <button class="primary end">"Add words"</button>
-    </div>
+    <PasteFields/>
   </form>
+}
+
+// The inside of a form that adds words.
+pub view PasteFields() {
+  <label>
+    "Words to add"
+    <textarea
+      name="text"
+      rows="3"
+      required
+      placeholder={"accident, address, answer\nheard: I heard a noise."}
+    ></textarea>
+  </label>
+  <div class="row">
+    <small class="muted">
+      "Separate words with lines or commas. After a colon, you can add a sentence to read aloud."
+    </small>
+    <button class="primary end">"Add words"</button>
+  </div>
 }
 
 action offer_undo(class_id: Text, addition: Addition) {
