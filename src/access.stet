@@ -124,8 +124,11 @@ pub fn workbook_of(db: State, found: Pupil) -> Workbook {
   claim db.classes.row(found.class_id) is some(taught)
     and result.settings == settings_with(found.child.plan, taught.settings)
 
-  claim result.words
-    == words_called_for(db.words.row(found.class_id)?.in_order else [], found.child.plan)
+  claim result.words == words_called_for(
+    result.history(),
+    db.words.row(found.class_id)?.in_order else [],
+    found.child.plan,
+  )
   claim result.started_at == found.child.added_at and result.late_list == found.child.late_list
   claim result.words.all_distinct(word => word.key())
   claim result.lists.size == lists_marked(db, found.id)

@@ -173,6 +173,7 @@ fn pry(client: TestClient, here: School, mias_list: Seen<OpenList>) {
   _ = client.post_call(Server.parents.invite_again(here.mia, ann_id))
   _ = client.post_call(Server.children.rename(here.mia, Edit.of("Mia", "Mo")))
   _ = client.post_call(Server.plans.set_length(here.mia, Edit.of(none, 1)))
+  _ = client.post_call(Server.plans.start_at(here.mia, "dog"))
   _ = client.post_call(Server.classes.update(here.oaks, shorter))
   _ = client.post_call(Server.words.update(here.oaks, "ant", respelled))
   _ = client.post_call(Server.words.move(here.oaks, "ant", none))

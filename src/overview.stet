@@ -5,7 +5,7 @@ import ./reports { Tally }
 import ./spelling { Word }
 import ./state { Plan, State }
 import ./state_spec { is_timed, runs_class }
-import ./workbook { Timing }
+import ./workbook { Timing, Workbook }
 
 pub data Score { right: Int, out_of: Int }
 
@@ -38,10 +38,8 @@ export query of_class(user: User, db: State, now: Now, class_id: Text) -> Overvi
     every child in result.children { is_timed(db, child.id, now, child.test_day, child.timing) }
   }
 
-  var words = Map.of(access.words(db, user, class_id), word => {
-    (word.key(), TrickyWord { spelling: word.spelling })
-  })
-
+  class_words = access.words(db, user, class_id)
+  var words = Map.of(class_words, word => (word.key(), TrickyWord { spelling: word.spelling }))
   var children = List<ChildSummary>()
   for pupil in access.pupils_in(db, user, class_id) {
     invariant every child in children { is_timed(db, child.id, now, child.test_day, child.timing) }
@@ -52,7 +50,7 @@ export query of_class(user: User, db: State, now: Now, class_id: Text) -> Overvi
     children.push(ChildSummary {
       id: pupil.id,
       name: pupil.child.name,
-      has_own_plan: pupil.child.plan != Plan {},
+      has_own_plan: uses_plan(pupil.child.plan, book, class_words),
       tally: reports.tally_of(report),
       lists_marked: book.lists.size,
       last_score: book.lists.last().map(list => score_of(list)),
@@ -64,6 +62,13 @@ export query of_class(user: User, db: State, now: Now, class_id: Text) -> Overvi
   // One slip by one child isn't a pattern.
   words.retain((_, word) => word.times_missed >= 2 and not word.stuck.is_empty())
   Overview { children, tricky_words: words.values() }
+}
+
+// With no own words, a child only has fewer words than their class if some are passed over.
+fn uses_plan(plan: Plan, book: Workbook, class_words: [Word]) -> Bool {
+  plan.list_length is not none
+    or not plan.own_words.is_empty()
+    or book.words.size < class_words.size
 }
 
 // `rows` goes by a word's key. `words` and the report both have the child's words, in the same

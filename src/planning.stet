@@ -1,19 +1,34 @@
 // Chooses the words of a child's next list.
 import ./history { standing_in }
-import ./planning_spec { is_due, is_waiting, labeled, list_called_for, suits, words_called_for }
+import ./planning_spec {
+  is_due, is_passed_over, is_waiting, labeled, list_called_for, suits, words_called_for,
+}
 import ./progress { Progress, Reason, Standing }
-import ./spelling { Word }
+import ./spelling { Word, keys_of }
 import ./state { Plan }
 
 pub data Entry { word: Word, reason: Reason }
 
 // The words that a child has, with their own first.
-pub fn words_to_learn(class_words: [Word], plan: Plan) -> List<Word> {
-  claim result == words_called_for(class_words, plan)
+pub fn words_to_learn(class_words: [Word], plan: Plan, so_far: Progress) -> List<Word> {
+  claim result == words_called_for(so_far.history, class_words, plan)
   claim if class_words.all_distinct(word => word.key()) { result.all_distinct(word => word.key()) }
 
-  own = Set.of(plan.own_words.map(word => word.key()))
-  plan.own_words + class_words.filter(word => not own.has(word.key()))
+  (own, before_start) = (keys_of(plan.own_words), Set.of(plan.before_start))
+  plan.own_words + class_words.filter(word => {
+    key = word.key()
+    not own.has(key) and not (before_start.has(key) and so_far.standing(word) is :untried)
+  })
+}
+
+pub fn passed_over(class_words: [Word], plan: Plan, so_far: Progress) -> List<Word> {
+  claim result == class_words.filter(word => is_passed_over(so_far.history, plan, word))
+
+  (own, before_start) = (keys_of(plan.own_words), Set.of(plan.before_start))
+  class_words.filter(word => {
+    key = word.key()
+    before_start.has(key) and so_far.standing(word) is :untried and not own.has(key)
+  })
 }
 
 // `words` is the child's words, in the teacher's order.

@@ -7,8 +7,23 @@ import ./spelling { Word }
 import ./state { Plan }
 
 // The words that a child has, in the order in which they take places within each kind.
-pub spec fn words_called_for(class_words: [Word], plan: Plan) -> [Word] {
-  plan.own_words + class_words.filter(word => not is_own(plan, word))
+pub spec fn words_called_for(history: [List<Mark>], class_words: [Word], plan: Plan) -> [Word] {
+  plan.own_words
+    + class_words.filter(word => not is_own(plan, word) and not is_passed_over(history, plan, word))
+}
+
+pub spec fn is_passed_over(history: [List<Mark>], plan: Plan, word: Word) -> Bool {
+  is_before_start(plan, word) and standing_in(history, word) is :untried and not is_own(plan, word)
+}
+
+pub spec fn is_before_start(plan: Plan, word: Word) -> Bool {
+  key_of(word) is some(key) and plan.before_start.has(key)
+}
+
+pub spec fn has_more_to_learn(history: [List<Mark>], class_words: [Word], plan: Plan) -> Bool {
+  any word in words_called_for(history, class_words, plan) {
+    standing_in(history, word) != :mastered
+  }
 }
 
 pub spec fn is_own(plan: Plan, word: Word) -> Bool {

@@ -4,16 +4,24 @@ import server/backend { Tx, User }
 import server/private_rows { Private }
 import ../share/typing
 import ./access
+import ./planning
 import ./progress { Progress }
-import ./spelling
+import ./spelling { keys_of }
 import ./state { Plan, State, max_own_words }
 import ./state_spec { runs_class_of }
 import ./word_entry
+import ./words
 
 pub type ListLength = state.ListLength
 pub type Word = spelling.Word
 
-pub data PlanDetails { class_length: ListLength, own_length: ListLength?, own_words: List<Word> }
+pub data PlanDetails {
+  class_length: ListLength,
+  own_length: ListLength?,
+  class_words: List<Text>,
+  passed_over: List<Text>,
+  own_words: List<Word>,
+}
 
 // What became of the words in a paste.
 pub data OwnAddition {
@@ -26,10 +34,14 @@ export query of_child(user: User, db: State, child_id: Text) -> PlanDetails {
   claim succeeds == runs_class_of(db, user, child_id)
 
   pupil = access.pupil_to_manage(db, user, child_id)
+  (plan, class_words) = (pupil.child.plan, access.words(db, user, pupil.class_id))
+  passed_over = planning.passed_over(class_words, plan, access.workbook_of(db, pupil).so_far())
   PlanDetails {
     class_length: access.class(db, user, pupil.class_id).settings.list_length,
-    own_length: pupil.child.plan.list_length,
-    own_words: pupil.child.plan.own_words,
+    own_length: plan.list_length,
+    class_words: class_words.map(word => Text(word.spelling)),
+    passed_over: passed_over.map(word => Text(word.spelling)),
+    own_words: plan.own_words,
   }
 }
 
@@ -45,6 +57,25 @@ export mutation set_length(
   list_length = change.over(pupil.child.plan.list_length)
   save(edit db, user, pupil, Plan { ..pupil.child.plan, list_length }, tx.now)
   list_length
+}
+
+export mutation start_at(user: User, edit db: State, edit tx: Tx, child_id: Text, first: Text) {
+  pupil = access.pupil_to_manage(db, user, child_id)
+  class_words = access.words(db, user, pupil.class_id)
+  earlier = class_words[..words.position(class_words, first)]
+  plan = passing_over(earlier, pupil.child.plan, access.workbook_of(db, pupil).so_far())
+  save(edit db, user, pupil, plan, tx.now)
+}
+
+// An own word isn't passed over. One that was before they were given it stays noted, for if it's
+// removed from their own.
+fn passing_over(earlier: [Word], plan: Plan, so_far: Progress) -> Plan {
+  (own, noted) = (keys_of(plan.own_words), Set.of(plan.before_start))
+  before_start = earlier
+    .filter(word => so_far.standing(word) is :untried)
+    .map(word => word.key())
+    .filter(key => not own.has(key) or noted.has(key))
+  Plan { ..plan, before_start }
 }
 
 export mutation add_words(
@@ -69,7 +100,7 @@ export mutation add_words(
 // An earlier release may have saved a class's word that isn't tidy. A typed word that looks like it
 // takes its spelling, so that the two are one word with one history.
 fn keyed_as(class_words: [Word], typed: [Word]) -> List<Word> {
-  keys = Set.of(class_words.map(word => word.key()))
+  keys = keys_of(class_words)
   by_look = Map.of(class_words, word => (typing.key(word.spelling), word.spelling))
   typed.map(word => match by_look.get(typing.key(word.spelling)) {
     some(saved) if not keys.has(word.key()) => Word { ..word, spelling: saved }

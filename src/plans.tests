@@ -9,7 +9,7 @@ import ./parents { parent_of }
 import ./people { invited }
 import ./planning
 import ./progress { Mark }
-import ./reports
+import ./reports { Tally }
 import ./words
 
 pub fn give_length(teacher: TestClient, child_id: Str, length: ListLength?) {
@@ -164,12 +164,96 @@ test "a paste that would leave more than 100 own words is refused whole" with sc
 test "an own word is one with a class word that was saved untidy" {
   year: List<Word> = [Word { spelling: "be\u{ad}cause" }, Word { spelling: "bee" }]
   typed = keyed_as(year, word_entry.read_words("because\nBee: Buzz."))
-  expect planning.words_to_learn(year, Plan { own_words: typed })
+  expect planning.words_to_learn(year, Plan { own_words: typed }, Progress())
     == [year[0], Word { spelling: "Bee", sentence: "Buzz." }]
 
   var own_words = List<Word>()
   so_far = Progress.after([[Mark { word: year[0], reason: :check, is_right: true }]])
   expect add_new(edit own_words, typed, so_far).added == ["Bee"]
+}
+
+// ## Start
+
+fn passed_over(teacher: TestClient, child_id: Str) -> Text {
+  teacher.send(Server.plans.of_child(child_id)).passed_over.join(", ")
+}
+
+fn tally(reader: TestClient, child_id: Str) -> Tally {
+  reader.send(Server.reports.of_child(child_id)).tally
+}
+
+fn pick_start(tab: BrowserTab, word: Str) {
+  tab.type("Class word to start at", word[..2])
+  tab.click(css("[role=option]", text: word))
+  tab.click("Start here")
+}
+
+test "a start passes over the earlier words that are untested, until another replaces it"
+    with scenarios, test_tabs {
+  play(() => {
+    School { tess, ann, oaks, mia } = school()
+    mark_week(ann, mia, missed: ["bee"])
+    tab = tess.open_tab("/children/{mia}?tab=plan")
+    pick_start(tab, "fox")
+    expect tab.texts(css(".passed-over li")) == ["dog", "eel"]
+    expect tally(ann, mia) == Tally { mastered: 0, learned: 2, missed: 1, untried: 3 }
+    expect shown_list(tab) == "bee, fox, gnu" and with_own_plan(tess, oaks) == ["Mia"]
+
+    mark_week(ann, mia, missed: [])
+    expect listed_words(ann, mia) == ["ant", "cat", "hen"]
+    expect seen_list(ann, mia).value.entries.map(it => it.reason) == [:check, :check, :new]
+
+    pick_start(tab, "ant")
+    expect tab.is_visible("No words are passed over.")
+    expect shown_list(tab) == "ant, cat, dog" and with_own_plan(tess, oaks).is_empty()
+    expect tess.send(Server.plans.start_at(mia, "owl")) fails e
+      and e.message == "That word has just been changed or removed."
+  })
+}
+
+test "an own word isn't passed over, and keeps its history when it's removed"
+    with scenarios, test_tabs {
+  play(() => {
+    School { tess, ann, oaks, mia } = school()
+    leo = enroll(tess, oaks, "Leo")
+    tess.send(Server.plans.start_at(mia, "dog"))
+    give_words(tess, mia, "said, Bee, eel")
+    expect passed_over(tess, mia) == "ant, cat" and tally(ann, mia).untried == 7
+    for (list, missed) in [
+      ("said, Bee, eel", "eel"), ("eel, dog, fox", "fox"), ("fox, said, Bee", ""),
+    ] {
+      expect listed_words(ann, mia).join(", ") == list
+      mark_week(ann, mia, missed: [missed])
+      expect listed_words(tess, leo) == ["ant", "bee", "cat"]
+    }
+
+    expect tally(ann, mia).mastered == 2
+    tab = tess.open_tab("/children/{mia}?tab=plan")
+    for target in ["Remove said", "Remove Bee", "Progress"] { tab.click(target) }
+    expect tab.texts(css("li.mastered")) == ["bee"] and tally(ann, mia).mastered == 1
+
+    tab.click("Plan")
+    tab.type("Words to add", "said, eel, were")
+    tab.click("Add words")
+    expect tab.texts(css(".own-words .alert"))
+      == ["Left out, as already Mia's own: eel.", "Left out, as already mastered: said."]
+    expect tab.texts(css(".own-words .spelling")) == ["eel", "were"]
+    expect shown_list(tab) == "eel, dog, were" and listed_words(tess, leo) == ["ant", "bee", "cat"]
+  })
+}
+
+test "an untested own word that's removed is passed over only if it was before" with scenarios {
+  play(() => {
+    School { tess, mia, .. } = school()
+    give_words(tess, mia, "ant")
+    tess.send(Server.plans.start_at(mia, "dog"))
+    give_words(tess, mia, "bee")
+    tess.send(Server.plans.start_at(mia, "eel"))
+    expect passed_over(tess, mia) == "cat, dog"
+    for word in ["ant", "bee"] { tess.send(Server.plans.remove_word(mia, word)) }
+    expect passed_over(tess, mia) == "bee, cat, dog"
+    expect listed_words(tess, mia) == ["ant", "eel", "fox"]
+  })
 }
 
 // ## Who may
@@ -199,6 +283,7 @@ test "only their teacher or an admin can read or change a child's plan" with sce
       replies = [
         other.post_call(Server.plans.of_child(mia)),
         other.post_call(Server.plans.set_length(mia, Edit.of(2, 1))),
+        other.post_call(Server.plans.start_at(mia, "dog")),
         other.post_call(Server.plans.add_words(mia, "were")),
         other.post_call(Server.plans.remove_word(mia, "said")),
       ]

@@ -8,9 +8,10 @@ import ./planning { Entry }
 import ./planning_spec { entries_of, list_called_for }
 import ./progress { Mark }
 import ./spelling { Word }
-import ./state { Child, ChildName, Class, MarkedList, Settings, State, YearWords }
+import ./state { Child, ChildName, Class, MarkedList, Plan, Settings, State, YearWords }
 import ./state_spec {
-  history_of, marked_list, same_rows_give_same_list, settings_for, was_set, words_for,
+  class_words_for, history_of, marked_list, plan_of, same_rows_give_same_list, settings_for,
+  was_set,
 }
 import ./word_entry
 import ./workbook { Workbook }
@@ -54,7 +55,8 @@ export mutation load(_: Staff, edit db: State, edit tx: Tx) -> Text {
 }
 
 fn save_lists(edit db: State, id: Str, book: Workbook) {
-  proved require settings_for(db, id) == book.settings and words_for(db, id) == book.words
+  proved require settings_for(db, id) == book.settings and class_words_for(db, id) == book.words
+  proved require plan_of(db, id) == Plan {}
   proved require went_as_set(book)
   claim only_adds_lists(old db, db) and adds_only_set_lists(old db, db)
   claim every key: (Text, Int) {

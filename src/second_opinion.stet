@@ -7,18 +7,16 @@ import ./progress { Mark, Standing }
 import ./spelling { Word }
 import ./state { Plan }
 
-pub fn expected_words(class_words: [Word], plan: Plan) -> List<Word> {
-  claim result == words_called_for(class_words, plan)
+pub fn expected_words(earlier: [List<Mark>], class_words: [Word], plan: Plan) -> List<Word> {
+  claim result == words_called_for(earlier, class_words, plan)
 
-  var own = Set<Text>()
-  for word in plan.own_words { _ = own.add(word.key()) }
+  if plan.own_words.is_empty() and plan.before_start.is_empty() { return class_words.list() }
+  tries = last_tries(earlier)
+  left_out = Set.of(
+    plan.own_words.map(word => word.key()) + plan.before_start.filter(key => not tries.has(key))
+  )
 
-  var words = copy plan.own_words
-  for word in class_words {
-    if not own.has(word.key()) { words.push(word) }
-  }
-
-  words
+  plan.own_words + class_words.filter(word => not left_out.has(word.key()))
 }
 
 pub fn expected_list(

@@ -49,6 +49,10 @@ pub const max_own_words = 100
 pub data Plan {
   list_length: ListLength? = none,
   own_words: List<Word> = [],  // in the order entered
+
+  // The keys of the class's words that their start passed over. A key has no effect while its word
+  // is their own or isn't the class's, or once they've been tested on it.
+  before_start: List<Text> = [],
 } where own_words.size <= max_own_words and has_no_repeats(own_words)
 
 pub data Child {

@@ -122,6 +122,27 @@ test "a marked list has the child's own length" {
   })
 }
 
+test "a marked list has the child's own words, and none that's passed over" {
+  plan = Plan {
+    own_words: [Word { spelling: "said" }],
+    before_start: ["bee", "cat"],
+    list_length: 3,
+  }
+
+  for (is_right, list) in [
+    (true, mias_list([("bee", :missed, true), ("said", :new, true), ("dog", :new, true)])),
+    (false, mias_list([("bee", :missed, true), ("said", :new, true), ("cat", :new, true)])),
+    (false, mias_list([("bee", :missed, true), ("dog", :new, true), ("said", :new, true)])),
+    (false, mias_list([("bee", :missed, true), ("dog", :new, true)])),
+    (false, mias_list([("said", :new, true), ("dog", :new, true)])),
+  ] {
+    expect is_right == is_allowed("tess", :teacher, db => {
+      db.children.put("mia", Private("oaks", Child { ..mia, plan }))
+      db.lists.put(("mia", 2), list)
+    })
+  }
+}
+
 test "a word can only be saved again after its check if it was missed there" {
   (passed, reason) = (each(true, false), each(progress.Reason.all))
   expect (not passed and reason is :missed) == is_allowed("ann", :parent, db => {

@@ -3,7 +3,7 @@ import server/backend { User }
 import server/private_rows
 import ./history { standing_in }
 import ./planning { Entry }
-import ./planning_spec { entries_of, list_called_for, words_called_for }
+import ./planning_spec { entries_of, has_more_to_learn, list_called_for, words_called_for }
 import ./progress { Mark }
 import ./roles { Role }
 import ./spelling { Word }
@@ -71,9 +71,10 @@ pub spec fn class_words_for(db: State, child_id: Id) -> [Word] {
   db.words.row(class_id)?.in_order else []
 }
 
-pub spec fn words_for(db: State, child_id: Id) -> [Word] {
+// The words that they have after their first `count` lists.
+pub spec fn words_for(db: State, child_id: Id, count: Count) -> [Word] {
   plan = plan_of(db, child_id) else return []
-  words_called_for(class_words_for(db, child_id), plan)
+  words_called_for(history_of(db, child_id, count), class_words_for(db, child_id), plan)
 }
 
 pub spec fn marked_list(db: State, child_id: Id, number: Size) -> MarkedList? {
@@ -92,7 +93,7 @@ pub spec fn history_of(db: State, child_id: Id, count: Count) -> [List<Mark>] {
 // Whether it's one of their words, and was on a list of theirs that has been marked.
 pub spec fn has_tried(db: State, child_id: Id, text: Str) -> Bool {
   count = lists_marked(db, child_id)
-  count <= Size.max_items() and any word in words_for(db, child_id) {
+  count <= Size.max_items() and any word in words_for(db, child_id, count) {
     word.spelling == text and standing_in(history_of(db, child_id, count), word) != :untried
   }
 }
@@ -102,7 +103,7 @@ pub spec fn list_after(db: State, child_id: Id, count: Count) -> [Entry] {
   settings = settings_for(db, child_id) else return []
   list_called_for(
     history_of(db, child_id, count),
-    words_for(db, child_id),
+    words_for(db, child_id, count),
     settings.list_length,
     settings.check_gap,
   )
@@ -118,7 +119,8 @@ pub spec fn was_set(db: State, child_id: Id, number: Int) -> Bool {
 
 pub proof fn same_rows_give_same_list(a: State, b: State, child_id: Id, count: Count) {
   require settings_for(a, child_id) == settings_for(b, child_id)
-  require words_for(a, child_id) == words_for(b, child_id)
+  require class_words_for(a, child_id) == class_words_for(b, child_id)
+  require plan_of(a, child_id) == plan_of(b, child_id)
   require every past in 1..=count {
     a.lists.row((child_id, past)) == b.lists.row((child_id, past))
   }
@@ -131,14 +133,10 @@ pub proof fn same_rows_give_same_list(a: State, b: State, child_id: Id, count: C
 // ## Test days
 
 pub spec fn has_list(db: State, child_id: Id) -> Bool {
-  has_more_to_learn(db, child_id, words_for(db, child_id))
-}
-
-pub spec fn has_more_to_learn(db: State, child_id: Id, words: [Word]) -> Bool {
   count = lists_marked(db, child_id)
-  count <= Size.max_items() and any word in words {
-    standing_in(history_of(db, child_id, count), word) != :mastered
-  }
+  count <= Size.max_items()
+    and plan_of(db, child_id) is some(plan)
+    and has_more_to_learn(history_of(db, child_id, count), class_words_for(db, child_id), plan)
 }
 
 // What their test day is counted from.

@@ -7,11 +7,11 @@ import server/private_rows { Private }
 import ../share/typing
 import ./access
 import ./history { key_of, standing_goes_by_key, standing_in }
-import ./spelling { has_no_repeats }
+import ./planning_spec { has_more_to_learn }
+import ./spelling { has_no_repeats, keys_of }
 import ./state { Child, LateList, State, YearWords, max_words }
 import ./state_spec {
-  Id, has_list, has_more_to_learn, history_of, lists_marked, runs_class, week_began,
-  weeks_follow_lists,
+  Id, has_list, history_of, lists_marked, plan_of, runs_class, week_began, weeks_follow_lists,
 }
 import ./word_entry
 
@@ -120,7 +120,7 @@ fn save(edit db: State, user: User, class_id: Str, take year: YearWords, now: Mo
 
   // Only a new word can give a child a list, so other changes needn't read the class's marks.
   saved = access.words(db, user, class_id)
-  known = Set.of(saved.map(word => word.key()))
+  known = keys_of(saved)
   if not year.in_order.all(word => known.has(word.key())) {
     start_late_lists(edit db, user, class_id, year.in_order, now)
   } else {
@@ -151,7 +151,7 @@ fn start_late_lists(edit db: State, user: User, class_id: Str, words: [Word], no
   }
 }
 
-fn position(words: [Word], wanted: Str) -> Int {
+pub fn position(words: [Word], wanted: Str) -> Int {
   words.find_where(word => word.spelling == wanted)
     else fail calls.invalid("That word has just been changed or removed.")
 }

@@ -2,9 +2,12 @@
 part of words
 
 spec fn gains_list(db: State, child_id: Id, class_id: Str, words: [Word]) -> Bool {
+  count = lists_marked(db, child_id)
   db.children.row(child_id)?.owner == class_id
     and not has_list(db, child_id)
-    and has_more_to_learn(db, child_id, words)
+    and count <= Size.max_items()
+    and plan_of(db, child_id) is some(plan)
+    and has_more_to_learn(history_of(db, child_id, count), words, plan)
 }
 
 proof fn same_lists_same_history(a: State, b: State) {

@@ -30,7 +30,8 @@ pub fn Workbook.so_far(self) -> Progress {
 // Turns the class's settings and words into those of a child who has this plan.
 pub fn Workbook.follow(edit self, plan: Plan) {
   if plan.list_length is some(length) { @settings.list_length = length }
-  if not plan.own_words.is_empty() { @words = planning.words_to_learn(@words, plan) }
+  if plan.own_words.is_empty() and plan.before_start.is_empty() { return }
+  @words = planning.words_to_learn(@words, plan, @so_far())
 }
 
 // Gives the record of this book's child for when they have this plan, and their class has these
@@ -44,7 +45,7 @@ pub fn Workbook.replan(
 ) -> Child {
   so_far = @so_far()
   gains_list = so_far.has_mastered(@words)
-    and not so_far.has_mastered(planning.words_to_learn(class_words, plan))
+    and not so_far.has_mastered(planning.words_to_learn(class_words, plan, so_far))
   if not gains_list { return Child { ..child, plan } }
   Child { ..child, plan, late_list: LateList { number: @lists.size + 1, given_at: now } }
 }

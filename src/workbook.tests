@@ -7,10 +7,11 @@ import server/scenarios { TestClient, kill, move_clock, start }
 import ./account { signed_in }
 import ./children { enroll }
 import ./classes { tess_with_class }
-import ./lists { listed_words, mark_week, seen_list }
+import ./lists { School, listed_words, mark_week, school, seen_list }
 import ./main { play }
 import ./overview
 import ./parents { parent_of }
+import ./plans { give_length, give_words }
 import ./words
 
 // Returns Tess, who signs in again since her session may have ended.
@@ -121,6 +122,26 @@ test "a child whose list was taken away has a full week for their next" with sce
     tess = days_later(15)
     _ = tess.send(Server.words.add(oaks, "eel"))
     expect test_days(tess, oaks) == [37, 7]
+  })
+}
+
+test "a plan that gives a child a list starts their week, and later changes to it don't"
+    with scenarios {
+  play(() => {
+    School { tess: teacher, ann, oaks, mia } = school()
+    _ = enroll(teacher, oaks, "Leo")
+    teacher.send(Server.plans.start_at(mia, "hen"))
+    for _ in 0..2 { mark_week(ann, mia, missed: []) }
+    expect listed_words(ann, mia).is_empty()
+
+    var tess = days_later(14)
+    give_words(tess, mia, "said")
+    expect listed_words(tess, mia) == ["said"] and test_days(tess, oaks) == [21, 7]
+
+    tess = days_later(4)
+    tess.send(Server.plans.start_at(mia, "ant"))
+    give_length(tess, mia, 2)
+    expect listed_words(tess, mia) == ["said", "ant"] and test_days(tess, oaks) == [21, 7]
   })
 }
 

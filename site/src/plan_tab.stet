@@ -2,6 +2,8 @@
 import editing { Draft }
 import icons { Icon }
 import locale
+import text_search
+import widgets/combobox
 import widgets/toasts
 import ../../src/lists { Week }
 import ../../src/plans { OwnAddition, PlanDetails }
@@ -20,6 +22,7 @@ pub view PlanTab(week: Week) {
   <div class="with-aside">
     <div class="stack">
       <LengthForm child_id={@child_id} plan={plan}/>
+      <StartForm child_id={@child_id} child_name={week.child_name} plan={plan}/>
       <OwnWords child_id={@child_id} child_name={week.child_name} plan={plan}/>
     </div>
     if week.list.entries.is_empty() {
@@ -50,6 +53,51 @@ view LengthForm(child_id: Text, plan: PlanDetails) {
     </hgroup>
     <Field label="Words in this child's list" type="number" value={edit @draft}/>
     <footer><button>"Save length"</button></footer>
+  </form>
+}
+
+view StartForm(child_id: Text, child_name: Text, plan: PlanDetails) {
+  var typed = ""
+  live options = plan.class_words
+    .filter(word => text_search.contains(word, @typed))
+    .map(word => combobox.Option { value: word, label: word })
+
+  // allow(unchecked-edit): the field always starts empty, and a pick replaces any earlier one
+  <form
+    class="card start"
+    on.submit={
+      await Server.plans.start_at(child_id, form)
+      form.reset()
+      toasts.show("The start is saved.", kind: :success)
+    }
+  >
+    <hgroup>
+      <h2>"Start"</h2>
+      <p>
+        "Earlier words that {child_name} hasn't been tested on are passed over. Pick the first word to bring them all back."
+      </p>
+    </hgroup>
+    <div>
+      <label>
+        "Class word to start at"
+        <combobox.SearchableSelect
+          name="first"
+          options={@options}
+          no_options="The class has no such word."
+          on.search={@typed = value}
+          required
+        />
+      </label>
+    </div>
+    <footer><button>"Start here"</button></footer>
+    if plan.passed_over.is_empty() {
+      <p class="muted">"No words are passed over."</p>
+    } else {
+      <h3>"{plan.passed_over.size.with_noun("word", "words")} passed over"</h3>
+      <ul class="chips passed-over" tabindex="0" aria-label="Words passed over">
+        for word in plan.passed_over { <li class="spelling untried">{word}</li> }
+      </ul>
+    }
   </form>
 }
 
