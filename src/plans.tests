@@ -1,5 +1,5 @@
 import test_tabs { BrowserTab, css, wait }
-import server/scenarios { TestClient, anonymous }
+import server/scenarios { TestClient, anonymous, kill, start }
 import ./account { signed_in }
 import ./children { enroll }
 import ./classes { Settings, tess_with_class }
@@ -11,6 +11,7 @@ import ./planning
 import ./progress { Mark }
 import ./reports { Tally }
 import ./words
+import ./workbook { respell }
 
 pub fn give_length(teacher: TestClient, child_id: Str, length: ListLength?) {
   saved = teacher.send(Server.plans.of_child(child_id)).own_length
@@ -253,6 +254,56 @@ test "an untested own word that's removed is passed over only if it was before" 
     for word in ["ant", "bee"] { tess.send(Server.plans.remove_word(mia, word)) }
     expect passed_over(tess, mia) == "bee, cat, dog"
     expect listed_words(tess, mia) == ["ant", "eel", "fox"]
+  })
+}
+
+test "what's passed over is settled by the pick, however the class's words change" with scenarios {
+  play(() => {
+    School { tess, ann, oaks, mia } = school()
+    leo = enroll(tess, oaks, "Leo")
+    tess.send(Server.plans.start_at(mia, "dog"))
+    tess.send(Server.words.move(oaks, "hen", "ant"))
+    tess.send(Server.words.move(oaks, "ant", none))
+    respell(tess, oaks, Word { spelling: "bee", sentence: "The bee buzzed." }, "bear")
+    tess.send(Server.words.remove(oaks, ["dog"]))
+    _ = tess.send(Server.words.add(oaks, "ibis"))
+    kill()
+    start([])
+    expect passed_over(tess, mia) == "bear, cat, ant" and tally(ann, mia).untried == 5
+    expect listed_words(ann, mia) == ["hen", "eel", "fox"]
+    expect listed_words(tess, leo) == ["hen", "bear", "cat"]
+  })
+}
+
+test "a passed-over word that's removed isn't passed over when it comes back"
+    with scenarios, test_tabs {
+  is_pasted = each(true, false)
+  play(() => {
+    School { tess, oaks, mia, .. } = school()
+    tess.send(Server.plans.start_at(mia, "bee"))
+    tess.send(Server.words.remove(oaks, ["ant"]))
+    expect with_own_plan(tess, oaks).is_empty()
+    if is_pasted {
+      _ = tess.send(Server.words.add(oaks, "ant"))
+    } else {
+      respell(tess, oaks, Word { spelling: "hen" }, "ant")
+    }
+
+    expect passed_over(tess, mia) == ""
+      and tally(tess, mia).untried == if is_pasted { 8 } else { 7 }
+  })
+}
+
+test "a word that has been tested isn't passed over, whichever way it's corrected" with scenarios {
+  play(() => {
+    School { tess, oaks, mia, .. } = school()
+    tess.send(Server.plans.start_at(mia, "dog"))
+    give_words(tess, mia, "said, cat")
+    mark_week(tess, mia, missed: ["said"])
+    for word in ["said", "cat"] { tess.send(Server.plans.remove_word(mia, word)) }
+    respell(tess, oaks, Word { spelling: "ant" }, "said")
+    respell(tess, oaks, Word { spelling: "cat" }, "cart")
+    expect passed_over(tess, mia) == "bee" and listed_words(tess, mia) == ["said", "cart", "eel"]
   })
 }
 

@@ -9,11 +9,12 @@ import ./access
 import ./history { key_of, standing_goes_by_key, standing_in }
 import ./planning_spec { has_more_to_learn }
 import ./spelling { has_no_repeats, keys_of }
-import ./state { Child, LateList, State, YearWords, max_words }
+import ./state { Plan, State, YearWords, max_words }
 import ./state_spec {
   Id, has_list, history_of, lists_marked, plan_of, runs_class, week_began, weeks_follow_lists,
 }
 import ./word_entry
+import ./workbook { Workbook }
 
 pub type Word = spelling.Word
 
@@ -69,10 +70,13 @@ export mutation update(
   var words = access.words(db, user, class_id)
   at = position(words, old_spelling)
   word = after_edit(words[at], change.over(words[at]))
+  correction = Correction { was: words[at], now: word }
   words[at] = word
-  save(edit db, user, class_id, checked(words), tx.now)
+  save(edit db, user, class_id, checked(words), tx.now, correction: correction)
   word
 }
+
+data Correction { was: Word, now: Word }
 
 fn after_edit(saved: Word, typed: Word) -> Word {
   word =
@@ -115,14 +119,22 @@ export mutation remove(
   save(edit db, user, class_id, checked(words), tx.now)
 }
 
-fn save(edit db: State, user: User, class_id: Str, take year: YearWords, now: Moment) {
+fn save(
+  edit db: State,
+  user: User,
+  class_id: Str,
+  take year: YearWords,
+  now: Moment,
+  correction: Correction? = none,
+) {
   claim if succeeds { weeks_follow_lists(old db, db, now) }
 
-  // Only a new word can give a child a list, so other changes needn't read the class's marks.
+  // Only a new word can give a child a list or alter their plan, so other changes needn't read the
+  // class's marks.
   saved = access.words(db, user, class_id)
   known = keys_of(saved)
   if not year.in_order.all(word => known.has(word.key())) {
-    start_late_lists(edit db, user, class_id, year.in_order, now)
+    replan_children(edit db, user, class_id, year.in_order, known, correction, now)
   } else {
     proof old_words_give_no_list(db, class_id, saved, year.in_order)
   }
@@ -131,8 +143,16 @@ fn save(edit db: State, user: User, class_id: Str, take year: YearWords, now: Mo
   proof same_lists_same_history(old db, db)
 }
 
-// Starts a week for each child who has no list, and will have one once these words are saved.
-fn start_late_lists(edit db: State, user: User, class_id: Str, words: [Word], now: Moment) {
+// Readies each child for these words. `known` has the keys of those that they replace.
+fn replan_children(
+  edit db: State,
+  user: User,
+  class_id: Str,
+  words: [Word],
+  known: Set<Text>,
+  correction: Correction?,
+  now: Moment,
+) {
   claim identical(db, State { ..old db, children: db.children })
   claim every id: Id {
     db.children.row(id)?.owner == (old db).children.row(id)?.owner
@@ -146,9 +166,24 @@ fn start_late_lists(edit db: State, user: User, class_id: Str, words: [Word], no
   }
 
   for pupil in access.pupils_in(db, user, class_id) {
-    child = access.workbook_of(db, pupil).replan(pupil.child, pupil.child.plan, words, now)
+    book = access.workbook_of(db, pupil)
+    child =
+      book.replan(pupil.child, carried_over(pupil.child.plan, book, known, correction), words, now)
     if child != pupil.child { db.children.put(pupil.id, Private(class_id, child)) }
   }
+}
+
+// A word that's new to the class isn't passed over, even if it was before it was removed. A
+// correction takes the place of a word that was.
+fn carried_over(plan: Plan, book: Workbook, known: Set<Text>, correction: Correction?) -> Plan {
+  var before_start = plan.before_start.filter(key => known.has(key))
+  if correction is some(Correction { was, now })
+      and before_start.has(was.key())
+      and book.so_far().standing(was) is :untried {
+    before_start.push(now.key())
+  }
+
+  Plan { ..plan, before_start }
 }
 
 pub fn position(words: [Word], wanted: Str) -> Int {

@@ -255,7 +255,7 @@ fn word_for(year: [Word], animal: Animal) -> Word? {
   year.first_where(word => word.spelling.lower_ascii() == animal.name)
 }
 
-fn respell(tess: TestClient, oaks: Str, word: Word, text: Str) {
+pub fn respell(tess: TestClient, oaks: Str, word: Word, text: Str) {
   typed = Word { spelling: spelling.Spelling.of(text) else panic("that's a word") }
   _ = tess.send(Server.words.update(oaks, word.spelling, Edit.of(word, typed)))
 }
