@@ -184,7 +184,10 @@ fn tally(reader: TestClient, child_id: Str) -> Tally {
 }
 
 fn pick_start(tab: BrowserTab, word: Str) {
+  tab.click("Class word to start at")
+  expect tab.count(css("[role=option]")) == 8
   tab.type("Class word to start at", word[..2])
+  expect tab.texts(css("[role=option]")) == [word]
   tab.click(css("[role=option]", text: word))
   tab.click("Start here")
 }
@@ -304,6 +307,22 @@ test "a word that has been tested isn't passed over, whichever way it's correcte
     respell(tess, oaks, Word { spelling: "ant" }, "said")
     respell(tess, oaks, Word { spelling: "cat" }, "cart")
     expect passed_over(tess, mia) == "bee" and listed_words(tess, mia) == ["said", "cart", "eel"]
+  })
+}
+
+test "the Plan tab fits a phone, with the longest words" with scenarios, test_tabs {
+  play(() => {
+    (tess, oaks) = tess_with_class("{"m".repeat(40)}, ant")
+    (mia, longest) = (enroll(tess, oaks, "Mia"), "{"w".repeat(40)}: {"s".repeat(200)}")
+    tess.send(Server.plans.start_at(mia, "ant"))
+    tab = tess.open_tab("/children/{mia}?tab=plan")
+    tab.resize(360, 740)
+    tab.type("Words to add", "{longest}\n{longest}")
+    tab.click("Add words")
+    expect tab.count(css(".own-words .alert")) == 1
+    for part in ["html", ".start", ".own-words", ".paper"] {
+      expect not tab.overflows_horizontally(css(part))
+    }
   })
 }
 

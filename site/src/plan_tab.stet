@@ -19,7 +19,7 @@ pub view PlanTab(week: Week) {
 
   plan = @details else return
 
-  <div class="with-aside">
+  <div class="plan">
     <div class="stack">
       <LengthForm child_id={@child_id} plan={plan}/>
       <StartForm child_id={@child_id} child_name={week.child_name} plan={plan}/>
@@ -84,6 +84,8 @@ view StartForm(child_id: Text, child_name: Text, plan: PlanDetails) {
           name="first"
           options={@options}
           no_options="The class has no such word."
+          placeholder="Type to search"
+          autocapitalize="none"
           on.search={@typed = value}
           required
         />
