@@ -15,12 +15,12 @@ import ./plans { give_length, give_words }
 import ./words
 
 // Returns Tess, who signs in again since her session may have ended.
-fn days_later(days: Int) -> TestClient {
+pub fn days_later(days: Int) -> TestClient {
   move_clock(24h * days)
   signed_in("tess")
 }
 
-fn day_number(moment: Moment) -> Int {
+pub fn day_number(moment: Moment) -> Int {
   first_day = time.parse("2027-03-01T00:00:00Z") else panic("that's a time")
   (moment - first_day).ms().floor_div(24h.ms())
 }

@@ -1,0 +1,243 @@
+// Compares two children's plans with a plain model of the rules in NOTES.md, through drawn terms.
+import calls { Edit }
+import server/scenarios { TestClient, kill, start }
+import ./children { enroll }
+import ./classes { Settings, tess_with_class }
+import ./lists { listed_words, mark_week }
+import ./main { play }
+import ./overview
+import ./plans { give_length, give_words }
+import ./progress { Reason }
+import ./reports { Stage }
+import ./words
+import ./workbook { day_number, days_later, respell }
+
+type Animal = ant | bee | cat | dog | eel
+type Who = mia | leo
+type Length = Int where 1 <= it <= 4
+
+type Step =
+  | add(Animal)
+  | remove(Animal)
+  | correct(Animal, Animal)
+  | move_to_end(Animal)
+  | class_length(Length)
+  | own_length(Who, Length?)
+  | start(Who, Animal)
+  | give(Who, Animal)
+  | take_back(Who, Animal)
+  | mark(Who, Animal?)  // They miss that word.
+  | master_all(Who)
+  | restart
+
+// ## The model
+
+data Card { stage: Stage = :untried, learned_in: Int = 0, misses: Int = 0 }
+
+data Pupil {
+  length: Length? = none,
+  own: List<Animal> = [],
+  passed: List<Animal> = [],
+  passed_until_own: List<Animal> = [],
+  cards: List<Card> = List.filled(5, Card {}),
+  lists_marked: Int = 0,
+  test_day: Int = 7,
+}
+
+data Model { year: List<Animal>, length: Length, pupils: List<Pupil> = [Pupil {}, Pupil {}] }
+
+fn Pupil.stage(self, word: Animal) -> Stage { @cards[Int(word)].stage }
+
+// A child's own word is in capitals, to tell it from the class's.
+fn Pupil.spelled(self, word: Animal) -> Text {
+  if @own.has(word) { word.name.upper_ascii() } else { word.name }
+}
+
+fn Model.words(self, pupil: Pupil) -> List<Animal> {
+  pupil.own + @year.filter(word => not pupil.own.has(word) and not pupil.passed.has(word))
+}
+
+fn Model.list(self, pupil: Pupil) -> List<(Animal, Reason)> {
+  mine = @words(pupil)
+  missed = mine.filter(word => pupil.stage(word) is :missed).map(word => (word, Reason.missed))
+  fresh = mine.filter(word => pupil.stage(word) is :untried).map(word => (word, Reason.new))
+  learned = mine.filter(word => pupil.stage(word) is :learned).map(word => (word, Reason.check))
+  due = learned.filter(it => pupil.cards[Int(it.0)].learned_in + 2 <= pupil.lists_marked + 1)
+  waiting = missed + due + fresh
+  (if waiting.is_empty() { learned } else { waiting }).first_items(pupil.length else @length).list()
+}
+
+fn Model.mark(edit self, who: Who, missed: Animal?, today: Int) {
+  list = @list(@pupils[Int(who)])
+  if list.is_empty() { return }
+  edit pupil = @pupils[Int(who)]
+  pupil.lists_marked += 1
+  pupil.test_day = today + 7
+  for (word, reason) in list {
+    pupil.passed_until_own.retain(it => it != word)
+    edit card = pupil.cards[Int(word)]
+    card.learned_in = pupil.lists_marked
+    card.stage = if word == missed {
+      :missed
+    } else if reason is :check {
+      :mastered
+    } else {
+      :learned
+    }
+
+    if word == missed { card.misses += 1 }
+  }
+}
+
+fn Pupil.pass_over(edit self, word: Animal) {
+  if @stage(word) is not :untried { return }
+  if @own.has(word) { @passed_until_own.push(word) } else { @passed.push(word) }
+}
+
+// Returns whether it was passed over, or would be if it weren't their own.
+fn Pupil.forget(edit self, word: Animal) -> Bool {
+  was_passed = @passed.has(word) or @passed_until_own.has(word)
+  @passed.retain(it => it != word)
+  @passed_until_own.retain(it => it != word)
+  was_passed
+}
+
+fn Model.take_step(edit self, step: Step, today: Int) {
+  match step {
+    :add(word) => if not @year.has(word) { @year.push(word) }
+    :remove(word) => {
+      @year.retain(it => it != word)
+      for edit pupil in @pupils { _ = pupil.forget(word) }
+    }
+    :correct(was, now) => {
+      at = @year.find(was) else return
+      if @year.has(now) { return }
+      @year[at] = now
+      for edit pupil in @pupils {
+        if pupil.forget(was) { pupil.pass_over(now) }
+      }
+    }
+    :move_to_end(word) => @year.sort_by(it => it == word)
+    :class_length(length) => @length = length
+    :own_length(who, length) => @pupils[Int(who)].length = length
+    :start(who, first) => {
+      start_at = @year.find(first) else return
+      edit pupil = @pupils[Int(who)]
+      for at, word in @year {
+        was_passed = pupil.forget(word)
+        if at < start_at and (was_passed or not pupil.own.has(word)) { pupil.pass_over(word) }
+      }
+    }
+    :give(who, word) => {
+      edit pupil = @pupils[Int(who)]
+      if pupil.own.has(word) or pupil.stage(word) is :mastered { return }
+      pupil.own.push(word)
+      if pupil.forget(word) { pupil.pass_over(word) }
+    }
+    :take_back(who, word) => {
+      edit pupil = @pupils[Int(who)]
+      pupil.own.retain(it => it != word)
+      if pupil.forget(word) { pupil.pass_over(word) }
+    }
+    :mark(who, missed) => @mark(who, missed, today)
+    :master_all(who) => while not @list(@pupils[Int(who)]).is_empty() { @mark(who, none, today) }
+    :restart => {}
+  }
+}
+
+// ## The server
+
+// A step that names a word which the class doesn't have, or a list that isn't there, does nothing.
+fn take_step(tess: TestClient, oaks: Str, ids: [Text], step: Step) {
+  year = Map.of(tess.send(Server.words.list(oaks)), word => (Text(word.spelling), word))
+  match step {
+    :add(word) => _ = tess.send(Server.words.add(oaks, word.name))
+    :remove(word) => tess.send(Server.words.remove(oaks, [word.name]))
+    :correct(was, now) => if year.get(was.name) is some(word) and not year.has(now.name) {
+      respell(tess, oaks, word, now.name)
+    }
+    :move_to_end(word) => if year.has(word.name) {
+      tess.send(Server.words.move(oaks, word.name, none))
+    }
+    :class_length(list_length) => {
+      saved = tess.send(Server.classes.one(oaks)).settings
+      _ = tess.send(Server.classes.update(oaks, Edit.of(saved, Settings { ..saved, list_length })))
+    }
+    :own_length(who, length) => give_length(tess, ids[Int(who)], length)
+    :start(who, first) => if year.has(first.name) {
+      tess.send(Server.plans.start_at(ids[Int(who)], first.name))
+    }
+    :give(who, word) => give_words(tess, ids[Int(who)], word.name.upper_ascii())
+    :take_back(who, word) =>
+      tess.send(Server.plans.remove_word(ids[Int(who)], word.name.upper_ascii()))
+    :mark(who, missed) => if not listed_words(tess, ids[Int(who)]).is_empty() {
+      wrong = Text(missed?.name else "")
+      mark_week(tess, ids[Int(who)], missed: [wrong.upper_ascii(), wrong])
+    }
+    :master_all(who) => while not listed_words(tess, ids[Int(who)]).is_empty() {
+      mark_week(tess, ids[Int(who)], missed: [])
+    }
+    :restart => {
+      kill()
+      start([])
+    }
+  }
+}
+
+fn compare(tess: TestClient, oaks: Str, model: Model) {
+  class = tess.send(Server.overview.of_class(oaks))
+  for at, pupil in model.pupils {
+    child = class.children[at]
+    expect day_number(child.test_day) == pupil.test_day
+    expect child.has_own_plan
+      == (pupil.length is not none or not pupil.own.is_empty() or not pupil.passed.is_empty())
+
+    entries = tess.send(Server.lists.this_week(child.id)).list.entries
+    expect entries.map(entry => (Text(entry.word.spelling), entry.reason))
+      == model.list(pupil).map(((word, reason)) => (pupil.spelled(word), reason))
+    expect tess.send(Server.plans.of_child(child.id)).passed_over
+      == model.year.filter(word => pupil.passed.has(word)).map(word => Text(word.name))
+
+    (report, mine) = (tess.send(Server.reports.of_child(child.id)), model.words(pupil))
+    tested = mine.filter(word => pupil.stage(word) is not :untried)
+    expect report.words.map(word => (word.spelling, word.stage))
+      == tested.map(word => (pupil.spelled(word), pupil.stage(word)))
+    expect report.tally.untried == mine.size - tested.size
+  }
+
+  var tricky = List<(Text, Int, Int)>()
+  for word in Animal.all {
+    cards = model.pupils.filter(it => model.words(it).has(word)).map(it => it.cards[Int(word)])
+    (misses, stuck) = (cards.sum(card => card.misses), cards.count(card => card.stage is :missed))
+    spelled = if model.year.has(word) { Text(word.name) } else { word.name.upper_ascii() }
+    if misses >= 2 and stuck > 0 { tricky.push((spelled, misses, stuck)) }
+  }
+
+  expect class.tricky_words.map(row => (row.spelling, row.times_missed, row.stuck.size)).sorted()
+    == tricky.sorted()
+}
+
+type Steps = List<Step> where it.size <= 12
+
+// Drawn lists tend to be short, so a term is three of them.
+test "plans match a plain model" (mias_start: Animal, term: (Steps, Steps, Steps)) with scenarios {
+  set_time_limit(5m)
+  play(() => {
+    (teacher, oaks) = tess_with_class("ant, bee, cat, dog")
+    ids = [enroll(teacher, oaks, "Mia"), enroll(teacher, oaks, "Leo")]
+    var model = Model { year: [:ant, :bee, :cat, :dog], length: 3 }
+    for today, step in [Step.start(:mia, mias_start)] + term.0 + term.1 + term.2 {
+      tess = days_later(min(today, 1))
+      take_step(tess, oaks, ids, step)
+
+      had_list = model.pupils.map(pupil => not model.list(pupil).is_empty())
+      model.take_step(step, today)
+      for at in 0..2 {
+        has_list = not model.list(model.pupils[at]).is_empty()
+        if has_list and not had_list[at] { model.pupils[at].test_day = today + 7 }
+      }
+
+      compare(tess, oaks, model)
+    }
+  })
+}
