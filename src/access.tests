@@ -11,7 +11,7 @@ import ./words { Word }
 import ./main { play }
 import ./people { id_of, invited }
 import ./overview
-import ./plans
+import ./plans { give_length, give_words }
 
 // This fails if a user can see or change what's another's, or use what's only for staff. It finds
 // each export by itself.
@@ -87,6 +87,40 @@ test "only a class's teacher and the admins can read the words that are still to
     )
 
     pry(bo, here, seen_list(here.ann, here.mia))
+  })
+}
+
+test "no outsider can tell whether a child has a plan" with scenarios {
+  set_time_limit(5m)
+  kind = each(Outsider.all)
+  two_worlds.run(play, worlds => {
+    here = school()
+    (outsiders, seen) = ([outsider(kind, here), anonymous()], seen_list(here.ann, here.mia))
+    _ = worlds.secretly(owner: here.tess, outsiders: outsiders, () => {
+      give_length(here.tess, here.mia, 2)
+      here.tess.send(Server.plans.start_at(here.mia, "dog"))
+      here.tess.post_call(Server.plans.add_words(here.mia, "said: She said so."))
+    })
+
+    for client in outsiders { pry(client, here, seen) }
+  })
+}
+
+test "a parent can't tell which of their child's own words are still to come" with scenarios {
+  set_time_limit(5m)
+  two_worlds.run(play, worlds => {
+    here = school()
+
+    // There are more than she'll reach by marking lists as she pries.
+    give_words(here.tess, here.mia, List.filled_by(99, i => "w{i}").join(","))
+    _ = worlds.secretly_either(
+      owner: here.tess,
+      outsiders: [here.ann],
+      () => here.tess.post_call(Server.plans.add_words(here.mia, "owl: It hooted.")),
+      () => here.tess.post_call(Server.plans.add_words(here.mia, "yak: It grazed.")),
+    )
+
+    pry(here.ann, here, seen_list(here.ann, here.mia))
   })
 }
 
@@ -213,6 +247,7 @@ fn set_up_users(name: Str) -> Customer {
   teacher.send(Server.parents.add(child_id, "slow-{name}", "slow-{name}@example.com"))
   teacher.send(Server.parents.invite_again(child_id, id_of(admin, "slow-{name}")))
   mark_week(parent, child_id, missed: ["{name}-b"])
+  teacher.send(Server.plans.start_at(child_id, "{name}-d"))
 
   Customer {
     people: [copy teacher, copy parent],

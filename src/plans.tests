@@ -1,7 +1,9 @@
+import calls { Seen }
+import tasks
 import test_tabs { BrowserTab, css, wait }
 import server/scenarios { TestClient, anonymous, kill, start }
 import ./account { signed_in }
-import ./children { enroll }
+import ./children { NamedChild, enroll }
 import ./classes { Settings, tess_with_class }
 import ./lists { School, listed_words, mark_week, school, seen_list }
 import ./main { play }
@@ -326,6 +328,36 @@ test "the Plan tab fits a phone, with the longest words" with scenarios, test_ta
   })
 }
 
+// ## Several people at once
+
+test "changes to a plan and the class all count when they race, and so do marks that are in time"
+    with scenarios {
+  set_time_limit(5m)
+  (first, gap) = (each(0..4), each(0ms, 4ms))
+  play(() => {
+    School { tess, ann, oaks, mia } = school()
+    tess.send(Server.plans.start_at(mia, "bee"))
+    correction = Edit.of(Word { spelling: "ant" }, Word { spelling: "asp" })
+    saves = [
+      ann.new_call(Server.lists.mark(seen_list(ann, mia), ["bee", "dog"])),
+      tess.new_call(Server.plans.add_words(mia, "said")),
+      tess.new_call(Server.words.update(oaks, "ant", correction)),
+      signed_in("admin").new_call(Server.plans.set_length(mia, Edit.of(none, 2))),
+    ]
+    replies = simulate(only: [], () => {
+      tasks.map_index(4, i => {
+        scenarios.wait(gap * (i - first).floor_mod(4))
+        saves[i].send()
+      })
+    })
+
+    was_marked = replies[0].status() == 200
+    expect was_marked or replies[0].contains("The teacher has just changed this list.")
+    expect replies[1..].all(reply => reply.status() == 200) and passed_over(tess, mia) == "asp"
+    expect listed_words(ann, mia).join(", ") == if was_marked { "cat, said" } else { "said, bee" }
+  })
+}
+
 // ## Who may
 
 test "a parent has no Plan tab, even at its address" with scenarios, test_tabs {
@@ -361,5 +393,18 @@ test "only their teacher or an admin can read or change a child's plan" with sce
     }
 
     expect saved.own_length == 2 and tess.send(Server.plans.of_child(mia)) == saved
+  })
+}
+
+test "a child who is removed takes their plan with them" with scenarios, test_tabs {
+  play(() => {
+    School { tess, oaks, mia, .. } = school()
+    give_words(tess, mia, "said")
+    tab = tess.open_tab("/children/{mia}?tab=plan")
+    tess.send(Server.children.remove(Seen.of(NamedChild { id: mia, name: "Mia" })))
+    wait(5s)
+    expect tab.is_visible("That child isn't one of yours, or has left the class.")
+    expect tess.send(Server.plans.of_child(mia)) fails e and e.kind is :not_found
+    expect listed_words(tess, enroll(tess, oaks, "Mia")) == ["ant", "bee", "cat"]
   })
 }
