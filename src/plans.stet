@@ -93,6 +93,7 @@ export mutation add_words(
     fail calls.invalid("A child can have up to {max_own_words} words of their own.", field: "text")
   }
 
+  // allow(slow-guard): it looks for repeats among at most 100 words
   save(edit db, user, pupil, Plan { ..pupil.child.plan, own_words }, tx.now)
   addition
 }
@@ -135,6 +136,8 @@ export mutation remove_word(
 ) {
   pupil = access.pupil_to_manage(db, user, child_id)
   own_words = pupil.child.plan.own_words.filter(word => word.spelling != unwanted)
+
+  // allow(slow-guard): it looks for repeats among at most 100 words
   save(edit db, user, pupil, Plan { ..pupil.child.plan, own_words }, tx.now)
 }
 

@@ -106,6 +106,9 @@ pub const store_options: saved_state.Options = saved_state.Options {
     // This lets an admin who leaves be removed by another.
     top_role: Role.admin.rank(),
   },
+  // Correcting a word rewrites each plan that passes it over. For the largest class, with the
+  // longest words in the widest letters, that's more than the usual 64 MiB.
+  max_change_bytes: 256 << 20,
 }
 
 pub State is saved_state.Stored {

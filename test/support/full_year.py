@@ -1,6 +1,7 @@
 """Plays a year of the longest lists, from the most words, with a large class.
 
 Each list is marked by two parents at once. The server is then killed and started again.
+Last, each child of the largest class is given the largest plan.
 """
 import contextlib
 import http.cookiejar
@@ -20,7 +21,7 @@ from concurrent.futures import ThreadPoolExecutor
 from pathlib import Path
 
 WORDS, LENGTH, CHILDREN, WEEKS = 1600, 30, 35, 52
-MAX_CHILDREN = 300
+MAX_CHILDREN, MAX_OWN_WORDS = 300, 100
 PARENTS = ["ann", "bo"]
 PASSWORD = "a-long-test-password"
 
@@ -173,6 +174,42 @@ def check_late_lists(class_id):
     assert new_day not in before, new_day
 
 
+def long_word(number):
+    """It has 40 letters, which with --wide take four bytes each."""
+    first_letter = 0x10428 if "--wide" in sys.argv else ord("a")
+    return "".join(chr(first_letter + int(digit)) for digit in f"{number:040}")
+
+
+def give_largest_plans():
+    """Each child passes over all but the last word, and one of those is then corrected.
+
+    Returns the last child's id.
+    """
+    class_id = call("admin", "classes/add", settings={"name": "Elms", "list_length": 1})
+    call("admin", "words/add", class_id=class_id, text="\n".join(map(long_word, range(WORDS))))
+    call("admin", "children/add", class_id=class_id, names="\n".join(map(str, range(MAX_CHILDREN))))
+    own_words = "\n".join(f"{long_word(WORDS + n)}: {'s' * 200}" for n in range(MAX_OWN_WORDS))
+    for family in call("admin", "children/families", class_id=class_id):
+        child_id = family["child"]["id"]
+        call("admin", "plans/start_at", child_id=child_id, first=long_word(WORDS - 1))
+        call("admin", "plans/add_words", child_id=child_id, text=own_words)
+    for length in [LENGTH, 0, LENGTH + 1]:
+        with contextlib.suppress(urllib.error.HTTPError):
+            saved = call("admin", "plans/of_child", child_id=child_id).get("own_length")
+            call("admin", "plans/set_length", child_id=child_id, change={"was": saved, "now": length})
+    correction = {"was": {"spelling": long_word(0)}, "now": {"spelling": "owl"}}
+    call("admin", "words/update", class_id=class_id, old_spelling=long_word(0), change=correction)
+    return child_id
+
+
+def check_largest_plan(child_id):
+    passed_over = call("admin", "plans/of_child", child_id=child_id)["passed_over"]
+    assert passed_over == ["owl", *map(long_word, range(1, WORDS - 1))]
+    entries = call("admin", "lists/this_week", child_id=child_id)["list"]["entries"]
+    assert [entry["word"]["spelling"] for entry in entries] == [long_word(WORDS + n) for n in range(LENGTH)]
+    assert call("admin", "reports/of_child", child_id=child_id)["tally"]["untried"] == MAX_OWN_WORDS + 1
+
+
 with tempfile.TemporaryDirectory() as folder:
     with server(Path(folder)) as server_log, ThreadPoolExecutor(2) as threads:
         oaks, children = set_up_class(server_log)
@@ -184,3 +221,6 @@ with tempfile.TemporaryDirectory() as folder:
         check_overview(oaks, played.values())
         check_full_class(oaks)
         check_late_lists(oaks)
+        planned = give_largest_plans()
+    with server(Path(folder)):
+        check_largest_plan(planned)
