@@ -45,6 +45,8 @@ export query of_class(user: User, db: State, now: Now, class_id: Text) -> Overvi
     invariant every child in children { is_timed(db, child.id, now, child.test_day, child.timing) }
 
     book = access.workbook_of(db, pupil)
+    (timing, test_day) = (book.timing(now), book.test_day())
+    prove is_timed(db, pupil.id, now, test_day, timing)
     report = reports.report_on(book)
     add_misses(edit words, pupil, book.words, report)
     children.push(ChildSummary {
@@ -54,8 +56,8 @@ export query of_class(user: User, db: State, now: Now, class_id: Text) -> Overvi
       tally: reports.tally_of(report),
       lists_marked: book.lists.size,
       last_score: book.lists.last().map(list => score_of(list)),
-      timing: book.timing(now),
-      test_day: book.test_day(),
+      timing,
+      test_day,
     })
   }
 

@@ -15,20 +15,33 @@ pub fn words_to_learn(class_words: [Word], plan: Plan, so_far: Progress) -> List
   claim if class_words.all_distinct(word => word.key()) { result.all_distinct(word => word.key()) }
 
   (own, before_start) = (keys_of(plan.own_words), Set.of(plan.before_start))
-  plan.own_words + class_words.filter(word => {
+  var words = copy plan.own_words
+  for at, word in class_words {
+    invariant words == words_called_for(so_far.history, class_words[..at], plan)
+
     key = word.key()
-    not own.has(key) and not (before_start.has(key) and so_far.standing(word) is :untried)
-  })
+    if own.has(key) or (before_start.has(key) and so_far.standing(word) is :untried) { continue }
+    words.push(word)
+  }
+
+  words
 }
 
 pub fn passed_over(class_words: [Word], plan: Plan, so_far: Progress) -> List<Word> {
   claim result == class_words.filter(word => is_passed_over(so_far.history, plan, word))
 
   (own, before_start) = (keys_of(plan.own_words), Set.of(plan.before_start))
-  class_words.filter(word => {
+  var words = List<Word>()
+  for at, word in class_words {
+    invariant words == class_words[..at].filter(it => is_passed_over(so_far.history, plan, it))
+
     key = word.key()
-    before_start.has(key) and so_far.standing(word) is :untried and not own.has(key)
-  })
+    if before_start.has(key) and so_far.standing(word) is :untried and not own.has(key) {
+      words.push(word)
+    }
+  }
+
+  words
 }
 
 // `words` is the child's words, in the teacher's order.

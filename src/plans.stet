@@ -141,7 +141,7 @@ export mutation remove_word(
   save(edit db, user, pupil, Plan { ..pupil.child.plan, own_words }, tx.now)
 }
 
-fn save(edit db: State, user: User, pupil: access.Pupil, take plan: Plan, now: Moment) {
+fn save(edit db: State, user: User, pupil: access.Pupil, plan: Plan, now: Moment) {
   class_words = access.words(db, user, pupil.class_id)
   child = access.workbook_of(db, pupil).replan(pupil.child, plan, class_words, now)
   db.children.put(pupil.id, Private(pupil.class_id, child))

@@ -2,21 +2,32 @@
 // progress.stet, so a slip there can't get a wrong list saved.
 import ./history { key_of, last_mark, standing_from, standing_in }
 import ./planning { Entry }
-import ./planning_spec { is_due, labeled, list_called_for, words_called_for }
+import ./planning_spec {
+  is_due, is_own, is_passed_over, labeled, list_called_for, words_called_for,
+}
 import ./progress { Mark, Standing }
-import ./spelling { Word }
+import ./spelling { Word, keys_of }
 import ./state { Plan }
 
 pub fn expected_words(earlier: [List<Mark>], class_words: [Word], plan: Plan) -> List<Word> {
   claim result == words_called_for(earlier, class_words, plan)
 
   if plan.own_words.is_empty() and plan.before_start.is_empty() { return class_words.list() }
-  tries = last_tries(earlier)
-  left_out = Set.of(
-    plan.own_words.map(word => word.key()) + plan.before_start.filter(key => not tries.has(key))
-  )
+  (tries, own, before_start) =
+    (last_tries(earlier), keys_of(plan.own_words), Set.of(plan.before_start))
+  var shared_words = List<Word>()
+  for at, word in class_words {
+    invariant shared_words == class_words[..at].filter(
+      it => not is_own(plan, it) and not is_passed_over(earlier, plan, it)
+    )
 
-  plan.own_words + class_words.filter(word => not left_out.has(word.key()))
+    key = word.key()
+    if not own.has(key) and (tries.has(key) or not before_start.has(key)) {
+      shared_words.push(word)
+    }
+  }
+
+  plan.own_words + shared_words
 }
 
 pub fn expected_list(

@@ -13,7 +13,13 @@ pub data Word { spelling: Spelling, sentence: Sentence = "" }
 // not by an id, so it's always about the spelling that they were really tested on.
 pub fn Word.key(self) -> Text { unicode.name_key(@spelling) }
 
-pub fn keys_of(words: [Word]) -> Set<Text> { Set.of(words.map(word => word.key())) }
+pub fn keys_of(words: [Word]) -> Set<Text> {
+  claim every key: Text {
+    result.has(key) == any word in words { word.key() == key }
+  }
+
+  Set.of(words.map(word => word.key()))
+}
 
 pub fn has_no_repeats(words: [Word]) -> Bool {
   claim result == words.all_distinct(word => word.key())

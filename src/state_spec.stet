@@ -7,7 +7,7 @@ import ./planning_spec { entries_of, has_more_to_learn, list_called_for, words_c
 import ./progress { Mark }
 import ./roles { Role }
 import ./spelling { Word }
-import ./state { MarkedList, Plan, Settings, State }
+import ./state { Child, MarkedList, Plan, Settings, State }
 import ./workbook { Timing }
 
 // A proof's texts and numbers have no limits, so these give them the code's.
@@ -48,10 +48,12 @@ pub spec fn child_is_kept(before: State, after: State, child_id: Id) -> Bool {
 
 pub spec fn lists_marked(db: State, child_id: Id) -> Int { db.lists.count_in(:under(child_id)) }
 
-pub spec fn plan_of(db: State, child_id: Id) -> Plan? {
+pub spec fn record_of(db: State, child_id: Id) -> Child? {
   stored = try db.children.row(child_id)
-  stored.read(private_rows.read_as(stored.owner))?.plan
+  stored.read(private_rows.read_as(stored.owner))
 }
+
+pub spec fn plan_of(db: State, child_id: Id) -> Plan? { record_of(db, child_id)?.plan }
 
 pub spec fn settings_with(plan: Plan, settings: Settings) -> Settings {
   if plan.list_length is some(list_length) {
@@ -158,6 +160,50 @@ pub spec fn weeks_follow_lists(before: State, after: State, now: Moment) -> Bool
       } else {
         week_began(before, id)
       }
+  }
+}
+
+// Whether this record of a child has the right week for when their class has these words.
+pub spec fn has_right_week(
+  db: State,
+  child_id: Id,
+  child: Child,
+  class_words: [Word],
+  now: Moment,
+) -> Bool {
+  opaque
+
+  saved = record_of(db, child_id) else return false
+  count = lists_marked(db, child_id)
+  if count > Size.max_items() or child.added_at != saved.added_at { return false }
+  if has_list(db, child_id)
+      or not has_more_to_learn(history_of(db, child_id, count), class_words, child.plan) {
+    return child.late_list == saved.late_list
+  }
+
+  child.late_list is some(late) and late.number == count + 1 and late.given_at == now
+}
+
+pub proof fn right_weeks_follow_lists(before: State, after: State, now: Moment) {
+  require identical(after.lists, before.lists)
+  require every id: Id {
+    (record_of(after, id) == record_of(before, id)
+        and class_words_for(after, id) == class_words_for(before, id))
+      or (record_of(after, id) is some(child)
+        and has_right_week(before, id, child, class_words_for(after, id), now))
+  }
+
+  claim weeks_follow_lists(before, after, now)
+
+  same_lists_same_history(before, after)
+}
+
+pub proof fn same_lists_same_history(a: State, b: State) {
+  require identical(a.lists, b.lists)
+  claim every id: Id {
+    if lists_marked(a, id) <= Size.max_items() {
+      history_of(a, id, lists_marked(a, id)) == history_of(b, id, lists_marked(b, id))
+    }
   }
 }
 

@@ -9,9 +9,10 @@ import ./access
 import ./history { key_of, standing_goes_by_key, standing_in }
 import ./planning_spec { has_more_to_learn }
 import ./spelling { has_no_repeats, keys_of }
-import ./state { Plan, State, YearWords, max_words }
+import ./state { Child, Plan, State, YearWords, max_words }
 import ./state_spec {
-  Id, has_list, history_of, lists_marked, plan_of, runs_class, week_began, weeks_follow_lists,
+  Id, has_list, has_right_week, record_of, right_weeks_follow_lists, same_lists_same_history,
+  history_of, lists_marked, plan_of, runs_class, week_began, weeks_follow_lists,
 }
 import ./word_entry
 import ./workbook { Workbook }
@@ -133,7 +134,8 @@ fn save(
   // class's marks.
   saved = access.words(db, user, class_id)
   known = keys_of(saved)
-  if not year.in_order.all(word => known.has(word.key())) {
+  has_new_word = not year.in_order.all(word => known.has(word.key()))
+  if has_new_word {
     replan_children(edit db, user, class_id, year.in_order, known, correction, now)
   } else {
     proof old_words_give_no_list(db, class_id, saved, year.in_order)
@@ -141,6 +143,7 @@ fn save(
 
   db.words.put(class_id, year)
   proof same_lists_same_history(old db, db)
+  proof if has_new_word { right_weeks_follow_lists(old db, db, now) }
 }
 
 // Readies each child for these words. `known` has the keys of those that they replace.
@@ -160,17 +163,49 @@ fn replan_children(
 
   claim if succeeds {
     every id: Id {
-      week_began(db, id)
-        == if gains_list(old db, id, class_id, words) { some(now) } else { week_began(old db, id) }
+      if (old db).children.row(id)?.owner == class_id {
+        is_ready(old db, db, id, words, now)
+      } else {
+        identical(db.children.row(id), (old db).children.row(id))
+      }
     }
   }
 
-  for pupil in access.pupils_in(db, user, class_id) {
-    book = access.workbook_of(db, pupil)
-    child =
-      book.replan(pupil.child, carried_over(pupil.child.plan, book, known, correction), words, now)
-    if child != pupil.child { db.children.put(pupil.id, Private(class_id, child)) }
+  pupils = access.pupils_in(db, user, class_id)
+  children = pupils.map(pupil => replanned(db, pupil, words, known, correction, now))
+  prove every at, pupil in pupils { has_right_week(db, pupil.id, children[at], words, now) }
+  for at, pupil in pupils {
+    invariant every id: Id {
+      db.children.row(id)?.owner == (old db).children.row(id)?.owner
+    }
+
+    invariant every done in 0..at { is_ready(old db, db, pupils[done].id, words, now) }
+    invariant every id: Id {
+      identical(db.children.row(id), (old db).children.row(id))
+        or ((old db).children.row(id)?.owner == class_id and is_ready(old db, db, id, words, now))
+    }
+
+    spec before = db
+    if children[at] != pupil.child { db.children.put(pupil.id, Private(class_id, children[at])) }
+    prove is_ready(old db, db, pupil.id, words, now)
+    prove every id: Id {
+      id == pupil.id or identical(record_of(db, id), record_of(before, id))
+    }
   }
+}
+
+fn replanned(
+  db: State,
+  pupil: access.Pupil,
+  words: [Word],
+  known: Set<Text>,
+  correction: Correction?,
+  now: Moment,
+) -> Child {
+  claim if pupil.is_saved_in(db) { has_right_week(db, pupil.id, result, words, now) }
+
+  book = access.workbook_of(db, pupil)
+  book.replan(pupil.child, carried_over(pupil.child.plan, book, known, correction), words, now)
 }
 
 // A word that's new to the class isn't passed over, even if it was before it was removed. A

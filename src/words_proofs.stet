@@ -10,13 +10,8 @@ spec fn gains_list(db: State, child_id: Id, class_id: Str, words: [Word]) -> Boo
     and has_more_to_learn(history_of(db, child_id, count), words, plan)
 }
 
-proof fn same_lists_same_history(a: State, b: State) {
-  require identical(a.lists, b.lists)
-  claim every id: Id {
-    if lists_marked(a, id) <= Size.max_items() {
-      history_of(a, id, lists_marked(a, id)) == history_of(b, id, lists_marked(b, id))
-    }
-  }
+spec fn is_ready(before: State, after: State, child_id: Id, words: [Word], now: Moment) -> Bool {
+  record_of(after, child_id) is some(child) and has_right_week(before, child_id, child, words, now)
 }
 
 proof fn old_words_give_no_list(db: State, class_id: Str, known: [Word], words: [Word]) {

@@ -1,7 +1,7 @@
 // All that a child's list and progress are worked out from.
 import ./history { standing_in }
 import ./planning { Entry }
-import ./planning_spec { list_called_for }
+import ./planning_spec { has_more_to_learn, list_called_for }
 import ./progress { Mark, Progress }
 import ./spelling { Word }
 import ./state { Child, LateList, MarkedList, Plan, Settings }
@@ -36,13 +36,16 @@ pub fn Workbook.follow(edit self, plan: Plan) {
 
 // Gives the record of this book's child for when they have this plan, and their class has these
 // words. If that gives them a list after none, their week starts now.
-pub fn Workbook.replan(
-  self,
-  child: Child,
-  take plan: Plan,
-  class_words: [Word],
-  now: Moment,
-) -> Child {
+pub fn Workbook.replan(self, child: Child, plan: Plan, class_words: [Word], now: Moment) -> Child {
+  spec gains = (every word in @words { standing_in(@history(), word) is :mastered })
+    and has_more_to_learn(@history(), class_words, plan)
+  claim identical(result, Child { ..child, plan, late_list: result.late_list })
+  claim if gains {
+    result.late_list is some(late) and late.number == @lists.size + 1 and late.given_at == now
+  } else {
+    result.late_list == child.late_list
+  }
+
   so_far = @so_far()
   gains_list = so_far.has_mastered(@words)
     and not so_far.has_mastered(planning.words_to_learn(class_words, plan, so_far))
