@@ -16,7 +16,18 @@ pub spec fn is_passed_over(history: [List<Mark>], plan: Plan, word: Word) -> Boo
   is_before_start(plan, word) and standing_in(history, word) is :untried and not is_own(plan, word)
 }
 
-pub spec fn is_before_start(plan: Plan, word: Word) -> Bool {
+// Whether the class's words before this position are passed over if they're untested and aren't the
+// child's own, and no others are.
+pub spec fn starts_at(history: [List<Mark>], class_words: [Word], plan: Plan, start: Int) -> Bool {
+  opaque
+
+  every at, word in class_words {
+    is_passed_over(history, plan, word)
+      == (at < start and standing_in(history, word) is :untried and not is_own(plan, word))
+  }
+}
+
+spec fn is_before_start(plan: Plan, word: Word) -> Bool {
   key_of(word) is some(key) and plan.before_start.has(key)
 }
 

@@ -4,11 +4,16 @@ import server/backend { Tx, User }
 import server/private_rows { Private }
 import ../share/typing
 import ./access
+import ./history { standing_in }
 import ./planning
+import ./planning_spec { is_own, starts_at }
 import ./progress { Progress }
 import ./spelling { keys_of }
 import ./state { Plan, State, max_own_words }
-import ./state_spec { runs_class_of }
+import ./state_spec {
+  class_words_for, history_of, lists_marked, is_passed_over_for, is_started_at, only_changes_record,
+  plan_of, right_weeks_follow_lists, runs_class_of, same_lists_same_history, weeks_follow_lists,
+}
 import ./word_entry
 import ./words
 
@@ -32,6 +37,12 @@ pub data OwnAddition {
 
 export query of_child(user: User, db: State, child_id: Text) -> PlanDetails {
   claim succeeds == runs_class_of(db, user, child_id)
+  claim if succeeds {
+    result.passed_over
+      == class_words_for(db, child_id)
+        .filter(word => is_passed_over_for(db, child_id, word))
+        .map(word => Text(word.spelling))
+  }
 
   pupil = access.pupil_to_manage(db, user, child_id)
   (plan, class_words) = (pupil.child.plan, access.words(db, user, pupil.class_id))
@@ -53,6 +64,13 @@ export mutation set_length(
   child_id: Text,
   change: Edit<ListLength?>,
 ) -> ListLength? {
+  claim only_changes_record(old db, db, child_id)
+  claim if succeeds {
+    runs_class_of(old db, user, child_id) and weeks_follow_lists(old db, db, tx.now)
+  }
+
+  claim if succeeds { plan_of(db, child_id)?.list_length == result }
+
   pupil = access.pupil_to_manage(db, user, child_id)
   list_length = change.over(pupil.child.plan.list_length)
   save(edit db, user, pupil, Plan { ..pupil.child.plan, list_length }, tx.now)
@@ -60,21 +78,57 @@ export mutation set_length(
 }
 
 export mutation start_at(user: User, edit db: State, edit tx: Tx, child_id: Text, first: Text) {
+  claim only_changes_record(old db, db, child_id)
+  claim if succeeds {
+    runs_class_of(old db, user, child_id) and weeks_follow_lists(old db, db, tx.now)
+  }
+
+  claim if succeeds {
+    any at, word in class_words_for(db, child_id) {
+      word.spelling == first and is_started_at(db, child_id, at)
+    }
+  }
+
   pupil = access.pupil_to_manage(db, user, child_id)
   class_words = access.words(db, user, pupil.class_id)
-  earlier = class_words[..words.position(class_words, first)]
-  plan = passing_over(earlier, pupil.child.plan, access.workbook_of(db, pupil).so_far())
+  start = words.position(class_words, first)
+  so_far = access.workbook_of(db, pupil).so_far()
+  plan = starting_at(start, class_words, pupil.child.plan, so_far)
   save(edit db, user, pupil, plan, tx.now)
+  proof same_lists_same_history(old db, db)
+  prove class_words_for(db, child_id) == class_words
+  prove plan_of(db, child_id) == plan
+  prove lists_marked(db, child_id) == so_far.lists_marked
+  prove history_of(db, child_id, so_far.lists_marked) == so_far.history
+  prove is_started_at(db, child_id, start)
 }
 
 // An own word isn't passed over. One that was before they were given it stays noted, for if it's
 // removed from their own.
-fn passing_over(earlier: [Word], plan: Plan, so_far: Progress) -> Plan {
+fn starting_at(start: Int, class_words: [Word], plan: Plan, so_far: Progress) -> Plan {
+  proved require 0 <= start < class_words.size and class_words.all_distinct(word => word.key())
+  claim starts_at(so_far.history, class_words, result, start)
+
   (own, noted) = (keys_of(plan.own_words), Set.of(plan.before_start))
-  before_start = earlier
-    .filter(word => so_far.standing(word) is :untried)
-    .map(word => word.key())
-    .filter(key => not own.has(key) or noted.has(key))
+  var before_start = List<Text>()
+  for at, word in class_words[..start] {
+    invariant every key in before_start {
+      any i in 0..at { class_words[i].key() == key }
+    }
+
+    invariant every i in 0..at {
+      if standing_in(so_far.history, class_words[i]) is :untried
+          and not is_own(plan, class_words[i]) {
+        before_start.has(class_words[i].key())
+      }
+    }
+
+    key = word.key()
+    if so_far.standing(word) is :untried and (not own.has(key) or noted.has(key)) {
+      before_start.push(key)
+    }
+  }
+
   Plan { ..plan, before_start }
 }
 
@@ -85,6 +139,11 @@ export mutation add_words(
   child_id: Text,
   text: Text,
 ) -> OwnAddition {
+  claim only_changes_record(old db, db, child_id)
+  claim if succeeds {
+    runs_class_of(old db, user, child_id) and weeks_follow_lists(old db, db, tx.now)
+  }
+
   pupil = access.pupil_to_manage(db, user, child_id)
   typed = keyed_as(access.words(db, user, pupil.class_id), word_entry.read_some_words(text))
   var own_words = copy pupil.child.plan.own_words
@@ -134,6 +193,11 @@ export mutation remove_word(
   child_id: Text,
   unwanted: Text,
 ) {
+  claim only_changes_record(old db, db, child_id)
+  claim if succeeds {
+    runs_class_of(old db, user, child_id) and weeks_follow_lists(old db, db, tx.now)
+  }
+
   pupil = access.pupil_to_manage(db, user, child_id)
   own_words = pupil.child.plan.own_words.filter(word => word.spelling != unwanted)
 
@@ -142,7 +206,14 @@ export mutation remove_word(
 }
 
 fn save(edit db: State, user: User, pupil: access.Pupil, plan: Plan, now: Moment) {
+  proved require pupil.is_saved_in(db)
+  claim only_changes_record(old db, db, pupil.id)
+  claim if succeeds {
+    plan_of(db, pupil.id) == plan and weeks_follow_lists(old db, db, now)
+  }
+
   class_words = access.words(db, user, pupil.class_id)
   child = access.workbook_of(db, pupil).replan(pupil.child, plan, class_words, now)
   db.children.put(pupil.id, Private(pupil.class_id, child))
+  proof right_weeks_follow_lists(old db, db, now)
 }

@@ -3,7 +3,9 @@ import server/backend { User }
 import server/private_rows
 import ./history { standing_in }
 import ./planning { Entry }
-import ./planning_spec { entries_of, has_more_to_learn, list_called_for, words_called_for }
+import ./planning_spec {
+  entries_of, has_more_to_learn, starts_at, is_passed_over, list_called_for, words_called_for,
+}
 import ./progress { Mark }
 import ./roles { Role }
 import ./spelling { Word }
@@ -243,4 +245,41 @@ pub proof fn test_days_are_fair(
   claim if has_list(before, id) and has_list(after, id) {
     is_timed(before, id, now, test_day, timing)
   }
+}
+
+// ## Plans
+
+pub spec fn is_passed_over_for(db: State, child_id: Id, word: Word) -> Bool {
+  count = lists_marked(db, child_id)
+  count <= Size.max_items()
+    and plan_of(db, child_id) is some(plan)
+    and is_passed_over(history_of(db, child_id, count), plan, word)
+}
+
+pub spec fn is_started_at(db: State, child_id: Id, start: Int) -> Bool {
+  count = lists_marked(db, child_id)
+  count <= Size.max_items()
+    and plan_of(db, child_id) is some(plan)
+    and starts_at(history_of(db, child_id, count), class_words_for(db, child_id), plan, start)
+}
+
+pub spec fn only_changes_record(before: State, after: State, child_id: Id) -> Bool {
+  identical(after, State { ..before, children: after.children })
+    and after.children.differs_only_at(before.children, child_id)
+}
+
+// What any other child can rely on after a change to a plan. Progress goes by their words and
+// marks.
+pub proof fn others_are_untouched(
+  before: State,
+  after: State,
+  planned: Id,
+  other: Id,
+  count: Count,
+) {
+  require only_changes_record(before, after, planned), other != planned
+  claim child_is_kept(before, after, other)
+  claim words_for(after, other, count) == words_for(before, other, count)
+  claim list_after(after, other, count) == list_after(before, other, count)
+  claim week_began(after, other) == week_began(before, other)
 }

@@ -1,11 +1,14 @@
 // Proofs about all of a child's lists together, whatever was ticked, and however the teacher
 // changed the words and the settings between them. None of this runs.
 import ./history { key_of, standing_in }
-import ./planning_spec { entries_of, is_due, labeled, list_called_for, suits }
+import ./planning_spec {
+  entries_of, is_due, is_passed_over, labeled, list_called_for, suits, words_called_for,
+}
 import ./progress { Mark }
 import ./spelling { Word }
+import ./state { Plan }
 
-// What the teacher had set when a list was marked.
+// The words and settings that the child had when a list was marked.
 pub data Setup { words: List<Word>, length: Size, check_gap: Size }
 
 // `State.rules` asks this of each list as it's saved.
@@ -51,6 +54,32 @@ pub proof fn a_mastered_word_was_right_in_two_lists(
 
   every_list_is_sound(history, setups)
   standing_was_earned(history, history.size, word)
+}
+
+// This holds whatever is in the plan.
+pub proof fn a_passed_over_word_is_on_no_list(
+  history: [List<Mark>],
+  class_words: [Word],
+  plan: Plan,
+  length: Size,
+  check_gap: Size,
+  word: Word,
+) {
+  require is_passed_over(history, plan, word)
+
+  spec open =
+    list_called_for(history, words_called_for(history, class_words, plan), length, check_gap)
+  claim every entry in open { key_of(entry.word) != key_of(word) }
+  claim every marks in history {
+    every mark in marks { key_of(mark.word) != key_of(word) }
+  }
+
+  untried_has_no_mark(history, word)
+  prove every other in words_called_for(history, class_words, plan) {
+    key_of(other) != key_of(word)
+  } by {
+    goes_by_key(history, other, word)
+  }
 }
 
 spec fn times_right(history: [List<Mark>], word: Word) -> Int {
@@ -124,6 +153,15 @@ proof fn standing_was_earned(history: [List<Mark>], n: Int, word: Word) {
   claim if standing_in(history[..n], word) is :mastered { times_right(history[..n], word) >= 2 }
 
   if n > 0 { standing_was_earned(history, n - 1, word) }
+}
+
+proof fn untried_has_no_mark(history: [List<Mark>], word: Word) {
+  require standing_in(history, word) is :untried
+  claim every marks in history {
+    every mark in marks { key_of(mark.word) != key_of(word) }
+  }
+
+  if history.size > 0 { untried_has_no_mark(history[..history.size - 1], word) }
 }
 
 proof fn goes_by_key(history: [List<Mark>], a: Word, b: Word) {
