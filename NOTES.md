@@ -50,7 +50,7 @@
 - Picking a child's start passes over the class's words before it that they've never been tested on, in place of any earlier choice. Those don't count in their progress.
 - A passed-over word stays so when it's moved or corrected, unless it's corrected to one that the child has been tested on or has as their own. Moving words passes over no others, and a word that's added to the class isn't passed over, even if it was before it was removed.
 - A child has up to 100 words of their own, counting those that they've since mastered. A paste that would leave more is refused whole. A word that's already their own, or that they've mastered, is left out, and the page names it and says why.
-- An own word that the class also has is one word with one history. While it's their own, it has its own place, spelling and sentence, and isn't passed over. Correcting the class's word leaves the child's as it is.
+- An own word that the class also has is one word with one history. While it's their own, it has its own place, spelling and sentence, and isn't passed over. Correcting the class's word leaves the child's as it is. If an earlier release saved the class's with characters that a keyboard wouldn't type, the child's takes that spelling.
 - An own word that's removed keeps its history. If the class has it, it goes on as a class word, and is passed over again only if it was before and is still untested.
 - A child has no list once they've mastered all of their words, leaving out those that are passed over.
 - A list that hasn't been marked follows the teacher's changes to the words, the settings and the child's plan at once. A marked one stays as it was.
