@@ -171,9 +171,9 @@ fn replan_children(
     }
   }
 
-  pupils = access.pupils_in(db, user, class_id)
-  children = pupils.map(pupil => replanned(db, pupil, words, known, correction, now))
-  prove every at, pupil in pupils { has_right_week(db, pupil.id, children[at], words, now) }
+  // The new records are made one at a time, since the largest plans wouldn't all fit in a request's
+  // memory again.
+  (original, pupils) = (copy db, access.pupils_in(db, user, class_id))
   for at, pupil in pupils {
     invariant every id: Id {
       db.children.row(id)?.owner == (old db).children.row(id)?.owner
@@ -186,7 +186,9 @@ fn replan_children(
     }
 
     spec before = db
-    if children[at] != pupil.child { db.children.put(pupil.id, Private(class_id, children[at])) }
+    child = replanned(original, pupil, words, known, correction, now)
+    prove has_right_week(old db, pupil.id, child, words, now)
+    if child != pupil.child { db.children.put(pupil.id, Private(class_id, child)) }
     prove is_ready(old db, db, pupil.id, words, now)
     prove every id: Id {
       id == pupil.id or identical(record_of(db, id), record_of(before, id))
