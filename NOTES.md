@@ -1,13 +1,13 @@
 # Notes
 
 ## Open questions
-- **Is a word passed over if it was the child's own when the start was picked, and is then removed from their own?** The ticket says that it's "passed over again only if it was before". We took that to mean that it isn't, unless an earlier start had passed it over and it's before the latest start too. So the child may meet one word more, and never loses one unseen. Picking the start again passes it over.
+None.
 
 ## Rules that always hold
 ### Lists
 1. A list never has the same word twice.
 2. A list is never longer than the teacher has set for that child, which is their own length, or else the class's.
-3. A list takes missed words first, then learned words that are due for their check, then new ones. No word gets a place while one of an earlier kind is left out.
+3. A list takes missed words first, then learned words that are due for their check, then new ones. No word gets a place while a missed word is left out. A new word only gets one ahead of a check in a place that's kept for new words.
 4. A word that's right at its check never comes back.
 5. A list is marked once, even if two people try together, and its marks never change.
 6. The list that's marked is the one that the child was set, and the one that the person was looking at.
@@ -26,6 +26,12 @@
 13. A passed-over word is on no list, and a word that the child has been tested on is never passed over.
 14. Only a child's teacher or an admin can read or change their plan.
 15. A child's plan never changes another child's list, progress or test day.
+16. A word that was the child's own when their start was picked isn't passed over by that pick, even once it's removed from their own.
+
+### Places kept for new words
+17. With the setting at 0, no check makes room for a new word, so every list is what it was before there was a setting.
+18. A check that's put off is never lost: its word is only mastered once it's right at a check.
+19. Changing the setting never changes a marked list, takes a list away or moves a test day.
 
 ## Other rules that a user would notice
 - Nobody joins by themselves. An admin invites teachers, and a teacher invites parents.
@@ -51,12 +57,15 @@
 - A passed-over word stays so when it's moved or corrected, unless it's corrected to one that the child has been tested on or has as their own. Moving words passes over no others, and a word that's added to the class isn't passed over, even if it was before it was removed.
 - A child has up to 100 words of their own, counting those that they've since mastered. A paste that would leave more is refused whole. A word that's already their own, or that they've mastered, is left out, and the page names it and says why.
 - An own word that the class also has is one word with one history. While it's their own, it has its own place, spelling and sentence, and isn't passed over. Correcting the class's word leaves the child's as it is. If an earlier release saved the class's with characters that a keyboard wouldn't type, the child's takes that spelling.
-- An own word that's removed keeps its history. If the class has it, it goes on as a class word, and is passed over again only if it was before and is still untested.
+- An own word that's removed keeps its history. If the class has it, it goes on as a class word, and is passed over again only if it's still untested, it was passed over before it became their own, and no later pick has started them at or before it.
 - A child has no list once they've mastered all of their words, leaving out those that are passed over.
 - A list that hasn't been marked follows the teacher's changes to the words, the settings and the child's plan at once. A marked one stays as it was.
 - A saved tick can't be changed. The page names the missed words, and asks before it saves.
 - Ticks that haven't been saved outlast a reload. They go if the person chooses to leave the test, or closes its tab.
 - Among words of one kind, a child's own come first, in the order entered, and then the class's, in the teacher's order. Missed words that don't fit wait for the next list.
+- A class keeps 0 to 15 places for new words, and 0 unless the teacher chooses otherwise. A child's list keeps no more than half of their length, rounded down, and no more than they have new words left. Their untested own words count as new, and passed-over words don't. New words also fill any other places that are free.
+- Only checks make room for new words, and missed words never do. So a child with many missed words may get fewer new words than the places kept, and no checks.
+- The checks that make room are the last ones, in the usual order. They're put off until a later list has room, where they take their turn in that same order. Until then they're still learned, and nothing marks them as late.
 - The gap before a word's check is counted in lists, and not in days. It's three lists unless the teacher chooses another.
 - When a child has nothing left but checks that aren't due yet, those are brought forward, even to the very next list.
 - A word that's missed at its check is a missed word again. Once it's relearned, it gets another check.
