@@ -1,7 +1,8 @@
 // Chooses the words of a child's next list.
 import ./history { standing_in }
 import ./planning_spec {
-  is_due, is_passed_over, is_waiting, labeled, list_called_for, suits, words_called_for,
+  is_due, is_passed_over, is_waiting, labeled, list_called_for, places_kept, suits,
+  words_called_for,
 }
 import ./progress { Progress, Reason, Standing }
 import ./spelling { Word, keys_of }
@@ -45,8 +46,15 @@ pub fn passed_over(class_words: [Word], plan: Plan, so_far: Progress) -> List<Wo
 }
 
 // `words` is the child's words, in the teacher's order.
-pub fn next_list(words: [Word], so_far: Progress, length: Size, check_gap: Size) -> List<Entry> {
+pub fn next_list(
+  words: [Word],
+  so_far: Progress,
+  length: Size,
+  check_gap: Size,
+  kept_places: Size,
+) -> List<Entry> {
   spec history = so_far.history
+  spec kept = places_kept(history, words, length, kept_places)
   claim result.size <= length
   claim if words.all_distinct(word => word.key()) { result.all_distinct(entry => entry.word.key()) }
   claim every entry in result {
@@ -61,11 +69,11 @@ pub fn next_list(words: [Word], so_far: Progress, length: Size, check_gap: Size)
     }
   }
 
-  // A check that's due is only left out of a full list that has no new words.
+  // A check that's due is only left out of a full list that has no new words but in kept places.
   claim every word in words {
     if is_due(history, word, check_gap) and not is_listed(result, word) {
       result.size == length
-        and every entry in result { standing_in(history, entry.word) != :untried }
+        and every i in 0..length - kept { standing_in(history, result[i].word) != :untried }
     }
   }
 
@@ -88,18 +96,24 @@ pub fn next_list(words: [Word], so_far: Progress, length: Size, check_gap: Size)
   }
 
   // Missed words are read out first and new ones last, and each kind is in the teacher's order.
-  claim result == list_called_for(history, words, length, check_gap)
+  claim result == list_called_for(history, words, length, check_gap, kept_places)
 
   proof candidates_match(words, so_far, check_gap)
-  list = fill(words, so_far, length, learned_by: so_far.next_number() - check_gap)
+  list = fill(words, so_far, length, kept_places, learned_by: so_far.next_number() - check_gap)
   if not list.is_empty() { return list }
 
   // There's nothing to do while the last checks wait, so they're brought forward.
-  fill(words, so_far, length, learned_by: Int.max_value())
+  fill(words, so_far, length, kept_places, learned_by: Int.max_value())
 }
 
 // A check is due for each word that was learned in the list `learned_by` or an earlier one.
-fn fill(words: [Word], so_far: Progress, length: Size, learned_by: Int) -> List<Entry> {
+fn fill(
+  words: [Word],
+  so_far: Progress,
+  length: Size,
+  kept_places: Size,
+  learned_by: Int,
+) -> List<Entry> {
   claim if length > 0 and result.is_empty() {
     every word in words {
       standing_in(so_far.history, word) is :mastered
@@ -110,11 +124,17 @@ fn fill(words: [Word], so_far: Progress, length: Size, learned_by: Int) -> List<
   spec missed = candidates(:missed, words, so_far, learned_by)
   spec checks = candidates(:check, words, so_far, learned_by)
   spec untried = candidates(:new, words, so_far, learned_by)
-  claim result == (missed + checks + untried).first_items(length)
+  spec room = max(0, length - missed.size - min(kept_places, min(length / 2, untried.size)))
+  claim result == (missed + checks.first_items(room) + untried).first_items(length)
 
+  // A place is only kept if there's a new word to take it.
+  var first_new = List<Entry>()
+  top_up(edit first_new, :new, words, so_far, min(kept_places, length / 2), learned_by)
+
+  // Checks make room for those, and missed words don't.
   var list = List<Entry>()
   top_up(edit list, :missed, words, so_far, length, learned_by)
-  top_up(edit list, :check, words, so_far, length, learned_by)
+  top_up(edit list, :check, words, so_far, max(list.size, length - first_new.size), learned_by)
   top_up(edit list, :new, words, so_far, length, learned_by)
   list
 }

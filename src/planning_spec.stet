@@ -46,15 +46,29 @@ pub spec fn list_called_for(
   words: [Word],
   length: Size,
   check_gap: Int,
+  kept_places: Size,
 ) -> [Entry] {
   missed = words.filter(word => standing_in(history, word) is :missed)
   due = words.filter(word => is_due(history, word, check_gap))
   untried = words.filter(word => standing_in(history, word) is :untried)
-  waiting = labeled(missed, :missed) + labeled(due, :check) + labeled(untried, :new)
+  room = max(0, length - missed.size - places_kept(history, words, length, kept_places))
+  waiting =
+    labeled(missed, :missed) + labeled(due, :check).first_items(room) + labeled(untried, :new)
   if not waiting.is_empty() { return waiting.first_items(length) }
 
   learned = words.filter(word => standing_in(history, word) is :learned(_))
   labeled(learned, :check).first_items(length)
+}
+
+// How many places this child's list keeps for new words, if their class keeps `kept_places`.
+pub spec fn places_kept(
+  history: [List<Mark>],
+  words: [Word],
+  length: Size,
+  kept_places: Size,
+) -> Int {
+  untried = words.filter(word => standing_in(history, word) is :untried)
+  min(kept_places, min(length / 2, untried.size))
 }
 
 pub spec fn labeled(words: [Word], reason: Reason) -> [Entry] {

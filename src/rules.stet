@@ -38,7 +38,8 @@ fn State.is_as_planned(self, child_id: Str, number: Int) -> Bool {
   prove earlier == history_of(self, child_id, earlier.size)
   length = plan.list_length else settings.list_length
   words = second_opinion.expected_words(earlier, class_words, plan)
-  planned = second_opinion.expected_list(earlier, words, length, settings.check_gap)
+  planned =
+    second_opinion.expected_list(earlier, words, length, settings.check_gap, settings.kept_places)
 
   marks = @marks(child_id, number) else return false
   number >= 1

@@ -9,6 +9,7 @@ spec fn went_as_set(book: Workbook) -> Bool {
         book.words,
         book.settings.list_length,
         book.settings.check_gap,
+        book.settings.kept_places,
       )
   }
 }

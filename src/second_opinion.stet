@@ -35,8 +35,9 @@ pub fn expected_list(
   words: [Word],
   length: Size,
   check_gap: Size,
+  kept_places: Size,
 ) -> List<Entry> {
-  claim result == list_called_for(earlier, words, length, check_gap)
+  claim result == list_called_for(earlier, words, length, check_gap, kept_places)
 
   tries = last_tries(earlier)
   var missed = List<Entry>(), due = List<Entry>(), untried = List<Entry>(), learned = List<Entry>()
@@ -59,6 +60,8 @@ pub fn expected_list(
     }
   }
 
+  kept = min(min(kept_places, untried.size), length / 2)
+  due.truncate(max(0, length - kept - missed.size))
   var list = missed + due + untried
   if list.is_empty() { list = learned }
   list.truncate(length)

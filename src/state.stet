@@ -25,7 +25,16 @@ pub type ListLength = Int where 1 <= it <= 30, "Choose from 1 to 30 words."
 // A word that's learned in list 4 is due for its check in list 4 + this.
 pub type CheckGap = Int where 2 <= it <= 12, "Choose from 2 to 12 lists."
 
-pub data Settings { name: ClassName, list_length: ListLength, check_gap: CheckGap = 3 }
+// How many places a list keeps for new words, by putting off checks.
+pub type KeptPlaces = Int where 0 <= it <= 15, "Choose from 0 to 15 places."
+
+pub data Settings {
+  name: ClassName,
+  list_length: ListLength,
+  check_gap: CheckGap = 3,
+  kept_places: KeptPlaces = 0,
+}
+
 pub data Class { teacher_id: Text, settings: Settings }
 
 // That's enough for the longest list in every week of a year.

@@ -143,6 +143,23 @@ test "a marked list has the child's own words, and none that's passed over" {
   }
 }
 
+test "a marked list has a new word in each kept place that no missed word needs" {
+  kept_places: KeptPlaces = each(0, 1, 15)
+  for (is_right, third) in [
+    (kept_places == 0, mias_list([("bee", :missed, true), ("ant", :check, true)])),
+    (kept_places > 0, mias_list([("bee", :missed, true), ("dog", :new, true)])),
+    (false, mias_list([("ant", :check, true), ("dog", :new, true)])),
+    (false, mias_list([("bee", :missed, true)])),
+  ] {
+    expect is_right == is_allowed("tess", :teacher, db => {
+      settings = Settings { ..oaks.settings, check_gap: 2, kept_places }
+      db.classes.put("oaks", Class { ..oaks, settings })
+      db.lists.put(("mia", 2), mias_list([("bee", :missed, false), ("cat", :new, true)]))
+      db.lists.put(("mia", 3), third)
+    })
+  }
+}
+
 test "a word can only be saved again after its check if it was missed there" {
   (passed, reason) = (each(true, false), each(progress.Reason.all))
   expect (not passed and reason is :missed) == is_allowed("ann", :parent, db => {

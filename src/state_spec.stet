@@ -110,6 +110,7 @@ pub spec fn list_after(db: State, child_id: Id, count: Count) -> [Entry] {
     words_for(db, child_id, count),
     settings.list_length,
     settings.check_gap,
+    settings.kept_places,
   )
 }
 

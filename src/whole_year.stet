@@ -9,14 +9,19 @@ import ./spelling { Word }
 import ./state { Plan }
 
 // The words and settings that the child had when a list was marked.
-pub data Setup { words: List<Word>, length: Size, check_gap: Size }
+pub data Setup { words: List<Word>, length: Size, check_gap: Size, kept_places: Size }
 
 // `State.rules` asks this of each list as it's saved.
 spec fn went_as_set(history: [List<Mark>], setups: [Setup]) -> Bool {
   setups.size == history.size and every n, setup in setups {
     setup.words.all_distinct(word => key_of(word))
-      and entries_of(history[n])
-        == list_called_for(history[..n], setup.words, setup.length, setup.check_gap)
+      and entries_of(history[n]) == list_called_for(
+        history[..n],
+        setup.words,
+        setup.length,
+        setup.check_gap,
+        setup.kept_places,
+      )
   }
 }
 
@@ -63,12 +68,18 @@ pub proof fn a_passed_over_word_is_on_no_list(
   plan: Plan,
   length: Size,
   check_gap: Size,
+  kept_places: Size,
   word: Word,
 ) {
   require is_passed_over(history, plan, word)
 
-  spec open =
-    list_called_for(history, words_called_for(history, class_words, plan), length, check_gap)
+  spec open = list_called_for(
+    history,
+    words_called_for(history, class_words, plan),
+    length,
+    check_gap,
+    kept_places,
+  )
   claim every entry in open { key_of(entry.word) != key_of(word) }
   claim every marks in history {
     every mark in marks { key_of(mark.word) != key_of(word) }
@@ -99,16 +110,24 @@ spec fn are_sound(history: [List<Mark>]) -> Bool {
 
 proof fn a_set_list_is_sound(earlier: [List<Mark>], marks: [Mark], setup: Setup) {
   require setup.words.all_distinct(word => key_of(word))
-  require entries_of(marks) == list_called_for(earlier, setup.words, setup.length, setup.check_gap)
+  require entries_of(marks)
+    == list_called_for(earlier, setup.words, setup.length, setup.check_gap, setup.kept_places)
   claim is_sound(earlier, marks)
 
-  has_no_repeats(earlier, setup.words, setup.length, setup.check_gap)
+  has_no_repeats(earlier, setup.words, setup.length, setup.check_gap, setup.kept_places)
   prove every i in 0..marks.size { entries_of(marks)[i].word == marks[i].word }
 }
 
-proof fn has_no_repeats(history: [List<Mark>], words: [Word], length: Size, check_gap: Size) {
+proof fn has_no_repeats(
+  history: [List<Mark>],
+  words: [Word],
+  length: Size,
+  check_gap: Size,
+  kept_places: Size,
+) {
   require words.all_distinct(word => key_of(word))
-  claim list_called_for(history, words, length, check_gap).all_distinct(entry => key_of(entry.word))
+  claim list_called_for(history, words, length, check_gap, kept_places)
+    .all_distinct(entry => key_of(entry.word))
 
   spec missed = labeled(words.filter(word => standing_in(history, word) is :missed), :missed)
   spec due = labeled(words.filter(word => is_due(history, word, check_gap)), :check)

@@ -56,7 +56,13 @@ pub fn Workbook.replan(self, child: Child, plan: Plan, class_words: [Word], now:
 // The list that's waiting to be marked. It isn't saved until then, so it can't fall out of step
 // with the teacher's words and settings.
 pub fn Workbook.open_list(self) -> List<Entry> {
-  claim result == list_called_for(@history(), @words, @settings.list_length, @settings.check_gap)
+  claim result == list_called_for(
+    @history(),
+    @words,
+    @settings.list_length,
+    @settings.check_gap,
+    @settings.kept_places,
+  )
   claim result.size <= @settings.list_length
   claim if @words.all_distinct(word => word.key()) {
     result.all_distinct(entry => entry.word.key())
@@ -71,7 +77,13 @@ pub fn Workbook.open_list(self) -> List<Entry> {
     }
   }
 
-  planning.next_list(@words, @so_far(), @settings.list_length, @settings.check_gap)
+  planning.next_list(
+    @words,
+    @so_far(),
+    @settings.list_length,
+    @settings.check_gap,
+    @settings.kept_places,
+  )
 }
 
 // This goes by the order of events and not by their times, since a clock can be set back.
