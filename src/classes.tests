@@ -26,6 +26,8 @@ test "a teacher makes a class, but not one whose lists are empty" with scenarios
     expect tab.is_visible("Choose from 1 to 30 words.")
     tab.type("Words in a weekly list", "8")
     tab.click("Make class")
+    tab.click("Settings")
+    expect tab.value("Places kept for new words") == "0"
     tab.visit("/")
     expect tab.texts(css(".card h2")) == ["Oaks"] and tab.is_visible("8 a week")
   })

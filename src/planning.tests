@@ -26,7 +26,7 @@ fn year(
   lists
 }
 
-table sign(reason: Reason) -> Str {
+pub table sign(reason: Reason) -> Str {
   :missed => "!"
   :check  => "?"
   :new    => ""

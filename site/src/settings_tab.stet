@@ -47,6 +47,11 @@ view SettingsForm(summary: ClassSummary) {
         "A word that's learned in list 1 is due for its check in list {1 + gap}."
       </small>
     }
+    // A blank or a fraction gets the same message as a number that's out of range.
+    <Field label="Places kept for new words" type="number" value={edit @draft.kept_places} form-problem={if @draft.kept_places.value() is none { "Choose from 0 to 15 places." }} required/>
+    <small class="muted">
+      "Checks wait for a later list to make room, in up to half of a child's list. Missed words still come first."
+    </small>
     <footer><button class="primary">"Save settings"</button></footer>
   </form>
 }
