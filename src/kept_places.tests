@@ -1,5 +1,6 @@
 // The class setting "Places kept for new words".
 import calls { Edit }
+import tasks
 import test_tabs { BrowserTab, css }
 import server/scenarios { TestClient, kill, move_clock, start }
 import ./account { signed_in }
@@ -32,7 +33,7 @@ fn after_two_lists(missed: [Text] = []) -> School {
   School { tess, ann, oaks, mia }
 }
 
-fn keep_places(teacher: TestClient, class_id: Str, kept_places: KeptPlaces) {
+pub fn keep_places(teacher: TestClient, class_id: Str, kept_places: KeptPlaces) {
   saved = teacher.send(Server.classes.one(class_id)).settings
   _ = teacher.send(Server.classes.update(class_id, Edit.of(saved, Settings {
     ..saved,
@@ -168,6 +169,30 @@ test "ticks are saved if the setting has left their list as it was" with scenari
     keep_places(tess, oaks, 3)
     ann.send(Server.lists.mark(seen, ["ant"]))
     expect signed_list(ann, mia) == "bee! ibis! jay! kid"
+  })
+}
+
+test "a marking that races the setting saves the list that was seen, or nothing" with scenarios {
+  set_time_limit(5m)
+  (first, gap) = (each(0, 1), each(0ms, 4ms))
+  play(() => {
+    School { tess, ann, oaks, mia } = after_two_lists()
+    change = Edit.of(at_first, Settings { ..at_first, kept_places: 2 })
+    saves = [
+      ann.new_call(Server.lists.mark(seen_list(ann, mia), ["ant", "bee", "cat", "dog"])),
+      tess.new_call(Server.classes.update(oaks, change)),
+    ]
+    replies = simulate(only: [], () => {
+      tasks.map_index(2, i => {
+        if i != first { scenarios.wait(gap) }
+        saves[i].send()
+      })
+    })
+
+    was_marked = replies[0].status() == 200
+    expect (was_marked or replies[0].contains(refusal)) and replies[1].status() == 200
+    expect signed_list(ann, mia)
+      == if was_marked { "eel? fox? ibis jay" } else { "ant? bee? ibis jay" }
   })
 }
 

@@ -3,6 +3,7 @@ import calls { Edit }
 import server/scenarios { TestClient, kill, start }
 import ./children { enroll }
 import ./classes { Settings, tess_with_class }
+import ./kept_places { keep_places }
 import ./lists { listed_words, mark_week }
 import ./main { play }
 import ./overview
@@ -15,6 +16,7 @@ import ./workbook { day_number, days_later, respell }
 type Animal = ant | bee | cat | dog | eel
 type Who = mia | leo
 type Length = Int where 1 <= it <= 4
+type Places = Int where 0 <= it <= 3
 
 type Step =
   | add(Animal)
@@ -22,6 +24,7 @@ type Step =
   | correct(Animal, Animal)
   | move_to_end(Animal)
   | class_length(Length)
+  | keep(Places)
   | own_length(Who, Length?)
   | start(Who, Animal)
   | give(Who, Animal)
@@ -44,7 +47,12 @@ data Pupil {
   test_day: Int = 7,
 }
 
-data Model { year: List<Animal>, length: Length, pupils: List<Pupil> = [Pupil {}, Pupil {}] }
+data Model {
+  year: List<Animal>,
+  length: Length,
+  places: Places = 0,
+  pupils: List<Pupil> = [Pupil {}, Pupil {}],
+}
 
 fn Pupil.stage(self, word: Animal) -> Stage { @cards[Int(word)].stage }
 
@@ -62,9 +70,12 @@ fn Model.list(self, pupil: Pupil) -> List<(Animal, Reason)> {
   missed = mine.filter(word => pupil.stage(word) is :missed).map(word => (word, Reason.missed))
   fresh = mine.filter(word => pupil.stage(word) is :untried).map(word => (word, Reason.new))
   learned = mine.filter(word => pupil.stage(word) is :learned).map(word => (word, Reason.check))
-  due = learned.filter(it => pupil.cards[Int(it.0)].learned_in + 2 <= pupil.lists_marked + 1)
+  var due = learned.filter(it => pupil.cards[Int(it.0)].learned_in + 2 <= pupil.lists_marked + 1)
+  length = pupil.length else @length
+  kept = fresh.first_items(@places).first_items(length / 2)
+  while not due.is_empty() and (missed + due + kept).size > length { _ = due.pop() }
   waiting = missed + due + fresh
-  (if waiting.is_empty() { learned } else { waiting }).first_items(pupil.length else @length).list()
+  (if waiting.is_empty() { learned } else { waiting }).first_items(length).list()
 }
 
 fn Model.mark(edit self, who: Who, missed: Animal?, today: Int) {
@@ -119,6 +130,7 @@ fn Model.take_step(edit self, step: Step, today: Int) {
     }
     :move_to_end(word) => @year.sort_by(it => it == word)
     :class_length(length) => @length = length
+    :keep(places) => @places = places
     :own_length(who, length) => @pupils[Int(who)].length = length
     :start(who, first) => {
       start_at = @year.find(first) else return
@@ -163,6 +175,7 @@ fn take_step(tess: TestClient, oaks: Str, ids: [Text], step: Step) {
       saved = tess.send(Server.classes.one(oaks)).settings
       _ = tess.send(Server.classes.update(oaks, Edit.of(saved, Settings { ..saved, list_length })))
     }
+    :keep(places) => keep_places(tess, oaks, places)
     :own_length(who, length) => give_length(tess, ids[Int(who)], length)
     :start(who, first) => if year.has(first.name) {
       tess.send(Server.plans.start_at(ids[Int(who)], first.name))
@@ -222,11 +235,23 @@ type Steps = List<Step> where it.size <= 12
 // Drawn lists tend to be short, so a term is three of them.
 test "plans match a plain model" (mias_start: Animal, term: (Steps, Steps, Steps)) with scenarios {
   set_time_limit(5m)
+  play_term([Step.start(:mia, mias_start)] + term.0 + term.1 + term.2)
+}
+
+// A drawn term seldom has more checks than places, so this one begins with that.
+test "kept places match a plain model" (places: Places, term: Steps) with scenarios {
+  set_time_limit(5m)
+  var steps: List<Step> = [:add(:eel), :class_length(2), :keep(places)]
+  for who in Who.all { steps.extend([:mark(who, none), :mark(who, none)]) }
+  play_term(steps + term)
+}
+
+fn play_term(steps: [Step]) {
   play(() => {
     (teacher, oaks) = tess_with_class("ant, bee, cat, dog")
     ids = [enroll(teacher, oaks, "Mia"), enroll(teacher, oaks, "Leo")]
     var model = Model { year: [:ant, :bee, :cat, :dog], length: 3 }
-    for today, step in [Step.start(:mia, mias_start)] + term.0 + term.1 + term.2 {
+    for today, step in steps {
       tess = days_later(min(today, 1))
       take_step(tess, oaks, ids, step)
 

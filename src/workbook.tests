@@ -226,7 +226,7 @@ fn take_step(tess: TestClient, oaks: Str, step: Step) {
     }
     :switch_settings => {
       saved = tess.send(Server.classes.one(oaks)).settings
-      other = Settings { ..classes.oaks, list_length: 1, check_gap: 12 }
+      other = Settings { ..classes.oaks, list_length: 1, check_gap: 12, kept_places: 15 }
       next = if saved == other { classes.oaks } else { other }
       _ = tess.send(Server.classes.update(oaks, Edit.of(saved, next)))
     }
