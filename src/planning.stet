@@ -77,6 +77,9 @@ pub fn next_list(
     }
   }
 
+  // No check has a kept place.
+  claim every i in length - kept..result.size { result[i].reason != :check }
+
   // A child is never left without a list while they have a word to master.
   claim if length > 0 and result.is_empty() {
     every word in words { standing_in(history, word) is :mastered }

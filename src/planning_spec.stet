@@ -71,6 +71,39 @@ pub spec fn places_kept(
   min(kept_places, min(length / 2, untried.size))
 }
 
+// This spells out the rule as it was before a class could keep places.
+pub proof fn keeping_no_places_changes_nothing(
+  history: [List<Mark>],
+  words: [Word],
+  length: Size,
+  check_gap: Int,
+) {
+  spec missed = labeled(words.filter(word => standing_in(history, word) is :missed), :missed)
+  spec due = labeled(words.filter(word => is_due(history, word, check_gap)), :check)
+  spec untried = labeled(words.filter(word => standing_in(history, word) is :untried), :new)
+  spec learned = labeled(words.filter(word => standing_in(history, word) is :learned(_)), :check)
+  spec waiting = missed + due + untried
+  claim list_called_for(history, words, length, check_gap, 0)
+    == (if waiting.is_empty() { learned } else { waiting }).first_items(length)
+}
+
+// A child gets as many words as they would have, and only checks give up their places.
+pub proof fn keeping_places_only_puts_off_checks(
+  history: [List<Mark>],
+  words: [Word],
+  length: Size,
+  check_gap: Int,
+  kept_places: Size,
+) {
+  spec usual = list_called_for(history, words, length, check_gap, 0)
+  spec list = list_called_for(history, words, length, check_gap, kept_places)
+  claim list.size == usual.size
+  claim every entry in usual { entry.reason is :check or list.has(entry) }
+
+  // The first half of the list is as it would have been, so new words can't crowd out the checks.
+  claim every i in 0..list.size { 2 * i >= length or list[i] == usual[i] }
+}
+
 pub spec fn labeled(words: [Word], reason: Reason) -> [Entry] {
   words.map(word => Entry { word, reason })
 }

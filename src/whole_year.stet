@@ -61,6 +61,33 @@ pub proof fn a_mastered_word_was_right_in_two_lists(
   standing_was_earned(history, history.size, word)
 }
 
+pub proof fn a_mastered_word_was_right_at_a_check(history: [List<Mark>], word: Word) {
+  claim if standing_in(history, word) is :mastered { checks_passed(history, word) >= 1 }
+
+  if history.size > 0 {
+    a_mastered_word_was_right_at_a_check(history[..history.size - 1], word)
+  }
+}
+
+// However many lists go by without it, a check that was put off is still due.
+pub proof fn a_put_off_check_is_still_due(
+  history: [List<Mark>],
+  since: Int,
+  check_gap: Size,
+  word: Word,
+) {
+  require 0 <= since <= history.size, is_due(history[..since], word, check_gap)
+  require every n in since..history.size {
+    every mark in history[n] { key_of(mark.word) != key_of(word) }
+  }
+
+  claim is_due(history, word, check_gap)
+
+  if since < history.size {
+    a_put_off_check_is_still_due(history, since + 1, check_gap, word)
+  }
+}
+
 // This holds whatever is in the plan.
 pub proof fn a_passed_over_word_is_on_no_list(
   history: [List<Mark>],
@@ -95,6 +122,14 @@ pub proof fn a_passed_over_word_is_on_no_list(
 
 spec fn times_right(history: [List<Mark>], word: Word) -> Int {
   history.count(marks => marks.any(mark => mark.is_right and key_of(mark.word) == key_of(word)))
+}
+
+spec fn checks_passed(history: [List<Mark>], word: Word) -> Int {
+  history.count(
+    marks => marks.any(
+      mark => mark.is_right and mark.reason is :check and key_of(mark.word) == key_of(word)
+    )
+  )
 }
 
 // ## Lemmas

@@ -48,7 +48,13 @@ view SettingsForm(summary: ClassSummary) {
       </small>
     }
     // A blank or a fraction gets the same message as a number that's out of range.
-    <Field label="Places kept for new words" type="number" value={edit @draft.kept_places} form-problem={if @draft.kept_places.value() is none { "Choose from 0 to 15 places." }} required/>
+    <Field
+      label="Places kept for new words"
+      type="number"
+      value={edit @draft.kept_places}
+      form-problem={if @draft.kept_places.value() is none { "Choose from 0 to 15 places." }}
+      required
+    />
     <small class="muted">
       "Checks wait for a later list to make room, in up to half of a child's list. Missed words still come first."
     </small>
