@@ -21,7 +21,7 @@ from concurrent.futures import ThreadPoolExecutor
 from pathlib import Path
 
 WORDS, LENGTH, CHILDREN, WEEKS = 1600, 30, 35, 52
-MAX_CHILDREN, MAX_OWN_WORDS = 300, 100
+MAX_CHILDREN, MAX_OWN_WORDS, MAX_KEPT = 300, 100, 15
 PARENTS = ["ann", "bo"]
 PASSWORD = "a-long-test-password"
 
@@ -157,6 +157,25 @@ def check_full_class(class_id):
     assert len(call("admin", "overview/of_class", class_id=class_id)["children"]) == MAX_CHILDREN
 
 
+def check_kept_places(class_id, child_ids):
+    """The year ends in a wave of checks, so the most places that can be kept change every list."""
+    def open_list(child_id):
+        return call("ann", "lists/this_week", child_id=child_id)["list"]
+
+    def overview():
+        return call("admin", "overview/of_class", class_id=class_id)
+
+    lists_before, overview_before = list(map(open_list, child_ids)), overview()
+    saved = call("admin", "classes/one", id=class_id)["settings"]
+    call("admin", "classes/update", id=class_id, change={"was": saved, "now": {**saved, "kept_places": MAX_KEPT}})
+    assert overview() == overview_before
+    for child_id, before in zip(child_ids, lists_before):
+        after = open_list(child_id)
+        assert after != before and after["entries"][:-MAX_KEPT] == before["entries"][:-MAX_KEPT], after
+        assert [entry["reason"] for entry in after["entries"][-MAX_KEPT:]] == ["new"] * MAX_KEPT, after
+        call("ann", "lists/mark", seen=after, right=[])
+
+
 def check_late_lists(class_id):
     """In the largest class, a new word starts a week only once the children have been without a list."""
     def test_days():
@@ -220,6 +239,7 @@ with tempfile.TemporaryDirectory() as folder:
             check_saved(child, played[child])
         check_overview(oaks, played.values())
         check_full_class(oaks)
+        check_kept_places(oaks, children)
         check_late_lists(oaks)
         planned = give_largest_plans()
     with server(Path(folder)):
