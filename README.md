@@ -2,7 +2,7 @@
 
 Weekly spelling lists, made for each child. A list takes the words that they missed, then learned words that are due for one later check, then new ones.
 
-- A **teacher** pastes in the year's words, sets the length of a list, and invites the parents. They see each child's progress, and the words that keep coming back. On a child's Plan tab, they can give that child their own length, a later start and words of their own.
+- A **teacher** pastes in the year's words, sets the length of a list and any places that it keeps for new words, and invites the parents. They see each child's progress, and the words that keep coming back. On a child's Plan tab, they can give that child their own length, a later start and words of their own.
 - A **parent** reads their child's list aloud, and ticks what was right. They see the child's progress, and have a practice game and a worksheet to print.
 - An **admin** invites the teachers, and can teach too. Admins see every class, and can demote or disable each other.
 
@@ -27,7 +27,7 @@ The numbers are those of the rules in NOTES.md.
 
 | Rules | Proved | Only tested |
 |-|-|-|
-| 1–3 | The list that the server gives for a child is just the one that their own marks call for, with their class's words and settings and any plan. It has no repeats, and is within that child's length. It has missed words, then due checks, then new words, each with its true reason. Within each kind, their own words come first, and then the class's in the teacher's order. No place is free while such a word waits, and a check only comes early if there's nothing else to do. | That the page shows that list. Which two spellings count as the same word. That the words and settings are saved as the teacher typed them. |
+| 1–3 | The list that the server gives for a child is just the one that their own marks call for, with their class's words and settings and any plan. It has no repeats, and is within that child's length. It has missed words, then due checks, then new words, each with its true reason. Within each kind, their own words come first, and then the class's in the teacher's order. No place is free while such a word waits, and a check only comes early if there's nothing else to do. No check has a place that's kept for new words, and no new word has any other while a check is due and left out. | That the page shows that list. Which two spellings count as the same word. That the words and settings are saved as the teacher typed them. |
 | 4 | If each of a child's lists was the one that they were set, a word that's right at its check is on no later list, and a word is only mastered once it has been right in two lists. That holds however the child's words and settings change between lists. | The progress figures, and the teacher's overview. |
 | 5 | No change can replace or edit a marked list, or remove one without its child. | That one of several people who mark together succeeds, and the others are told who. That marks outlast a crash. |
 | 6 | No change can save a list other than the one that the child was set, even in the sample class. Marking succeeds just when someone who may see the child sends their open list, it isn't empty, and each ticked word is on it. It saves just those ticks, under that person's name. Past lists are given back as they were saved. | That the page sends the list and the ticks that are on the screen. |
@@ -36,8 +36,10 @@ The numbers are those of the rules in NOTES.md.
 | 11–12 | Adding, correcting, moving or removing the class's words, or changing a plan, starts a new week for just the children who had no list before, and have one after. A change of the class's settings gives nobody a list, takes none away, and moves no test day. For a child's page, the home screen and the teacher's overview, the server gives a test day seven days after the week began, and calls a child overdue just if they have a list and ten days have passed. | That a week begins when a child is added or their list is marked, and that no other call moves it. When a list turns from practicing to ready to test. That the page shows all this, and counts those who are overdue. |
 | 13 | Picking a start passes over just the earlier class words that the child hasn't been tested on and doesn't have as their own. The server names just the words that are passed over. Whatever is in a plan, such a word isn't on the child's open list, and was on no marked one. | That a word stays passed over when it's moved or corrected, and not when it's added again. What becomes of an own word that's removed. That passed-over words don't count in progress. |
 | 14–15 | The call that reads a plan answers just the child's teacher and the admins, and no change by anyone else can alter one. Each of the four calls that change a plan alters only that child's record, so every other child keeps their words, list, marks and test day. | That no other reply gives a plan away. That teachers and admins can make those changes, and which words a paste adds or leaves out. "Own plan", and own words among those that keep coming back. |
+| 16 | Nothing beyond rule 13. | That such a word isn't passed over once it's removed from their own. |
+| 17–19 | At 0, a list is what the rule gave before there was a setting. Any other setting leaves its size and its first half as they'd be at 0, and only takes checks off it. While the gap is unchanged, a check that's left off stays due, and a word is only mastered once it has been right at a check. A child has a list until they've mastered all of their words. Rules 5 and 11–12 cover a change to the setting. | That a check which is put off does come up in the end, counts as learned, and isn't shown as late. That a new class has 0, and that anything but 0 to 15 is refused with its message. That a class from an earlier release has 0 is checked against saved/, and was tried by hand. |
 
-The claims are worded in src/history.stet, src/planning_spec.stet and src/state_spec.stet, none of which runs. src/whole_year.stet proves rules 4 and 13, and src/privacy.stet proves that marks make no difference to an outsider.
+The claims are worded in src/history.stet, src/planning_spec.stet and src/state_spec.stet, none of which runs. src/whole_year.stet proves rules 4, 13 and 18, and src/privacy.stet proves that marks make no difference to an outsider.
 
 **Where the proofs stop.** They trust Stet's store, its sign-in and its JSON, and say nothing of a call that panics, of how long a reply takes, or of the page. Rule 4's proof starts from what those of rules 5 and 6 show of each change, and no one proof joins the three. The proofs about changes don't cover rows that an earlier release saved.
 
@@ -48,6 +50,7 @@ The claims are worded in src/history.stet, src/planning_spec.stet and src/state_
 - **Races.** Three people mark together in about 200 orders on the store alone, and about 90 through the server. Two do so while the server crashes or its disk fails. In test/full_year.sh, two parents race on each of 1,820 lists through the built server.
 - **Test days.** src/workbook.tests draws terms of changes, marks and restarts, and compares each child's test day with a diary of when they had a list.
 - **Plans.** src/plans_model.tests draws terms of changes to the class and to two children's plans, and compares their lists, progress and test days with a plain model. src/plans.tests races a marking with three changes. test/full_year.sh gives 300 children the largest plan, and slow/widest_plans.sh, which is run by hand, does so in four-byte letters.
+- **Kept places.** The plain models in src/planning.tests and src/plans_model.tests draw the setting too. src/kept_places.tests races it against a marking, and test/full_year.sh sets it to 15 in the largest class.
 - **Pasted text.** src/lookalikes.tests draws texts that look alike, and tries them as words, as children's names and in practice. Letters of different alphabets that look alike still count as different.
 - **The page and its figures** are read back, and compared with answers that were worked out by hand.
 

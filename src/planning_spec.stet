@@ -100,7 +100,7 @@ pub proof fn keeping_places_only_puts_off_checks(
   claim list.size == usual.size
   claim every entry in usual { entry.reason is :check or list.has(entry) }
 
-  // The first half of the list is as it would have been, so new words can't crowd out the checks.
+  // No check gives up a place in the first half, however many places the class keeps.
   claim every i in 0..list.size { 2 * i >= length or list[i] == usual[i] }
 }
 
