@@ -23,25 +23,92 @@ Open http://127.0.0.1:8080, sign in, and press "Try a sample class". To see it a
 To read the code, start at src/planning.stet, which chooses a child's words and their list, src/state.stet, which has the saved data and its rules, and src/access.stet, which says who may see what. The page is in site/src/.
 
 ## What's proved, and what's only tested
-The numbers are those of the rules in NOTES.md.
+The numbers are those of the rules in NOTES.md. The proofs are all about the server. That the page shows what the server gives, and sends what's on the screen, is only tested. REVIEWS.md has the known bugs.
 
-| Rules | Proved | Only tested |
-|-|-|-|
-| 1–3 | The list that the server gives for a child is just the one that their own marks call for, with their class's words and settings and any plan. It has no repeats, and is within that child's length. It has missed words, then due checks, then new words, each with its true reason. Within each kind, their own words come first, and then the class's in the teacher's order. No place is free while such a word waits, and a check only comes early if there's nothing else to do. No check has a place that's kept for new words, and no new word has any other while a check is due and left out. | That the page shows that list. Which two spellings count as the same word. That the words and settings are saved as the teacher typed them. |
-| 4 | If each of a child's lists was the one that they were set, a word that's right at its check is on no later list, and a word is only mastered once it has been right in two lists. That holds however the child's words and settings change between lists. | The progress figures, and the teacher's overview. |
-| 5 | No change can replace or edit a marked list, or remove one without its child. | That one of several people who mark together succeeds, and the others are told who. That marks outlast a crash. |
-| 6 | No change can save a list other than the one that the child was set, even in the sample class. Marking succeeds just when someone who may see the child sends their open list, it isn't empty, and each ticked word is on it. It saves just those ticks, under that person's name. Past lists are given back as they were saved. | That the page sends the list and the ticks that are on the screen. |
-| 7–10 | A child's list, past lists and progress are given to their parents, their teacher and the admins, and refused to anyone else. Changing a child's marked list makes no difference to those three replies, or their refusals, for someone who may not see that child. The calls for a class's details, words and overview answer just its teacher and the admins. A child's progress names no word that they haven't been tested on. The home screen's queries name no other child or class. | That no other reply gives anything away. Who sees a class's families, and that those show which parents are disabled. That the home screen leaves nobody out. That a visitor who isn't signed in is refused. |
-| 7–9 | Only a child's parent, their teacher or an admin can mark their list. Only its teacher or an admin can change a class, its words, its children or who their parents are. Removing a parent takes just that person from just that child, and sending an invitation again gives nobody a child, and is refused for a disabled account. Removing a child leaves every other child and their lists alone, and deleting a class does the same for every other class. The calls that list or manage accounts, or hand a class over, refuse anyone but an admin. | That teachers and admins can make those changes. That adding a parent links the person who has that address, and leaves an existing account's role alone. That no invitation is mailed to a disabled parent. |
-| 11–12 | Adding, correcting, moving or removing the class's words, or changing a plan, starts a new week for just the children who had no list before, and have one after. A change of the class's settings gives nobody a list, takes none away, and moves no test day. For a child's page, the home screen and the teacher's overview, the server gives a test day seven days after the week began, and calls a child overdue just if they have a list and ten days have passed. | That a week begins when a child is added or their list is marked, and that no other call moves it. When a list turns from practicing to ready to test. That the page shows all this, and counts those who are overdue. |
-| 13 | Picking a start passes over just the earlier class words that the child hasn't been tested on and doesn't have as their own. The server names just the words that are passed over. Whatever is in a plan, such a word isn't on the child's open list, and was on no marked one. | That a word stays passed over when it's moved or corrected, and not when it's added again. What becomes of an own word that's removed. That passed-over words don't count in progress. |
-| 14–15 | The call that reads a plan answers just the child's teacher and the admins, and no change by anyone else can alter one. Each of the four calls that change a plan alters only that child's record, so every other child keeps their words, list, marks and test day. | That no other reply gives a plan away. That teachers and admins can make those changes, and which words a paste adds or leaves out. "Own plan", and own words among those that keep coming back. |
-| 16 | Nothing beyond rule 13. | That such a word isn't passed over once it's removed from their own. |
-| 17–19 | At 0, a list is what the rule gave before there was a setting. Any other setting leaves its size and its first half as they'd be at 0, and only takes checks off it. While the gap is unchanged, a check that's left off stays due, and a word is only mastered once it has been right at a check. A child has a list until they've mastered all of their words. Rules 5 and 11–12 cover a change to the setting. | That a check which is put off does come up in the end, counts as learned, and isn't shown as late. That a new class has 0, and that anything but 0 to 15 is refused with its message. That a class from an earlier release has 0 is checked against saved/, and was tried by hand. |
+### Choosing a list (rules 1–3)
+Proved:
+- The server gives each child just the list that their own marks, their plan and their class's words and settings call for.
+- It has no repeats, and is within that child's length.
+- It has missed words, then due checks, then new words, each with its true reason. Within each kind, the child's own words come first, and then the class's in the teacher's order.
+- No place is left free while such a word waits, and a check only comes early if there's nothing else to do.
+- A check never takes a place that's kept for new words, though a missed word can. Outside those places, no new word goes ahead of a due check.
 
-The claims are worded in src/history.stet, src/planning_spec.stet and src/state_spec.stet, none of which runs. src/whole_year.stet proves rules 4, 13 and 18, and src/privacy.stet proves that marks make no difference to an outsider.
+Only tested: which two spellings count as the same word, and that words, settings and plans are saved as the teacher typed them.
 
-**Where the proofs stop.** They trust Stet's store, its sign-in and its JSON, and say nothing of a call that panics, of how long a reply takes, or of the page. Rule 4's proof starts from what those of rules 5 and 6 show of each change, and no one proof joins the three. The proofs about changes don't cover rows that an earlier release saved.
+### Mastering a word (rule 4)
+Proved, however the child's words and settings change between lists:
+- A word that's right at its check is on no later list.
+- A word is only mastered once it has been right in two lists.
+
+Only tested: the progress figures, and the teacher's overview.
+
+### Marking a list (rules 5–6)
+Proved:
+- A marked list is never replaced or edited, and is only removed along with its child.
+- No list can be saved but the one that the child was set, even in the sample class.
+- Marking succeeds just when someone who may see the child sends the open list, it isn't empty, and each ticked word is on it.
+- It saves just those ticks, under that person's name. Past lists are given back as they were saved.
+
+Only tested: that one of several people who mark together succeeds and the others are told who, and that marks outlast a crash.
+
+The server can't tell which list the ticks were first made on. If the teacher changes a list during a test, it's up to the page to stop the save. That's only tested, and **it fails if the page is reloaded after the change** (REVIEWS.md, bug 1).
+
+### Who sees what (rules 7–10)
+Proved:
+- A child's list, past lists and progress are given to their parents, their teacher and the admins, and refused to anyone else.
+- A child's marks make no difference to what anyone else gets from those three calls, even when they ask about another child.
+- A class's details, words and overview are given to just its teacher and the admins.
+- A child's progress names no word that they haven't been tested on.
+- The home screen lists only children and classes that the person may see.
+
+Only tested: that the home screen has the right names and leaves nobody out, who sees a class's families and which parents are disabled, that a visitor who isn't signed in is refused, and that no other reply gives anything away.
+
+### Who changes what (rules 7–9)
+Proved:
+- Only a child's parent, their teacher or an admin can mark their list.
+- Only its teacher or an admin can change a class, its words, its children or who their parents are.
+- Removing a parent takes just that person from just that child.
+- "Invite again" gives nobody a child, and is refused for a disabled account.
+- Removing a child leaves every other child and their lists alone. Deleting a class does the same for every other class.
+- Only an admin can use the calls of the People screen, or hand a class over.
+
+Only tested: that teachers and admins aren't wrongly refused a change, here or in a plan. Also that adding a parent links the person who has that address and leaves their role alone, and that no invitation is mailed to a disabled parent.
+
+### Test days (rules 11–12)
+Proved:
+- The server gives a test day seven days after the child's week began. It calls them overdue just if they have a list and ten days have passed.
+- A change to the class's words, or to a plan, begins a new week for just the children who had no list before it, and have one after.
+- A change to the class's settings gives nobody a list, takes none away, and moves no test day.
+
+Only tested: that a week begins when a child is added or their list is marked, and that no other call moves it. Also when a list turns from practicing to ready to test.
+
+### Plans (rules 13–16)
+Proved:
+- At the moment that a start is picked, it passes over just the earlier class words that the child hasn't been tested on and doesn't have as their own.
+- The words that the server names as passed over are just those that are. None of them is on the child's open list, or was on a marked one.
+- The call that reads a plan answers just the child's teacher and the admins, and nobody else can change one.
+- Changing a child's plan leaves every other child's words, list, marks and test day alone.
+
+Only tested:
+- Which words stay passed over after the pick, as words are moved, corrected, added again or removed from the child's own. So rule 16 isn't proved, and **it fails if a passed-over word is corrected to one of the child's own, which is then removed from their own** (REVIEWS.md, bug 2).
+- That changing one part of a plan, or the class's words, leaves the rest of the plan alone.
+- Which words a paste adds or leaves out, the "Own plan" badge, and that no other reply gives a plan away.
+
+### Places kept for new words (rules 17–19)
+Proved:
+- At 0, a list is what it would have been before there was a setting.
+- Given the same marks, any other setting only gives some checks' places to new words. The list's size and its first half stay as they'd be at 0.
+- A check that's left off stays due, unless the teacher changes the gap. Its word is only mastered once it has been right at a check.
+- A child has a list until they've mastered all of their words.
+
+Only tested: that a put-off check does come up in the end, counts as learned and isn't shown as late. Also that a new class has 0, and that anything but 0 to 15 is refused with its message. That a class from an earlier release has 0 is checked against saved/, and was tried by hand.
+
+Nothing limits how long a check waits. A child whose missed words and kept places fill their list each week gets no checks until that changes.
+
+### How far that goes
+The claims use the definitions in src/history.stet, src/planning_spec.stet and src/state_spec.stet, none of which runs. src/whole_year.stet has the proofs for rules 4, 13 and 18, and src/privacy.stet proves that marks make no difference to an outsider.
+
+**Where the proofs stop.** They trust Stet's store, its sign-in and its JSON, and say nothing of a call that panics, or of how long a reply takes. Rule 4's proof assumes that each marked list was the one that the child was set, and hasn't changed. Rules 5 and 6 prove that of each save, but no one proof joins the three. The proofs about changes don't cover rows that an earlier release saved.
 
 **Checked as the server runs.** Each save is checked against all of `State.rules`, proved or not. For a marked list, src/second_opinion.stet works the list out again without the planner. These are checked on each save, and not proved: the year's words have no repeats, a child's own have none and are at most 100, a child only joins a class that has room, only a teacher or an admin sets someone else's name, and a deleted class or child leaves no rows behind. The compiler checks that only src/access.stet and those rules can open a child's record or their lists, apart from the index of who their parents are. It also checks that only the page's Add parent form calls `parents.add`.
 
