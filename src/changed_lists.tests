@@ -1,12 +1,13 @@
 // A list that the teacher changes while a parent is ticking it.
 import test_tabs { BrowserTab, css }
-import server/scenarios
+import server/scenarios { wait }
 import ./children { enroll }
 import ./classes { tess_with_class }
-import ./lists { School }
+import ./lists { School, listed_words, seen_list }
 import ./main { play }
 import ./parents { parent_of }
 import ./plans { give_words }
+import ./plans_model { Step, take_step }
 import ./words
 
 const refusal = "The teacher has just changed this list. Check it, and save again."
@@ -81,5 +82,69 @@ test "with nothing ticked, a reload starts afresh" with scenarios, test_tabs {
     tab.click("dog is right")
     save(tab)
     expect tab.is_visible("1 out of 3")
+  })
+}
+
+// ## Drawn tests, with every kind of change
+
+type Place = Int where 0 <= it <= 3
+type Event = tick(Place) | change(Step) | reload | save
+type Events = List<Event> where it.size <= 8
+
+test "a save is refused just if the list has changed since the parent was last told" (
+  first: Place,
+  change: Step,
+  events: (Events, Events),
+) with scenarios, test_tabs {
+  set_time_limit(5m)
+  play_test([Event.tick(first), :change(change)] + events.0 + [:reload] + events.1)
+}
+
+test "a change is told of even if it's undone, or if a tick comes after it"
+    with scenarios, test_tabs {
+  (middle, end) = (each(Event.tick(0), :reload, :save), each(Event.tick(1), :reload, :save))
+  play_test([:tick(0), :change(:give(:mia, :cat)), middle, :change(:take_back(:mia, :cat)), end])
+}
+
+// It ends with as many saves as it should take.
+fn play_test(events: [Event]) {
+  play(() => {
+    (here, tab) = begin_test([])
+    var ticked = Set<Text>(), has_changed = false
+    for event in events + [Event.save, :save] {
+      (list, listed) = (seen_list(here.ann, here.mia).value, listed_words(here.ann, here.mia))
+      if listed.is_empty() { return }
+      right = listed.map(word => ticked.has(word.lower_ascii()))
+      expect listed.map(word => tab.is_checked("{word} is right")) == right
+
+      match event {
+        :tick(place) => {
+          word = listed[place % listed.size]
+          tab.click("{word} is right")
+          if not ticked.add(word.lower_ascii()) { _ = ticked.swap_remove(word.lower_ascii()) }
+        }
+        :change(:mark(_, _) | :master_all(_) | :restart) => {}
+        :change(step) => {
+          take_step(here.tess, here.oaks, [here.mia, here.mia], step)
+          wait(5s)
+          if seen_list(here.ann, here.mia).value != list { has_changed = true }
+        }
+        :reload => {
+          tab.reload()
+          if ticked.is_empty() { has_changed = false }
+        }
+        :save if has_changed => {
+          save(tab)
+          expect was_refused(here, tab)
+          has_changed = false
+        }
+        :save => {
+          save(tab)
+          saved = here.ann.send(Server.lists.past(here.mia))
+          expect saved.map(it => it.marks.map(mark => mark.is_right)) == [right]
+          return
+        }
+      }
+    }
   })
 }

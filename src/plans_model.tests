@@ -13,12 +13,12 @@ import ./reports { Stage }
 import ./words
 import ./workbook { day_number, days_later, respell }
 
-type Animal = ant | bee | cat | dog | eel
-type Who = mia | leo
-type Length = Int where 1 <= it <= 4
-type Places = Int where 0 <= it <= 3
+pub type Animal = ant | bee | cat | dog | eel
+pub type Who = mia | leo
+pub type Length = Int where 1 <= it <= 4
+pub type Places = Int where 0 <= it <= 3
 
-type Step =
+pub type Step =
   | add(Animal)
   | remove(Animal)
   | correct(Animal, Animal)
@@ -160,7 +160,7 @@ fn Model.take_step(edit self, step: Step, today: Int) {
 // ## The server
 
 // A step that names a word which the class doesn't have, or a list that isn't there, does nothing.
-fn take_step(tess: TestClient, oaks: Str, ids: [Text], step: Step) {
+pub fn take_step(tess: TestClient, oaks: Str, ids: [Text], step: Step) {
   year = Map.of(tess.send(Server.words.list(oaks)), word => (Text(word.spelling), word))
   match step {
     :add(word) => _ = tess.send(Server.words.add(oaks, word.name))
