@@ -10,7 +10,7 @@ None.
 3. A list takes missed words first, then learned words that are due for their check, then new ones. No word gets a place while a missed word is left out. A new word only gets one ahead of a check in a place that's kept for new words.
 4. A word that's right at its check never comes back.
 5. A list is marked once, even if two people try together, and its marks never change.
-6. The list that's marked is the one that the child was set, and the one that the person was looking at.
+6. The list that's marked is the one that the child was set, and the one that the person was looking at. Ticks are never saved for a list other than the one that they were made on, until the person has been told that it changed.
 
 ### People
 7. A **parent** sees only their own children. They can read and mark those children's lists, and see their progress. Of the words that are still to come after this week's, the child's own among them, they see only how many there are.
@@ -62,6 +62,7 @@ None.
 - A list that hasn't been marked follows the teacher's changes to the words, the settings and the child's plan at once. A marked one stays as it was.
 - A saved tick can't be changed. The page names the missed words, and asks before it saves.
 - Ticks that haven't been saved outlast a reload. They go if the person chooses to leave the test, or closes its tab.
+- If a list changes during a test, the next save is refused, and the one after goes through. Any change counts, even to a sentence or the order, and even if it's undone. Ticks stay on the words that are still there. With nothing ticked, a reload starts afresh.
 - Among words of one kind, a child's own come first, in the order entered, and then the class's, in the teacher's order. Missed words that don't fit wait for the next list.
 - A class keeps 0 to 15 places for new words, and 0 unless the teacher chooses otherwise. A child's list keeps no more than half of their length, rounded down, and no more than they have new words left. Their untested own words count as new, and passed-over words don't. New words also fill any other places that are free.
 - Only checks make room for new words, and missed words never do. So a child with many missed words may get fewer new words than the places kept, and no checks.

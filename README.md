@@ -51,7 +51,7 @@ Proved:
 
 Only tested: that one of several people who mark together succeeds and the others are told who, and that marks outlast a crash.
 
-The server can't tell which list the ticks were first made on. If the teacher changes a list during a test, it's up to the page to stop the save. That's only tested, and **it fails if the page is reloaded after the change** (REVIEWS.md, bug 1).
+The server can't tell which list the ticks were first made on. If the teacher changes a list during a test, it's up to the page to stop the save. That's only tested: src/changed_lists.tests draws ticks, reloads and each kind of change.
 
 ### Who sees what (rules 7–10)
 Proved:

@@ -85,6 +85,64 @@ test "with nothing ticked, a reload starts afresh" with scenarios, test_tabs {
   })
 }
 
+test "a change during the last question is refused once, whether or not the page has heard of it"
+    with scenarios, test_tabs {
+  delay = each(0s, 20s)
+  play(() => {
+    (here, tab) = begin_test(["ant", "bee", "cat"])
+    tab.click("Finish the test")
+    here.tess.send(Server.words.remove(here.oaks, ["bee"]))
+    wait(delay)
+    tab.click("Save marks")
+    expect was_refused(here, tab) and shown_ticks(tab) == "ant+ cat+ dog"
+    save(tab)
+    expect tab.is_visible("2 out of 3")
+  })
+}
+
+test "a save that a change overtakes is refused once" with scenarios, test_tabs {
+  play(() => {
+    (here, tab) = begin_test(["ant", "bee", "cat"])
+    tab.set_network(:late_request(5s))
+    save(tab)
+    here.tess.send(Server.words.remove(here.oaks, ["bee"]))
+    tab.set_network(:ok)
+    wait(6s)
+    expect was_refused(here, tab)
+    tab.reload()
+    save(tab)
+    expect tab.is_visible("2 out of 3")
+  })
+}
+
+test "a save that fails for another reason doesn't count as being told" with scenarios, test_tabs {
+  play(() => {
+    (here, tab) = begin_test(["ant", "bee", "cat"])
+    tab.set_network(:offline)
+    save(tab)
+    wait(1m)
+    here.tess.send(Server.words.remove(here.oaks, ["bee"]))
+    tab.set_network(:ok)
+    wait(1m)
+    save(tab)
+    expect was_refused(here, tab)
+  })
+}
+
+test "ticks that an earlier release stored without their list are kept, and refused once"
+    with scenarios, test_tabs {
+  play(() => {
+    (here, tab) = begin_test(["ant"])
+    [key] = tab.stored_keys(:session).filter(it => it.contains("ticks")) else panic("it has one")
+    tab.store(:session, key, `{"words": ["ant", "dog"]}`, is_heard: false)
+    tab.reload()
+    save(tab)
+    expect was_refused(here, tab) and shown_ticks(tab) == "ant+ bee cat"
+    save(tab)
+    expect tab.is_visible("1 out of 3")
+  })
+}
+
 // ## Drawn tests, with every kind of change
 
 type Place = Int where 0 <= it <= 3

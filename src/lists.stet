@@ -2,6 +2,7 @@
 import calls { Seen }
 import server/backend { Now, Tx, User }
 import server/private_rows { Private }
+import ../share/marking { list_has_changed }
 import ./access
 import ./account
 import ./planning
@@ -151,7 +152,7 @@ export mutation mark(
   book = access.workbook_of(db, pupil)
   check_unmarked(db, book, seen.value.number)
   list = open_list(pupil.id, book)
-  seen.check_unchanged(list, "The teacher has just changed this list. Check it, and save again.")
+  seen.check_unchanged(list, list_has_changed)
 
   marked = MarkedList {
     marks: marks_for(list.entries, right),

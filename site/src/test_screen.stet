@@ -1,71 +1,91 @@
 // Reading a list aloud and ticking it, and then its result. The list's number is in the address, so
 // if someone else marks it first, ticks that were meant for it can't land on the next one.
-import calls
+import calls { Seen }
 import icons { Icon }
 import json { Json }
 import locale
 import router
 import storage
 import widgets/dialog
+import ../../share/marking { list_has_changed }
+import ../../share/typing
 import ../../src/lists { Entry, PastList, Week }
 import ./layout { BackLink, Shell }
 import ./list_parts { ReasonBadge, day_text, score }
 
-data Tick { word: Text, is_right: Bool }
-data Ticks { words: List<Text> = [] }
+data Ticks {
+  words: List<Text> = [],
+  list: List<Entry> = [],  // the latest that this tab has heard of
+
+  // This is true from when the list changes until the person is told. Undoing the change doesn't
+  // end it, since other words may have been read out in between.
+  are_stale: Bool = false,
+}
 
 Ticks is Json
+
+// A tick stays on its word if the teacher only changes how that's written, such as its capitals.
+fn Ticks.has(self, word: Str) -> Bool { @words.any(it => typing.key(it) == typing.key(word)) }
+
+fn Ticks.set(edit self, word: Str, is_right: Bool) {
+  @words.retain(it => typing.key(it) != typing.key(word))
+  if is_right { @words.push(word) }
+}
 
 view TestScreen(id: Text, number: Int) at "/children/{id}/lists/{number}" in Shell {
   live week = await Server.lists.this_week(id)
   live past = await Server.lists.past(id)
 
   // These are stored with the tab, since a phone may reload it in the middle of a test.
-  live ticks = storage.slot("ticks {id} {number}", Ticks {}, area: :session)
-  live ticked = @ticks.value.words
+  live stored = storage.slot("ticks {id} {number}", Ticks {}, area: :session)
+  live ticks = @stored.value
 
   task forget_ticks_on_leaving {
-    on_exit(() => @ticks.set(Ticks {}))
+    on_exit(() => @stored.set(Ticks {}))
     await sleep(forever)
-  }
-
-  fn keep(tick: Tick) {
-    @ticks.change(it => {
-      if tick.is_right {
-        it.words.push(tick.word)
-      } else {
-        it.words.retain(word => word != tick.word)
-      }
-    })
   }
 
   <title>"{@week.child_name}'s list {number}"</title>
   <div class="stack one-column">
     <BackLink href="/children/{id}">{@week.child_name}</BackLink>
     if @past.first_where(list => list.number == number) is some(marked) {
-      if not @ticked.is_empty()
-          and marked.marks.any(mark => mark.is_right != @ticked.has(mark.word.spelling)) {
+      if not @ticks.words.is_empty()
+          and marked.marks.any(mark => mark.is_right != @ticks.has(mark.word.spelling)) {
         <p class="alert warning" role="alert" tabindex="-1" autofocus>
           "{marked.marked_by} marked this list first, so the ticks that you made here weren't saved."
         </p>
       }
       <Outcome child_id={id} list={marked}/>
     } else if @week.list.number == number and not @week.list.entries.is_empty() {
-      <Marking week={@week} ticked={@ticked} on.tick={keep(value)}/>
+      <Marking week={@week} stored={@ticks} on.change={@stored.set(value)}/>
     } else {
       <h1>"There's no list {number} yet."</h1>
     }
   </div>
 }
 
-view Marking(week: Week, ticked: List<Text>, on.tick: Tick) {
-  live decision = calls.deciding_on(week.list)
+view Marking(week: Week, stored: Ticks, on.change: Ticks) {
+  var ticks = if stored.words.is_empty() { Ticks { list: week.list.entries } } else { stored }
   live words = week.list.entries.map(entry => Text(entry.word.spelling))
-  live right = @words.filter(word => ticked.has(word))
-  live missed = @words.filter(word => not ticked.has(word))
+  live right = @words.filter(word => @ticks.has(word))
+  live missed = @words.filter(word => not @ticks.has(word))
+
+  task store_ticks {
+    restart on @ticks
+
+    on.change(@ticks)
+  }
+
+  task notice_changes {
+    restart on week.list
+
+    if @ticks.list != week.list.entries {
+      @ticks = Ticks { ..@ticks, list: week.list.entries, are_stale: true }
+    }
+  }
 
   task guard_ticks {
-    run while not ticked.is_empty()
+    run while not @ticks.words.is_empty()
 
     await router.ask_before_leaving("Leave without saving these ticks?")
   }
@@ -75,7 +95,25 @@ view Marking(week: Week, ticked: List<Text>, on.tick: Tick) {
 
     question = "Save {@right.size} out of {@words.size}?"
     if await dialog.confirm(question, warning(@missed), accept: "Save marks", decline: "Go back") {
-      await Server.lists.mark(@decision.seen, @right)
+      await save()
+    }
+  }
+
+  // A refusal tells the person of the change, so their next save goes through.
+  fn save() {
+    if @ticks.are_stale {
+      @ticks.are_stale = false
+      fail calls.invalid(list_has_changed)
+    }
+
+    await Server.lists.mark(Seen.of(week.list), @right) catch e {
+      if e.message == list_has_changed {
+        // The screen only gets the new list after this, and mustn't take it for another change.
+        latest = await Server.lists.this_week(week.list.child_id)
+        @ticks = Ticks { ..@ticks, list: latest.list.entries, are_stale: false }
+      }
+
+      fail e
     }
   }
 
@@ -93,7 +131,8 @@ view Marking(week: Week, ticked: List<Text>, on.tick: Tick) {
   <div class="paper">
     <ol>
       for entry in week.list.entries key entry.word.spelling {
-        <TickRow entry={entry} ticked={ticked} on.tick={on.tick(value)}/>
+        word = entry.word.spelling
+        <TickRow entry={entry} is_right={@ticks.has(word)} on.tick={@ticks.set(word, value)}/>
       }
     </ol>
   </div>
@@ -113,7 +152,7 @@ fn warning(missed: [Text]) -> Text {
   "To try again: {locale.list(missed)}. Marks can't be changed afterward."
 }
 
-view TickRow(entry: Entry, ticked: List<Text>, on.tick: Tick) {
+view TickRow(entry: Entry, is_right: Bool, on.tick: Bool) {
   word = entry.word.spelling
 
   <li class="tick-row">
@@ -126,8 +165,8 @@ view TickRow(entry: Entry, ticked: List<Text>, on.tick: Tick) {
       <input
         type="checkbox"
         aria-label="{word} is right"
-        checked={ticked.has(word)}
-        on.change={on.tick(Tick { word, is_right: checked })}
+        checked={is_right}
+        on.change={on.tick(checked)}
       />
     </label>
   </li>
