@@ -60,6 +60,7 @@ None.
 - An own word that's removed keeps its history. If the class has it, it goes on as a class word, and is passed over again only if it's still untested, it was passed over before it became their own, and no later pick has started them at or before it.
 - A child has no list once they've mastered all of their words, leaving out those that are passed over.
 - A list that hasn't been marked follows the teacher's changes to the words, the settings and the child's plan at once. A marked one stays as it was.
+- A word on a list is only split if it's too wide for a line to itself, so its badge, its tick box or its three spaces move below it first. A sentence that names the missed words may also break at a word's own hyphen or space.
 - A saved tick can't be changed. The page names the missed words, and asks before it saves.
 - Ticks that haven't been saved outlast a reload. They go if the person chooses to leave the test, or closes its tab.
 - If a list changes during a test, the next save is refused, and the one after goes through. Any change counts, even to a sentence or the order, and even if it's undone. Ticks stay on the words that are still there. With nothing ticked, a reload starts afresh.

@@ -41,6 +41,9 @@ fieldset[name=code] { display: contents }
 /* A dialog that opens from a table's cell would otherwise inherit its alignment. */
 dialog { text-align: start; white-space: normal }
 
+/* A question may name a word that's wider than a phone. */
+dialog p { overflow-wrap: anywhere }
+
 /* A word has the same color on every screen. One that's back for its check is a learned word. */
 .missed, .reason-missed { --tone: var(--missed) }
 .learned, .reason-check { --tone: var(--learned) }
@@ -64,8 +67,11 @@ dialog { text-align: start; white-space: normal }
 }
 .paper h2 { padding: 0.5rem 1rem 0.75rem 3.75rem; font-family: var(--font-heading); color: var(--primary-text) }
 .paper ol { margin: 0; padding: 0; border-top: 1px solid var(--ruling); list-style: none; counter-reset: line }
-.paper li { display: flex; align-items: center; margin: 0; padding: 0.375rem 1rem 0.375rem 0; border-bottom: 1px solid var(--ruling); counter-increment: line }
-.paper li::before { content: counter(line); flex: none; width: 2.75rem; margin-right: 1rem; text-align: center; color: var(--muted-foreground) }
-.paper .spelling { flex: 1; font-size: 1.5rem }
+
+/* What's beside a word moves below it, so a word is only split if it's wider than the whole line. */
+.paper li { position: relative; display: flex; flex-wrap: wrap; column-gap: 0.5rem; align-items: center; margin: 0; padding: 0.375rem 1rem 0.375rem 3.75rem; border-bottom: 1px solid var(--ruling); counter-increment: line }
+.paper li::before { content: counter(line); position: absolute; left: 0; width: 2.75rem; text-align: center; color: var(--muted-foreground) }
+.paper .spelling { flex: auto; font-size: clamp(1.25rem, 6vw, 1.5rem) }
+.paper .badge { margin-inline-start: auto }
 
 @media print { .screen-only, .shell > header { display: none } }

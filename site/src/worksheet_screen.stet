@@ -24,7 +24,9 @@ view WorksheetScreen(id: Text) at "/children/{id}/worksheet" in Shell {
       for entry in @week.list.entries key entry.word.spelling {
         <li>
           <span class="spelling">{entry.word.spelling}</span>
-          for _ in 0..3 { <span class="blank"></span> }
+          <span class="blanks">
+            for _ in 0..3 { <span class="blank"></span> }
+          </span>
         </li>
       }
     </ol>
