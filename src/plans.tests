@@ -88,6 +88,16 @@ test "own words come first, and one that the class has keeps their spelling and 
   })
 }
 
+test "a numbered list gives the same words to a class and to a child" with scenarios {
+  play(() => {
+    (tess, oaks) = tess_with_class(word_entry.numbered_paste)
+    mia = enroll(tess, oaks, "Mia")
+    expect tess.send(Server.plans.add_words(mia, word_entry.numbered_paste)).added.join(", ")
+      == "because, friend, ant, bee, cat, dog, eel"
+    expect tess.send(Server.plans.of_child(mia)).own_words == tess.send(Server.words.list(oaks))
+  })
+}
+
 test "a class with no words can still test a child on their own" with scenarios {
   play(() => {
     (tess, oaks) = tess_with_class("")

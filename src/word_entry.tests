@@ -14,6 +14,17 @@ expect read_back("heard: I heard it.\t") == ["heard|I heard it."]
 expect read_back("heard:\tI heard it.") == ["heard|I heard it."]
 expect read_back("cat\n: The cat sat.") fails e and e.message.starts_with("Line 2 has no word")
 
+pub const numbered_paste = "1. because\n2.\tfriend\tShe is my friend.\n  10) ant, bee\n•\tcat\n- dog: The dog barked.\n* eel\n11."
+
+expect read_back(numbered_paste)
+  == ["because|", "friend|She is my friend.", "ant|", "bee|", "cat|", "dog|The dog barked.", "eel|"]
+
+expect read_back("-tion\n1st\n3D\nice-cream") == ["-tion|", "1st|", "3D|", "ice-cream|"]
+expect read_some_words("•") fails e and e.message == "Enter at least one word."
+
+expect read_some_words("1. : A sentence.") fails e
+  and e.message == "Line 1 has no word before its sentence."
+
 table Gap  | text: Str {
   nothing  | ""
   space    | " "
