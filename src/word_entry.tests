@@ -38,11 +38,26 @@ table Divider | text: Str {
   tab         | "\t"
 }
 
-table Sample | text: Str {
-  cat        | "cat"
-  ice_cream  | "ice cream"
-  oclock     | "o'clock"
+table Sample  | text: Str {
+  cat         | "cat"
+  ice_cream   | "ice cream"
+  oclock      | "o'clock"
+  suffix      | "-tion"
+  starred     | "*star"
+  first       | "1st"
+  decimal     | "1.5 liters"
+  abbreviated | "a. m."
 }
+
+table Marker | text: Str {
+  number     | "1."
+  bracket    | "207)"
+  bullet     | "•"
+  dash       | "-"
+  star       | "*"
+}
+
+type Space = Gap where it != :nothing
 
 table Remark | text: Str {
   blank      | ""
@@ -51,13 +66,23 @@ table Remark | text: Str {
 }
 
 type Samples = List<Sample> where not it.is_empty()
-data Line { samples: Samples, sentence: (Divider, Remark)?, gaps: (Gap, Gap, Gap) }
 
-test "each word and its sentence are read back, however the lines are spaced" (lines: List<Line>) {
+data Line {
+  marker: (Marker, Space)?,
+  samples: Samples,
+  sentence: (Divider, Remark)?,
+  gaps: (Gap, Gap, Gap),
+}
+
+test "each word and its sentence are read back, however the lines are spaced or numbered" (
+  lines: List<Line>,
+) {
   var text = "", expected = List<Text>()
   for line in lines {
     (indent, middle, end) = line.gaps
-    text.add("{indent.text}{line.samples.map(it => it.text).join(", ")}")
+    text.add(indent.text)
+    if line.marker is some((marker, gap)) { text.add("{marker.text}{gap.text}") }
+    text.add(line.samples.map(it => it.text).join(", "))
     if line.sentence is some((divider, remark)) {
       text.add("{divider.text}{middle.text}{remark.text}")
     }
@@ -70,12 +95,23 @@ test "each word and its sentence are read back, however the lines are spaced" (l
   expect read_back(text) == expected
 }
 
+test "a marker alone is no word, and only a line's first is dropped" (marker: Marker, gap: Gap) {
+  expect read_back("{gap.text}{marker.text}{gap.text}\r\ncat") == ["cat|"]
+  expect read_back("{marker.text} {marker.text} cat, {marker.text} dog")
+    == ["{marker.text} cat|", "{marker.text} dog|"]
+}
+
+test "what's nearly a marker is read as a word" {
+  start = each("1", ".", ")", "(1)", "1.)", "1.2.", "a)", "--", "–", "+", "Week 1.")
+  expect read_back("{start} cat") == ["{start} cat|"]
+}
+
 test "a line of many words and much padding is read within the time limit" {
   run_as_written()
   expect read_words("{"a,".repeat(50_000)}:{" ".repeat(200_000)}It sat.").size == 50_000
 }
 
-const fillers: List<Text> = ["a,", "a", " ", "\n", "\u{316}\u{301}"]
+const fillers: List<Text> = ["a,", "a", "1", "- ", " ", "\n", "\u{316}\u{301}"]
 
 // Other people's saves wait while this is read, so it mustn't take time for each pair of its parts.
 test "long text of any shape is read or refused within the time limit" {
