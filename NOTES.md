@@ -39,6 +39,7 @@ None.
 - There's no limit on lists per day or week. Everyone is invited, and an admin can disable an account that's misused.
 - A child's next list is ready as soon as the last one is marked. Testing it early gets a reminder, and isn't refused.
 - Two words are the same if they differ only in capitals, so "March" and "march" are one word, and so are "Maße" and "Masse". One that the class already has is skipped when words are added.
+- One marker is dropped from the start of each pasted line, for a class's words and for a child's own. A marker is digits and then "." or ")", or else one of "•", "-" and "*", and a space of any kind, a tab or the line's end has to follow it. Correcting a word drops nothing.
 - In a line of words, the first colon or tab starts the sentence. Any indent is ignored, and a sentence with no word is refused.
 - A pasted word is saved as a keyboard would type it, with plain apostrophes, hyphens and spaces, and no ligatures or soft hyphens. Children's names and answers in practice are compared in that form too.
 - Progress goes by spelling. A word whose spelling is corrected is new to every child, and one that's removed and added again keeps its history.

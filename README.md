@@ -12,6 +12,7 @@ NOTES.md has the rules, and what we decided where SPEC.md is silent.
 - **There's no limit on lists per day or week.** A family can mark one list after another, and so master a word in a day, swell the teacher's count of misses, or save thousands of lists with a script. Everyone is invited, and an admin can disable an account that's misused. Its lists only go if the child is removed.
 - **A teacher who adds a parent may learn that the address has an account, and the name on it.** The parent can correct that name, and the teacher can't.
 - **"March" and "march" are one word, and so are "Maße" and "Masse".** A class can have only one of each pair.
+- **A paste may be a numbered or bulleted list, but nothing else is guessed at.** One "1.", "1)", "•", "-" or "*" is dropped from the start of each line. "Week 1: ant, bee" adds the one word "Week 1", with the rest as its sentence, and a spreadsheet's grid of words adds only its first column. A word that was saved with its number keeps it until you correct it.
 
 ## Starting it
     ADMIN_EMAIL=you@example.com ADMIN_PASSWORD=choose-a-password stet run

@@ -11,7 +11,7 @@ const dividers = ascii_set(":\t")
 pub fn read_words(text: Str) -> List<Word> {
   var words = List<Word>()
   for index, line in text.lines() {
-    (spellings, rest) = unicode.trim(line).cut_in(dividers)
+    (spellings, rest) = without_marker(unicode.trim(line)).cut_in(dividers)
     typed_words = spellings.split(',').list().filter(typed => not tidy(typed).is_blank())
     if typed_words.is_empty() and rest is not none { fail no_word(index + 1) }
 
@@ -24,6 +24,17 @@ pub fn read_words(text: Str) -> List<Word> {
   }
 
   words
+}
+
+// A numbered or bulleted list has a marker at the start of each line, and then a gap.
+fn without_marker(line: Str) -> Str {
+  first = unicode.words(line).first() else return line
+  if is_marker(tidy(first)) { unicode.trim(line[first.size..]) } else { line }
+}
+
+fn is_marker(text: Str) -> Bool {
+  number = text.strip_suffix(".") else text.strip_suffix(")") else return text is "•" | "-" | "*"
+  not number.is_empty() and number.bytes.all(byte => byte.is_digit())
 }
 
 pub fn read_some_words(text: Str) -> List<Word> {
