@@ -51,6 +51,13 @@ test "a word is saved as it's typed, and only once" (pieces: Pieces) with scenar
   })
 }
 
+test "a word that was saved as it was pasted is the same word as the typed one" (pieces: Pieces) {
+  (typed, pasted) = pair_of(pieces)
+  keys =
+    [typed, pasted].map(text => Word { spelling: Spelling.of(text) else panic("it's short") }.key())
+  expect keys[0] == keys[1]
+}
+
 test "no child is given a name that looks like a classmate's" (
   pieces: Pieces,
   is_pasted_first: Bool,

@@ -1,18 +1,24 @@
 // The first release saved a word as it was pasted, with any characters that don't show.
 import calls { Edit }
+import test_tabs { css }
+import server/backend
 import server/http
+import server/private_rows { Private }
 import server/saved_state
 import server/scenarios { TestClient, kill, main_host, start }
 import ../share/typing { tidy }
+import ./access
 import ./children { enroll }
 import ./classes { tess_with_class }
 import ./lists { listed_words, mark_week }
 import ./main { play }
+import ./overview
 import ./plans { give_words }
+import ./progress { Mark, Reason }
 import ./reports { Tally }
 import ./roles { Role }
 import ./spelling { Spelling, Word }
-import ./state { YearWords, database }
+import ./state { Child, Class, MarkedList, Plan, State, YearWords, database }
 import ./words
 
 const hyphenated: Spelling = "neces\u{ad}sary"
@@ -70,4 +76,72 @@ test "a word that was saved with a soft hyphen keeps its history when it's paste
     expect tess.send(Server.reports.of_child(leo)).tally.untried == 3
     expect shown_list(tess, leo) == "necessary, ant, bee"
   })
+}
+
+test "a class that has both forms of a word works, and lists it once" with scenarios, test_tabs {
+  removed: Spelling = each(hyphenated, "necessary")
+  play(() => {
+    (tess, oaks) = tess_with_old_class([hyphenated, "ant", "necessary", "bee"])
+    (mia, leo) = (enroll(tess, oaks, "Mia"), enroll(tess, oaks, "Leo"))
+    expect shown_list(tess, mia) == "necessary, ant, bee"
+    for _ in 0..2 { mark_week(tess, mia, missed: []) }
+    expect not tess.send(Server.overview.of_class(oaks)).children.any(child => child.has_own_plan)
+    tess.send(Server.plans.start_at(leo, "ant"))
+
+    change = Edit.of(Word { spelling: removed }, Word { spelling: removed, sentence: "It is." })
+    _ = tess.send(Server.words.update(oaks, removed, change))
+    expect tess.send(Server.words.add(oaks, "Necessary, cat")).added == ["cat"]
+    tess.send(Server.words.move(oaks, "cat", "bee"))
+    tab = tess.open_tab("/classes/{oaks}?tab=words")
+    expect tab.count(css(".word-group .spelling")) == 5
+    expect shown_list(tess, mia) == "cat" and shown_list(tess, leo) == "ant, cat, bee"
+
+    tess.send(Server.words.remove(oaks, [removed]))
+    expect saved_words(tess, oaks).count(word => tidy(word) == "necessary") == 1
+    expect shown_list(tess, mia) == "cat" and shown_list(tess, leo) == "ant, cat, bee"
+  })
+}
+
+// ## Whatever an earlier release may have saved
+
+pub table Form | hidden: Str {
+  typed        | ""
+  soft_hyphen  | "\u{ad}"
+  zero_width   | "\u{200b}"
+}
+
+pub fn written(name: Str, form: Form) -> Spelling {
+  Spelling.of("{name[..1]}{form.hidden}{name[1..]}") else panic("that's a word")
+}
+
+type Name = ant | bee
+data Saved { name: Name, form: Form }
+
+fn Saved.word(self) -> Word { Word { spelling: written(@name.name, @form) } }
+
+// Each form had a history of its own, so any of them may have any marks.
+test "no word is listed twice, or once it has passed a check in any form" (
+  year: Set<Saved>,
+  own: Saved?,
+  history: List<List<(Saved, Reason, Bool)>>,
+) {
+  var db = State {}
+  db.classes.insert("oaks", Class { teacher_id: "tess", settings: classes.oaks })
+  db.words.insert("oaks", YearWords { in_order: year.keys().map(saved => saved.word()) })
+  plan = Plan { own_words: if own is some(saved) { [saved.word()] } else { [] } }
+  mia = Child { name: "Mia", parent_ids: ["ann"], added_at: Moment.epoch(), plan }
+  db.children.insert("mia", Private("oaks", mia))
+  for index, list in history {
+    marks = list.map(((saved, reason, is_right)) => Mark { word: saved.word(), reason, is_right })
+    marked = MarkedList { marks, marked_by: "ann", marked_at: Moment.epoch() }
+    db.lists.insert(("mia", index + 1), Private("mia", marked))
+  }
+
+  book = access.workbook_of(db, access.pupil(db, backend.fake_user("ann"), "mia"))
+  listed = book.open_list().map(entry => tidy(entry.word.spelling))
+  passed = history.flatten().filter(((_, reason, is_right)) => is_right and reason is :check)
+  for name in Name.all {
+    expect listed.count(word => word == name.name)
+      <= if passed.any(it => it.0.name == name) { 0 } else { 1 }
+  }
 }

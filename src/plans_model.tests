@@ -1,11 +1,13 @@
 // Compares two children's plans with a plain model of the rules in NOTES.md, through drawn terms.
 import calls { Edit }
 import server/scenarios { TestClient, kill, start }
+import ../share/typing { tidy }
 import ./children { enroll }
-import ./classes { Settings, tess_with_class }
+import ./classes { Settings }
 import ./kept_places { keep_places }
 import ./lists { listed_words, mark_week }
 import ./main { play }
+import ./old_words { Form, tess_with_old_class, written }
 import ./overview
 import ./plans { give_length, give_words }
 import ./progress { Reason }
@@ -161,15 +163,16 @@ fn Model.take_step(edit self, step: Step, today: Int) {
 
 // A step that names a word which the class doesn't have, or a list that isn't there, does nothing.
 pub fn take_step(tess: TestClient, oaks: Str, ids: [Text], step: Step) {
-  year = Map.of(tess.send(Server.words.list(oaks)), word => (Text(word.spelling), word))
+  year = Map.of(tess.send(Server.words.list(oaks)), word => (tidy(word.spelling), word))
   match step {
     :add(word) => _ = tess.send(Server.words.add(oaks, word.name))
-    :remove(word) => tess.send(Server.words.remove(oaks, [word.name]))
+    :remove(word) =>
+      tess.send(Server.words.remove(oaks, [year.get(word.name)?.spelling else word.name]))
     :correct(was, now) => if year.get(was.name) is some(word) and not year.has(now.name) {
       respell(tess, oaks, word, now.name)
     }
-    :move_to_end(word) => if year.has(word.name) {
-      tess.send(Server.words.move(oaks, word.name, none))
+    :move_to_end(word) => if year.get(word.name) is some(saved) {
+      tess.send(Server.words.move(oaks, saved.spelling, none))
     }
     :class_length(list_length) => {
       saved = tess.send(Server.classes.one(oaks)).settings
@@ -177,15 +180,16 @@ pub fn take_step(tess: TestClient, oaks: Str, ids: [Text], step: Step) {
     }
     :keep(places) => keep_places(tess, oaks, places)
     :own_length(who, length) => give_length(tess, ids[Int(who)], length)
-    :start(who, first) => if year.has(first.name) {
-      tess.send(Server.plans.start_at(ids[Int(who)], first.name))
+    :start(who, first) => if year.get(first.name) is some(saved) {
+      tess.send(Server.plans.start_at(ids[Int(who)], saved.spelling))
     }
     :give(who, word) => give_words(tess, ids[Int(who)], word.name.upper_ascii())
     :take_back(who, word) =>
       tess.send(Server.plans.remove_word(ids[Int(who)], word.name.upper_ascii()))
     :mark(who, missed) => if not listed_words(tess, ids[Int(who)]).is_empty() {
-      wrong = Text(missed?.name else "")
-      mark_week(tess, ids[Int(who)], missed: [wrong.upper_ascii(), wrong])
+      listed = listed_words(tess, ids[Int(who)])
+      wrong = listed.filter(word => tidy(word).lower_ascii() == (missed?.name else ""))
+      mark_week(tess, ids[Int(who)], missed: wrong)
     }
     :master_all(who) => while not listed_words(tess, ids[Int(who)]).is_empty() {
       mark_week(tess, ids[Int(who)], missed: [])
@@ -206,14 +210,14 @@ fn compare(tess: TestClient, oaks: Str, model: Model) {
       == (pupil.length is not none or not pupil.own.is_empty() or not pupil.passed.is_empty())
 
     entries = tess.send(Server.lists.this_week(child.id)).list.entries
-    expect entries.map(entry => (Text(entry.word.spelling), entry.reason))
+    expect entries.map(entry => (tidy(entry.word.spelling), entry.reason))
       == model.list(pupil).map(((word, reason)) => (pupil.spelled(word), reason))
-    expect tess.send(Server.plans.of_child(child.id)).passed_over
+    expect tess.send(Server.plans.of_child(child.id)).passed_over.map(word => tidy(word))
       == model.year.filter(word => pupil.passed.has(word)).map(word => Text(word.name))
 
     (report, mine) = (tess.send(Server.reports.of_child(child.id)), model.words(pupil))
     tested = mine.filter(word => pupil.stage(word) is not :untried)
-    expect report.words.map(word => (word.spelling, word.stage))
+    expect report.words.map(word => (tidy(word.spelling), word.stage))
       == tested.map(word => (pupil.spelled(word), pupil.stage(word)))
     expect report.tally.untried == mine.size - tested.size
   }
@@ -226,7 +230,9 @@ fn compare(tess: TestClient, oaks: Str, model: Model) {
     if misses >= 2 and stuck > 0 { tricky.push((spelled, misses, stuck)) }
   }
 
-  expect class.tricky_words.map(row => (row.spelling, row.times_missed, row.stuck.size)).sorted()
+  expect class.tricky_words
+      .map(row => (tidy(row.spelling), row.times_missed, row.stuck.size))
+      .sorted()
     == tricky.sorted()
 }
 
@@ -246,11 +252,19 @@ test "kept places match a plain model" (places: Places, term: Steps) with scenar
   play_term(steps + term)
 }
 
-fn play_term(steps: [Step]) {
+// The model knows nothing of forms, so the one that a word was saved in must make no difference.
+test "words from the first release match a plain model" (form: Form, term: (Steps, Steps))
+    with scenarios {
+  set_time_limit(5m)
+  play_term([Step.mark(:mia, :bee), :start(:leo, :cat)] + term.0 + term.1, form)
+}
+
+fn play_term(steps: [Step], form: Form = :typed) {
+  year: List<Animal> = [:ant, :bee, :cat, :dog]
   play(() => {
-    (teacher, oaks) = tess_with_class("ant, bee, cat, dog")
+    (teacher, oaks) = tess_with_old_class(year.map(word => written(word.name, form)))
     ids = [enroll(teacher, oaks, "Mia"), enroll(teacher, oaks, "Leo")]
-    var model = Model { year: [:ant, :bee, :cat, :dog], length: 3 }
+    var model = Model { year, length: 3 }
     for today, step in steps {
       tess = days_later(min(today, 1))
       take_step(tess, oaks, ids, step)
