@@ -5,10 +5,10 @@ None.
 
 ## Rules that always hold
 ### Lists
-1. A list never has the same word twice.
+1. A list never has the same word twice, whichever release saved it.
 2. A list is never longer than the teacher has set for that child, which is their own length, or else the class's.
 3. A list takes missed words first, then learned words that are due for their check, then new ones. No word gets a place while a missed word is left out. A new word only gets one ahead of a check in a place that's kept for new words.
-4. A word that's right at its check never comes back.
+4. A word that's right at its check never comes back, whichever release saved it.
 5. A list is marked once, even if two people try together, and its marks never change.
 6. The list that's marked is the one that the child was set, and the one that the person was looking at. Ticks are never saved for a list other than the one that they were made on, until the person has been told that it changed.
 
@@ -42,6 +42,8 @@ None.
 - One marker is dropped from the start of each pasted line, for a class's words and for a child's own. A marker is digits and then "." or ")", or else one of "•", "-" and "*", and a space of any kind, a tab or the line's end has to follow it. Correcting a word drops nothing.
 - In a line of words, the first colon or tab starts the sentence. Any indent is ignored, and a sentence with no word is refused.
 - A pasted word is saved as a keyboard would type it, with plain apostrophes, hyphens and spaces, and no ligatures or soft hyphens. Children's names and answers in practice are compared in that form too.
+- A word that the first release saved as it was pasted, say with a soft hyphen, is one word with the typed form, and has one history. If a child passed a check on either form, it's mastered, whatever was marked later.
+- A class that was saved with two forms of a word shows both under Words until the teacher removes one. Its children only get the first.
 - Progress goes by spelling. A word whose spelling is corrected is new to every child, and one that's removed and added again keeps its history.
 - Two children in one class can't have the same name, so that a parent isn't linked to the wrong one.
 - A parent who already has an account is linked to a child at once, with no mail, and keeps their name and their role.
@@ -57,7 +59,7 @@ None.
 - Picking a child's start passes over the class's words before it that they've never been tested on, in place of any earlier choice. Those don't count in their progress.
 - A passed-over word stays so when it's moved or corrected, unless it's corrected to one that the child has been tested on or has as their own. Moving words passes over no others, and a word that's added to the class isn't passed over, even if it was before it was removed.
 - A child has up to 100 words of their own, counting those that they've since mastered. A paste that would leave more is refused whole. A word that's already their own, or that they've mastered, is left out, and the page names it and says why.
-- An own word that the class also has is one word with one history. While it's their own, it has its own place, spelling and sentence, and isn't passed over. Correcting the class's word leaves the child's as it is. If an earlier release saved the class's with characters that a keyboard wouldn't type, the child's takes that spelling.
+- An own word that the class also has is one word with one history. While it's their own, it has its own place, spelling and sentence, and isn't passed over. Correcting the class's word leaves the child's as it is.
 - An own word that's removed keeps its history. If the class has it, it goes on as a class word, and is passed over again only if it's still untested, it was passed over before it became their own, and no later pick has started them at or before it.
 - A child has no list once they've mastered all of their words, leaving out those that are passed over.
 - A list that hasn't been marked follows the teacher's changes to the words, the settings and the child's plan at once. A marked one stays as it was.

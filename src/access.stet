@@ -8,7 +8,7 @@ import ./roles { Role }
 import ./spelling { Word }
 import ./state { Child, Class, MarkedList, State }
 import ./state_spec {
-  Id, history_of, lists_marked, may_see, runs_class, runs_class_of, settings_with,
+  Id, history_of, lists_marked, may_see, runs_class, runs_class_of, settings_with, words_of,
 }
 import ./workbook { Workbook }
 
@@ -32,7 +32,14 @@ pub fn classes(db: State, user: User) -> List<(Text, Class)> {
   db.classes.all().to_list().filter(((_, found)) => teaches(user, found))
 }
 
+// The class's words as its children get them.
 pub fn words(db: State, user: User, class_id: Str) -> List<Word> {
+  _ = class(db, user, class_id)
+  db.words.get(class_id)?.distinct() else []
+}
+
+// The same as its teacher edits them, which may have two forms of a word.
+pub fn saved_words(db: State, user: User, class_id: Str) -> List<Word> {
   _ = class(db, user, class_id)
   db.words.get(class_id)?.in_order else []
 }
@@ -124,11 +131,8 @@ pub fn workbook_of(db: State, found: Pupil) -> Workbook {
   claim db.classes.row(found.class_id) is some(taught)
     and result.settings == settings_with(found.child.plan, taught.settings)
 
-  claim result.words == words_called_for(
-    result.history(),
-    db.words.row(found.class_id)?.in_order else [],
-    found.child.plan,
-  )
+  claim result.words
+    == words_called_for(result.history(), words_of(db, found.class_id), found.child.plan)
   claim result.started_at == found.child.added_at and result.late_list == found.child.late_list
   claim result.words.all_distinct(word => word.key())
   claim result.lists.size == lists_marked(db, found.id)
@@ -140,7 +144,7 @@ pub fn workbook_of(db: State, found: Pupil) -> Workbook {
 
   var book = Workbook {
     settings: db.classes.get(found.class_id)?.settings else panic("a child's class exists"),
-    words: db.words.get(found.class_id)?.in_order else [],
+    words: db.words.get(found.class_id)?.distinct() else [],
     lists: List.filled_by(db.lists.count_under(found.id), index => {
       marked_list(found, db.lists.get((found.id, index + 1)) else panic("no list is skipped"))
     }),

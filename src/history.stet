@@ -2,11 +2,22 @@
 import ./progress { Mark, Standing }
 import ./spelling { Word }
 
-// A word's standing goes by the last time that the child was tested on it.
 pub spec fn standing_in(lists: [List<Mark>], word: Word) -> Standing {
   latest = lists.last() else return :untried
-  mark = last_mark(latest, word) else return standing_in(lists[..lists.size - 1], word)
-  standing_from(mark, lists.size)
+  standing_with(standing_in(lists[..lists.size - 1], word), latest, lists.size, word)
+}
+
+// A word's standing goes by the last time that the child was tested on it, until it passes a check.
+// An earlier release may have tested them again after that, on another form of the word.
+pub spec fn standing_with(
+  before: Standing,
+  marks: [Mark],
+  list_number: Int,
+  word: Word,
+) -> Standing {
+  if before is :mastered or passes_check(marks, word) { return :mastered }
+  mark = last_mark(marks, word) else return before
+  standing_from(mark, list_number)
 }
 
 pub proof fn standing_goes_by_key(lists: [List<Mark>], a: Word, b: Word) {
@@ -15,11 +26,17 @@ pub proof fn standing_goes_by_key(lists: [List<Mark>], a: Word, b: Word) {
   if not lists.is_empty() { standing_goes_by_key(lists[..lists.size - 1], a, b) }
 }
 
-pub spec fn last_mark(marks: [Mark], word: Word) -> Mark? {
+spec fn passes_check(marks: [Mark], word: Word) -> Bool {
+  any mark in marks {
+    key_of(mark.word) == key_of(word) and mark.is_right and mark.reason is :check
+  }
+}
+
+spec fn last_mark(marks: [Mark], word: Word) -> Mark? {
   marks.last_where(mark => key_of(mark.word) == key_of(word))
 }
 
-pub spec fn standing_from(mark: Mark, list_number: Int) -> Standing {
+spec fn standing_from(mark: Mark, list_number: Int) -> Standing {
   if not mark.is_right { return :missed }
   if mark.reason is :check { :mastered } else { :learned(list_number) }
 }

@@ -2,7 +2,9 @@
 // like. These tests draw such pairs, and try them wherever two texts are compared.
 import calls { Edit }
 import test_tabs
+import unicode
 import server/scenarios
+import ../share/typing
 import ./children { ChildName, enroll }
 import ./classes { tess_with_class }
 import ./main { play }
@@ -88,4 +90,12 @@ test "practice accepts what looks like the word" (pieces: Pieces, is_pasted_firs
     tab.click("Check it")
     expect tab.is_visible("That's right!")
   })
+}
+
+test "a key is that of the tidied text, even where tidying is skipped" (
+  pieces: Pieces,
+  text: Text,
+) {
+  pasted: Text = "{pair_of(pieces).1}{text}"
+  expect typing.key(pasted) == unicode.name_key(typing.tidy(pasted))
 }

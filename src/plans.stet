@@ -2,7 +2,6 @@
 import calls { Edit }
 import server/backend { Tx, User }
 import server/private_rows { Private }
-import ../share/typing
 import ./access
 import ./history { standing_in }
 import ./planning
@@ -145,7 +144,7 @@ export mutation add_words(
   }
 
   pupil = access.pupil_to_manage(db, user, child_id)
-  typed = keyed_as(access.words(db, user, pupil.class_id), word_entry.read_some_words(text))
+  typed = word_entry.read_some_words(text)
   var own_words = copy pupil.child.plan.own_words
   addition = add_new(edit own_words, typed, access.workbook_of(db, pupil).so_far())
   if own_words.size > max_own_words {
@@ -157,21 +156,10 @@ export mutation add_words(
   addition
 }
 
-// An earlier release may have saved a class's word that isn't tidy. A typed word that looks like it
-// takes its spelling, so that the two are one word with one history.
-fn keyed_as(class_words: [Word], typed: [Word]) -> List<Word> {
-  keys = keys_of(class_words)
-  by_look = Map.of(class_words, word => (typing.key(word.spelling), word.spelling))
-  typed.map(word => match by_look.get(typing.key(word.spelling)) {
-    some(saved) if not keys.has(word.key()) => Word { ..word, spelling: saved }
-    else => word
-  })
-}
-
 fn add_new(edit own_words: List<Word>, typed: [Word], so_far: Progress) -> OwnAddition {
-  var keys = Set.of(own_words.map(word => typing.key(word.spelling))), addition = OwnAddition {}
+  var keys = keys_of(own_words), addition = OwnAddition {}
   for word in typed {
-    key = typing.key(word.spelling)
+    key = word.key()
     if keys.has(key) {
       addition.already_own.push(word.spelling)
     } else if so_far.standing(word) is :mastered {

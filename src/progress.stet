@@ -1,5 +1,5 @@
 // Where a child stands with each word. This is never saved, but worked out from their marks.
-import ./history { key_of, last_mark, standing_from, standing_in }
+import ./history { key_of, standing_in, standing_with }
 import ./spelling { Word }
 
 // Why a word is on a list. These are in the order in which they take places.
@@ -59,20 +59,29 @@ pub fn Progress.add_list(edit self, marks: [Mark]) {
   claim @lists_marked == old @lists_marked + 1
   claim @history == old @history + [marks]
 
+  // A mastered word stays so, whatever is marked later.
+  claim every word: Word {
+    if (old self).standing(word) is :mastered { @standing(word) is :mastered }
+  }
+
+  // Any list that's set is like this, though one from an earlier release may not be.
+  spec is_usual = marks.all_distinct(mark => mark.word.key())
+    and every mark in marks { (old self).standing(mark.word) != :mastered }
+
   // A word that was on the list is a missed word just if it wasn't ticked.
-  claim if marks.all_distinct(mark => mark.word.key()) {
+  claim if is_usual {
     every mark in marks { (@standing(mark.word) is :missed) == not mark.is_right }
   }
 
   // It's mastered just if it was ticked at its check.
-  claim if marks.all_distinct(mark => mark.word.key()) {
+  claim if is_usual {
     every mark in marks {
       (@standing(mark.word) is :mastered) == (mark.is_right and mark.reason is :check)
     }
   }
 
   // Any other tick means that it was learned in this list, which its check is counted from.
-  claim if marks.all_distinct(mark => mark.word.key()) {
+  claim if is_usual {
     every mark in marks {
       if mark.is_right and mark.reason != :check { @standing(mark.word) == :learned(@lists_marked) }
     }
@@ -87,14 +96,15 @@ pub fn Progress.add_list(edit self, marks: [Mark]) {
   for at, mark in marks {
     invariant every word: Word {
       if key_of(word) is some(key) {
-        (@standings.get(key) else :untried) == match last_mark(marks[..at], word) {
-          some(last) => standing_from(last, @lists_marked)
-          none => standing_in(@history, word)
-        }
+        (@standings.get(key) else :untried)
+          == standing_with(standing_in(@history, word), marks[..at], @lists_marked, word)
       }
     }
 
-    @standings[mark.word.key()] = standing_after(mark.is_right, mark.reason, @lists_marked)
+    edit standing = @standings.get_or_insert(mark.word.key(), :untried)
+    if standing is not :mastered {
+      standing = standing_after(mark.is_right, mark.reason, @lists_marked)
+    }
   }
 
   @history = proof_only(@history + [marks])

@@ -23,7 +23,7 @@ fn State.is_as_planned(self, child_id: Str, number: Int) -> Bool {
   stored = @children.get(child_id) else return false
   plan = stored.read(private_rows.read_as(stored.owner))?.plan else return false
   settings = @classes.get(stored.owner)?.settings else return false
-  class_words = @words.get(stored.owner)?.in_order else []
+  class_words = first_of_each(@words.get(stored.owner)?.in_order else [])
 
   var earlier = List<List<Mark>>()
   for past in 1..number {

@@ -1,6 +1,6 @@
 // Works out a child's list again, for `State.rules`. It calls nothing in planning.stet or
 // progress.stet, so a slip there can't get a wrong list saved.
-import ./history { key_of, last_mark, standing_from, standing_in }
+import ./history { key_of, standing_in, standing_with }
 import ./planning { Entry }
 import ./planning_spec {
   is_due, is_own, is_passed_over, labeled, list_called_for, words_called_for,
@@ -70,7 +70,7 @@ pub fn expected_list(
 
 data Try { number: Int, is_right: Bool, was_check: Bool }
 
-// By the word's key.
+// By the word's key. No try counts after a check that was passed.
 fn last_tries(lists: [List<Mark>]) -> Map<Text, Try> {
   claim every word: Word {
     if key_of(word) is some(key) { standing_after(result.get(key)) == standing_in(lists, word) }
@@ -87,14 +87,14 @@ fn last_tries(lists: [List<Mark>]) -> Map<Text, Try> {
     for at, mark in marks {
       invariant every word: Word {
         if key_of(word) is some(key) {
-          standing_after(tries.get(key)) == match last_mark(marks[..at], word) {
-            some(last) => standing_from(last, index + 1)
-            none => standing_in(lists[..index], word)
-          }
+          standing_after(tries.get(key))
+            == standing_with(standing_in(lists[..index], word), marks[..at], index + 1, word)
         }
       }
 
-      tries[mark.word.key()] = Try {
+      key = mark.word.key()
+      if tries.get(key) is some(Try { is_right: true, was_check: true, .. }) { continue }
+      tries[key] = Try {
         number: index + 1,
         is_right: mark.is_right,
         was_check: mark.reason is :check,

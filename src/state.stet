@@ -6,11 +6,12 @@ import server/members
 import server/private_rows { Private }
 import server/saved_state
 import server/store
+import ../share/typing
 import ./planning
 import ./progress { Mark }
 import ./roles { Role }
 import ./second_opinion
-import ./spelling { Word, has_no_repeats }
+import ./spelling { Word, first_of_each, has_no_repeated_form, has_no_repeats, without_repeats }
 import ./state_spec { history_of, marked_list, marks_in, was_set }
 
 // A form shows the message that follows each `where`.
@@ -41,7 +42,16 @@ pub data Class { teacher_id: Text, settings: Settings }
 pub const max_words = 1_600
 
 pub data YearWords { in_order: List<Word> }
-  where in_order.size <= max_words and has_no_repeats(in_order)
+  where in_order.size <= max_words and has_no_repeated_form(in_order)
+
+// The words that the children get. If the class has two forms of one, that's the first.
+pub fn YearWords.distinct(take self) -> List<Word> {
+  claim result == without_repeats(@in_order)
+
+  // A plain word has just one form, so nearly every class is spared the search.
+  if @in_order.all(word => typing.is_plain(word.spelling)) { return @in_order }
+  first_of_each(@in_order)
+}
 
 pub type ChildName = Text
   where not it.is_blank() and it.char_count() <= 60, "Enter a name of up to 60 characters."
@@ -63,6 +73,28 @@ pub data Plan {
   // is their own or isn't the class's, or once they've been tested on it.
   before_start: List<Text> = [],
 } where own_words.size <= max_own_words and has_no_repeats(own_words)
+
+pub Plan is store.Row {
+  version = 2
+
+  // No release gave a child two forms of one word, so they keep all of their own.
+  fn upgrade(take old: PlanV1) -> Plan {
+    Plan {
+      list_length: old.list_length,
+      own_words: first_of_each(old.own_words),
+      before_start: old.before_start.map(form => typing.key(form)),
+    }
+  }
+}
+
+// Its `before_start` has each word's form, and not its key.
+data PlanV1 {
+  list_length: ListLength? = none,
+  own_words: List<Word> = [],
+  before_start: List<Text> = [],
+} where own_words.size <= max_own_words and has_no_repeated_form(own_words)
+
+pub PlanV1 is store.Row
 
 pub data Child {
   name: ChildName,

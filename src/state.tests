@@ -181,3 +181,15 @@ test "a class's words and children are deleted with it" {
     }
   })
 }
+
+test "a start that an earlier release saved passes over the same words" {
+  (own_words, because) = ([Word { spelling: "Said" }], Word { spelling: "Be\u{ad}cause" })
+  saved = PlanV1 {
+    list_length: 2,
+    own_words: own_words.list(),
+    before_start: [because.form(), "ant"],
+  }
+
+  expect Plan.upgrade(saved)
+    == Plan { list_length: 2, own_words: own_words.list(), before_start: [because.key(), "ant"] }
+}

@@ -8,7 +8,7 @@ import ./planning_spec {
 }
 import ./progress { Mark }
 import ./roles { Role }
-import ./spelling { Word }
+import ./spelling { Word, without_repeats }
 import ./state { Child, MarkedList, Plan, Settings, State }
 import ./workbook { Timing }
 
@@ -70,9 +70,13 @@ pub spec fn settings_for(db: State, child_id: Id) -> Settings? {
   settings_with(try plan_of(db, child_id), class.settings)
 }
 
+pub spec fn words_of(db: State, class_id: Str) -> [Word] {
+  without_repeats(db.words.row(class_id)?.in_order else [])
+}
+
 pub spec fn class_words_for(db: State, child_id: Id) -> [Word] {
   class_id = db.children.row(child_id)?.owner else return []
-  db.words.row(class_id)?.in_order else []
+  words_of(db, class_id)
 }
 
 // The words that they have after their first `count` lists.

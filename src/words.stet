@@ -4,15 +4,14 @@ part words_proofs
 import calls { Edit }
 import server/backend { Tx, User }
 import server/private_rows { Private }
-import ../share/typing
 import ./access
 import ./history { key_of, standing_goes_by_key, standing_in }
 import ./planning_spec { has_more_to_learn }
-import ./spelling { has_no_repeats, keys_of }
+import ./spelling { has_no_repeated_form, keys_of }
 import ./state { Child, Plan, State, YearWords, max_words }
 import ./state_spec {
   Id, has_list, has_right_week, record_of, right_weeks_follow_lists, same_lists_same_history,
-  history_of, lists_marked, plan_of, runs_class, week_began, weeks_follow_lists,
+  history_of, lists_marked, plan_of, runs_class, week_began, weeks_follow_lists, words_of,
 }
 import ./word_entry
 import ./workbook { Workbook }
@@ -25,7 +24,7 @@ pub data Addition { added: List<Text> = [], skipped: List<Text> = [] }
 export query list(user: User, db: State, class_id: Text) -> List<Word> {
   claim succeeds == runs_class(db, user, class_id)
 
-  access.words(db, user, class_id)
+  access.saved_words(db, user, class_id)
 }
 
 export mutation add(
@@ -37,17 +36,16 @@ export mutation add(
 ) -> Addition {
   claim if succeeds { weeks_follow_lists(old db, db, tx.now) }
 
-  var words = access.words(db, user, class_id)
+  var words = access.saved_words(db, user, class_id)
   addition = add_new(edit words, word_entry.read_some_words(text))
   save(edit db, user, class_id, checked(words), tx.now)
   addition
 }
 
 fn add_new(edit words: List<Word>, typed: [Word]) -> Addition {
-  // An earlier release may have saved a word that isn't tidy.
-  var keys = Set.of(words.map(word => typing.key(word.spelling))), addition = Addition {}
+  var keys = keys_of(words), addition = Addition {}
   for word in typed {
-    if keys.add(typing.key(word.spelling)) {
+    if keys.add(word.key()) {
       addition.added.push(word.spelling)
       words.push(word)
     } else {
@@ -68,9 +66,10 @@ export mutation update(
 ) -> Word {
   claim if succeeds { weeks_follow_lists(old db, db, tx.now) }
 
-  var words = access.words(db, user, class_id)
+  var words = access.saved_words(db, user, class_id)
   at = position(words, old_spelling)
   word = after_edit(words[at], change.over(words[at]))
+  if word.key() != words[at].key() and keys_of(words).has(word.key()) { fail repeated() }
   correction = Correction { was: words[at], now: word }
   words[at] = word
   save(edit db, user, class_id, checked(words), tx.now, correction: correction)
@@ -83,7 +82,7 @@ fn after_edit(saved: Word, typed: Word) -> Word {
   word =
     word_entry.tidy_word(typed.spelling, typed.sentence) else fail calls.invalid("Enter a word.")
 
-  // Tidying a spelling that the teacher left alone could make it a new word for every child.
+  // Tidying a spelling that the teacher left alone could make it a repeat of its other form.
   if typed.spelling == saved.spelling { Word { ..word, spelling: saved.spelling } } else { word }
 }
 
@@ -98,7 +97,7 @@ export mutation move(
 ) {
   claim if succeeds { weeks_follow_lists(old db, db, tx.now) }
 
-  var words = access.words(db, user, class_id)
+  var words = access.saved_words(db, user, class_id)
   if before == moved { return }
   word = words.remove(position(words, moved))
   words.insert(if before is some(next) { position(words, next) } else { words.size }, word)
@@ -114,7 +113,7 @@ export mutation remove(
 ) {
   claim if succeeds { weeks_follow_lists(old db, db, tx.now) }
 
-  var words = access.words(db, user, class_id)
+  var words = access.saved_words(db, user, class_id)
   unwanted = Set.of(spellings)
   words.retain(word => not unwanted.has(word.spelling))
   save(edit db, user, class_id, checked(words), tx.now)
@@ -132,13 +131,13 @@ fn save(
 
   // Only a new word can give a child a list or alter their plan, so other changes needn't read the
   // class's marks.
-  saved = access.words(db, user, class_id)
+  (saved, words) = (access.words(db, user, class_id), (copy year).distinct())
   known = keys_of(saved)
-  has_new_word = not year.in_order.all(word => known.has(word.key()))
+  has_new_word = not words.all(word => known.has(word.key()))
   if has_new_word {
-    replan_children(edit db, user, class_id, year.in_order, known, correction, now)
+    replan_children(edit db, user, class_id, words, known, correction, now)
   } else {
-    proof old_words_give_no_list(db, class_id, saved, year.in_order)
+    proof old_words_give_no_list(db, class_id, saved, words)
   }
 
   db.words.put(class_id, year)
@@ -233,6 +232,8 @@ fn checked(take words: List<Word>) -> YearWords {
     fail calls.invalid("A class can have up to {max_words.with_commas()} words.")
   }
 
-  if not has_no_repeats(words) { fail calls.invalid("The class already has that word.") }
+  if not has_no_repeated_form(words) { fail repeated() }
   YearWords { in_order: words }
 }
+
+fn repeated() -> calls.CallError { calls.invalid("The class already has that word.") }

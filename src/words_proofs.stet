@@ -15,7 +15,7 @@ spec fn is_ready(before: State, after: State, child_id: Id, words: [Word], now: 
 }
 
 proof fn old_words_give_no_list(db: State, class_id: Str, known: [Word], words: [Word]) {
-  require known == (db.words.row(class_id)?.in_order else [])
+  require known == words_of(db, class_id)
   require every word in words {
     any other in known { key_of(other) == key_of(word) }
   }

@@ -106,6 +106,7 @@ view Marking(week: Week, stored: Ticks, on.change: Ticks) {
       fail calls.invalid(list_has_changed)
     }
 
+    // allow(unchecked-edit): `are_stale` does that job, and outlasts a reload
     await Server.lists.mark(Seen.of(week.list), @right) catch e {
       if e.message == list_has_changed {
         // The screen only gets the new list after this, and mustn't take it for another change.
