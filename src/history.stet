@@ -4,36 +4,39 @@ import ./spelling { Word }
 
 pub spec fn standing_in(lists: [List<Mark>], word: Word) -> Standing {
   latest = lists.last() else return :untried
-  standing_with(standing_in(lists[..lists.size - 1], word), latest, lists.size, word)
+  standing_with(standing_in(lists[..lists.size - 1], word), latest, lists.size, key_of(word))
 }
 
 // A word's standing goes by the last time that the child was tested on it, until it passes a check.
 // An earlier release may have tested them again after that, on another form of the word.
-pub spec fn standing_with(
-  before: Standing,
-  marks: [Mark],
-  list_number: Int,
-  word: Word,
-) -> Standing {
-  if before is :mastered or passes_check(marks, word) { return :mastered }
-  mark = last_mark(marks, word) else return before
-  standing_from(mark, list_number)
+pub spec fn standing_with(before: Standing, marks: [Mark], number: Int, key: Text?) -> Standing {
+  claim if before is :mastered or every mark in marks { key_of(mark.word) != key } {
+    result == before
+  }
+
+  claim if before != :mastered and marks.all_distinct(mark => key_of(mark.word)) {
+    every mark in marks {
+      if key_of(mark.word) == key { result == standing_from(mark, number) }
+    }
+  }
+
+  claim if result is :untried {
+    before is :untried and every mark in marks { key_of(mark.word) != key }
+  }
+
+  claim result == before or any mark in marks {
+    key_of(mark.word) == key and result == standing_from(mark, number)
+  }
+
+  last = marks.last() else return before
+  so_far = standing_with(before, marks[..marks.size - 1], number, key)
+  if so_far is :mastered or key_of(last.word) != key { so_far } else { standing_from(last, number) }
 }
 
 pub proof fn standing_goes_by_key(lists: [List<Mark>], a: Word, b: Word) {
   claim if key_of(a) == key_of(b) { standing_in(lists, a) == standing_in(lists, b) }
 
   if not lists.is_empty() { standing_goes_by_key(lists[..lists.size - 1], a, b) }
-}
-
-spec fn passes_check(marks: [Mark], word: Word) -> Bool {
-  any mark in marks {
-    key_of(mark.word) == key_of(word) and mark.is_right and mark.reason is :check
-  }
-}
-
-spec fn last_mark(marks: [Mark], word: Word) -> Mark? {
-  marks.last_where(mark => key_of(mark.word) == key_of(word))
 }
 
 spec fn standing_from(mark: Mark, list_number: Int) -> Standing {

@@ -65,7 +65,7 @@ pub fn Progress.add_list(edit self, marks: [Mark]) {
   }
 
   // Any list that's set is like this, though one from an earlier release may not be.
-  spec is_usual = marks.all_distinct(mark => mark.word.key())
+  spec is_usual = marks.all_distinct(mark => key_of(mark.word))
     and every mark in marks { (old self).standing(mark.word) != :mastered }
 
   // A word that was on the list is a missed word just if it wasn't ticked.
@@ -97,11 +97,14 @@ pub fn Progress.add_list(edit self, marks: [Mark]) {
     invariant every word: Word {
       if key_of(word) is some(key) {
         (@standings.get(key) else :untried)
-          == standing_with(standing_in(@history, word), marks[..at], @lists_marked, word)
+          == standing_with(standing_in(@history, word), marks[..at], @lists_marked, key)
       }
     }
 
-    edit standing = @standings.get_or_insert(mark.word.key(), :untried)
+    tested = mark.word.key()
+    prove key_of(mark.word) == tested
+    prove marks[..at + 1][..at] == marks[..at]
+    edit standing = @standings.get_or_insert(tested, :untried)
     if standing is not :mastered {
       standing = standing_after(mark.is_right, mark.reason, @lists_marked)
     }

@@ -7,7 +7,7 @@ import server/private_rows { Private }
 import ./planning { Entry }
 import ./planning_spec { entries_of, list_called_for }
 import ./progress { Mark }
-import ./spelling { Word }
+import ./spelling { Word, first_of_each }
 import ./state { Child, ChildName, Class, MarkedList, Plan, Settings, State, YearWords }
 import ./state_spec {
   class_words_for, history_of, marked_list, plan_of, same_rows_give_same_list, settings_for,
@@ -34,7 +34,7 @@ table SampleChild | full_name: ChildName | skill: Int | lists: Int | days_since_
 
 // Returns the new class's id.
 export mutation load(_: Staff, edit db: State, edit tx: Tx) -> Text {
-  (class_id, words) = (tx.new_id(), word_entry.read_words(words_text))
+  (class_id, words) = (tx.new_id(), first_of_each(word_entry.read_words(words_text)))
   db.classes.insert(class_id, Class { teacher_id: tx.user_id, settings })
   db.words.put(class_id, YearWords { in_order: words })
   for sample in SampleChild.all {

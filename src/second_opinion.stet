@@ -88,18 +88,22 @@ fn last_tries(lists: [List<Mark>]) -> Map<Text, Try> {
       invariant every word: Word {
         if key_of(word) is some(key) {
           standing_after(tries.get(key))
-            == standing_with(standing_in(lists[..index], word), marks[..at], index + 1, word)
+            == standing_with(standing_in(lists[..index], word), marks[..at], index + 1, key)
         }
       }
 
-      key = mark.word.key()
-      if tries.get(key) is some(Try { is_right: true, was_check: true, .. }) { continue }
-      tries[key] = Try {
+      tested = mark.word.key()
+      prove key_of(mark.word) == tested
+      prove marks[..at + 1][..at] == marks[..at]
+      if tries.get(tested) is some(Try { is_right: true, was_check: true, .. }) { continue }
+      tries[tested] = Try {
         number: index + 1,
         is_right: mark.is_right,
         was_check: mark.reason is :check,
       }
     }
+
+    prove lists[..index + 1][..index] == lists[..index] and marks[..marks.size] == marks
   }
 
   tries
