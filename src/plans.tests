@@ -322,6 +322,25 @@ test "a word that has been tested isn't passed over, whichever way it's correcte
   })
 }
 
+test "a word that's corrected to one of the child's own stops being passed over, for good"
+    with scenarios {
+  (is_given_first, is_still_own) = (each(true, false), each(true, false))
+  play(() => {
+    (tess, oaks) = tess_with_class("siad, bee, cat, dog, eel")
+    mia = enroll(tess, oaks, "Mia")
+    if is_given_first { give_words(tess, mia, "said") }
+    tess.send(Server.plans.start_at(mia, "cat"))
+    if not is_given_first { give_words(tess, mia, "said") }
+    if not is_still_own { tess.send(Server.plans.remove_word(mia, "said")) }
+    respell(tess, oaks, Word { spelling: "siad" }, "said")
+    if is_still_own { tess.send(Server.plans.remove_word(mia, "said")) }
+
+    shown = (passed_over(tess, mia), listed_words(tess, mia).join(", "), tally(tess, mia).untried)
+    expect shown
+      == if is_still_own { ("bee", "said, cat, dog", 4) } else { ("said, bee", "cat, dog, eel", 3) }
+  })
+}
+
 test "the Plan tab fits a phone, with the longest words" with scenarios, test_tabs {
   play(() => {
     (tess, oaks) = tess_with_class("{"m".repeat(40)}, ant")
