@@ -127,7 +127,7 @@ fn Model.take_step(edit self, step: Step, today: Int) {
       if @year.has(now) { return }
       @year[at] = now
       for edit pupil in @pupils {
-        if pupil.forget(was) { pupil.pass_over(now) }
+        if pupil.forget(was) and not pupil.own.has(now) { pupil.pass_over(now) }
       }
     }
     :move_to_end(word) => @year.sort_by(it => it == word)
@@ -250,6 +250,15 @@ test "kept places match a plain model" (places: Places, term: Steps) with scenar
   var steps: List<Step> = [:add(:eel), :class_length(2), :keep(places)]
   for who in Who.all { steps.extend([:mark(who, none), :mark(who, none)]) }
   play_term(steps + term)
+}
+
+// A drawn term seldom corrects a passed-over word to an own one, so this tries each such order.
+test "corrections among own words match a plain model" with scenarios {
+  set_time_limit(5m)
+  steps: [Step] = [:start(:mia, :cat), :give(:mia, each(Animal.ant, :eel)), :correct(:ant, :eel)]
+  (first, second) = (each(0..3), each(1..3))
+  order = [first, (first + second) % 3, (first + 2 * second) % 3]
+  play_term(order.map(at => steps[at]) + [:take_back(:mia, :eel), :take_back(:mia, :ant)])
 }
 
 // The model knows nothing of forms, so the one that a word was saved in must make no difference.

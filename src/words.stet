@@ -212,6 +212,13 @@ fn replanned(
 // A word that's new to the class isn't passed over, even if it was before it was removed. A
 // correction takes the place of a word that was.
 fn carried_over(plan: Plan, book: Workbook, known: Set<Text>, correction: Correction?) -> Plan {
+  claim identical(result, Plan { ..plan, before_start: result.before_start })
+
+  // No change to the class's words leaves an own word to be passed over that wasn't already.
+  claim every word in plan.own_words {
+    if result.before_start.has(word.key()) { plan.before_start.has(word.key()) and known.has(word.key()) }
+  }
+
   var before_start = plan.before_start.filter(key => known.has(key))
   if correction is some(Correction { was, now })
       and before_start.has(was.key())
