@@ -57,7 +57,7 @@ None.
 - A child's plan has three parts: a length, a start and words of their own. The overview says "Own plan" while they have a length of their own, a word that's passed over or an own word.
 - A child's own length stays when the class's changes, until it's cleared.
 - Picking a child's start passes over the class's words before it that they've never been tested on, in place of any earlier choice. Those don't count in their progress.
-- A passed-over word stays so when it's moved or corrected, unless it's corrected to one that the child has been tested on or has as their own. Moving words passes over no others, and a word that's added to the class isn't passed over, even if it was before it was removed.
+- A passed-over word stays so when it's moved or corrected, unless it's corrected to one that the child has been tested on or has as their own at that moment. It then stays in their words even once it's removed from their own. A change to just a word's capitals or its sentence leaves it as it was. Moving words passes over no others, and a word that's added to the class isn't passed over, even if it was before it was removed.
 - A child has up to 100 words of their own, counting those that they've since mastered. A paste that would leave more is refused whole. A word that's already their own, or that they've mastered, is left out, and the page names it and says why.
 - An own word that the class also has is one word with one history. While it's their own, it has its own place, spelling and sentence, and isn't passed over. Correcting the class's word leaves the child's as it is.
 - An own word that's removed keeps its history. If the class has it, it goes on as a class word, and is passed over again only if it's still untested, it was passed over before it became their own, and no later pick has started them at or before it.

@@ -210,7 +210,7 @@ fn replanned(
 }
 
 // A word that's new to the class isn't passed over, even if it was before it was removed. A
-// correction takes the place of a word that was.
+// correction takes the place of a word that was, unless it's one of the child's own.
 fn carried_over(plan: Plan, book: Workbook, known: Set<Text>, correction: Correction?) -> Plan {
   claim identical(result, Plan { ..plan, before_start: result.before_start })
 
@@ -222,7 +222,8 @@ fn carried_over(plan: Plan, book: Workbook, known: Set<Text>, correction: Correc
   var before_start = plan.before_start.filter(key => known.has(key))
   if correction is some(Correction { was, now })
       and before_start.has(was.key())
-      and book.so_far().standing(was) is :untried {
+      and book.so_far().standing(was) is :untried
+      and not keys_of(plan.own_words).has(now.key()) {
     before_start.push(now.key())
   }
 
