@@ -11,7 +11,7 @@ import ./spelling { Word, first_of_each }
 import ./state { Child, ChildName, Class, MarkedList, Plan, Settings, State, YearWords }
 import ./state_spec {
   class_words_for, history_of, marked_list, plan_of, same_rows_give_same_list, settings_for,
-  was_set,
+  was_set, words_for,
 }
 import ./word_entry
 import ./workbook { Workbook }
@@ -81,6 +81,7 @@ fn save_lists(edit db: State, id: Str, book: Workbook) {
   prove every number in 1..=book.lists.size { was_set(db, id, number) } by {
     prove every past in 1..=number { marked_list(db, id, past) == book.lists[past - 1] }
     prove history_of(db, id, number - 1) == book.history()[..number - 1]
+    prove words_for(db, id, number - 1) == book.words
   }
 }
 
