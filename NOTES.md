@@ -75,7 +75,7 @@ None.
 - When a child has nothing left but checks that aren't due yet, those are brought forward, even to the very next list.
 - A word that's missed at its check is a missed word again. Once it's relearned, it gets another check.
 - A child's test day is seven days after the latest of these: they were added, their last list was marked, or they went from having no list to having one. Earlier releases didn't save the last of those, so it doesn't count for a list that appeared under one of them.
-- A list is ready to test from the day before its test day. It's overdue three days after that test day, and can still be marked.
+- A list turns ready to test six whole days after its week began, to the hour. So after a marking on Monday at 19:00, the next is ready from Sunday at 19:00, though the page only names the day. It's overdue after ten whole days, and can still be marked.
 - Removing a child deletes their lists and their plan.
 - A word only counts toward a child's progress while they have it, as the class's or their own.
 - A word "keeps coming back" if the children who have it now, as the class's or their own, have missed it at least twice in all, and one of them missed it the last time that they tried it. It has one row, with the class's spelling if the class has it.

@@ -9,10 +9,18 @@ Weekly spelling lists, made for each child. A list takes the words that they mis
 NOTES.md has the rules, and what we decided where SPEC.md is silent.
 
 ## Limits to know before you start
-- **There's no limit on lists per day or week.** A family can mark one list after another, and so master a word in a day, swell the teacher's count of misses, or save thousands of lists with a script. Everyone is invited, and an admin can disable an account that's misused. Its lists only go if the child is removed.
+- **There's no limit on lists per day or week.** A family can mark one list after another, and so master a word in a minute, swell the teacher's count of misses, or save thousands of lists with a script. Everyone is invited, and an admin can disable an account that's misused. Its marks can't be taken back, and its lists only go if the child is removed.
 - **A teacher who adds a parent may learn that the address has an account, and the name on it.** The parent can correct that name, and the teacher can't.
-- **"March" and "march" are one word, and so are "Maße" and "Masse".** A class can have only one of each pair.
+- **A mistyped address that has an account gets the child at once,** with no mail and no question. Check the name that appears under Families.
+- **"Invited" doesn't mean that the mail arrived.** If the mail relay refuses an invitation, only the server's log says so.
+- **"Make admin" acts on one click,** and an admin sees every child in the school.
+- **"March" and "march" are one word, and so are "Maße" and "Masse".** A class can have only one of each pair. A paste keeps the first, and says how many it skipped, but not which.
+- **Some look-alikes count as two words, and can share a list:** "o'clock" and "oʼclock" (U+02BC), "cat" in Latin and in Cyrillic letters, and the Turkish "ışık" and "Işık".
 - **A paste may be a numbered or bulleted list, but nothing else is guessed at.** One "1.", "1)", "•", "-" or "*" is dropped from the start of each line. "Week 1: ant, bee" adds the one word "Week 1", with the rest as its sentence, and a spreadsheet's grid of words adds only its first column. A word that was saved with its number keeps it until you correct it.
+- **"Remove word" has no question and no Undo.** Adding the word again keeps its history, but puts it last, and gives it to a child whose start had passed it over.
+- **A correction can pass over a word.** If a child's start passed over "ant", and they were then given it as their own, correcting the class's "ant" to "aunt" passes over "aunt".
+- **Places kept for new words can stop a child's checks all year.** If missed words and kept places fill their list each week, they master nothing, and the page doesn't say why.
+- **A list turns ready six whole days after its week began, to the hour.** After an evening's marking, a test on the afternoon before the next test day still gets a reminder that it's early.
 
 ## Starting it
     ADMIN_EMAIL=you@example.com ADMIN_PASSWORD=choose-a-password stet run
@@ -24,24 +32,25 @@ Open http://127.0.0.1:8080, sign in, and press "Try a sample class". To see it a
 To read the code, start at src/planning.stet, which chooses a child's words and their list, src/state.stet, which has the saved data and its rules, and src/access.stet, which says who may see what. The page is in site/src/.
 
 ## What's proved, and what's only tested
-The numbers are those of the rules in NOTES.md. The proofs are all about the server. That the page shows what the server gives, and sends what's on the screen, is only tested. REVIEWS.md has the known bugs.
+The numbers are those of the rules in NOTES.md. The proofs are all about the server. That the page shows what the server gives, and sends what's on the screen, is only tested. REVIEWS.md has what the reviews tried and found.
 
 ### Choosing a list (rules 1–3)
 Proved:
 - The server gives each child just the list that their own marks, their plan and their class's words and settings call for.
-- It has no repeats, and is within that child's length.
+- It has no repeats, even in a class that was saved with two forms of a word, and is within that child's length.
 - It has missed words, then due checks, then new words, each with its true reason. Within each kind, the child's own words come first, and then the class's in the teacher's order.
 - No place is left free while such a word waits, and a check only comes early if there's nothing else to do.
 - A check never takes a place that's kept for new words, though a missed word can. Outside those places, no new word goes ahead of a due check.
 
-Only tested: which two spellings count as the same word, and that words, settings and plans are saved as the teacher typed them.
+Only tested: which two spellings count as the same word, that a paste or a correction adds no second form of one, and that words, settings and plans are saved as the teacher typed them.
 
 ### Mastering a word (rule 4)
 Proved, however the child's words and settings change between lists:
 - A word that's right at its check is on no later list.
 - A word is only mastered once it has been right in two lists.
+- A mastered word stays mastered, whatever is marked later.
 
-Only tested: the progress figures, and the teacher's overview.
+The first two don't cover a child whom an earlier release tested on two forms of a word. Only tested: that such a word isn't listed once either form has passed a check, the progress figures, and the teacher's overview.
 
 ### Marking a list (rules 5–6)
 Proved:
@@ -88,10 +97,11 @@ Proved:
 - At the moment that a start is picked, it passes over just the earlier class words that the child hasn't been tested on and doesn't have as their own.
 - The words that the server names as passed over are just those that are. None of them is on the child's open list, or was on a marked one.
 - The call that reads a plan answers just the child's teacher and the admins, and nobody else can change one.
+- The step that carries a plan over to a class's new words leaves its length and its own words alone. It sets no own word to be passed over later, unless that word already was.
 - Changing a child's plan leaves every other child's words, list, marks and test day alone.
 
 Only tested:
-- Which words stay passed over after the pick, as words are moved, corrected, added again or removed from the child's own. So rule 16 isn't proved, and **it fails if a passed-over word is corrected to one of the child's own, which is then removed from their own** (REVIEWS.md, bug 2).
+- Which words stay passed over after the pick, as words are moved, corrected, added again or removed from the child's own. So rule 16 isn't proved.
 - That changing one part of a plan, or the class's words, leaves the rest of the plan alone.
 - Which words a paste adds or leaves out, the "Own plan" badge, and that no other reply gives a plan away.
 
@@ -104,14 +114,14 @@ Proved:
 
 Only tested: that a put-off check does come up in the end, counts as learned and isn't shown as late. Also that a new class has 0, and that anything but 0 to 15 is refused with its message. That a class from an earlier release has 0 is checked against saved/, and was tried by hand.
 
-Nothing limits how long a check waits. A child whose missed words and kept places fill their list each week gets no checks until that changes.
+Nothing limits how long a check waits.
 
 ### How far that goes
 The claims use the definitions in src/history.stet, src/planning_spec.stet and src/state_spec.stet, none of which runs. src/whole_year.stet has the proofs for rules 4, 13 and 18, and src/privacy.stet proves that marks make no difference to an outsider.
 
 **Where the proofs stop.** They trust Stet's store, its sign-in and its JSON, and say nothing of a call that panics, or of how long a reply takes. Rule 4's proof assumes that each marked list was the one that the child was set, and hasn't changed. Rules 5 and 6 prove that of each save, but no one proof joins the three. The proofs about changes don't cover rows that an earlier release saved.
 
-**Checked as the server runs.** Each save is checked against all of `State.rules`, proved or not. For a marked list, src/second_opinion.stet works the list out again without the planner. These are checked on each save, and not proved: the year's words have no repeats, a child's own have none and are at most 100, a child only joins a class that has room, only a teacher or an admin sets someone else's name, and a deleted class or child leaves no rows behind. The compiler checks that only src/access.stet and those rules can open a child's record or their lists, apart from the index of who their parents are. It also checks that only the page's Add parent form calls `parents.add`.
+**Checked as the server runs.** Each save is checked against all of `State.rules`, proved or not. For a marked list, src/second_opinion.stet works the list out again without the planner. These are checked on each save, and not proved: the year's words have no form twice, a child's own have no repeats and are at most 100, a child only joins a class that has room, only a teacher or an admin sets someone else's name, and a deleted class or child leaves no rows behind. The compiler checks that only src/access.stet and those rules can open a child's record or their lists, apart from the index of who their parents are. It also checks that only the page's Add parent form calls `parents.add`.
 
 **How the rest is tested.**
 - **Secrecy.** src/access.tests plays a scene twice with a different secret, and compares what an outsider is sent by each route. The outsiders include a classmate's parent, a removed parent, another teacher, a teacher whose class was handed over, a teacher who is a parent in the class, and a visitor.
@@ -119,7 +129,9 @@ The claims use the definitions in src/history.stet, src/planning_spec.stet and s
 - **Test days.** src/workbook.tests draws terms of changes, marks and restarts, and compares each child's test day with a diary of when they had a list.
 - **Plans.** src/plans_model.tests draws terms of changes to the class and to two children's plans, and compares their lists, progress and test days with a plain model. src/plans.tests races a marking with three changes. test/full_year.sh gives 300 children the largest plan, and slow/widest_plans.sh, which is run by hand, does so in four-byte letters.
 - **Kept places.** The plain models in src/planning.tests and src/plans_model.tests draw the setting too. src/kept_places.tests races it against a marking, and test/full_year.sh sets it to 15 in the largest class.
-- **Pasted text.** src/lookalikes.tests draws texts that look alike, and tries them as words, as children's names and in practice. Letters of different alphabets that look alike still count as different.
+- **Pasted text.** src/lookalikes.tests draws texts that look alike, and tries them as words, as children's names and in practice. src/word_entry.tests draws lines with any spacing and any marker.
+- **Older data.** src/old_words.tests draws classes and marks with several forms of each word, and the plans' model plays terms in such a class. Stet couldn't prove that older classes and plans still load, so that's vouched for in saved/, and was tried by hand on data from two earlier releases.
+- **Layout.** src/whole_words.tests measures words of 11 to 40 letters in Chromium, at four widths, one of them A4's with the print styles.
 - **The page and its figures** are read back, and compared with answers that were worked out by hand.
 
 ## Stet's parts
@@ -133,4 +145,5 @@ For a hosting service, run `stet release --verify --target x86_64-linux-gnu` and
 - STET_BEHIND_PROXY=https says that a proxy in front of it handles TLS. With no proxy, as on a local network, set it to `none`. Passwords and cookies then travel unencrypted.
 - DATA is the folder that it saves in, which has to be on a disk that lasts. After the first start, set DATA_THERE=1, so that it won't start empty if that disk is missing. Back it up with `out/backup --from FOLDER --to NEW_FOLDER`, and never with cp.
 - ADMIN_EMAIL and ADMIN_PASSWORD add an admin. Use an address that's yours, since its mail can reset the password. If no admin can sign in, a new address adds another.
+- Back up before an upgrade, since an earlier release may refuse the data afterwards.
 - SMTP is the mail relay's HOST:PORT, and SMTP_LOGIN is user:password@HOST if it needs a login. MAIL_FROM is the sender's address, and SITE_URL is where a mail's links lead.

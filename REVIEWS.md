@@ -1,5 +1,7 @@
 # Reviews
 
+Bugs 1 to 5 have since been fixed, and so has the pasting of numbered lists. Bug 6 and the other questions stand as built, and are among README.md's limits.
+
 ## 2027-01-08, of 1482a45
 
 ### What I tried
