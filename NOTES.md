@@ -43,7 +43,7 @@ None.
 - In a line of words, the first colon or tab starts the sentence. Any indent is ignored, and a sentence with no word is refused.
 - A pasted word is saved as a keyboard would type it, with plain apostrophes, hyphens and spaces, and no ligatures or soft hyphens. Children's names and answers in practice are compared in that form too.
 - A word that the first release saved as it was pasted, say with a soft hyphen, is one word with the typed form, and has one history. If a child passed a check on either form, it's mastered, whatever was marked later.
-- A class that was saved with two forms of a word shows both under Words until the teacher removes one. Its children only get the first.
+- A class that was saved with two forms of a word shows both under Words until the teacher removes one. Its children only get the first, and a start that passed over either form passes over the word.
 - Progress goes by spelling. A word whose spelling is corrected is new to every child, and one that's removed and added again keeps its history.
 - Two children in one class can't have the same name, so that a parent isn't linked to the wrong one.
 - A parent who already has an account is linked to a child at once, with no mail, and keeps their name and their role.

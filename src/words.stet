@@ -216,7 +216,9 @@ fn carried_over(plan: Plan, book: Workbook, known: Set<Text>, correction: Correc
 
   // No change to the class's words leaves an own word to be passed over that wasn't already.
   claim every word in plan.own_words {
-    if result.before_start.has(word.key()) { plan.before_start.has(word.key()) and known.has(word.key()) }
+    if result.before_start.has(word.key()) {
+      plan.before_start.has(word.key()) and known.has(word.key())
+    }
   }
 
   var before_start = plan.before_start.filter(key => known.has(key))

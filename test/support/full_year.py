@@ -117,7 +117,7 @@ def play_week(pool, child_id, week):
 def set_up_class(log):
     """Ann and Bo are the parents of every child. Returns the class's id, and the children's."""
     class_id = call("admin", "classes/add", settings={"name": "Oaks", "list_length": LENGTH})
-    call("admin", "words/add", class_id=class_id, text="\n".join(f"word{n}: {'s' * 200}" for n in range(WORDS)))
+    call("admin", "words/add", class_id=class_id, text="\n".join(f"{n}. word{n}: {'s' * 200}" for n in range(WORDS)))
     call("admin", "children/add", class_id=class_id, names="\n".join(f"Child {n}" for n in range(CHILDREN)))
     child_ids = [family["child"]["id"] for family in call("admin", "children/families", class_id=class_id)]
     for parent in PARENTS:
@@ -207,7 +207,7 @@ def give_largest_plans():
     class_id = call("admin", "classes/add", settings={"name": "Elms", "list_length": 1})
     call("admin", "words/add", class_id=class_id, text="\n".join(map(long_word, range(WORDS))))
     call("admin", "children/add", class_id=class_id, names="\n".join(map(str, range(MAX_CHILDREN))))
-    own_words = "\n".join(f"{long_word(WORDS + n)}: {long_word(n) * 5}" for n in range(MAX_OWN_WORDS))
+    own_words = "\n".join(f"•\t{long_word(WORDS + n)}: {long_word(n) * 5}" for n in range(MAX_OWN_WORDS))
     for family in call("admin", "children/families", class_id=class_id):
         child_id = family["child"]["id"]
         call("admin", "plans/start_at", child_id=child_id, first=long_word(WORDS - 1))
