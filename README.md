@@ -4,7 +4,7 @@ Weekly spelling lists, made for each child. A list takes the words that they mis
 
 - A **teacher** pastes in the year's words, sets the length of a list and any places that it keeps for new words, and invites the parents. They see each child's progress, and the words that keep coming back. On a child's Plan tab, they can give that child their own length, a later start and words of their own.
 - A **parent** reads their child's list aloud, and ticks what was right. They see the child's progress, and have a practice game and a worksheet to print.
-- An **admin** invites the teachers, and can teach too. Admins see every class, and can demote or disable each other.
+- An **admin** invites the teachers, and can teach too. Nobody joins by themselves. Admins see every class, and can demote or disable each other.
 
 NOTES.md has the rules, and what we decided where SPEC.md is silent.
 
@@ -32,7 +32,7 @@ Open http://127.0.0.1:8080, sign in, and press "Try a sample class". To see it a
 To read the code, start at src/planning.stet, which chooses a child's words and their list, src/state.stet, which has the saved data and its rules, and src/access.stet, which says who may see what. The page is in site/src/.
 
 ## What's proved, and what's only tested
-The numbers are those of the rules in NOTES.md. The proofs are all about the server. That the page shows what the server gives, and sends what's on the screen, is only tested. REVIEWS.md has what the reviews tried and found.
+The numbers are those of the rules in NOTES.md. The proofs are all about the server. That the page shows what the server gives, and sends what's on the screen, is only tested.
 
 ### Choosing a list (rules 1–3)
 Proved:
@@ -92,7 +92,7 @@ Proved:
 
 Only tested: that a week begins when a child is added or their list is marked, and that no other call moves it. Also when a list turns from practicing to ready to test.
 
-### Plans (rules 13–16)
+### Plans (rules 13–15)
 Proved:
 - At the moment that a start is picked, it passes over just the earlier class words that the child hasn't been tested on and doesn't have as their own.
 - The words that the server names as passed over are just those that are. None of them is on the child's open list, or was on a marked one.
@@ -101,11 +101,11 @@ Proved:
 - Changing a child's plan leaves every other child's words, list, marks and test day alone.
 
 Only tested:
-- Which words stay passed over after the pick, as words are moved, corrected, added again or removed from the child's own. So rule 16 isn't proved.
+- Which words stay passed over after the pick, as words are moved, corrected, added again or removed from the child's own. So the second half of rule 13 is only proved at the moment of the pick.
 - That changing one part of a plan, or the class's words, leaves the rest of the plan alone.
 - Which words a paste adds or leaves out, the "Own plan" badge, and that no other reply gives a plan away.
 
-### Places kept for new words (rules 17–19)
+### Places kept for new words (rules 3, 4 and 12)
 Proved:
 - At 0, a list is what it would have been before there was a setting.
 - Given the same marks, any other setting only gives some checks' places to new words. The list's size and its first half stay as they'd be at 0.
@@ -117,7 +117,7 @@ Only tested: that a put-off check does come up in the end, counts as learned and
 Nothing limits how long a check waits.
 
 ### How far that goes
-The claims use the definitions in src/history.stet, src/planning_spec.stet and src/state_spec.stet, none of which runs. src/whole_year.stet has the proofs for rules 4, 13 and 18, and src/privacy.stet proves that marks make no difference to an outsider.
+The claims use the definitions in src/history.stet, src/planning_spec.stet and src/state_spec.stet, none of which runs. src/whole_year.stet has the proofs for rules 4 and 13, and src/privacy.stet proves that marks make no difference to an outsider.
 
 **Where the proofs stop.** They trust Stet's store, its sign-in and its JSON, and say nothing of a call that panics, or of how long a reply takes. Rule 4's proof assumes that each marked list was the one that the child was set, and hasn't changed. Rules 5 and 6 prove that of each save, but no one proof joins the three. The proofs about changes don't cover rows that an earlier release saved.
 
