@@ -2,16 +2,20 @@ import calls { Edit, Seen }
 import server/access_test { Customer }
 import server/scenarios { TestClient, anonymous }
 import server/two_worlds
-import ./account { joined, signed_in }
-import ./children { enroll }
-import ./classes { Settings, oaks }
-import ./lists { OpenList, School, mark_week, school, seen_list }
-import ./parents { parent_of }
+import ./classes { Settings }
+import ./helpers {
+  School, enroll, give_length, give_words, id_of, invited, joined, mark_week, oaks_settings,
+  parent_of, school, seen_list, signed_in,
+}
+import ./lists { OpenList }
 import ./words { Word }
 import ./main { play }
-import ./people { id_of, invited }
+import ./children
+import ./plans
+import ./people
+import ./parents
 import ./overview
-import ./plans { give_length, give_words }
+import ./account
 
 // This fails if a user can see or change what's another's, or use what's only for staff. It finds
 // each export by itself.
@@ -173,24 +177,24 @@ type Outsider =
   | teacher_and_parent
 
 fn outsider(kind: Outsider, here: School) -> TestClient {
-  School { tess, mia, oaks: class_id, .. } = here
+  School { tess, oaks, mia, .. } = here
   is_teacher = kind is :other_teacher | :former_teacher | :teacher_and_parent
   (bo, bo_id) = invited("bo", if is_teacher { :teacher } else { :parent })
   match kind {
     :classmates_parent | :teacher_and_parent => {
-      tess.send(Server.parents.add(enroll(tess, class_id, "Leo"), "bo", "bo@example.com"))
+      tess.send(Server.parents.add(enroll(tess, oaks, "Leo"), "bo", "bo@example.com"))
     }
     :removed_parent => {
       tess.send(Server.parents.add(mia, "bo", "bo@example.com"))
       _ = seen_list(bo, mia)
       tess.send(Server.parents.remove(mia, bo_id))
     }
-    :other_teacher => _ = enroll(bo, bo.send(Server.classes.add(oaks)), "Leo")
+    :other_teacher => _ = enroll(bo, bo.send(Server.classes.add(oaks_settings)), "Leo")
     :former_teacher => {
       admin = signed_in("admin")
-      admin.send(Server.classes.hand_over(class_id, bo_id))
+      admin.send(Server.classes.hand_over(oaks, bo_id))
       _ = seen_list(bo, mia)
-      admin.send(Server.classes.hand_over(class_id, id_of(admin, "tess")))
+      admin.send(Server.classes.hand_over(oaks, id_of(admin, "tess")))
     }
   }
 
@@ -200,7 +204,7 @@ fn outsider(kind: Outsider, here: School) -> TestClient {
 
 // Sends the writes whose arguments have to agree, which two_worlds can't make up.
 fn pry(client: TestClient, here: School, mias_list: Seen<OpenList>) {
-  shorter = Edit.of(oaks, Settings { ..oaks, list_length: 1 })
+  shorter = Edit.of(oaks_settings, Settings { ..oaks_settings, list_length: 1 })
   respelled = Edit.of(Word { spelling: "ant" }, Word { spelling: "owl" })
   ann_id = copy here.tess.send(Server.children.families(here.oaks))[0].parents[0].id
   _ = client.post_call(Server.lists.mark(mias_list, []))
@@ -235,7 +239,7 @@ fn set_up_users(name: Str) -> Customer {
   ((teacher, _), (leaver, leaver_id)) = (invited(name, :teacher), invited("left-{name}", :teacher))
 
   class_name = state.ClassName.of("{name}'s class") else panic("that's short enough")
-  class_id = teacher.send(Server.classes.add(Settings { ..oaks, name: class_name }))
+  class_id = teacher.send(Server.classes.add(Settings { ..oaks_settings, name: class_name }))
   _ = teacher.send(Server.words.add(class_id, "{name}-a, {name}-b, {name}-c, {name}-d"))
   teacher.send(Server.words.move(class_id, "{name}-a", "{name}-c"))
   child_id = enroll(teacher, class_id, "little-{name}")

@@ -1,13 +1,10 @@
 // A list that the teacher changes while a parent is ticking it.
 import test_tabs { BrowserTab, css }
 import server/scenarios { wait }
-import ./children { enroll }
-import ./classes { tess_with_class }
-import ./lists { School, listed_words, seen_list }
+import ./helpers { School, enroll, give_words, listed_words, parent_of, seen_list, tess_with_class }
 import ./main { play }
-import ./parents { parent_of }
-import ./plans { give_words }
 import ./plans_model { Step, take_step }
+import ./lists
 import ./words
 
 const refusal = "The teacher has just changed this list. Check it, and save again."

@@ -1,16 +1,7 @@
 import test_tabs { css }
 import server/scenarios { TestClient }
-import ./classes { tess_with_class }
+import ./helpers { enroll, invited, parent_of, tess_with_class }
 import ./main { play }
-import ./parents { parent_of }
-import ./people { invited }
-
-// Returns the new child's id.
-pub fn enroll(teacher: TestClient, class_id: Str, name: Str) -> Text {
-  teacher.send(Server.children.add(class_id, name))
-  newest = teacher.send(Server.children.families(class_id)).last() else panic("just added")
-  copy newest.child.id
-}
 
 fn names_in(teacher: TestClient, class_id: Str) -> List<Text> {
   teacher.send(Server.children.families(class_id)).map(family => Text(family.child.name))

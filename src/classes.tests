@@ -1,20 +1,11 @@
 import test_tabs { css }
-import server/scenarios { TestClient, anonymous }
-import ./account { signed_in }
-import ./lists { School, listed_words, mark_week, school }
-import ./main { play }
-import ./people { invited }
-import ./words
-
-pub const oaks: Settings = Settings { name: "Oaks", list_length: 3, check_gap: 2 }
-
-// Returns a teacher, and the id of a class of hers that has these words.
-pub fn tess_with_class(text: Str) -> (TestClient, Text) {
-  (tess, _) = invited("tess", :teacher)
-  class_id = tess.send(Server.classes.add(oaks))
-  if not text.is_empty() { _ = tess.send(Server.words.add(class_id, text)) }
-  (tess, class_id)
+import server/scenarios { anonymous }
+import ./helpers {
+  School, invited, listed_words, mark_week, oaks_settings, school, signed_in, tess_with_class,
 }
+import ./main { play }
+import ./people
+import ./lists
 
 test "a teacher makes a class, but not one whose lists are empty" with scenarios, test_tabs {
   play(() => {
@@ -37,7 +28,7 @@ test "only its teacher and the admins see a class" with scenarios {
   play(() => {
     ((tess, tess_id), (tom, _)) = (invited("tess", :teacher), invited("tom", :teacher))
     admin = signed_in("admin")
-    _ = tess.send(Server.classes.add(oaks))
+    _ = tess.send(Server.classes.add(oaks_settings))
     expect tess.send(Server.classes.mine()).size == 1
     expect admin.send(Server.classes.mine()).size == 1
     expect tom.send(Server.classes.mine()).is_empty()
@@ -49,16 +40,16 @@ test "only its teacher and the admins see a class" with scenarios {
 
 test "neither a parent nor a visitor can make a class" with scenarios {
   play(() => {
-    expect invited("ann").0.send(Server.classes.add(oaks)) fails e and e.kind is :forbidden
-    expect anonymous().send(Server.classes.add(oaks)) fails e and e.kind is :signed_out
+    expect invited("ann").0.send(Server.classes.add(oaks_settings)) fails e and e.kind is :forbidden
+    expect anonymous().send(Server.classes.add(oaks_settings)) fails e and e.kind is :signed_out
   })
 }
 
 test "a shorter length applies to the open list, and not to marked ones" with scenarios, test_tabs {
   play(() => {
-    School { tess, ann, mia, oaks: class_id } = school()
+    School { tess, ann, mia, oaks } = school()
     mark_week(ann, mia, missed: ["bee", "cat"])
-    tab = tess.open_tab("/classes/{class_id}?tab=settings")
+    tab = tess.open_tab("/classes/{oaks}?tab=settings")
     expect not tab.is_visible("Hand over")
     tab.type("Words in a weekly list", "1")
     tab.click("Save settings")
@@ -70,11 +61,11 @@ test "a shorter length applies to the open list, and not to marked ones" with sc
 
 test "neither a parent nor another teacher can change or delete a class" with scenarios {
   play(() => {
-    School { tess, ann, oaks: class_id, .. } = school()
-    seen = Seen.of(tess.send(Server.classes.one(class_id)))
-    change = Edit.of(oaks, Settings { ..oaks, list_length: 1 })
+    School { tess, ann, oaks, .. } = school()
+    seen = Seen.of(tess.send(Server.classes.one(oaks)))
+    change = Edit.of(oaks_settings, Settings { ..oaks_settings, list_length: 1 })
     for other in [ann, invited("tom", :teacher).0] {
-      expect other.send(Server.classes.update(class_id, change)) fails e and e.kind is :not_found
+      expect other.send(Server.classes.update(oaks, change)) fails e and e.kind is :not_found
       expect other.send(Server.classes.delete(seen)) fails e and e.kind is :not_found
     }
   })
@@ -82,14 +73,14 @@ test "neither a parent nor another teacher can change or delete a class" with sc
 
 test "only an admin hands a class over, and only to a teacher" with scenarios, test_tabs {
   play(() => {
-    School { tess, mia, oaks: class_id, .. } = school()
+    School { tess, mia, oaks, .. } = school()
     ((tom, tom_id), (_, bo_id), admin) =
       (invited("tom", :teacher), invited("bo"), signed_in("admin"))
-    expect tess.send(Server.classes.hand_over(class_id, tom_id)) fails e and e.kind is :forbidden
-    expect admin.send(Server.classes.hand_over(class_id, bo_id)) fails e
+    expect tess.send(Server.classes.hand_over(oaks, tom_id)) fails e and e.kind is :forbidden
+    expect admin.send(Server.classes.hand_over(oaks, bo_id)) fails e
       and e.message == "That person isn't a teacher here."
 
-    tab = admin.open_tab("/classes/{class_id}?tab=settings")
+    tab = admin.open_tab("/classes/{oaks}?tab=settings")
     tab.type("New teacher", tom_id)
     tab.click("Hand over")
     expect listed_words(tom, mia) == ["ant", "bee", "cat"]
@@ -99,18 +90,18 @@ test "only an admin hands a class over, and only to a teacher" with scenarios, t
 
 test "an admin can tell two teachers of one name apart" with scenarios, test_tabs {
   play(() => {
-    ((_, class_id), admin) = (tess_with_class(""), signed_in("admin"))
+    ((_, oaks), admin) = (tess_with_class(""), signed_in("admin"))
     admin.send(Server.people.invite("tess", "tess.b@example.com", :teacher))
-    choices = admin.open_tab("/classes/{class_id}?tab=settings").texts(css("option"))
+    choices = admin.open_tab("/classes/{oaks}?tab=settings").texts(css("option"))
     expect choices.size == 4 and Set.of(choices).size == 4
   })
 }
 
 test "deleting a class deletes its children" with scenarios, test_tabs {
   play(() => {
-    School { tess, ann, mia, oaks: class_id } = school()
+    School { tess, ann, mia, oaks } = school()
     mark_week(ann, mia, missed: [])
-    tab = tess.open_tab("/classes/{class_id}?tab=settings")
+    tab = tess.open_tab("/classes/{oaks}?tab=settings")
     tab.click("Delete this class")
     tab.click("Delete")
     expect tab.address() == "/" and tab.is_visible("Try a sample class")

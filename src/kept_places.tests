@@ -3,18 +3,16 @@ import calls { Edit }
 import tasks
 import test_tabs { BrowserTab, css }
 import server/scenarios { TestClient, kill, move_clock, start }
-import ./account { signed_in }
-import ./children { enroll }
 import ./classes { Settings }
-import ./lists { School, listed_words, mark_week, seen_list }
+import ./helpers {
+  School, enroll, give_length, give_words, invited, keep_places, listed_words, mark_week, parent_of,
+  seen_list, sign, signed_in,
+}
 import ./main { play }
-import ./parents { parent_of }
-import ./people { invited }
-import ./planning { sign }
-import ./plans { give_length, give_words }
 import ./reports { Tally }
-import ./state { KeptPlaces }
 import ./words
+import ./lists
+import ./plans
 
 const label = "Places kept for new words"
 const refusal = "The teacher has just changed this list. Check it, and save again."
@@ -31,14 +29,6 @@ fn after_two_lists(missed: [Text] = []) -> School {
   mark_week(ann, mia, missed: [])
   mark_week(ann, mia, missed)
   School { tess, ann, oaks, mia }
-}
-
-pub fn keep_places(teacher: TestClient, class_id: Str, kept_places: KeptPlaces) {
-  saved = teacher.send(Server.classes.one(class_id)).settings
-  _ = teacher.send(Server.classes.update(class_id, Edit.of(saved, Settings {
-    ..saved,
-    kept_places,
-  })))
 }
 
 // A missed word has a "!" after it, and a check has a "?".

@@ -1,34 +1,12 @@
 import tasks
-import server/scenarios { TestClient, anonymous, kill, move_clock, start }
-import ./account { signed_in }
-import ./children { NamedChild, enroll }
-import ./classes { tess_with_class }
+import server/scenarios { anonymous, kill, move_clock, start }
+import ./children { NamedChild }
+import ./helpers {
+  School, enroll, invited, listed_words, mark_week, parent_of, school, seen_list, signed_in,
+}
 import ./main { play }
-import ./parents { parent_of }
-import ./people { invited }
 import ./words
-
-// Tess teaches the Oaks, whose lists have three words. Ann's daughter Mia is one of them.
-pub data School { tess: TestClient, ann: TestClient, oaks: Text, mia: Text }
-
-pub fn school() -> School {
-  (tess, oaks) = tess_with_class("ant\nbee: The bee buzzed.\ncat, dog, eel, fox, gnu, hen")
-  mia = enroll(tess, oaks, "Mia")
-  School { ann: parent_of(tess, mia, "ann"), tess, oaks, mia }
-}
-
-pub fn seen_list(reader: TestClient, child_id: Str) -> Seen<OpenList> {
-  Seen.of(reader.send(Server.lists.this_week(child_id)).list)
-}
-
-pub fn listed_words(reader: TestClient, child_id: Str) -> List<Text> {
-  seen_list(reader, child_id).value.entries.map(entry => Text(entry.word.spelling))
-}
-
-pub fn mark_week(marker: TestClient, child_id: Str, missed: [Text]) {
-  right = listed_words(marker, child_id).filter(word => not missed.has(word))
-  marker.send(Server.lists.mark(seen_list(marker, child_id), right))
-}
+import ./parents
 
 test "each child's next list follows from their own marks" with scenarios {
   play(() => {

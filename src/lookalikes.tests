@@ -5,8 +5,8 @@ import test_tabs
 import unicode
 import server/scenarios
 import ../share/typing
-import ./children { ChildName, enroll }
-import ./classes { tess_with_class }
+import ./children { ChildName }
+import ./helpers { enroll, tess_with_class }
 import ./main { play }
 import ./spelling { Spelling, Word }
 import ./words

@@ -1,10 +1,9 @@
 import test_tabs { css }
 import server/scenarios { wait }
-import ./children { enroll }
-import ./lists { School, listed_words, mark_week, school }
+import ./helpers { School, enroll, listed_words, mark_week, parent_of, school }
 import ./main { play }
-import ./parents { parent_of }
 import ./words
+import ./lists
 
 test "a parent reads a list aloud, ticks it, and gets the next" with scenarios, test_tabs {
   play(() => {

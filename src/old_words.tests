@@ -2,43 +2,24 @@
 import calls { Edit }
 import test_tabs { css }
 import server/backend
-import server/http
 import server/private_rows { Private }
-import server/saved_state
-import server/scenarios { TestClient, kill, main_host, start }
+import server/scenarios { TestClient }
 import ../share/typing { tidy }
 import ./access
-import ./children { enroll }
-import ./classes { tess_with_class }
-import ./lists { listed_words, mark_week }
+import ./helpers {
+  Form, enroll, give_words, listed_words, mark_week, oaks_settings, tess_with_old_class, written,
+}
 import ./main { play }
-import ./overview
-import ./plans { give_words }
 import ./progress { Mark, Reason }
 import ./reports { Tally }
-import ./roles { Role }
 import ./spelling { Spelling, Word }
-import ./state { Child, Class, MarkedList, Plan, State, YearWords, database }
+import ./state { Child, Class, MarkedList, Plan, State, YearWords }
 import ./words
+import ./lists
+import ./overview
+import ./plans
 
 const hyphenated: Spelling = "neces\u{ad}sary"
-
-// Returns a teacher, and the id of a class of hers whose words were saved just like this.
-pub fn tess_with_old_class(spellings: [Spelling]) -> (TestClient, Text) {
-  (tess, oaks) = tess_with_class("")
-  year = YearWords { in_order: spellings.map(text => Word { spelling: text }) }
-  kill()
-  main_host().run_function(() => {
-    with saved_state.Store = database.open_in("data", state.store_options) {
-      http.as_staff(Role.admin.rank(), admin => {
-        database.change(admin, (db, _) => db.words.put(oaks, year))
-      })
-    }
-  })
-
-  start([])
-  (tess, oaks)
-}
 
 fn saved_words(teacher: TestClient, class_id: Str) -> List<Text> {
   teacher.send(Server.words.list(class_id)).map(word => Text(word.spelling))
@@ -104,16 +85,6 @@ test "a class that has both forms of a word works, and lists it once" with scena
 
 // ## Whatever an earlier release may have saved
 
-pub table Form | hidden: Str {
-  typed        | ""
-  soft_hyphen  | "\u{ad}"
-  zero_width   | "\u{200b}"
-}
-
-pub fn written(name: Str, form: Form) -> Spelling {
-  Spelling.of("{name[..1]}{form.hidden}{name[1..]}") else panic("that's a word")
-}
-
 type Name = ant | bee
 data Saved { name: Name, form: Form }
 
@@ -126,7 +97,7 @@ test "no word is listed twice, or once it has passed a check in any form" (
   history: List<List<(Saved, Reason, Bool)>>,
 ) {
   var db = State {}
-  db.classes.insert("oaks", Class { teacher_id: "tess", settings: classes.oaks })
+  db.classes.insert("oaks", Class { teacher_id: "tess", settings: oaks_settings })
   db.words.insert("oaks", YearWords { in_order: year.keys().map(saved => saved.word()) })
   plan = Plan { own_words: if own is some(saved) { [saved.word()] } else { [] } }
   mia = Child { name: "Mia", parent_ids: ["ann"], added_at: Moment.epoch(), plan }

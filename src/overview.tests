@@ -1,11 +1,7 @@
 import test_tabs { css, wait }
 import server/scenarios { move_clock }
-import ./account { signed_in }
-import ./children { enroll }
-import ./classes { tess_with_class }
-import ./lists { School, mark_week, school }
+import ./helpers { School, enroll, invited, mark_week, school, signed_in, tess_with_class }
 import ./main { play }
-import ./people { invited }
 
 test "the teacher sees the words that keep coming back, and each child" with scenarios, test_tabs {
   play(() => {

@@ -1,21 +1,15 @@
 import test_tabs { css }
 import server/scenarios { TestClient, anonymous, checkpoint }
-import ./account { mailed_code, signed_in }
-import ./children { enroll }
-import ./classes { tess_with_class }
-import ./main { play }
-import ./people { id_of, invited }
-import ./reset
-import ./roles { Role }
-import ./lists
-
-// Returns a parent whom the teacher has invited, and who has followed the link in their mail.
-pub fn parent_of(teacher: TestClient, child_id: Str, name: Str) -> TestClient {
-  since = checkpoint()
-  teacher.send(Server.parents.add(child_id, name, "{name}@example.com"))
-  anonymous().send(Server.reset.set_password(mailed_code(name, since), "a-password"))
-  signed_in(name)
+import ./helpers {
+  enroll, id_of, invited, mailed_code, oaks_settings, parent_of, signed_in, tess_with_class,
 }
+import ./main { play }
+import ./roles { Role }
+import ./children
+import ./reset
+import ./people
+import ./lists
+import ./classes
 
 fn parents_in(teacher: TestClient, class_id: Str) -> List<List<Parent>> {
   teacher.send(Server.children.families(class_id)).map(family => copy family.parents)
@@ -141,7 +135,7 @@ test "a second teacher who adds a parent doesn't end the first one's invitation"
   play(() => {
     ((tess, oaks), (tom, _)) = (tess_with_class(""), invited("tom", :teacher))
     (mia, since) = (enroll(tess, oaks, "Mia"), checkpoint())
-    leo = enroll(tom, tom.send(Server.classes.add(classes.oaks)), "Leo")
+    leo = enroll(tom, tom.send(Server.classes.add(oaks_settings)), "Leo")
     tess.send(Server.parents.add(mia, "ann", "ann@example.com"))
     first_link = mailed_code("ann", since)
     tom.send(Server.parents.add(leo, "ann", "ann@example.com"))

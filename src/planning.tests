@@ -1,3 +1,4 @@
+import ./helpers { sign }
 import ./progress { Mark }
 
 fn words_from(text: Str) -> List<Word> {
@@ -24,12 +25,6 @@ fn year(
   }
 
   lists
-}
-
-pub table sign(reason: Reason) -> Str {
-  :missed => "!"
-  :check  => "?"
-  :new    => ""
 }
 
 fn marked(list: [Entry], is_right: fn(Word) -> Bool) -> List<Mark> {

@@ -2,27 +2,17 @@ import calls { Seen }
 import tasks
 import test_tabs { BrowserTab, css, wait }
 import server/scenarios { TestClient, anonymous, kill, start }
-import ./account { signed_in }
-import ./children { NamedChild, enroll }
-import ./classes { Settings, tess_with_class }
-import ./lists { School, listed_words, mark_week, school, seen_list }
+import ./children { NamedChild }
+import ./classes { Settings }
+import ./helpers {
+  School, enroll, give_length, give_words, invited, listed_words, mark_week, oaks_settings,
+  parent_of, respell, school, seen_list, signed_in, tess_with_class,
+}
 import ./main { play }
-import ./parents { parent_of }
-import ./people { invited }
 import ./planning
 import ./progress { Mark }
 import ./reports { Tally }
-import ./words
-import ./workbook { respell }
-
-pub fn give_length(teacher: TestClient, child_id: Str, length: ListLength?) {
-  saved = teacher.send(Server.plans.of_child(child_id)).own_length
-  _ = teacher.send(Server.plans.set_length(child_id, Edit.of(saved, length)))
-}
-
-pub fn give_words(teacher: TestClient, child_id: Str, text: Str) {
-  _ = teacher.send(Server.plans.add_words(child_id, text))
-}
+import ./lists
 
 // The names of the children whom the overview marks.
 fn with_own_plan(teacher: TestClient, class_id: Str) -> List<Text> {
@@ -47,8 +37,8 @@ test "a child's own length outlasts a change to the class's, until it's cleared"
     tab.click("Save length")
     expect shown_list(tab) == "ant, bee" and with_own_plan(tess, oaks) == ["Mia"]
 
-    longer = Settings { ..classes.oaks, list_length: 4 }
-    _ = tess.send(Server.classes.update(oaks, Edit.of(classes.oaks, longer)))
+    longer = Settings { ..oaks_settings, list_length: 4 }
+    _ = tess.send(Server.classes.update(oaks, Edit.of(oaks_settings, longer)))
     expect listed_words(tess, leo) == ["ant", "bee", "cat", "dog"]
     for refused in ["0", "31"] {
       tab.type("Words in this child's list", refused)
@@ -85,16 +75,6 @@ test "own words come first, and one that the class has keeps their spelling and 
     expect seen_list(ann, mia).value.entries[0].word.sentence == "The bee buzzed."
     expect ann.send(Server.lists.past(mia))[0].marks.map(mark => Text(mark.word.spelling))
       == ["said", "Bee", "ant"]
-  })
-}
-
-test "a numbered list gives the same words to a class and to a child" with scenarios {
-  play(() => {
-    (tess, oaks) = tess_with_class(word_entry.numbered_paste)
-    mia = enroll(tess, oaks, "Mia")
-    expect tess.send(Server.plans.add_words(mia, word_entry.numbered_paste)).added.join(", ")
-      == "because, friend, ant, bee, cat, dog, eel"
-    expect tess.send(Server.plans.of_child(mia)).own_words == tess.send(Server.words.list(oaks))
   })
 }
 

@@ -2,18 +2,18 @@
 import calls { Edit }
 import server/scenarios { TestClient, kill, start }
 import ../share/typing { tidy }
-import ./children { enroll }
 import ./classes { Settings }
-import ./kept_places { keep_places }
-import ./lists { listed_words, mark_week }
+import ./helpers {
+  Form, day_number, days_later, enroll, give_length, give_words, keep_places, listed_words,
+  mark_week, respell, tess_with_old_class, written,
+}
 import ./main { play }
-import ./old_words { Form, tess_with_old_class, written }
-import ./overview
-import ./plans { give_length, give_words }
 import ./progress { Reason }
 import ./reports { Stage }
 import ./words
-import ./workbook { day_number, days_later, respell }
+import ./plans
+import ./overview
+import ./lists
 
 pub type Animal = ant | bee | cat | dog | eel
 pub type Who = mia | leo

@@ -1,9 +1,8 @@
 import test_tabs { css }
 import server/scenarios
-import ./children { enroll }
-import ./classes { tess_with_class }
-import ./lists { School, mark_week, school }
+import ./helpers { School, enroll, mark_week, school, tess_with_class }
 import ./main { play }
+import ./lists
 
 test "a child practices each word until it's right, and nothing is marked"
     with scenarios, test_tabs {

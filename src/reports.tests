@@ -1,6 +1,6 @@
 import test_tabs { css }
 import server/scenarios
-import ./lists { School, mark_week, school }
+import ./helpers { School, mark_week, school }
 import ./main { play }
 import ./words
 

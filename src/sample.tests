@@ -1,7 +1,7 @@
 import test_tabs { css }
 import server/scenarios
+import ./helpers { invited }
 import ./main { play }
-import ./people { invited }
 
 test "a teacher can load a sample class, and a parent can't" with scenarios, test_tabs {
   play(() => {

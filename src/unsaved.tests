@@ -1,7 +1,7 @@
 // What someone has entered on a screen, and has yet to save, has to outlast an interruption.
-import test_tabs { BrowserTab, css }
+import test_tabs { BrowserTab }
 import server/scenarios { wait }
-import ./lists { School, school }
+import ./helpers { School, school }
 import ./main { play }
 import ./words
 

@@ -1,13 +1,8 @@
 // A child copies each word as it's shown, so it mustn't be split while a line could hold it.
 import test_tabs { BoundingBox, BrowserTab, css }
 import server/scenarios { TestClient }
-import ./account { signed_in }
-import ./children { enroll }
-import ./classes { tess_with_class }
-import ./lists { mark_week }
+import ./helpers { enroll, give_length, mark_week, parent_of, signed_in, tess_with_class }
 import ./main { play }
-import ./parents { parent_of }
-import ./plans { give_length }
 import ./word_entry
 
 const phone = 360

@@ -1,3 +1,9 @@
+import server/scenarios
+import ./helpers { enroll, tess_with_class }
+import ./main { play }
+import ./plans
+import ./words
+
 fn read_back(text: Str) -> List<Text> {
   read_words(text).map(word => "{word.spelling}|{word.sentence}")
 }
@@ -14,7 +20,7 @@ expect read_back("heard: I heard it.\t") == ["heard|I heard it."]
 expect read_back("heard:\tI heard it.") == ["heard|I heard it."]
 expect read_back("cat\n: The cat sat.") fails e and e.message.starts_with("Line 2 has no word")
 
-pub const numbered_paste = "1. because\n2.\tfriend\tShe is my friend.\n  10) ant, bee\n•\tcat\n- dog: The dog barked.\n* eel\n11."
+const numbered_paste = "1. because\n2.\tfriend\tShe is my friend.\n  10) ant, bee\n•\tcat\n- dog: The dog barked.\n* eel\n11."
 
 expect read_back(numbered_paste)
   == ["because|", "friend|She is my friend.", "ant|", "bee|", "cat|", "dog|The dog barked.", "eel|"]
@@ -24,6 +30,16 @@ expect read_some_words("•") fails e and e.message == "Enter at least one word.
 
 expect read_some_words("1. : A sentence.") fails e
   and e.message == "Line 1 has no word before its sentence."
+
+test "a numbered list gives the same words to a class and to a child" with scenarios {
+  play(() => {
+    (tess, oaks) = tess_with_class(numbered_paste)
+    mia = enroll(tess, oaks, "Mia")
+    expect tess.send(Server.plans.add_words(mia, numbered_paste)).added.join(", ")
+      == "because, friend, ant, bee, cat, dog, eel"
+    expect tess.send(Server.plans.of_child(mia)).own_words == tess.send(Server.words.list(oaks))
+  })
+}
 
 table Gap  | text: Str {
   nothing  | ""

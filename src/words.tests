@@ -1,8 +1,7 @@
 import test_tabs { css }
 import server/scenarios { TestClient }
-import ./classes { tess_with_class }
+import ./helpers { invited, tess_with_class }
 import ./main { play }
-import ./people { invited }
 
 fn in_order(teacher: TestClient, class_id: Str) -> Text {
   teacher.send(Server.words.list(class_id)).map(word => Text(word.spelling)).join(" ")

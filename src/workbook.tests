@@ -2,28 +2,19 @@
 import calls { Edit }
 import tasks
 import test_tabs { css }
-import time
-import server/scenarios { TestClient, kill, move_clock, start }
-import ./account { signed_in }
-import ./children { enroll }
-import ./classes { tess_with_class }
-import ./lists { School, listed_words, mark_week, school, seen_list }
+import server/scenarios { TestClient, kill, start }
+import ./helpers {
+  School, day_number, days_later, enroll, give_length, give_words, listed_words, mark_week,
+  oaks_settings, parent_of, respell, school, seen_list, signed_in, tess_with_class,
+}
 import ./main { play }
 import ./overview
-import ./parents { parent_of }
-import ./plans { give_length, give_words }
+import ./lists
 import ./words
-
-// Returns Tess, who signs in again since her session may have ended.
-pub fn days_later(days: Int) -> TestClient {
-  move_clock(24h * days)
-  signed_in("tess")
-}
-
-pub fn day_number(moment: Moment) -> Int {
-  first_day = time.parse("2027-03-01T00:00:00Z") else panic("that's a time")
-  (moment - first_day).ms().floor_div(24h.ms())
-}
+import ./classes
+import ./plans
+import ./children
+import ./parents
 
 // These are in the order in which the children were added.
 fn test_days(teacher: TestClient, class_id: Str) -> List<Int> {
@@ -92,7 +83,7 @@ test "a new word starts a week for just the child who had finished, and later ch
 
     tess = days_later(4)
     _ = tess.send(Server.words.add(oaks, "eel"))
-    shorter = Edit.of(classes.oaks, Settings { ..classes.oaks, list_length: 2 })
+    shorter = Edit.of(oaks_settings, Settings { ..oaks_settings, list_length: 2 })
     _ = tess.send(Server.classes.update(oaks, shorter))
     kill()
     start([])
@@ -226,8 +217,8 @@ fn take_step(tess: TestClient, oaks: Str, step: Step) {
     }
     :switch_settings => {
       saved = tess.send(Server.classes.one(oaks)).settings
-      other = Settings { ..classes.oaks, list_length: 1, check_gap: 12, kept_places: 15 }
-      next = if saved == other { classes.oaks } else { other }
+      other = Settings { ..oaks_settings, list_length: 1, check_gap: 12, kept_places: 15 }
+      next = if saved == other { oaks_settings } else { other }
       _ = tess.send(Server.classes.update(oaks, Edit.of(saved, next)))
     }
     :add_child => _ = enroll(tess, oaks, "Child {ids.size}")
@@ -253,11 +244,6 @@ fn take_step(tess: TestClient, oaks: Str, step: Step) {
 
 fn word_for(year: [Word], animal: Animal) -> Word? {
   year.first_where(word => word.spelling.lower_ascii() == animal.name)
-}
-
-pub fn respell(tess: TestClient, oaks: Str, word: Word, text: Str) {
-  typed = Word { spelling: spelling.Spelling.of(text) else panic("that's a word") }
-  _ = tess.send(Server.words.update(oaks, word.spelling, Edit.of(word, typed)))
 }
 
 // What a family would write down, if they looked at their child's list after every change.
