@@ -1,13 +1,14 @@
 // A list that the teacher changes while a parent is ticking it.
 import test_tabs { BrowserTab, css }
 import server/scenarios { wait }
-import ./helpers { School, enroll, give_words, listed_words, parent_of, seen_list, tess_with_class }
+import ./helpers {
+  School, enroll, give_words, list_changed_message, listed_words, parent_of, seen_list,
+  tess_with_class,
+}
 import ./main { play }
 import ./plans_model { Step, take_step }
 import ./lists
 import ./words
-
-const refusal = "The teacher has just changed this list. Check it, and save again."
 
 // Ann has Mia's first list open, which is "ant, bee, cat", and has ticked these.
 fn begin_test(ticked: [Str]) -> (School, BrowserTab) {
@@ -32,7 +33,8 @@ fn save(tab: BrowserTab) {
 }
 
 fn was_refused(here: School, tab: BrowserTab) -> Bool {
-  tab.has_text(css("body"), refusal) and here.ann.send(Server.lists.past(here.mia)).is_empty()
+  tab.has_text(css("body"), list_changed_message)
+    and here.ann.send(Server.lists.past(here.mia)).is_empty()
 }
 
 test "ticks for a list that has changed are refused once, even after reloads"

@@ -4,16 +4,17 @@
 // `Server.FILE.NAME(…)` makes the call that the page would. A client's `send` sends it and returns
 // the result, or fails as it would on the page. `post_call` returns the whole reply.
 import calls { Edit, Seen }
+import tasks
 import test_tabs { BrowserTab }
 import time
 import server/http
 import server/saved_state
 import server/scenarios {
-  Checkpoint, Reply, TestClient, anonymous, as_user, becomes_true, checkpoint, kill, last_as_reply,
-  main_host, move_clock, start,
+  Call, Checkpoint, Reply, TestClient, anonymous, as_user, becomes_true, checkpoint, kill,
+  last_as_reply, main_host, move_clock, start,
 }
 import ../share/joining { anyone_may_join }
-import ./lists { OpenList }
+import ./lists { Entry, OpenList }
 import ./progress { Reason }
 import ./roles { Role }
 import ./spelling { Spelling, Word }
@@ -141,6 +142,9 @@ pub fn written(name: Str, form: Form) -> Spelling {
 
 // ## Lists
 
+// This isn't taken from share/marking.stet, so that the tests notice if its words change.
+pub const list_changed_message = "The teacher has just changed this list. Check it, and save again."
+
 pub fn seen_list(reader: TestClient, child_id: Str) -> Seen<OpenList> {
   Seen.of(reader.send(Server.lists.this_week(child_id)).list)
 }
@@ -154,7 +158,12 @@ pub fn mark_week(marker: TestClient, child_id: Str, missed: [Text]) {
   marker.send(Server.lists.mark(seen_list(marker, child_id), right))
 }
 
-pub table sign(reason: Reason) -> Str {
+// A missed word has a "!" after it, and a check has a "?".
+pub fn signed(entries: [Entry]) -> Text {
+  entries.map(entry => "{entry.word.spelling}{sign(entry.reason)}").join(" ")
+}
+
+table sign(reason: Reason) -> Str {
   :missed => "!"
   :check  => "?"
   :new    => ""
@@ -167,12 +176,15 @@ pub fn respell(tess: TestClient, oaks: Str, word: Word, text: Str) {
   _ = tess.send(Server.words.update(oaks, word.spelling, Edit.of(word, typed)))
 }
 
-pub fn keep_places(teacher: TestClient, class_id: Str, kept_places: KeptPlaces) {
+pub fn change_settings(teacher: TestClient, class_id: Str, change: fn(edit Settings)) {
   saved = teacher.send(Server.classes.one(class_id)).settings
-  _ = teacher.send(Server.classes.update(class_id, Edit.of(saved, Settings {
-    ..saved,
-    kept_places,
-  })))
+  var changed = copy saved
+  change(edit changed)
+  _ = teacher.send(Server.classes.update(class_id, Edit.of(saved, changed)))
+}
+
+pub fn keep_places(teacher: TestClient, class_id: Str, kept_places: KeptPlaces) {
+  change_settings(teacher, class_id, it => it.kept_places = kept_places)
 }
 
 pub fn give_length(teacher: TestClient, child_id: Str, length: ListLength?) {
@@ -192,7 +204,19 @@ pub fn days_later(days: Int) -> TestClient {
   signed_in("tess")
 }
 
+// Days are counted from the scene's first, which is Monday, March 1.
 pub fn day_number(moment: Moment) -> Int {
   first_day = time.parse("2027-03-01T00:00:00Z") else panic("that's a time")
   (moment - first_day).ms().floor_div(24h.ms())
+}
+
+// Sends the calls side by side, and tries many orders of the server's work. The one at `first` sets
+// off at once, and the others follow in turn, each `gap` after the last.
+pub fn race(saves: [Call], first: Int, gap: Duration) -> List<Reply> {
+  simulate(only: [], () => {
+    tasks.map_index(saves.size, i => {
+      scenarios.wait(gap * (i - first).floor_mod(saves.size))
+      saves[i].send()
+    })
+  })
 }

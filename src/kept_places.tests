@@ -5,8 +5,8 @@ import test_tabs { BrowserTab, css }
 import server/scenarios { TestClient, kill, move_clock, start }
 import ./classes { Settings }
 import ./helpers {
-  School, enroll, give_length, give_words, invited, keep_places, listed_words, mark_week, parent_of,
-  seen_list, sign, signed_in,
+  School, enroll, give_length, give_words, invited, keep_places, list_changed_message, listed_words,
+  mark_week, parent_of, race, seen_list, signed, signed_in,
 }
 import ./main { play }
 import ./reports { Tally }
@@ -15,7 +15,6 @@ import ./lists
 import ./plans
 
 const label = "Places kept for new words"
-const refusal = "The teacher has just changed this list. Check it, and save again."
 const at_first = Settings { name: "Oaks", list_length: 4, check_gap: 2 }
 
 // Mia has had "ant, bee, cat, dog" and "eel, fox, gnu, hen", and only missed these of the second.
@@ -31,10 +30,8 @@ fn after_two_lists(missed: [Text] = []) -> School {
   School { tess, ann, oaks, mia }
 }
 
-// A missed word has a "!" after it, and a check has a "?".
 fn signed_list(reader: TestClient, child_id: Str) -> Text {
-  entries = seen_list(reader, child_id).value.entries
-  entries.map(entry => "{entry.word.spelling}{sign(entry.reason)}").join(" ")
+  signed(seen_list(reader, child_id).value.entries)
 }
 
 fn save_places(tab: BrowserTab, typed: Str) {
@@ -140,8 +137,8 @@ test "ticks for a list that the setting has changed are refused, and it outlasts
     for target in ["ant is right", "Finish the test"] { tab.click(target) }
     keep_places(tess, oaks, 2)
     tab.click("Save marks")
-    expect tab.has_text(css("body"), refusal)
-    expect ann.send(Server.lists.mark(seen, ["ant"])) fails e and e.message == refusal
+    expect tab.has_text(css("body"), list_changed_message)
+    expect ann.send(Server.lists.mark(seen, ["ant"])) fails e and e.message == list_changed_message
 
     kill()
     start([])
@@ -172,15 +169,10 @@ test "a marking that races the setting saves the list that was seen, or nothing"
       ann.new_call(Server.lists.mark(seen_list(ann, mia), ["ant", "bee", "cat", "dog"])),
       tess.new_call(Server.classes.update(oaks, change)),
     ]
-    replies = simulate(only: [], () => {
-      tasks.map_index(2, i => {
-        if i != first { scenarios.wait(gap) }
-        saves[i].send()
-      })
-    })
+    replies = race(saves, first, gap)
 
     was_marked = replies[0].status() == 200
-    expect (was_marked or replies[0].contains(refusal)) and replies[1].status() == 200
+    expect (was_marked or replies[0].contains(list_changed_message)) and replies[1].status() == 200
     expect signed_list(ann, mia)
       == if was_marked { "eel? fox? ibis jay" } else { "ant? bee? ibis jay" }
   })

@@ -2,7 +2,8 @@ import tasks
 import server/scenarios { anonymous, kill, move_clock, start }
 import ./children { NamedChild }
 import ./helpers {
-  School, enroll, invited, listed_words, mark_week, parent_of, school, seen_list, signed_in,
+  School, enroll, invited, list_changed_message, listed_words, mark_week, parent_of, race, school,
+  seen_list, signed_in,
 }
 import ./main { play }
 import ./words
@@ -29,12 +30,8 @@ test "when two parents and the teacher mark together, just one of them counts" w
     (names, ticks) = (["ann", "bo", "tess"], ["ant", "bee", "cat"])
     seen = seen_list(ann, mia)
     markers = [ann, parent_of(tess, mia, "bo"), copy tess]
-    replies = simulate(only: [], () => {
-      tasks.map_index(3, i => {
-        scenarios.wait(gap * (i - first).floor_mod(3))
-        markers[i].post_call(Server.lists.mark(seen, [ticks[i]]))
-      })
-    })
+    saves = List.filled_by(3, i => markers[i].new_call(Server.lists.mark(seen, [ticks[i]])))
+    replies = race(saves, first, gap)
 
     winner = replies.find_where(reply => reply.status() == 200) else panic("nobody marked it")
     expect replies.count(reply => reply.contains("{names[winner]} has already marked")) == 2
@@ -89,12 +86,11 @@ test "only the list that was set can be marked" with scenarios {
       and e.message == "One of those words isn't on this list."
     for number in [Int.min_value(), 0, 2] {
       expect ann.send(Server.lists.mark(Seen.of(OpenList { ..seen.value, number }), [])) fails e
-        and e.message.contains("changed this list")
+        and e.message == list_changed_message
     }
 
     tess.send(Server.words.remove(oaks, ["bee"]))
-    expect ann.send(Server.lists.mark(seen, ["ant"])) fails e
-      and e.message.contains("changed this list")
+    expect ann.send(Server.lists.mark(seen, ["ant"])) fails e and e.message == list_changed_message
     tess.send(Server.words.remove(oaks, ["ant", "cat", "dog", "eel", "fox", "gnu", "hen"]))
     expect ann.send(Server.lists.mark(seen_list(ann, mia), [])) fails e
       and e.message == "There are no words to mark."

@@ -25,7 +25,7 @@ fn saved_words(teacher: TestClient, class_id: Str) -> List<Text> {
   teacher.send(Server.words.list(class_id)).map(word => Text(word.spelling))
 }
 
-fn shown_list(reader: TestClient, child_id: Str) -> Text {
+fn tidied_list(reader: TestClient, child_id: Str) -> Text {
   tidy(listed_words(reader, child_id).join(", "))
 }
 
@@ -53,9 +53,9 @@ test "a word that was saved with a soft hyphen keeps its history when it's paste
 
     expect tess.send(Server.reports.of_child(mia)).tally
       == Tally { mastered: 3, learned: 0, missed: 0, untried: 0 }
-    expect shown_list(tess, mia) == "" and tess.send(Server.lists.past(mia)) == past
+    expect tidied_list(tess, mia) == "" and tess.send(Server.lists.past(mia)) == past
     expect tess.send(Server.reports.of_child(leo)).tally.untried == 3
-    expect shown_list(tess, leo) == "necessary, ant, bee"
+    expect tidied_list(tess, leo) == "necessary, ant, bee"
   })
 }
 
@@ -64,7 +64,7 @@ test "a class that has both forms of a word works, and lists it once" with scena
   play(() => {
     (tess, oaks) = tess_with_old_class([hyphenated, "ant", "necessary", "bee"])
     (mia, leo) = (enroll(tess, oaks, "Mia"), enroll(tess, oaks, "Leo"))
-    expect shown_list(tess, mia) == "necessary, ant, bee"
+    expect tidied_list(tess, mia) == "necessary, ant, bee"
     for _ in 0..2 { mark_week(tess, mia, missed: []) }
     expect not tess.send(Server.overview.of_class(oaks)).children.any(child => child.has_own_plan)
     tess.send(Server.plans.start_at(leo, "ant"))
@@ -75,11 +75,11 @@ test "a class that has both forms of a word works, and lists it once" with scena
     tess.send(Server.words.move(oaks, "cat", "bee"))
     tab = tess.open_tab("/classes/{oaks}?tab=words")
     expect tab.count(css(".word-group .spelling")) == 5
-    expect shown_list(tess, mia) == "cat" and shown_list(tess, leo) == "ant, cat, bee"
+    expect tidied_list(tess, mia) == "cat" and tidied_list(tess, leo) == "ant, cat, bee"
 
     tess.send(Server.words.remove(oaks, [removed]))
     expect saved_words(tess, oaks).count(word => tidy(word) == "necessary") == 1
-    expect shown_list(tess, mia) == "cat" and shown_list(tess, leo) == "ant, cat, bee"
+    expect tidied_list(tess, mia) == "cat" and tidied_list(tess, leo) == "ant, cat, bee"
   })
 }
 

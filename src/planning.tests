@@ -1,4 +1,4 @@
-import ./helpers { sign }
+import ./helpers { signed }
 import ./progress { Mark }
 
 fn words_from(text: Str) -> List<Word> {
@@ -19,7 +19,7 @@ fn year(
   var so_far = Progress(), lists = List<Text>()
   for week in 0..=missed.size {
     list = next_list(words_from(text), so_far, length, check_gap, kept_places)
-    lists.push(list.map(entry => "{entry.word.spelling}{sign(entry.reason)}").join(" "))
+    lists.push(signed(list))
     wrong = words_from(missed.get(week) else "")
     so_far.add_list(marked(list, word => not wrong.has(word)))
   }

@@ -3,10 +3,9 @@ import tasks
 import test_tabs { BrowserTab, css, wait }
 import server/scenarios { TestClient, anonymous, kill, start }
 import ./children { NamedChild }
-import ./classes { Settings }
 import ./helpers {
-  School, enroll, give_length, give_words, invited, listed_words, mark_week, oaks_settings,
-  parent_of, respell, school, seen_list, signed_in, tess_with_class,
+  School, change_settings, enroll, give_length, give_words, invited, list_changed_message,
+  listed_words, mark_week, parent_of, race, respell, school, seen_list, signed_in, tess_with_class,
 }
 import ./main { play }
 import ./planning
@@ -37,8 +36,7 @@ test "a child's own length outlasts a change to the class's, until it's cleared"
     tab.click("Save length")
     expect shown_list(tab) == "ant, bee" and with_own_plan(tess, oaks) == ["Mia"]
 
-    longer = Settings { ..oaks_settings, list_length: 4 }
-    _ = tess.send(Server.classes.update(oaks, Edit.of(oaks_settings, longer)))
+    change_settings(tess, oaks, it => it.list_length = 4)
     expect listed_words(tess, leo) == ["ant", "bee", "cat", "dog"]
     for refused in ["0", "31"] {
       tab.type("Words in this child's list", refused)
@@ -125,9 +123,8 @@ test "ticks from before a paste are refused, and its later words are only a numb
     for target in ["ant is right", "Finish the test"] { tab.click(target) }
     give_words(tess, mia, "said, were, they, come")
     tab.click("Save marks")
-    refusal = "The teacher has just changed this list. Check it, and save again."
-    expect tab.has_text(css("body"), refusal)
-    expect ann.send(Server.lists.mark(seen, ["ant"])) fails e and e.message == refusal
+    expect tab.has_text(css("body"), list_changed_message)
+    expect ann.send(Server.lists.mark(seen, ["ant"])) fails e and e.message == list_changed_message
     expect shown_list(tab) == "said, were, they" and ann.send(Server.lists.past(mia)).is_empty()
 
     tab.set_allowed(:dialogs, true)
@@ -353,15 +350,10 @@ test "changes to a plan and the class all count when they race, and so do marks 
       tess.new_call(Server.words.update(oaks, "ant", correction)),
       signed_in("admin").new_call(Server.plans.set_length(mia, Edit.of(none, 2))),
     ]
-    replies = simulate(only: [], () => {
-      tasks.map_index(4, i => {
-        scenarios.wait(gap * (i - first).floor_mod(4))
-        saves[i].send()
-      })
-    })
+    replies = race(saves, first, gap)
 
     was_marked = replies[0].status() == 200
-    expect was_marked or replies[0].contains("The teacher has just changed this list.")
+    expect was_marked or replies[0].contains(list_changed_message)
     expect replies[1..].all(reply => reply.status() == 200) and passed_over(tess, mia) == "asp"
     expect listed_words(ann, mia).join(", ") == if was_marked { "cat, said" } else { "said, bee" }
   })

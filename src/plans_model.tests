@@ -1,11 +1,10 @@
 // Compares two children's plans with a plain model of the rules in NOTES.md, through drawn terms.
-import calls { Edit }
+import calls
 import server/scenarios { TestClient, kill, start }
 import ../share/typing { tidy }
-import ./classes { Settings }
 import ./helpers {
-  Form, day_number, days_later, enroll, give_length, give_words, keep_places, listed_words,
-  mark_week, respell, tess_with_old_class, written,
+  Form, change_settings, day_number, days_later, enroll, give_length, give_words, keep_places,
+  listed_words, mark_week, respell, tess_with_old_class, written,
 }
 import ./main { play }
 import ./progress { Reason }
@@ -174,10 +173,7 @@ pub fn take_step(tess: TestClient, oaks: Str, ids: [Text], step: Step) {
     :move_to_end(word) => if year.get(word.name) is some(saved) {
       tess.send(Server.words.move(oaks, saved.spelling, none))
     }
-    :class_length(list_length) => {
-      saved = tess.send(Server.classes.one(oaks)).settings
-      _ = tess.send(Server.classes.update(oaks, Edit.of(saved, Settings { ..saved, list_length })))
-    }
+    :class_length(length) => change_settings(tess, oaks, it => it.list_length = length)
     :keep(places) => keep_places(tess, oaks, places)
     :own_length(who, length) => give_length(tess, ids[Int(who)], length)
     :start(who, first) => if year.get(first.name) is some(saved) {

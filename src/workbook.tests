@@ -4,14 +4,14 @@ import tasks
 import test_tabs { css }
 import server/scenarios { TestClient, kill, start }
 import ./helpers {
-  School, day_number, days_later, enroll, give_length, give_words, listed_words, mark_week,
-  oaks_settings, parent_of, respell, school, seen_list, signed_in, tess_with_class,
+  School, change_settings, day_number, days_later, enroll, give_length, give_words,
+  list_changed_message, listed_words, mark_week, oaks_settings, parent_of, race, respell, school,
+  seen_list, signed_in, tess_with_class,
 }
 import ./main { play }
 import ./overview
 import ./lists
 import ./words
-import ./classes
 import ./plans
 import ./children
 import ./parents
@@ -83,8 +83,7 @@ test "a new word starts a week for just the child who had finished, and later ch
 
     tess = days_later(4)
     _ = tess.send(Server.words.add(oaks, "eel"))
-    shorter = Edit.of(oaks_settings, Settings { ..oaks_settings, list_length: 2 })
-    _ = tess.send(Server.classes.update(oaks, shorter))
+    change_settings(tess, oaks, it => it.list_length = 2)
     kill()
     start([])
     expect listed_words(tess, mia) == ["dog", "eel"]
@@ -159,15 +158,10 @@ test "if a word is added as a child's last list is marked, their test day follow
       ann.new_call(Server.lists.mark(seen_list(ann, mia), ["ant"])),
       tess.new_call(Server.words.add(oaks, "dog")),
     ]
-    replies = simulate(only: [], () => {
-      tasks.map_index(2, i => {
-        if i != first { scenarios.wait(gap) }
-        saves[i].send()
-      })
-    })
+    replies = race(saves, first, gap)
 
     was_marked = replies[0].status() == 200
-    expect was_marked or replies[0].contains("The teacher has just changed this list.")
+    expect was_marked or replies[0].contains(list_changed_message)
     expect listed_words(ann, mia) == ["dog"]
     expect test_days(tess, oaks) == [if was_marked { 21 } else { 7 }]
   })
@@ -216,10 +210,8 @@ fn take_step(tess: TestClient, oaks: Str, step: Step) {
       tess.send(Server.words.move(oaks, word.spelling, none))
     }
     :switch_settings => {
-      saved = tess.send(Server.classes.one(oaks)).settings
       other = Settings { ..oaks_settings, list_length: 1, check_gap: 12, kept_places: 15 }
-      next = if saved == other { oaks_settings } else { other }
-      _ = tess.send(Server.classes.update(oaks, Edit.of(saved, next)))
+      change_settings(tess, oaks, it => it = if it == other { oaks_settings } else { other })
     }
     :add_child => _ = enroll(tess, oaks, "Child {ids.size}")
     :edit_family => {
