@@ -6,7 +6,7 @@ import ./helpers {
   tess_with_class,
 }
 import ./main { play }
-import ./plans_model { Step, take_step }
+import ./steps { Step, take_step }
 import ./lists
 import ./words
 
@@ -160,7 +160,8 @@ test "a save is refused just if the list has changed since the parent was last t
 test "a change is told of even if it's undone, or if a tick comes after it"
     with scenarios, test_tabs {
   (middle, end) = (each(Event.tick(0), :reload, :save), each(Event.tick(1), :reload, :save))
-  play_test([:tick(0), :change(:give(:mia, :cat)), middle, :change(:take_back(:mia, :cat)), end])
+  (change, undoing) = (Step.give(:first_child, :cat), Step.take_back(:first_child, :cat))
+  play_test([:tick(0), :change(change), middle, :change(undoing), end])
 }
 
 // It ends with as many saves as it should take.
@@ -180,9 +181,9 @@ fn play_test(events: [Event]) {
           tab.click("{word} is right")
           if not ticked.add(word.lower_ascii()) { _ = ticked.swap_remove(word.lower_ascii()) }
         }
-        :change(:mark(_, _) | :master_all(_) | :restart) => {}
+        :change(:add_child | :mark(_, _) | :miss_all(_) | :master_all(_) | :restart) => {}
         :change(step) => {
-          take_step(here.tess, here.oaks, [here.mia, here.mia], step)
+          take_step(here.tess, here.oaks, step)
           wait(5s)
           if seen_list(here.ann, here.mia).value != list { has_changed = true }
         }

@@ -1,5 +1,5 @@
-// Every helper that tests share is here, apart from `play` in main.tests. Any other is private to
-// its file.
+// Every helper that tests share is here, apart from `play` in main.tests and the drawn steps in
+// steps.tests. Any other is private to its file.
 //
 // `Server.FILE.NAME(…)` makes the call that the page would. A client's `send` sends it and returns
 // the result, or fails as it would on the page. `post_call` returns the whole reply.

@@ -1,40 +1,25 @@
 // Compares two children's plans with a plain model of the rules in NOTES.md, through drawn terms.
 import calls
-import server/scenarios { TestClient, kill, start }
+import server/scenarios { TestClient }
 import ../share/typing { tidy }
-import ./helpers {
-  Form, change_settings, day_number, days_later, enroll, give_length, give_words, keep_places,
-  listed_words, mark_week, respell, tess_with_old_class, written,
-}
+import ./helpers { Form, day_number, days_later, enroll, tess_with_old_class, written }
 import ./main { play }
 import ./progress { Reason }
 import ./reports { Stage }
-import ./words
+import ./steps { Animal, Length, Places, Step, Who, take_step }
 import ./plans
 import ./overview
 import ./lists
 
-pub type Animal = ant | bee | cat | dog | eel
-pub type Who = mia | leo
-pub type Length = Int where 1 <= it <= 4
-pub type Places = Int where 0 <= it <= 3
-
-pub type Step =
-  | add(Animal)
-  | remove(Animal)
-  | correct(Animal, Animal)
-  | move_to_end(Animal)
-  | class_length(Length)
-  | keep(Places)
-  | own_length(Who, Length?)
-  | start(Who, Animal)
-  | give(Who, Animal)
-  | take_back(Who, Animal)
-  | mark(Who, Animal?)  // They miss that word.
-  | master_all(Who)
-  | restart
-
 // ## The model
+
+// The model has two children and one gap, and tells an own word by its capitals.
+fn is_modeled(step: Step) -> Bool {
+  step is not :add_child | :edit_family | :switch_settings | :capitalize(_) | :miss_all(_)
+}
+
+const mia = Who.first_child
+const leo = Who.newest_child
 
 data Card { stage: Stage = :untried, learned_in: Int = 0, misses: Int = 0 }
 
@@ -114,7 +99,7 @@ fn Pupil.forget(edit self, word: Animal) -> Bool {
   was_passed
 }
 
-fn Model.take_step(edit self, step: Step, today: Int) {
+fn Model.follow(edit self, step: Step, today: Int) {
   match step {
     :add(word) => if not @year.has(word) { @year.push(word) }
     :remove(word) => {
@@ -155,47 +140,11 @@ fn Model.take_step(edit self, step: Step, today: Int) {
     :mark(who, missed) => @mark(who, missed, today)
     :master_all(who) => while not @list(@pupils[Int(who)]).is_empty() { @mark(who, none, today) }
     :restart => {}
+    else => panic("that step isn't modeled")
   }
 }
 
-// ## The server
-
-// A step that names a word which the class doesn't have, or a list that isn't there, does nothing.
-pub fn take_step(tess: TestClient, oaks: Str, ids: [Text], step: Step) {
-  year = Map.of(tess.send(Server.words.list(oaks)), word => (tidy(word.spelling), word))
-  match step {
-    :add(word) => _ = tess.send(Server.words.add(oaks, word.name))
-    :remove(word) =>
-      tess.send(Server.words.remove(oaks, [year.get(word.name)?.spelling else word.name]))
-    :correct(was, now) => if year.get(was.name) is some(word) and not year.has(now.name) {
-      respell(tess, oaks, word, now.name)
-    }
-    :move_to_end(word) => if year.get(word.name) is some(saved) {
-      tess.send(Server.words.move(oaks, saved.spelling, none))
-    }
-    :class_length(length) => change_settings(tess, oaks, it => it.list_length = length)
-    :keep(places) => keep_places(tess, oaks, places)
-    :own_length(who, length) => give_length(tess, ids[Int(who)], length)
-    :start(who, first) => if year.get(first.name) is some(saved) {
-      tess.send(Server.plans.start_at(ids[Int(who)], saved.spelling))
-    }
-    :give(who, word) => give_words(tess, ids[Int(who)], word.name.upper_ascii())
-    :take_back(who, word) =>
-      tess.send(Server.plans.remove_word(ids[Int(who)], word.name.upper_ascii()))
-    :mark(who, missed) => if not listed_words(tess, ids[Int(who)]).is_empty() {
-      listed = listed_words(tess, ids[Int(who)])
-      wrong = listed.filter(word => tidy(word).lower_ascii() == (missed?.name else ""))
-      mark_week(tess, ids[Int(who)], missed: wrong)
-    }
-    :master_all(who) => while not listed_words(tess, ids[Int(who)]).is_empty() {
-      mark_week(tess, ids[Int(who)], missed: [])
-    }
-    :restart => {
-      kill()
-      start([])
-    }
-  }
-}
+// ## Comparing it with the server
 
 fn compare(tess: TestClient, oaks: Str, model: Model) {
   class = tess.send(Server.overview.of_class(oaks))
@@ -232,16 +181,16 @@ fn compare(tess: TestClient, oaks: Str, model: Model) {
     == tricky.sorted()
 }
 
-type Steps = List<Step> where it.size <= 12
+// Drawn lists tend to be short. A shorter term is the start of one of these.
+type Term = List<Step> where 12 <= it.size <= 50
 
-// Drawn lists tend to be short, so a term is three of them.
-test "plans match a plain model" (mias_start: Animal, term: (Steps, Steps, Steps)) with scenarios {
+test "plans match a plain model" (mias_start: Animal, term: Term) with scenarios {
   set_time_limit(5m)
-  play_term([Step.start(:mia, mias_start)] + term.0 + term.1 + term.2)
+  play_term([Step.start(mia, mias_start)] + term)
 }
 
 // A drawn term seldom has more checks than places, so this one begins with that.
-test "kept places match a plain model" (places: Places, term: Steps) with scenarios {
+test "kept places match a plain model" (places: Places, term: Term) with scenarios {
   set_time_limit(5m)
   var steps: List<Step> = [:add(:eel), :class_length(2), :keep(places)]
   for who in Who.all { steps.extend([:mark(who, none), :mark(who, none)]) }
@@ -251,31 +200,30 @@ test "kept places match a plain model" (places: Places, term: Steps) with scenar
 // A drawn term seldom corrects a passed-over word to an own one, so this tries each such order.
 test "corrections among own words match a plain model" with scenarios {
   set_time_limit(5m)
-  steps: [Step] = [:start(:mia, :cat), :give(:mia, each(Animal.ant, :eel)), :correct(:ant, :eel)]
+  steps: [Step] = [:start(mia, :cat), :give(mia, each(Animal.ant, :eel)), :correct(:ant, :eel)]
   (first, second) = (each(0..3), each(1..3))
   order = [first, (first + second) % 3, (first + 2 * second) % 3]
-  play_term(order.map(at => steps[at]) + [:take_back(:mia, :eel), :take_back(:mia, :ant)])
+  play_term(order.map(at => steps[at]) + [:take_back(mia, :eel), :take_back(mia, :ant)])
 }
 
 // The model knows nothing of forms, so the one that a word was saved in must make no difference.
-test "words from the first release match a plain model" (form: Form, term: (Steps, Steps))
-    with scenarios {
+test "words from the first release match a plain model" (form: Form, term: Term) with scenarios {
   set_time_limit(5m)
-  play_term([Step.mark(:mia, :bee), :start(:leo, :cat)] + term.0 + term.1, form)
+  play_term([Step.mark(mia, :bee), :start(leo, :cat)] + term, form)
 }
 
 fn play_term(steps: [Step], form: Form = :typed) {
   year: List<Animal> = [:ant, :bee, :cat, :dog]
   play(() => {
     (teacher, oaks) = tess_with_old_class(year.map(word => written(word.name, form)))
-    ids = [enroll(teacher, oaks, "Mia"), enroll(teacher, oaks, "Leo")]
+    for name in ["Mia", "Leo"] { _ = enroll(teacher, oaks, name) }
     var model = Model { year, length: 3 }
-    for today, step in steps {
+    for today, step in steps.filter(is_modeled) {
       tess = days_later(min(today, 1))
-      take_step(tess, oaks, ids, step)
+      take_step(tess, oaks, step)
 
       had_list = model.pupils.map(pupil => not model.list(pupil).is_empty())
-      model.take_step(step, today)
+      model.follow(step, today)
       for at in 0..2 {
         has_list = not model.list(model.pupils[at]).is_empty()
         if has_list and not had_list[at] { model.pupils[at].test_day = today + 7 }

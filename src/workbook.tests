@@ -1,20 +1,19 @@
 // When a child's test falls due. Days are counted from the scene's first, which is Monday, March 1.
-import calls { Edit }
+import calls
 import tasks
 import test_tabs { css }
 import server/scenarios { TestClient, kill, start }
 import ./helpers {
   School, change_settings, day_number, days_later, enroll, give_length, give_words,
-  list_changed_message, listed_words, mark_week, oaks_settings, parent_of, race, respell, school,
-  seen_list, signed_in, tess_with_class,
+  list_changed_message, listed_words, mark_week, parent_of, race, respell, school, seen_list,
+  signed_in, tess_with_class,
 }
 import ./main { play }
 import ./overview
 import ./lists
+import ./steps { Animal, Step, take_step }
 import ./words
 import ./plans
-import ./children
-import ./parents
 
 // These are in the order in which the children were added.
 fn test_days(teacher: TestClient, class_id: Str) -> List<Int> {
@@ -167,76 +166,27 @@ test "if a word is added as a child's last list is marked, their test day follow
   })
 }
 
-type Animal = ant | bee | cat
-type Who = first_child | newest_child
+// ## Drawn terms
 
-type Step =
-  | add_word(Animal)
-  | remove_word(Animal)
-  | respell(Animal, Animal)
-  | capitalize(Animal)
-  | move_to_end(Animal)
-  | switch_settings
-  | add_child
-  | edit_family
-  | miss_all(Who)
-  | pass(Who)
-  | master_all(Who)
-  | restart
-
-type Gap = Int where 0 <= it <= 12  // in days
-type Term = List<(Gap, Step)> where it.size <= 14
-
-// A step that names a word which the class doesn't have, or a list that isn't there, does nothing.
-fn take_step(tess: TestClient, oaks: Str, step: Step) {
-  year = tess.send(Server.words.list(oaks))
-  ids = tess.send(Server.children.families(oaks)).map(family => copy family.child.id)
+// With just three words and no plans, a child often runs out of words, and is then given another.
+fn simplified(step: Step) -> Step? {
   match step {
-    :add_word(animal) => _ = tess.send(Server.words.add(oaks, animal.name))
-    :remove_word(animal) => {
-      word = word_for(year, animal) else return
-      tess.send(Server.words.remove(oaks, [word.spelling]))
-    }
-    :respell(animal, other) => {
-      word = word_for(year, animal) else return
-      if word_for(year, other) is none { respell(tess, oaks, word, other.name) }
-    }
-    :capitalize(animal) => {
-      word = word_for(year, animal) else return
-      respell(tess, oaks, word, animal.name.upper_ascii())
-    }
-    :move_to_end(animal) => {
-      word = word_for(year, animal) else return
-      tess.send(Server.words.move(oaks, word.spelling, none))
-    }
-    :switch_settings => {
-      other = Settings { ..oaks_settings, list_length: 1, check_gap: 12, kept_places: 15 }
-      change_settings(tess, oaks, it => it = if it == other { oaks_settings } else { other })
-    }
-    :add_child => _ = enroll(tess, oaks, "Child {ids.size}")
-    :edit_family => {
-      tess.send(Server.parents.add(ids[0], "tess", "tess@example.com"))
-      family = copy tess.send(Server.children.families(oaks))[0]
-      tess.send(Server.parents.remove(ids[0], family.parents[0].id))
-      _ = tess.send(Server.children.rename(ids[0], Edit.of(family.child.name, "Mia")))
-    }
-    :miss_all(who) | :pass(who) | :master_all(who) => {
-      id = ids[if who is :first_child { 0 } else { ids.size - 1 }]
-      while not listed_words(tess, id).is_empty() {
-        mark_week(tess, id, missed: if step is :miss_all(_) { listed_words(tess, id) } else { [] })
-        if step is not :master_all(_) { return }
-      }
-    }
-    :restart => {
-      kill()
-      start([])
-    }
+    :add(word) => :add(one_of_three(word))
+    :remove(word) => :remove(one_of_three(word))
+    :correct(was, now) => :correct(one_of_three(was), one_of_three(now))
+    :capitalize(word) => :capitalize(one_of_three(word))
+    :move_to_end(word) => :move_to_end(one_of_three(word))
+    :own_length(_, _) | :start(_, _) | :give(_, _) | :take_back(_, _) => none
+    else => step
   }
 }
 
-fn word_for(year: [Word], animal: Animal) -> Word? {
-  year.first_where(word => word.spelling.lower_ascii() == animal.name)
-}
+fn one_of_three(word: Animal) -> Animal { Animal.all[Int(word) % 3] }
+
+type Gap = Int where 0 <= it <= 12  // in days
+
+// Drawn lists tend to be short. A shorter term is the start of one of these.
+type Term = List<(Gap, Step)> where 10 <= it.size <= 20
 
 // What a family would write down, if they looked at their child's list after every change.
 data Diary { list_number: Int, has_list: Bool, test_day: Int }
@@ -250,11 +200,12 @@ test "whatever happens, a test is a week after the child was added, marked or gi
     (_, oaks) = tess_with_class("")
     var steps: List<(Gap, Step)> = [(0, :add_child)]
     if has_finished {
-      steps.extend([(0, :add_word(:ant)), (0, :master_all(:first_child))])
+      steps.extend([(0, :add(:ant)), (0, :master_all(:first_child))])
     }
 
     var today = 0, diaries = Map<Text, Diary>()
-    for (gap, step) in steps + term {
+    for (gap, drawn) in steps + term {
+      step = simplified(drawn) else continue
       tess = days_later(gap)
       today += gap
       take_step(tess, oaks, step)
