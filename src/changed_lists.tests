@@ -1,24 +1,22 @@
 // A list that the teacher changes while a parent is ticking it.
+import calls { Edit }
 import test_tabs { BrowserTab, css }
 import server/scenarios { wait }
 import ./helpers {
-  School, enroll, give_words, list_changed_message, listed_words, parent_of, seen_list,
-  tess_with_class,
+  School, give_words, list_changed_message, listed_words, mark_week, respell, school, seen_list,
 }
 import ./main { play }
 import ./steps { Step, take_step }
 import ./lists
-import ./words
+import ./words { Word }
 
 // Ann has Mia's first list open, which is "ant, bee, cat", and has ticked these.
 fn begin_test(ticked: [Str]) -> (School, BrowserTab) {
-  (tess, oaks) = tess_with_class("ant, bee, cat, dog, eel")
-  mia = enroll(tess, oaks, "Mia")
-  ann = parent_of(tess, mia, "ann")
-  tab = ann.open_tab("/children/{mia}/lists/1")
+  here = school("ant, bee, cat, dog, eel")
+  tab = here.ann.open_tab("/children/{here.mia}/lists/1")
   tab.set_allowed(:dialogs, true)  // A phone doesn't ask before it discards a tab.
   for word in ticked { tab.click("{word} is right") }
-  (School { tess, ann, oaks, mia }, tab)
+  (here, tab)
 }
 
 // A ticked word has a "+" after it.
@@ -48,6 +46,36 @@ test "ticks for a list that has changed are refused once, even after reloads"
     tab.click("dog is right")
     save(tab)
     expect tab.is_visible("3 out of 3")
+  })
+}
+
+test "a new sentence is a change too, and the ticks stay" with scenarios, test_tabs {
+  is_reloaded = each(false, true)
+  play(() => {
+    (here, tab) = begin_test(["ant", "bee"])
+    bee = Word { spelling: "bee" }
+    change = Edit.of(bee, Word { ..bee, sentence: "A bee stings." })
+    _ = here.tess.send(Server.words.update(here.oaks, "bee", change))
+    if is_reloaded { tab.reload() }
+    save(tab)
+    expect was_refused(here, tab) and shown_ticks(tab) == "ant+ bee+ cat"
+    expect tab.is_visible("A bee stings.")
+    save(tab)
+    expect tab.is_visible("2 out of 3")
+  })
+}
+
+test "unsaved ticks only get a warning if they differ from someone else's marks"
+    with scenarios, test_tabs {
+  missed = each("cat", "bee")
+  play(() => {
+    (here, tab) = begin_test(["ant", "bee"])
+    respell(here.tess, here.oaks, Word { spelling: "ant" }, "Ant")
+    mark_week(here.tess, here.mia, missed: [missed])
+    wait(5s)
+    warning: Text = "tess marked this list first, so the ticks that you made here weren't saved."
+    expect tab.is_visible("2 out of 3")
+    expect tab.texts(css(".alert")) == if missed == "cat" { [] } else { [warning] }
   })
 }
 

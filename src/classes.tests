@@ -1,7 +1,8 @@
 import test_tabs { css }
 import server/scenarios { anonymous }
 import ./helpers {
-  School, invited, listed_words, mark_week, oaks_settings, school, signed_in, tess_with_class,
+  School, id_of, invited, listed_words, mark_week, oaks_settings, school, signed_in,
+  tess_with_class,
 }
 import ./main { play }
 import ./people
@@ -59,6 +60,22 @@ test "a shorter length applies to the open list, and not to marked ones" with sc
   })
 }
 
+test "the gap before a check is from 2 to 12 lists" with scenarios, test_tabs {
+  play(() => {
+    (tess, oaks) = tess_with_class("ant, bee, cat, dog, eel")
+    tab = tess.open_tab("/classes/{oaks}?tab=settings")
+    for typed in ["1", "13", "12"] {
+      expect tess.send(Server.classes.one(oaks)).settings == oaks_settings
+      tab.type("Lists until a learned word is checked", typed)
+      tab.click("Save settings")
+      expect tab.is_visible("Choose from 2 to 12 lists.") == (typed != "12")
+    }
+
+    expect tess.send(Server.classes.one(oaks)).settings.check_gap == 12
+    expect tab.is_visible("A word that's learned in list 1 is due for its check in list 13.")
+  })
+}
+
 test "neither a parent nor another teacher can change or delete a class" with scenarios {
   play(() => {
     School { tess, ann, oaks, .. } = school()
@@ -85,6 +102,29 @@ test "only an admin hands a class over, and only to a teacher" with scenarios, t
     tab.click("Hand over")
     expect listed_words(tom, mia) == ["ant", "bee", "cat"]
     expect listed_words(tess, mia) fails e and e.kind is :not_found
+  })
+}
+
+test "a class whose new teacher's invitation is withdrawn goes on, until it's handed back"
+    with scenarios {
+  play(() => {
+    (School { tess, ann, oaks, mia }, admin) =
+      (school("ant, bee, cat, dog, eel"), signed_in("admin"))
+    admin.send(Server.people.invite("Tom", "tom@example.com", :teacher))
+    tom_id = id_of(admin, "tom")
+    admin.send(Server.people.set_disabled(tom_id, true))
+    expect admin.send(Server.classes.hand_over(oaks, tom_id)) fails e
+      and e.message == "That person isn't a teacher here."
+
+    admin.send(Server.people.set_disabled(tom_id, false))
+    admin.send(Server.classes.hand_over(oaks, tom_id))
+    admin.send(Server.people.withdraw(tom_id))
+    expect admin.send(Server.classes.one(oaks)).teacher == ""
+    expect tess.send(Server.classes.one(oaks)) fails e and e.kind is :not_found
+    mark_week(ann, mia, missed: ["bee"])
+
+    admin.send(Server.classes.hand_over(oaks, id_of(admin, "tess")))
+    expect listed_words(tess, mia) == ["bee", "dog", "eel"]
   })
 }
 

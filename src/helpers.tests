@@ -105,8 +105,8 @@ pub fn parent_of(teacher: TestClient, child_id: Str, name: Str) -> TestClient {
 // Tess teaches the Oaks, whose lists have three words. Ann's daughter Mia is one of them.
 pub data School { tess: TestClient, ann: TestClient, oaks: Text, mia: Text }
 
-pub fn school() -> School {
-  (tess, oaks) = tess_with_class("ant\nbee: The bee buzzed.\ncat, dog, eel, fox, gnu, hen")
+pub fn school(year: Str = "ant\nbee: The bee buzzed.\ncat, dog, eel, fox, gnu, hen") -> School {
+  (tess, oaks) = tess_with_class(year)
   mia = enroll(tess, oaks, "Mia")
   School { ann: parent_of(tess, mia, "ann"), tess, oaks, mia }
 }

@@ -318,6 +318,19 @@ test "a word that's corrected to one of the child's own stops being passed over,
   })
 }
 
+test "new capitals leave a word passed over, even while it's the child's own" with scenarios {
+  play(() => {
+    School { tess, oaks, mia, .. } = school("ant, bee, cat, dog, eel")
+    tess.send(Server.plans.start_at(mia, "cat"))
+    give_words(tess, mia, "ant")
+    respell(tess, oaks, Word { spelling: "ant" }, "Ant")
+    respell(tess, oaks, Word { spelling: "bee" }, "Bee")
+    expect passed_over(tess, mia) == "Bee" and listed_words(tess, mia) == ["ant", "cat", "dog"]
+    tess.send(Server.plans.remove_word(mia, "ant"))
+    expect passed_over(tess, mia) == "Ant, Bee" and listed_words(tess, mia) == ["cat", "dog", "eel"]
+  })
+}
+
 test "the Plan tab fits a phone, with the longest words" with scenarios, test_tabs {
   play(() => {
     (tess, oaks) = tess_with_class("{"m".repeat(40)}, ant")

@@ -39,6 +39,22 @@ test "a child can get a word right that was pasted from a PDF" with scenarios, t
   })
 }
 
+test "capitals count in practice" with scenarios, test_tabs {
+  play(() => {
+    School { ann, mia, .. } = school("Monday")
+    tab = ann.open_tab("/children/{mia}/practice")
+    for (cover, attempt, verdict) in [
+      ("Cover it", "monday", "You wrote “monday”. Can you spot the difference?"),
+      ("Cover it again", "Monday", "That's right!"),
+    ] {
+      tab.click(cover)
+      tab.type("Write the word", attempt)
+      tab.click("Check it")
+      expect tab.is_visible(verdict)
+    }
+  })
+}
+
 test "the worksheet has this week's words" with scenarios, test_tabs {
   play(() => {
     School { ann, mia, .. } = school()

@@ -1,6 +1,6 @@
 import test_tabs { css }
 import server/scenarios { TestClient }
-import ./helpers { invited, tess_with_class }
+import ./helpers { invited, respell, tess_with_class }
 import ./main { play }
 
 fn in_order(teacher: TestClient, class_id: Str) -> Text {
@@ -33,6 +33,26 @@ test "a word that was saved untidy isn't added again, and a new sentence leaves 
 
   with_sentence = Word { ..saved, sentence: "Just because." }
   expect after_edit(saved, with_sentence) == with_sentence
+}
+
+test "a heading or a spreadsheet's row is pasted as one word and its sentence" with scenarios {
+  play(() => {
+    (tess, oaks) = tess_with_class("Week 1: ant, bee\ncat\tdog\teel")
+    expect tess.send(Server.words.list(oaks)) == [
+      Word { spelling: "Week 1", sentence: "ant, bee" },
+      Word { spelling: "cat", sentence: "dog eel" },
+    ]
+  })
+}
+
+test "a correction keeps its number, and is refused if nothing of it would show" with scenarios {
+  play(() => {
+    (tess, oaks) = tess_with_class("ant, bee, cat, dog, eel")
+    respell(tess, oaks, Word { spelling: "ant" }, "1. ant")
+    expect respell(tess, oaks, Word { spelling: "bee" }, "\u{ad}") fails e
+      and e.message == "Enter a word."
+    expect in_order(tess, oaks) == "1. ant bee cat dog eel"
+  })
 }
 
 test "a word is moved, but not to before one that has gone" with scenarios {
