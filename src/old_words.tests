@@ -1,4 +1,3 @@
-// The first release saved a word as it was pasted, with any characters that don't show.
 import calls { Edit }
 import test_tabs { css }
 import server/backend
@@ -7,12 +6,13 @@ import server/scenarios { TestClient }
 import ../share/typing { tidy }
 import ./access
 import ./helpers {
-  Form, enroll, give_words, listed_words, mark_week, oaks_settings, tess_with_old_class, written,
+  Form, enroll, give_words, listed_words, mark_week, oaks_settings, seen_list, tess_with_old_class,
+  written,
 }
 import ./main { play }
 import ./progress { Mark, Reason }
 import ./reports { Tally }
-import ./spelling { Spelling, Word }
+import ./spelling { Spelling }
 import ./state { Child, Class, MarkedList, Plan, State, YearWords }
 import ./words
 import ./lists
@@ -80,6 +80,35 @@ test "a class that has both forms of a word works, and lists it once" with scena
     tess.send(Server.words.remove(oaks, [removed]))
     expect saved_words(tess, oaks).count(word => tidy(word) == "necessary") == 1
     expect tidied_list(tess, mia) == "cat" and tidied_list(tess, leo) == "ant, cat, bee"
+  })
+}
+
+test "a word that was saved untidy isn't added again, and a new sentence leaves its spelling"
+    with scenarios {
+  play(() => {
+    (tess, oaks) = tess_with_old_class([hyphenated])
+    saved = Word { spelling: hyphenated }
+    expect tess.send(Server.words.add(oaks, "necessary")).added.is_empty()
+    expect tess.send(Server.words.list(oaks)) == [saved]
+
+    with_sentence = Word { ..saved, sentence: "It is." }
+    _ = tess.send(Server.words.update(oaks, hyphenated, Edit.of(saved, with_sentence)))
+    expect tess.send(Server.words.list(oaks)) == [with_sentence]
+  })
+}
+
+test "an own word is one with a class word that was saved untidy" with scenarios {
+  play(() => {
+    (tess, oaks) = tess_with_old_class([hyphenated, "bee"])
+    (mia, leo, pasted) =
+      (enroll(tess, oaks, "Mia"), enroll(tess, oaks, "Leo"), "necessary\nBee: Buzz.")
+    give_words(tess, mia, pasted)
+    expect seen_list(tess, mia).value.entries.map(entry => entry.word)
+      == [Word { spelling: "necessary" }, Word { spelling: "Bee", sentence: "Buzz." }]
+
+    // Leo masters just the untidy word.
+    for _ in 0..3 { mark_week(tess, leo, missed: ["bee"]) }
+    expect tess.send(Server.plans.add_words(leo, pasted)).added == ["Bee"]
   })
 }
 

@@ -1,9 +1,9 @@
 // Which list a child should get, said plainly. This is for claims, and none of it runs.
 // A `history` has the marks of each of the child's lists, from the first on.
-import ./history { key_of, standing_in }
+import ./history { standing_in }
 import ./planning { Entry }
 import ./progress { Mark, Reason, Standing }
-import ./spelling { Word }
+import ./spelling { Word, spec_key }
 import ./state { Plan }
 
 // The words that a child has, in the order in which they take places within each kind.
@@ -28,7 +28,7 @@ pub spec fn starts_at(history: [List<Mark>], class_words: [Word], plan: Plan, st
 }
 
 spec fn is_before_start(plan: Plan, word: Word) -> Bool {
-  key_of(word) is some(key) and plan.before_start.has(key)
+  spec_key(word) is some(key) and plan.before_start.has(key)
 }
 
 pub spec fn has_more_to_learn(history: [List<Mark>], class_words: [Word], plan: Plan) -> Bool {
@@ -38,7 +38,7 @@ pub spec fn has_more_to_learn(history: [List<Mark>], class_words: [Word], plan: 
 }
 
 pub spec fn is_own(plan: Plan, word: Word) -> Bool {
-  any own in plan.own_words { key_of(own) == key_of(word) }
+  any own in plan.own_words { spec_key(own) == spec_key(word) }
 }
 
 pub spec fn list_called_for(

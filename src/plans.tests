@@ -8,8 +8,6 @@ import ./helpers {
   listed_words, mark_week, parent_of, race, respell, school, seen_list, signed_in, tess_with_class,
 }
 import ./main { play }
-import ./planning
-import ./progress { Mark }
 import ./reports { Tally }
 import ./lists
 
@@ -149,17 +147,6 @@ test "a paste that would leave more than 100 own words is refused whole" with sc
     expect tab.is_visible("Left out, as already Mia's own: W7.")
     expect tab.count(css(".own-words li")) == 100
   })
-}
-
-test "an own word is one with a class word that was saved untidy" {
-  year: List<Word> = [Word { spelling: "be\u{ad}cause" }, Word { spelling: "bee" }]
-  typed = word_entry.read_words("because\nBee: Buzz.")
-  expect planning.words_to_learn(year, Plan { own_words: typed }, Progress())
-    == [Word { spelling: "because" }, Word { spelling: "Bee", sentence: "Buzz." }]
-
-  var own_words = List<Word>()
-  so_far = Progress.after([[Mark { word: year[0], reason: :check, is_right: true }]])
-  expect add_new(edit own_words, typed, so_far).added == ["Bee"]
 }
 
 // ## Start

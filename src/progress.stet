@@ -1,6 +1,6 @@
 // Where a child stands with each word. This is never saved, but worked out from their marks.
-import ./history { key_of, standing_in, standing_with }
-import ./spelling { Word }
+import ./history { standing_in, standing_with }
+import ./spelling { Word, spec_key }
 
 // Why a word is on a list. These are in the order in which they take places.
 pub type Reason = missed | check | new
@@ -22,7 +22,7 @@ pub type Progress {
 }
   claim @lists_marked == @history.size and @lists_marked <= Size.max_items()
   claim every word: Word {
-    if key_of(word) is some(key) {
+    if spec_key(word) is some(key) {
       (@standings.get(key) else :untried) == standing_in(@history, word)
     }
   }
@@ -65,7 +65,7 @@ pub fn Progress.add_list(edit self, marks: [Mark]) {
   }
 
   // Any list that's set is like this, though one from an earlier release may not be.
-  spec is_usual = marks.all_distinct(mark => key_of(mark.word))
+  spec is_usual = marks.all_distinct(mark => spec_key(mark.word))
     and every mark in marks { (old self).standing(mark.word) != :mastered }
 
   // A word that was on the list is a missed word just if it wasn't ticked.
@@ -95,14 +95,14 @@ pub fn Progress.add_list(edit self, marks: [Mark]) {
   @lists_marked += 1
   for at, mark in marks {
     invariant every word: Word {
-      if key_of(word) is some(key) {
+      if spec_key(word) is some(key) {
         (@standings.get(key) else :untried)
           == standing_with(standing_in(@history, word), marks[..at], @lists_marked, key)
       }
     }
 
     tested = mark.word.key()
-    prove key_of(mark.word) == tested
+    prove spec_key(mark.word) == tested
     prove marks[..at + 1][..at] == marks[..at]
     edit standing = @standings.get_or_insert(tested, :untried)
     if standing is not :mastered {

@@ -4,14 +4,14 @@ part sample_proofs
 import random
 import server/backend { Staff, Tx }
 import server/private_rows { Private }
+import ./old_words { first_of_each }
 import ./planning { Entry }
 import ./planning_spec { entries_of, list_called_for }
 import ./progress { Mark }
-import ./spelling { Word, first_of_each }
+import ./spelling { Word }
 import ./state { Child, ChildName, Class, MarkedList, Plan, Settings, State, YearWords }
 import ./state_spec {
-  class_words_for, history_of, marked_list, plan_of, same_rows_give_same_list, settings_for,
-  was_set, words_for,
+  class_words_for, history_of, marked_list, plan_of, settings_for, was_set, words_for,
 }
 import ./word_entry
 import ./workbook { Workbook }

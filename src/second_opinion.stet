@@ -1,12 +1,12 @@
 // Works out a child's list again, for `State.rules`. It calls nothing in planning.stet or
 // progress.stet, so a slip there can't get a wrong list saved.
-import ./history { key_of, standing_in, standing_with }
+import ./history { standing_in, standing_with }
 import ./planning { Entry }
 import ./planning_spec {
   is_due, is_own, is_passed_over, labeled, list_called_for, words_called_for,
 }
 import ./progress { Mark, Standing }
-import ./spelling { Word, keys_of }
+import ./spelling { Word, keys_of, spec_key }
 import ./state { Plan }
 
 pub fn expected_words(earlier: [List<Mark>], class_words: [Word], plan: Plan) -> List<Word> {
@@ -73,27 +73,27 @@ data Try { number: Int, is_right: Bool, was_check: Bool }
 // By the word's key. No try counts after a check that was passed.
 fn last_tries(lists: [List<Mark>]) -> Map<Text, Try> {
   claim every word: Word {
-    if key_of(word) is some(key) { standing_after(result.get(key)) == standing_in(lists, word) }
+    if spec_key(word) is some(key) { standing_after(result.get(key)) == standing_in(lists, word) }
   }
 
   var tries = Map<Text, Try>()
   for index, marks in lists {
     invariant every word: Word {
-      if key_of(word) is some(key) {
+      if spec_key(word) is some(key) {
         standing_after(tries.get(key)) == standing_in(lists[..index], word)
       }
     }
 
     for at, mark in marks {
       invariant every word: Word {
-        if key_of(word) is some(key) {
+        if spec_key(word) is some(key) {
           standing_after(tries.get(key))
             == standing_with(standing_in(lists[..index], word), marks[..at], index + 1, key)
         }
       }
 
       tested = mark.word.key()
-      prove key_of(mark.word) == tested
+      prove spec_key(mark.word) == tested
       prove marks[..at + 1][..at] == marks[..at]
       if tries.get(tested) is some(Try { is_right: true, was_check: true, .. }) { continue }
       tries[tested] = Try {

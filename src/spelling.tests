@@ -5,7 +5,7 @@ test "a word repeats another whatever its capitals or its sentence" {
 }
 
 // Every claim about lists takes `key` on trust, so only this would notice if it ran words together.
-test "two words are only the same if they differ just in their capitals" {
+test "words differ by an accent, an apostrophe, a hyphen or a space, but not by capitals" {
   expect Word { spelling: "Éclair" }.key() == Word { spelling: "éCLAIR" }.key()
   pairs: [(Spelling, Spelling)] = [
     ("its", "it's"), ("resume", "résumé"), ("every day", "everyday"), ("re-sign", "resign"),

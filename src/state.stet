@@ -1,18 +1,20 @@
 // What the server saves, and the rules that it follows. Rows are held in memory, and each change is
 // synced to a log on disk before the reply is sent.
 part rules
+part upgrades
 
 import server/members
 import server/private_rows { Private }
 import server/saved_state
 import server/store
 import ../share/typing
+import ./old_words { first_of_each, has_no_repeated_form, without_repeats }
 import ./planning
 import ./progress { Mark }
 import ./roles { Role }
 import ./second_opinion
-import ./spelling { Word, first_of_each, has_no_repeated_form, has_no_repeats, without_repeats }
-import ./state_spec { history_of, marked_list, marks_in, was_set }
+import ./spelling { Word, has_no_repeats }
+import ./state_spec { history_of, marked_list, was_set }
 
 // A form shows the message that follows each `where`.
 pub type UserName = Text
@@ -64,7 +66,7 @@ pub data LateList { number: Int, given_at: Moment }
 
 pub const max_own_words = 100
 
-// How one child's lists differ from their class's.
+// How one child's lists differ from their class's. Its version is in upgrades.stet.
 pub data Plan {
   list_length: ListLength? = none,
   own_words: List<Word> = [],  // in the order entered
@@ -73,28 +75,6 @@ pub data Plan {
   // is their own or isn't the class's, or once they've been tested on it.
   before_start: List<Text> = [],
 } where own_words.size <= max_own_words and has_no_repeats(own_words)
-
-pub Plan is store.Row {
-  version = 2
-
-  // No release gave a child two forms of one word, so they keep all of their own.
-  fn upgrade(take old: PlanV1) -> Plan {
-    Plan {
-      list_length: old.list_length,
-      own_words: first_of_each(old.own_words),
-      before_start: old.before_start.map(form => typing.key(form)),
-    }
-  }
-}
-
-// Its `before_start` has each word's form, and not its key.
-data PlanV1 {
-  list_length: ListLength? = none,
-  own_words: List<Word> = [],
-  before_start: List<Text> = [],
-} where own_words.size <= max_own_words and has_no_repeated_form(own_words)
-
-pub PlanV1 is store.Row
 
 pub data Child {
   name: ChildName,

@@ -3,7 +3,9 @@
 
 const oaks = Class { teacher_id: "tess", settings: Settings { name: "Oaks", list_length: 2 } }
 
-const mia = Child { name: "Mia", parent_ids: ["ann"], added_at: Moment.epoch() }
+fn mia() -> Child {
+  Child { name: "Mia", parent_ids: ["ann"], added_at: Moment.epoch() }
+}
 
 fn mias_list(marks: [(spelling.Spelling, progress.Reason, Bool)]) -> Private<MarkedList> {
   Private("mia", MarkedList {
@@ -21,7 +23,7 @@ fn mias_list(marks: [(spelling.Spelling, progress.Reason, Bool)]) -> Private<Mar
 fn school() -> State {
   var db = State {}
   db.classes.insert("oaks", oaks)
-  db.children.insert("mia", Private("oaks", mia))
+  db.children.insert("mia", Private("oaks", mia()))
   db.words.insert("oaks", YearWords {
     in_order: [
       Word { spelling: "ant" },
@@ -64,7 +66,7 @@ test "only its teacher or an admin changes a class's words" {
 }
 
 test "only their teacher or an admin changes a child, or who their parents are" {
-  changed = Private("oaks", Child { ..mia, parent_ids: ["ann", "tom"] })
+  changed = Private("oaks", Child { ..mia(), parent_ids: ["ann", "tom"] })
   expect is_allowed("tess", :teacher, db => db.children.put("mia", changed))
   expect not is_allowed("tom", :teacher, db => db.children.put(each("mia", "leo"), changed))
   expect not is_allowed("ann", :parent, db => db.children.put("mia", changed))
@@ -73,7 +75,7 @@ test "only their teacher or an admin changes a child, or who their parents are" 
 test "a child only joins a class that has room" {
   newcomers = each(299, 300)  // Mia is there already.
   expect (newcomers == 299) == is_allowed("tess", :teacher, db => {
-    for i in 0..newcomers { db.children.put("{i}", Private("oaks", mia)) }
+    for i in 0..newcomers { db.children.put("{i}", Private("oaks", mia())) }
   })
 }
 
@@ -117,7 +119,7 @@ test "a marked list is the one that the child was set" {
 test "a marked list has the child's own length" {
   length: ListLength = each(1, 2, 3)
   expect (length == 1) == is_allowed("tess", :teacher, db => {
-    db.children.put("mia", Private("oaks", Child { ..mia, plan: Plan { list_length: length } }))
+    db.children.put("mia", Private("oaks", Child { ..mia(), plan: Plan { list_length: length } }))
     db.lists.put(("mia", 2), mias_list([("bee", :missed, true)]))
   })
 }
@@ -137,7 +139,7 @@ test "a marked list has the child's own words, and none that's passed over" {
     (false, mias_list([("said", :new, true), ("dog", :new, true)])),
   ] {
     expect is_right == is_allowed("tess", :teacher, db => {
-      db.children.put("mia", Private("oaks", Child { ..mia, plan }))
+      db.children.put("mia", Private("oaks", Child { ..mia(), plan }))
       db.lists.put(("mia", 2), list)
     })
   }
@@ -180,16 +182,4 @@ test "a class's words and children are deleted with it" {
       db.children.remove("mia")
     }
   })
-}
-
-test "a start that an earlier release saved passes over the same words" {
-  (own_words, because) = ([Word { spelling: "Said" }], Word { spelling: "Be\u{ad}cause" })
-  saved = PlanV1 {
-    list_length: 2,
-    own_words: own_words.list(),
-    before_start: [because.form(), "ant"],
-  }
-
-  expect Plan.upgrade(saved)
-    == Plan { list_length: 2, own_words: own_words.list(), before_start: [because.key(), "ant"] }
 }

@@ -2,13 +2,14 @@
 import server/backend { User }
 import server/private_rows
 import ./history { standing_in }
+import ./old_words { without_repeats }
 import ./planning { Entry }
 import ./planning_spec {
   entries_of, has_more_to_learn, starts_at, is_passed_over, list_called_for, words_called_for,
 }
 import ./progress { Mark }
 import ./roles { Role }
-import ./spelling { Word, without_repeats }
+import ./spelling { Word }
 import ./state { Child, MarkedList, Plan, Settings, State }
 import ./workbook { Timing }
 

@@ -1,11 +1,11 @@
 // Proofs about all of a child's lists together, whatever was ticked, and however the teacher
 // changed the words and the settings between them. None of this runs.
-import ./history { key_of, standing_in }
+import ./history { standing_in }
 import ./planning_spec {
   entries_of, is_due, is_passed_over, labeled, list_called_for, suits, words_called_for,
 }
 import ./progress { Mark }
-import ./spelling { Word }
+import ./spelling { Word, spec_key }
 import ./state { Plan }
 
 // The words and settings that the child had when a list was marked.
@@ -14,7 +14,7 @@ pub data Setup { words: List<Word>, length: Size, check_gap: Size, kept_places: 
 // `State.rules` asks this of each list as it's saved.
 spec fn went_as_set(history: [List<Mark>], setups: [Setup]) -> Bool {
   setups.size == history.size and every n, setup in setups {
-    setup.words.all_distinct(word => key_of(word))
+    setup.words.all_distinct(word => spec_key(word))
       and entries_of(history[n]) == list_called_for(
         history[..n],
         setup.words,
@@ -34,7 +34,7 @@ pub proof fn a_passed_check_never_comes_back(
   require went_as_set(history, setups), 0 <= earlier < later < history.size
   claim every passed in history[earlier] {
     if passed.is_right and passed.reason is :check {
-      every mark in history[later] { key_of(mark.word) != key_of(passed.word) }
+      every mark in history[later] { spec_key(mark.word) != spec_key(passed.word) }
     }
   }
 
@@ -78,7 +78,7 @@ pub proof fn a_put_off_check_is_still_due(
 ) {
   require 0 <= since <= history.size, is_due(history[..since], word, check_gap)
   require every n in since..history.size {
-    every mark in history[n] { key_of(mark.word) != key_of(word) }
+    every mark in history[n] { spec_key(mark.word) != spec_key(word) }
   }
 
   claim is_due(history, word, check_gap)
@@ -107,27 +107,27 @@ pub proof fn a_passed_over_word_is_on_no_list(
     check_gap,
     kept_places,
   )
-  claim every entry in open { key_of(entry.word) != key_of(word) }
+  claim every entry in open { spec_key(entry.word) != spec_key(word) }
   claim every marks in history {
-    every mark in marks { key_of(mark.word) != key_of(word) }
+    every mark in marks { spec_key(mark.word) != spec_key(word) }
   }
 
   untried_has_no_mark(history, word)
   prove every other in words_called_for(history, class_words, plan) {
-    key_of(other) != key_of(word)
+    spec_key(other) != spec_key(word)
   } by {
     goes_by_key(history, other, word)
   }
 }
 
 spec fn times_right(history: [List<Mark>], word: Word) -> Int {
-  history.count(marks => marks.any(mark => mark.is_right and key_of(mark.word) == key_of(word)))
+  history.count(marks => marks.any(mark => mark.is_right and spec_key(mark.word) == spec_key(word)))
 }
 
 spec fn checks_passed(history: [List<Mark>], word: Word) -> Int {
   history.count(
     marks => marks.any(
-      mark => mark.is_right and mark.reason is :check and key_of(mark.word) == key_of(word)
+      mark => mark.is_right and mark.reason is :check and spec_key(mark.word) == spec_key(word)
     )
   )
 }
@@ -135,7 +135,7 @@ spec fn checks_passed(history: [List<Mark>], word: Word) -> Int {
 // ## Lemmas
 
 spec fn is_sound(earlier: [List<Mark>], marks: [Mark]) -> Bool {
-  marks.all_distinct(mark => key_of(mark.word))
+  marks.all_distinct(mark => spec_key(mark.word))
     and every mark in marks { suits(mark.reason, standing_in(earlier, mark.word)) }
 }
 
@@ -144,7 +144,7 @@ spec fn are_sound(history: [List<Mark>]) -> Bool {
 }
 
 proof fn a_set_list_is_sound(earlier: [List<Mark>], marks: [Mark], setup: Setup) {
-  require setup.words.all_distinct(word => key_of(word))
+  require setup.words.all_distinct(word => spec_key(word))
   require entries_of(marks)
     == list_called_for(earlier, setup.words, setup.length, setup.check_gap, setup.kept_places)
   claim is_sound(earlier, marks)
@@ -160,9 +160,9 @@ proof fn has_no_repeats(
   check_gap: Size,
   kept_places: Size,
 ) {
-  require words.all_distinct(word => key_of(word))
+  require words.all_distinct(word => spec_key(word))
   claim list_called_for(history, words, length, check_gap, kept_places)
-    .all_distinct(entry => key_of(entry.word))
+    .all_distinct(entry => spec_key(entry.word))
 
   spec missed = labeled(words.filter(word => standing_in(history, word) is :missed), :missed)
   spec due = labeled(words.filter(word => is_due(history, word, check_gap)), :check)
@@ -170,18 +170,18 @@ proof fn has_no_repeats(
   spec learned = labeled(words.filter(word => standing_in(history, word) is :learned(_)), :check)
   prove every a: Word {
     every b: Word {
-      if key_of(a) == key_of(b) { standing_in(history, a) == standing_in(history, b) }
+      if spec_key(a) == spec_key(b) { standing_in(history, a) == standing_in(history, b) }
     }
   } by {
     goes_by_key(history, a, b)
   }
 
-  prove missed.all_distinct(entry => key_of(entry.word))
-  prove due.all_distinct(entry => key_of(entry.word))
-  prove untried.all_distinct(entry => key_of(entry.word))
-  prove learned.all_distinct(entry => key_of(entry.word))
-  prove (missed + due).all_distinct(entry => key_of(entry.word))
-  prove (missed + due + untried).all_distinct(entry => key_of(entry.word))
+  prove missed.all_distinct(entry => spec_key(entry.word))
+  prove due.all_distinct(entry => spec_key(entry.word))
+  prove untried.all_distinct(entry => spec_key(entry.word))
+  prove learned.all_distinct(entry => spec_key(entry.word))
+  prove (missed + due).all_distinct(entry => spec_key(entry.word))
+  prove (missed + due + untried).all_distinct(entry => spec_key(entry.word))
 }
 
 proof fn every_list_is_sound(history: [List<Mark>], setups: [Setup]) {
@@ -212,14 +212,14 @@ proof fn standing_was_earned(history: [List<Mark>], n: Int, word: Word) {
 proof fn untried_has_no_mark(history: [List<Mark>], word: Word) {
   require standing_in(history, word) is :untried
   claim every marks in history {
-    every mark in marks { key_of(mark.word) != key_of(word) }
+    every mark in marks { spec_key(mark.word) != spec_key(word) }
   }
 
   if history.size > 0 { untried_has_no_mark(history[..history.size - 1], word) }
 }
 
 proof fn goes_by_key(history: [List<Mark>], a: Word, b: Word) {
-  claim if key_of(a) == key_of(b) { standing_in(history, a) == standing_in(history, b) }
+  claim if spec_key(a) == spec_key(b) { standing_in(history, a) == standing_in(history, b) }
 
   if history.size > 0 { goes_by_key(history[..history.size - 1], a, b) }
 }

@@ -5,13 +5,14 @@ import calls { Edit }
 import server/backend { Tx, User }
 import server/private_rows { Private }
 import ./access
-import ./history { key_of, standing_goes_by_key, standing_in }
+import ./history { standing_goes_by_key, standing_in }
+import ./old_words { has_no_repeated_form }
 import ./planning_spec { has_more_to_learn }
-import ./spelling { has_no_repeated_form, keys_of }
+import ./spelling { keys_of, spec_key }
 import ./state { Child, Plan, State, YearWords, max_words }
 import ./state_spec {
   Id, has_list, has_right_week, record_of, right_weeks_follow_lists, same_lists_same_history,
-  history_of, lists_marked, plan_of, runs_class, week_began, weeks_follow_lists, words_of,
+  history_of, lists_marked, plan_of, runs_class, weeks_follow_lists, words_of,
 }
 import ./word_entry
 import ./workbook { Workbook }

@@ -26,15 +26,6 @@ test "a word that's pasted from a web page or a PDF repeats the one that was typ
   })
 }
 
-test "a word that was saved untidy isn't added again, and a new sentence leaves its spelling" {
-  saved = Word { spelling: "be\u{ad}cause" }
-  var year: List<Word> = [saved]
-  expect add_new(edit year, [Word { spelling: "because" }]).added.is_empty() and year == [saved]
-
-  with_sentence = Word { ..saved, sentence: "Just because." }
-  expect after_edit(saved, with_sentence) == with_sentence
-}
-
 test "a heading or a spreadsheet's row is pasted as one word and its sentence" with scenarios {
   play(() => {
     (tess, oaks) = tess_with_class("Week 1: ant, bee\ncat\tdog\teel")

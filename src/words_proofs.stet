@@ -17,7 +17,7 @@ spec fn is_ready(before: State, after: State, child_id: Id, words: [Word], now: 
 proof fn old_words_give_no_list(db: State, class_id: Str, known: [Word], words: [Word]) {
   require known == words_of(db, class_id)
   require every word in words {
-    any other in known { key_of(other) == key_of(word) }
+    any other in known { spec_key(other) == spec_key(word) }
   }
 
   claim every id: Id { not gains_list(db, id, class_id, words) } by {
@@ -25,7 +25,7 @@ proof fn old_words_give_no_list(db: State, class_id: Str, known: [Word], words: 
       history = history_of(db, id, lists_marked(db, id))
       prove every word in words {
         every other in known {
-          if key_of(other) == key_of(word) {
+          if spec_key(other) == spec_key(word) {
             standing_in(history, other) == standing_in(history, word)
           }
         }
