@@ -5,8 +5,7 @@ import server/backend { User }
 import server/private_rows { Private }
 import ./planning_spec { words_called_for }
 import ./roles { Role }
-import ./spelling { Word }
-import ./state { Child, Class, MarkedList, State }
+import ./state { Child, Class, MarkedList, State, YearWords }
 import ./state_spec {
   Id, history_of, lists_marked, may_see, runs_class, runs_class_of, settings_with, words_of,
 }
@@ -32,16 +31,13 @@ pub fn classes(db: State, user: User) -> List<(Text, Class)> {
   db.classes.all().to_list().filter(((_, found)) => teaches(user, found))
 }
 
-// The class's words as its children get them.
-pub fn words(db: State, user: User, class_id: Str) -> List<Word> {
+pub fn words(db: State, user: User, class_id: Str) -> YearWords {
   _ = class(db, user, class_id)
-  db.words.get(class_id)?.distinct() else []
+  year_of(db, class_id)
 }
 
-// The same as its teacher edits them, which may have two forms of a word.
-pub fn saved_words(db: State, user: User, class_id: Str) -> List<Word> {
-  _ = class(db, user, class_id)
-  db.words.get(class_id)?.in_order else []
+fn year_of(db: State, class_id: Str) -> YearWords {
+  db.words.get(class_id) else YearWords { in_order: [] }
 }
 
 // ## Children
@@ -144,7 +140,7 @@ pub fn workbook_of(db: State, found: Pupil) -> Workbook {
 
   var book = Workbook {
     settings: db.classes.get(found.class_id)?.settings else panic("a child's class exists"),
-    words: db.words.get(found.class_id)?.distinct() else [],
+    words: year_of(db, found.class_id).for_children(),
     lists: List.filled_by(db.lists.count_under(found.id), index => {
       marked_list(found, db.lists.get((found.id, index + 1)) else panic("no list is skipped"))
     }),

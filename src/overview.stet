@@ -38,7 +38,7 @@ export query of_class(user: User, db: State, now: Now, class_id: Text) -> Overvi
     every child in result.children { is_timed(db, child.id, now, child.test_day, child.timing) }
   }
 
-  class_words = access.words(db, user, class_id)
+  class_words = access.words(db, user, class_id).for_children()
   var words = Map.of(class_words, word => (word.key(), TrickyWord { spelling: word.spelling }))
   var children = List<ChildSummary>()
   for pupil in access.pupils_in(db, user, class_id) {

@@ -44,7 +44,7 @@ export query of_child(user: User, db: State, child_id: Text) -> PlanDetails {
   }
 
   pupil = access.pupil_to_manage(db, user, child_id)
-  (plan, class_words) = (pupil.child.plan, access.words(db, user, pupil.class_id))
+  (plan, class_words) = (pupil.child.plan, access.words(db, user, pupil.class_id).for_children())
   passed_over = planning.passed_over(class_words, plan, access.workbook_of(db, pupil).so_far())
   PlanDetails {
     class_length: access.class(db, user, pupil.class_id).settings.list_length,
@@ -89,7 +89,7 @@ export mutation start_at(user: User, edit db: State, edit tx: Tx, child_id: Text
   }
 
   pupil = access.pupil_to_manage(db, user, child_id)
-  class_words = access.words(db, user, pupil.class_id)
+  class_words = access.words(db, user, pupil.class_id).for_children()
   start = words.position(class_words, first)
   so_far = access.workbook_of(db, pupil).so_far()
   plan = starting_at(start, class_words, pupil.child.plan, so_far)
@@ -200,7 +200,7 @@ fn save(edit db: State, user: User, pupil: access.Pupil, plan: Plan, now: Moment
     plan_of(db, pupil.id) == plan and weeks_follow_lists(old db, db, now)
   }
 
-  class_words = access.words(db, user, pupil.class_id)
+  class_words = access.words(db, user, pupil.class_id).for_children()
   child = access.workbook_of(db, pupil).replan(pupil.child, plan, class_words, now)
   db.children.put(pupil.id, Private(pupil.class_id, child))
   proof right_weeks_follow_lists(old db, db, now)

@@ -43,11 +43,12 @@ pub data Class { teacher_id: Text, settings: Settings }
 // That's enough for the longest list in every week of a year.
 pub const max_words = 1_600
 
+// `in_order` is what the teacher sees and edits. Anything about a child goes by `for_children`.
 pub data YearWords { in_order: List<Word> }
   where in_order.size <= max_words and has_no_repeated_form(in_order)
 
-// The words that the children get. If the class has two forms of one, that's the first.
-pub fn YearWords.distinct(take self) -> List<Word> {
+// If the class has two forms of a word, its children only get the first.
+pub fn YearWords.for_children(take self) -> List<Word> {
   claim result == without_repeats(@in_order)
 
   // A plain word has just one form, so nearly every class is spared the search.

@@ -25,7 +25,7 @@ pub data Addition { added: List<Text> = [], skipped: List<Text> = [] }
 export query list(user: User, db: State, class_id: Text) -> List<Word> {
   claim succeeds == runs_class(db, user, class_id)
 
-  access.saved_words(db, user, class_id)
+  access.words(db, user, class_id).in_order
 }
 
 export mutation add(
@@ -37,7 +37,7 @@ export mutation add(
 ) -> Addition {
   claim if succeeds { weeks_follow_lists(old db, db, tx.now) }
 
-  var words = access.saved_words(db, user, class_id)
+  var words = access.words(db, user, class_id).in_order
   addition = add_new(edit words, word_entry.read_some_words(text))
   save(edit db, user, class_id, checked(words), tx.now)
   addition
@@ -67,7 +67,7 @@ export mutation update(
 ) -> Word {
   claim if succeeds { weeks_follow_lists(old db, db, tx.now) }
 
-  var words = access.saved_words(db, user, class_id)
+  var words = access.words(db, user, class_id).in_order
   at = position(words, old_spelling)
   word = after_edit(words[at], change.over(words[at]))
   if word.key() != words[at].key() and keys_of(words).has(word.key()) { fail repeated() }
@@ -98,7 +98,7 @@ export mutation move(
 ) {
   claim if succeeds { weeks_follow_lists(old db, db, tx.now) }
 
-  var words = access.saved_words(db, user, class_id)
+  var words = access.words(db, user, class_id).in_order
   if before == moved { return }
   word = words.remove(position(words, moved))
   words.insert(if before is some(next) { position(words, next) } else { words.size }, word)
@@ -114,7 +114,7 @@ export mutation remove(
 ) {
   claim if succeeds { weeks_follow_lists(old db, db, tx.now) }
 
-  var words = access.saved_words(db, user, class_id)
+  var words = access.words(db, user, class_id).in_order
   unwanted = Set.of(spellings)
   words.retain(word => not unwanted.has(word.spelling))
   save(edit db, user, class_id, checked(words), tx.now)
@@ -132,7 +132,7 @@ fn save(
 
   // Only a new word can give a child a list or alter their plan, so other changes needn't read the
   // class's marks.
-  (saved, words) = (access.words(db, user, class_id), (copy year).distinct())
+  (saved, words) = (access.words(db, user, class_id).for_children(), (copy year).for_children())
   known = keys_of(saved)
   has_new_word = not words.all(word => known.has(word.key()))
   if has_new_word {
