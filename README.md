@@ -29,7 +29,7 @@ Open http://127.0.0.1:8080, sign in, and press "Try a sample class". To see it a
 
 `stet prove` and `stet test --scripts` check it. The tests need Node 22.15 or later, Chromium and Python 3.
 
-To read the code, start at src/planning.stet, which chooses a child's words and their list, src/state.stet, which has the saved data and its rules, and src/access.stet, which says who may see what. The page is in site/src/.
+To read the code, start at src/choosing.stet, which chooses a child's words and their list, src/state.stet, which has the saved data and its rules, and src/access.stet, which says who may see what. The page is in site/src/.
 
 ## What's proved, and what's only tested
 The numbers are those of the rules in NOTES.md. The proofs are all about the server. That the page shows what the server gives, and sends what's on the screen, is only tested.
@@ -117,7 +117,7 @@ Only tested: that a put-off check does come up in the end, counts as learned and
 Nothing limits how long a check waits.
 
 ### How far that goes
-The claims use the definitions in src/history.stet, src/planning_spec.stet and src/state_spec.stet, none of which runs. src/whole_year.stet has the proofs for rules 4 and 13, and src/privacy.stet proves that marks make no difference to an outsider.
+The claims use the definitions in src/history.stet, src/choosing_spec.stet and src/state_spec.stet, none of which runs. src/whole_year.stet has the proofs for rules 4 and 13, and src/privacy.stet proves that marks make no difference to an outsider.
 
 **Where the proofs stop.** They trust Stet's store, its sign-in and its JSON, and say nothing of a call that panics, or of how long a reply takes. Rule 4's proof assumes that each marked list was the one that the child was set, and hasn't changed. Rules 5 and 6 prove that of each save, but no one proof joins the three. The proofs about changes don't cover rows that an earlier release saved.
 
@@ -128,7 +128,7 @@ The claims use the definitions in src/history.stet, src/planning_spec.stet and s
 - **Races.** Three people mark together in about 200 orders on the store alone, and about 90 through the server. Two do so while the server crashes or its disk fails. In test/full_year.sh, two parents race on each of 1,820 lists through the built server.
 - **Test days.** src/workbook.tests draws terms of changes, marks and restarts, and compares each child's test day with a diary of when they had a list.
 - **Plans.** src/plans_model.tests draws terms of changes to the class and to two children's plans, and compares their lists, progress and test days with a plain model. src/plans.tests races a marking with three changes. test/full_year.sh gives 300 children the largest plan, and slow/widest_plans.sh, which is run by hand, does so in four-byte letters.
-- **Kept places.** The plain models in src/planning.tests and src/plans_model.tests draw the setting too. src/kept_places.tests races it against a marking, and test/full_year.sh sets it to 15 in the largest class.
+- **Kept places.** The plain models in src/choosing.tests and src/plans_model.tests draw the setting too. src/kept_places.tests races it against a marking, and test/full_year.sh sets it to 15 in the largest class.
 - **Pasted text.** src/lookalikes.tests draws texts that look alike, and tries them as words, as children's names and in practice. src/word_entry.tests draws lines with any spacing and any marker.
 - **Older data.** src/old_words.tests draws classes and marks with several forms of each word, and the plans' model plays terms in such a class. Stet couldn't prove that older classes and plans still load, so that's vouched for in saved/, and was tried by hand on data from two earlier releases.
 - **Layout.** src/whole_words.tests measures words of 11 to 40 letters in Chromium, at four widths, one of them A4's with the print styles.

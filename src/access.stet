@@ -3,7 +3,7 @@
 import calls
 import server/backend { User }
 import server/private_rows { Private }
-import ./planning_spec { words_called_for }
+import ./choosing_spec { words_called_for }
 import ./roles { Role }
 import ./state { Child, Class, MarkedList, State, YearWords }
 import ./state_spec {

@@ -2,20 +2,20 @@ import calls { Edit, Seen }
 import server/access_test { Customer }
 import server/scenarios { TestClient, anonymous }
 import server/two_worlds
+import ./account
+import ./children
 import ./classes { Settings }
 import ./helpers {
   School, enroll, give_length, give_words, id_of, invited, joined, mark_week, oaks_settings,
   parent_of, school, seen_list, signed_in,
 }
 import ./lists { OpenList }
-import ./words { Word }
 import ./main { play }
-import ./children
-import ./plans
-import ./people
-import ./parents
 import ./overview
-import ./account
+import ./parents
+import ./people
+import ./plans
+import ./words { Word }
 
 // This fails if a user can see or change what's another's, or use what's only for staff. It finds
 // each export by itself.

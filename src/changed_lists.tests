@@ -5,9 +5,9 @@ import server/scenarios { wait }
 import ./helpers {
   School, give_words, list_changed_message, listed_words, mark_week, respell, school, seen_list,
 }
+import ./lists
 import ./main { play }
 import ./steps { Step, take_step }
-import ./lists
 import ./words { Word }
 
 // Ann has Mia's first list open, which is "ant, bee, cat", and has ticked these.

@@ -4,9 +4,9 @@ import ./helpers {
   School, id_of, invited, listed_words, mark_week, oaks_settings, school, signed_in,
   tess_with_class,
 }
+import ./lists
 import ./main { play }
 import ./people
-import ./lists
 
 test "a teacher makes a class, but not one whose lists are empty" with scenarios, test_tabs {
   play(() => {

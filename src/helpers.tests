@@ -14,19 +14,19 @@ import server/scenarios {
   last_as_reply, main_host, move_clock, start,
 }
 import ../share/joining { anyone_may_join }
+import ./account
+import ./children
+import ./classes
 import ./lists { Entry, OpenList }
+import ./parents
+import ./people
+import ./plans
 import ./progress { Reason }
+import ./reset
 import ./roles { Role }
 import ./spelling { Spelling, Word }
 import ./state { KeptPlaces, ListLength, Settings, YearWords, database }
-import ./account
-import ./people
-import ./reset
-import ./classes
 import ./words
-import ./children
-import ./parents
-import ./plans
 
 // ## People
 

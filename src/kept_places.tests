@@ -8,11 +8,11 @@ import ./helpers {
   School, enroll, give_length, give_words, invited, keep_places, list_changed_message, listed_words,
   mark_week, parent_of, race, seen_list, signed, signed_in,
 }
+import ./lists
 import ./main { play }
+import ./plans
 import ./reports { Tally }
 import ./words
-import ./lists
-import ./plans
 
 const label = "Places kept for new words"
 const at_first = Settings { name: "Oaks", list_length: 4, check_gap: 2 }

@@ -5,8 +5,8 @@ import server/private_rows { Private }
 import ../share/marking { list_has_changed }
 import ./access
 import ./account
-import ./planning
-import ./planning_spec { entries_of }
+import ./choosing
+import ./choosing_spec { entries_of }
 import ./progress
 import ./state { MarkedList, State }
 import ./state_spec {
@@ -15,7 +15,7 @@ import ./state_spec {
 }
 import ./workbook { Workbook }
 
-pub type Entry = planning.Entry
+pub type Entry = choosing.Entry
 pub type Mark = progress.Mark
 pub type Reason = progress.Reason
 pub type Timing = workbook.Timing
@@ -189,8 +189,7 @@ fn marks_for(entries: [Entry], right: [Text]) -> List<Mark> {
   })
 }
 
-// Whether it's the list that this child's own marks call for, with their class's words and
-// settings.
+// Whether it's the list that this child's marks, their plan and their class call for.
 spec fn is_open_list(db: State, child_id: Id, list: OpenList) -> Bool {
   count = lists_marked(db, child_id)
   list.child_id == child_id

@@ -6,8 +6,8 @@ import ./helpers {
   seen_list, signed_in,
 }
 import ./main { play }
-import ./words
 import ./parents
+import ./words
 
 test "each child's next list follows from their own marks" with scenarios {
   play(() => {

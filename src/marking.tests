@@ -1,9 +1,9 @@
 import test_tabs { css }
 import server/scenarios { wait }
 import ./helpers { School, enroll, listed_words, mark_week, parent_of, school }
+import ./lists
 import ./main { play }
 import ./words
-import ./lists
 
 test "a parent reads a list aloud, ticks it, and gets the next" with scenarios, test_tabs {
   play(() => {

@@ -9,15 +9,15 @@ import ./helpers {
   Form, enroll, give_words, listed_words, mark_week, oaks_settings, seen_list, tess_with_old_class,
   written,
 }
+import ./lists
 import ./main { play }
+import ./overview
+import ./plans
 import ./progress { Mark, Reason }
 import ./reports { Tally }
 import ./spelling { Spelling }
 import ./state { Child, Class, MarkedList, Plan, State, YearWords }
 import ./words
-import ./lists
-import ./overview
-import ./plans
 
 const hyphenated: Spelling = "neces\u{ad}sary"
 

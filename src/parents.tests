@@ -1,15 +1,15 @@
 import test_tabs { css }
 import server/scenarios { TestClient, anonymous, checkpoint }
+import ./children
+import ./classes
 import ./helpers {
   enroll, id_of, invited, mailed_code, oaks_settings, parent_of, signed_in, tess_with_class,
 }
-import ./main { play }
-import ./roles { Role }
-import ./children
-import ./reset
-import ./people
 import ./lists
-import ./classes
+import ./main { play }
+import ./people
+import ./reset
+import ./roles { Role }
 
 fn parents_in(teacher: TestClient, class_id: Str) -> List<List<Parent>> {
   teacher.send(Server.children.families(class_id)).map(family => copy family.parents)

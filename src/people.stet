@@ -6,11 +6,9 @@
 // read what's private to them. People choose their own passwords, by a link that's mailed to them.
 import server/backend { After, Staff, Tx }
 import server/members
-import ./account
 import ./account { UserName }
 import ./account_mail
 import ./invitations
-import ./roles
 import ./roles { Role }
 import ./state { database, State }
 

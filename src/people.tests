@@ -2,8 +2,8 @@ import test_tabs { css }
 import server/scenarios { anonymous, checkpoint }
 import ./helpers { id_of, invited, mailed_code, school, signed_in }
 import ./main { play }
-import ./reset
 import ./parents
+import ./reset
 
 test "an admin invites a teacher, demotes them, and disables them" with scenarios, test_tabs {
   play(() => {

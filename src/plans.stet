@@ -3,9 +3,9 @@ import calls { Edit }
 import server/backend { Tx, User }
 import server/private_rows { Private }
 import ./access
+import ./choosing
+import ./choosing_spec { is_own, starts_at }
 import ./history { standing_in }
-import ./planning
-import ./planning_spec { is_own, starts_at }
 import ./progress { Progress }
 import ./spelling { keys_of }
 import ./state { Plan, State, max_own_words }
@@ -45,7 +45,7 @@ export query of_child(user: User, db: State, child_id: Text) -> PlanDetails {
 
   pupil = access.pupil_to_manage(db, user, child_id)
   (plan, class_words) = (pupil.child.plan, access.words(db, user, pupil.class_id).for_children())
-  passed_over = planning.passed_over(class_words, plan, access.workbook_of(db, pupil).so_far())
+  passed_over = choosing.passed_over(class_words, plan, access.workbook_of(db, pupil).so_far())
   PlanDetails {
     class_length: access.class(db, user, pupil.class_id).settings.list_length,
     own_length: plan.list_length,

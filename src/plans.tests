@@ -7,9 +7,9 @@ import ./helpers {
   School, change_settings, enroll, give_length, give_words, invited, list_changed_message,
   listed_words, mark_week, parent_of, race, respell, school, seen_list, signed_in, tess_with_class,
 }
+import ./lists
 import ./main { play }
 import ./reports { Tally }
-import ./lists
 
 // The names of the children whom the overview marks.
 fn with_own_plan(teacher: TestClient, class_id: Str) -> List<Text> {

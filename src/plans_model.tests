@@ -3,13 +3,13 @@ import calls
 import server/scenarios { TestClient }
 import ../share/typing { tidy }
 import ./helpers { Form, day_number, days_later, enroll, tess_with_old_class, written }
+import ./lists
 import ./main { play }
+import ./overview
+import ./plans
 import ./progress { Reason }
 import ./reports { Stage }
 import ./steps { Animal, Length, Places, Step, Who, take_step }
-import ./plans
-import ./overview
-import ./lists
 
 // ## The model
 

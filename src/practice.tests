@@ -1,8 +1,8 @@
 import test_tabs { css }
 import server/scenarios
 import ./helpers { School, enroll, mark_week, school, tess_with_class }
-import ./main { play }
 import ./lists
+import ./main { play }
 
 test "a child practices each word until it's right, and nothing is marked"
     with scenarios, test_tabs {

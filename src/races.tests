@@ -7,8 +7,8 @@ import server/backend
 import server/http
 import server/private_rows { Private }
 import server/saved_state
+import ./choosing { Entry }
 import ./lists { OpenList }
-import ./planning { Entry }
 import ./roles { Role }
 import ./spelling { Word }
 import ./state { Child, Class, Settings, YearWords, database }

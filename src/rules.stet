@@ -44,7 +44,7 @@ fn State.is_as_planned(self, child_id: Str, number: Int) -> Bool {
   marks = @marks(child_id, number) else return false
   number >= 1
     and not planned.is_empty()
-    and planned == marks.map(mark => planning.Entry { word: mark.word, reason: mark.reason })
+    and planned == marks.map(mark => choosing.Entry { word: mark.word, reason: mark.reason })
 }
 
 fn State.marks(self, child_id: Str, number: Int) -> List<Mark>? {

@@ -4,9 +4,9 @@ part sample_proofs
 import random
 import server/backend { Staff, Tx }
 import server/private_rows { Private }
+import ./choosing { Entry }
+import ./choosing_spec { entries_of, list_called_for }
 import ./old_words { first_of_each }
-import ./planning { Entry }
-import ./planning_spec { entries_of, list_called_for }
 import ./progress { Mark }
 import ./spelling { Word }
 import ./state { Child, ChildName, Class, MarkedList, Plan, Settings, State, YearWords }

@@ -1,10 +1,10 @@
-// Works out a child's list again, for `State.rules`. It calls nothing in planning.stet or
+// Works out a child's list again, for `State.rules`. It calls nothing in choosing.stet or
 // progress.stet, so a slip there can't get a wrong list saved.
-import ./history { standing_in, standing_with }
-import ./planning { Entry }
-import ./planning_spec {
+import ./choosing { Entry }
+import ./choosing_spec {
   is_due, is_own, is_passed_over, labeled, list_called_for, words_called_for,
 }
+import ./history { standing_in, standing_with }
 import ./progress { Mark, Standing }
 import ./spelling { Word, keys_of, spec_key }
 import ./state { Plan }

@@ -8,8 +8,8 @@ import server/private_rows { Private }
 import server/saved_state
 import server/store
 import ../share/typing
+import ./choosing
 import ./old_words { first_of_each, has_no_repeated_form, without_repeats }
-import ./planning
 import ./progress { Mark }
 import ./roles { Role }
 import ./second_opinion

@@ -1,12 +1,12 @@
 // What the saved rows say about people and lists. This is for claims, and none of it runs.
 import server/backend { User }
 import server/private_rows
-import ./history { standing_in }
-import ./old_words { without_repeats }
-import ./planning { Entry }
-import ./planning_spec {
+import ./choosing { Entry }
+import ./choosing_spec {
   entries_of, has_more_to_learn, starts_at, is_passed_over, list_called_for, words_called_for,
 }
+import ./history { standing_in }
+import ./old_words { without_repeats }
 import ./progress { Mark }
 import ./roles { Role }
 import ./spelling { Word }

@@ -1,9 +1,9 @@
 // Proofs about all of a child's lists together, whatever was ticked, and however the teacher
 // changed the words and the settings between them. None of this runs.
-import ./history { standing_in }
-import ./planning_spec {
+import ./choosing_spec {
   entries_of, is_due, is_passed_over, labeled, list_called_for, suits, words_called_for,
 }
+import ./history { standing_in }
 import ./progress { Mark }
 import ./spelling { Word, spec_key }
 import ./state { Plan }

@@ -5,9 +5,9 @@ import calls { Edit }
 import server/backend { Tx, User }
 import server/private_rows { Private }
 import ./access
+import ./choosing_spec { has_more_to_learn }
 import ./history { standing_goes_by_key, standing_in }
 import ./old_words { has_no_repeated_form }
-import ./planning_spec { has_more_to_learn }
 import ./spelling { keys_of, spec_key }
 import ./state { Child, Plan, State, YearWords, max_words }
 import ./state_spec {

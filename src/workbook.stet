@@ -1,7 +1,7 @@
 // All that a child's list and progress are worked out from.
+import ./choosing { Entry }
+import ./choosing_spec { has_more_to_learn, list_called_for }
 import ./history { standing_in }
-import ./planning { Entry }
-import ./planning_spec { has_more_to_learn, list_called_for }
 import ./progress { Mark, Progress }
 import ./spelling { Word }
 import ./state { Child, LateList, MarkedList, Plan, Settings }
@@ -31,7 +31,7 @@ pub fn Workbook.so_far(self) -> Progress {
 pub fn Workbook.follow(edit self, plan: Plan) {
   if plan.list_length is some(length) { @settings.list_length = length }
   if plan.own_words.is_empty() and plan.before_start.is_empty() { return }
-  @words = planning.words_to_learn(@words, plan, @so_far())
+  @words = choosing.words_to_learn(@words, plan, @so_far())
 }
 
 // Gives the record of this book's child for when they have this plan, and their class has these
@@ -48,7 +48,7 @@ pub fn Workbook.replan(self, child: Child, plan: Plan, class_words: [Word], now:
 
   so_far = @so_far()
   gains_list = so_far.has_mastered(@words)
-    and not so_far.has_mastered(planning.words_to_learn(class_words, plan, so_far))
+    and not so_far.has_mastered(choosing.words_to_learn(class_words, plan, so_far))
   if not gains_list { return Child { ..child, plan } }
   Child { ..child, plan, late_list: LateList { number: @lists.size + 1, given_at: now } }
 }
@@ -77,7 +77,7 @@ pub fn Workbook.open_list(self) -> List<Entry> {
     }
   }
 
-  planning.next_list(
+  choosing.next_list(
     @words,
     @so_far(),
     @settings.list_length,

@@ -8,12 +8,12 @@ import ./helpers {
   list_changed_message, listed_words, mark_week, parent_of, race, respell, school, seen_list,
   signed_in, tess_with_class,
 }
+import ./lists
 import ./main { play }
 import ./overview
-import ./lists
+import ./plans
 import ./steps { Animal, Step, take_step }
 import ./words
-import ./plans
 
 // These are in the order in which the children were added.
 fn test_days(teacher: TestClient, class_id: Str) -> List<Int> {

@@ -100,7 +100,7 @@ test "new words fill the free places beyond those that are kept" {
     == ["a b c d", "a! b! c! e", "d? f g h"]
 }
 
-// This is the ticket's best speller.
+// This child never misses a word, so with no places kept, checks fill half of their lists.
 test "with places kept, no week of 36 has nothing new to learn" {
   (kept_places, weeks_without) = each((0, 18), (1, 0), (5, 0))
   text = List.filled_by(400, i => "w{i}").join(" ")

@@ -1,9 +1,9 @@
-// Chooses the words of a child's next list.
-import ./history { standing_in }
-import ./planning_spec {
+// Chooses which words a child has, and which of those are on their next list.
+import ./choosing_spec {
   is_due, is_passed_over, is_waiting, labeled, list_called_for, places_kept, suits,
   words_called_for,
 }
+import ./history { standing_in }
 import ./progress { Progress, Reason, Standing }
 import ./spelling { Word, keys_of }
 import ./state { Plan }
@@ -45,7 +45,7 @@ pub fn passed_over(class_words: [Word], plan: Plan, so_far: Progress) -> List<Wo
   words
 }
 
-// `words` is the child's words, in the teacher's order.
+// `words` is the child's words, with their own first. Each kind takes its places in that order.
 pub fn next_list(
   words: [Word],
   so_far: Progress,
@@ -98,7 +98,7 @@ pub fn next_list(
     if is_waiting(history, word, check_gap) { is_listed(result, word) }
   }
 
-  // Missed words are read out first and new ones last, and each kind is in the teacher's order.
+  // Missed words are read out first and new ones last, and each kind is in the order of `words`.
   claim result == list_called_for(history, words, length, check_gap, kept_places)
 
   proof candidates_match(words, so_far, check_gap)

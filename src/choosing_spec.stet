@@ -1,7 +1,7 @@
 // Which list a child should get, said plainly. This is for claims, and none of it runs.
 // A `history` has the marks of each of the child's lists, from the first on.
+import ./choosing { Entry }
 import ./history { standing_in }
-import ./planning { Entry }
 import ./progress { Mark, Reason, Standing }
 import ./spelling { Word, spec_key }
 import ./state { Plan }
