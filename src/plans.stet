@@ -4,8 +4,9 @@ import server/backend { Tx, User }
 import server/private_rows { Private }
 import ./access
 import ./choosing
-import ./choosing_spec { is_own, starts_at }
-import ./history { standing_in }
+import ./choosing_spec
+import ./history
+import ./passing_over
 import ./progress { Progress }
 import ./spelling { keys_of }
 import ./state { Plan, State, max_own_words }
@@ -92,7 +93,7 @@ export mutation start_at(user: User, edit db: State, edit tx: Tx, child_id: Text
   class_words = access.words(db, user, pupil.class_id).for_children()
   start = words.position(class_words, first)
   so_far = access.workbook_of(db, pupil).so_far()
-  plan = starting_at(start, class_words, pupil.child.plan, so_far)
+  plan = passing_over.starting_at(start, class_words, pupil.child.plan, so_far)
   save(edit db, user, pupil, plan, tx.now)
   proof same_lists_same_history(old db, db)
   prove class_words_for(db, child_id) == class_words
@@ -100,35 +101,6 @@ export mutation start_at(user: User, edit db: State, edit tx: Tx, child_id: Text
   prove lists_marked(db, child_id) == so_far.lists_marked
   prove history_of(db, child_id, so_far.lists_marked) == so_far.history
   prove is_started_at(db, child_id, start)
-}
-
-// An own word isn't passed over. One that was before they were given it stays noted, for if it's
-// removed from their own.
-fn starting_at(start: Int, class_words: [Word], plan: Plan, so_far: Progress) -> Plan {
-  proved require 0 <= start < class_words.size and class_words.all_distinct(word => word.key())
-  claim starts_at(so_far.history, class_words, result, start)
-
-  (own, noted) = (keys_of(plan.own_words), Set.of(plan.before_start))
-  var before_start = List<Text>()
-  for at, word in class_words[..start] {
-    invariant every key in before_start {
-      any i in 0..at { class_words[i].key() == key }
-    }
-
-    invariant every i in 0..at {
-      if standing_in(so_far.history, class_words[i]) is :untried
-          and not is_own(plan, class_words[i]) {
-        before_start.has(class_words[i].key())
-      }
-    }
-
-    key = word.key()
-    if so_far.standing(word) is :untried and (not own.has(key) or noted.has(key)) {
-      before_start.push(key)
-    }
-  }
-
-  Plan { ..plan, before_start }
 }
 
 export mutation add_words(

@@ -8,14 +8,15 @@ import ./access
 import ./choosing_spec { has_more_to_learn }
 import ./history { standing_goes_by_key, standing_in }
 import ./old_words { has_no_repeated_form }
+import ./passing_over { Correction, Revision, carried_over }
 import ./spelling { keys_of, spec_key }
-import ./state { Child, Plan, State, YearWords, max_words }
+import ./state { Child, State, YearWords, max_words }
 import ./state_spec {
   Id, has_list, has_right_week, record_of, right_weeks_follow_lists, same_lists_same_history,
   history_of, lists_marked, plan_of, runs_class, weeks_follow_lists, words_of,
 }
 import ./word_entry
-import ./workbook { Workbook }
+import ./workbook
 
 pub type Word = spelling.Word
 
@@ -77,8 +78,6 @@ export mutation update(
   word
 }
 
-data Correction { was: Word, now: Word }
-
 fn after_edit(saved: Word, typed: Word) -> Word {
   word =
     word_entry.tidy_word(typed.spelling, typed.sentence) else fail calls.invalid("Enter a word.")
@@ -132,13 +131,13 @@ fn save(
 
   // Only a new word can give a child a list or alter their plan, so other changes needn't read the
   // class's marks.
-  (saved, words) = (access.words(db, user, class_id).for_children(), (copy year).for_children())
-  known = keys_of(saved)
-  has_new_word = not words.all(word => known.has(word.key()))
+  saved = access.words(db, user, class_id).for_children()
+  revision = Revision { words: (copy year).for_children(), known: keys_of(saved), correction }
+  has_new_word = not revision.words.all(word => revision.known.has(word.key()))
   if has_new_word {
-    replan_children(edit db, user, class_id, words, known, correction, now)
+    replan_children(edit db, user, class_id, revision, now)
   } else {
-    proof old_words_give_no_list(db, class_id, saved, words)
+    proof old_words_give_no_list(db, class_id, saved, revision.words)
   }
 
   db.words.put(class_id, year)
@@ -146,16 +145,9 @@ fn save(
   proof if has_new_word { right_weeks_follow_lists(old db, db, now) }
 }
 
-// Readies each child for these words. `known` has the keys of those that they replace.
-fn replan_children(
-  edit db: State,
-  user: User,
-  class_id: Str,
-  words: [Word],
-  known: Set<Text>,
-  correction: Correction?,
-  now: Moment,
-) {
+// Carries each child's plan over to the new words, and starts a week for those who gain a list.
+fn replan_children(edit db: State, user: User, class_id: Str, revision: Revision, now: Moment) {
+  spec words = revision.words
   claim identical(db, State { ..old db, children: db.children })
   claim every id: Id {
     db.children.row(id)?.owner == (old db).children.row(id)?.owner
@@ -186,7 +178,7 @@ fn replan_children(
     }
 
     spec before = db
-    child = replanned(original, pupil, words, known, correction, now)
+    child = replanned(original, pupil, revision, now)
     prove has_right_week(old db, pupil.id, child, words, now)
     if child != pupil.child { db.children.put(pupil.id, Private(class_id, child)) }
     prove is_ready(old db, db, pupil.id, words, now)
@@ -196,41 +188,11 @@ fn replan_children(
   }
 }
 
-fn replanned(
-  db: State,
-  pupil: access.Pupil,
-  words: [Word],
-  known: Set<Text>,
-  correction: Correction?,
-  now: Moment,
-) -> Child {
-  claim if pupil.is_saved_in(db) { has_right_week(db, pupil.id, result, words, now) }
+fn replanned(db: State, pupil: access.Pupil, revision: Revision, now: Moment) -> Child {
+  claim if pupil.is_saved_in(db) { has_right_week(db, pupil.id, result, revision.words, now) }
 
   book = access.workbook_of(db, pupil)
-  book.replan(pupil.child, carried_over(pupil.child.plan, book, known, correction), words, now)
-}
-
-// A word that's new to the class isn't passed over, even if it was before it was removed. A
-// correction takes the place of a word that was, unless it's one of the child's own.
-fn carried_over(plan: Plan, book: Workbook, known: Set<Text>, correction: Correction?) -> Plan {
-  claim identical(result, Plan { ..plan, before_start: result.before_start })
-
-  // No change to the class's words leaves an own word to be passed over that wasn't already.
-  claim every word in plan.own_words {
-    if result.before_start.has(word.key()) {
-      plan.before_start.has(word.key()) and known.has(word.key())
-    }
-  }
-
-  var before_start = plan.before_start.filter(key => known.has(key))
-  if correction is some(Correction { was, now })
-      and before_start.has(was.key())
-      and book.so_far().standing(was) is :untried
-      and not keys_of(plan.own_words).has(now.key()) {
-    before_start.push(now.key())
-  }
-
-  Plan { ..plan, before_start }
+  book.replan(pupil.child, carried_over(pupil.child.plan, book, revision), revision.words, now)
 }
 
 pub fn position(words: [Word], wanted: Str) -> Int {
