@@ -3,7 +3,7 @@
 import calls
 import server/backend { User }
 import server/private_rows { Private }
-import ./choosing_spec { words_called_for }
+import ./choosing_spec { is_passed_over, words_called_for }
 import ./roles { Role }
 import ./state { Child, Class, MarkedList, State, YearWords }
 import ./state_spec {
@@ -129,6 +129,8 @@ pub fn workbook_of(db: State, found: Pupil) -> Workbook {
 
   claim result.words
     == words_called_for(result.history(), words_of(db, found.class_id), found.child.plan)
+  claim result.passed_over == words_of(db, found.class_id)
+    .filter(word => is_passed_over(result.history(), found.child.plan, word))
   claim result.started_at == found.child.added_at and result.late_list == found.child.late_list
   claim result.words.all_distinct(word => word.key())
   claim result.lists.size == lists_marked(db, found.id)
@@ -138,18 +140,12 @@ pub fn workbook_of(db: State, found: Pupil) -> Workbook {
 
   claim result.history() == history_of(db, found.id, result.lists.size)
 
-  var book = Workbook {
-    settings: db.classes.get(found.class_id)?.settings else panic("a child's class exists"),
-    words: year_of(db, found.class_id).for_children(),
-    lists: List.filled_by(db.lists.count_under(found.id), index => {
-      marked_list(found, db.lists.get((found.id, index + 1)) else panic("no list is skipped"))
-    }),
-    started_at: found.child.added_at,
-    late_list: found.child.late_list,
-  }
+  settings = db.classes.get(found.class_id)?.settings else panic("a child's class exists")
+  lists = List.filled_by(db.lists.count_under(found.id), index => {
+    marked_list(found, db.lists.get((found.id, index + 1)) else panic("no list is skipped"))
+  })
 
-  book.follow(found.child.plan)
-  book
+  Workbook.of(found.child, settings, year_of(db, found.class_id).for_children(), lists)
 }
 
 pub fn marked_list(found: Pupil, stored: Private<MarkedList>) -> MarkedList {

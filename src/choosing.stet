@@ -10,39 +10,31 @@ import ./state { Plan }
 
 pub data Entry { word: Word, reason: Reason }
 
-// The words that a child has, with their own first.
-pub fn words_to_learn(class_words: [Word], plan: Plan, so_far: Progress) -> List<Word> {
-  claim result == words_called_for(so_far.history, class_words, plan)
-  claim if class_words.all_distinct(word => word.key()) { result.all_distinct(word => word.key()) }
+// `words` is those that the child has, with their own first.
+pub data Division { words: List<Word>, passed_over: List<Word> }
+
+pub fn divide(take class_words: List<Word>, plan: Plan, so_far: Progress) -> Division {
+  spec all = old class_words
+  claim result.words == words_called_for(so_far.history, all, plan)
+  claim if all.all_distinct(word => word.key()) { result.words.all_distinct(word => word.key()) }
+  claim result.passed_over == all.filter(word => is_passed_over(so_far.history, plan, word))
 
   (own, before_start) = (keys_of(plan.own_words), Set.of(plan.before_start))
-  var words = copy plan.own_words
-  for at, word in class_words {
-    invariant words == words_called_for(so_far.history, class_words[..at], plan)
+  var words = copy plan.own_words, passed_over = List<Word>()
+  for at, word in take class_words {
+    invariant words == words_called_for(so_far.history, all[..at], plan)
+    invariant passed_over == all[..at].filter(it => is_passed_over(so_far.history, plan, it))
 
     key = word.key()
-    if own.has(key) or (before_start.has(key) and so_far.standing(word) is :untried) { continue }
-    words.push(word)
-  }
-
-  words
-}
-
-pub fn passed_over(class_words: [Word], plan: Plan, so_far: Progress) -> List<Word> {
-  claim result == class_words.filter(word => is_passed_over(so_far.history, plan, word))
-
-  (own, before_start) = (keys_of(plan.own_words), Set.of(plan.before_start))
-  var words = List<Word>()
-  for at, word in class_words {
-    invariant words == class_words[..at].filter(it => is_passed_over(so_far.history, plan, it))
-
-    key = word.key()
-    if before_start.has(key) and so_far.standing(word) is :untried and not own.has(key) {
+    if own.has(key) { continue }
+    if before_start.has(key) and so_far.standing(word) is :untried {
+      passed_over.push(word)
+    } else {
       words.push(word)
     }
   }
 
-  words
+  Division { words, passed_over }
 }
 
 // `words` is the child's words, with their own first. Each kind takes its places in that order.

@@ -1,8 +1,8 @@
 // How a whole class is getting on, and the words that keep coming back.
 import server/backend { Now, User }
+import ../share/typing
 import ./access
 import ./reports { Tally }
-import ./spelling { Word }
 import ./state { Plan, State }
 import ./state_spec { is_timed, runs_class }
 import ./workbook { Timing, Workbook }
@@ -39,7 +39,8 @@ export query of_class(user: User, db: State, now: Now, class_id: Text) -> Overvi
   }
 
   class_words = access.words(db, user, class_id).for_children()
-  var words = Map.of(class_words, word => (word.key(), TrickyWord { spelling: word.spelling }))
+  var words =
+    Map.of(class_words, word => (typing.key(word.spelling), TrickyWord { spelling: word.spelling }))
   var children = List<ChildSummary>()
   for pupil in access.pupils_in(db, user, class_id) {
     invariant every child in children { is_timed(db, child.id, now, child.test_day, child.timing) }
@@ -48,11 +49,11 @@ export query of_class(user: User, db: State, now: Now, class_id: Text) -> Overvi
     (timing, test_day) = (book.timing(now), book.test_day())
     prove is_timed(db, pupil.id, now, test_day, timing)
     report = reports.report_on(book)
-    add_misses(edit words, pupil, book.words, report)
+    add_misses(edit words, pupil, report)
     children.push(ChildSummary {
       id: pupil.id,
       name: pupil.child.name,
-      has_own_plan: uses_plan(pupil.child.plan, book, class_words),
+      has_own_plan: uses_plan(pupil.child.plan, book),
       tally: reports.tally_of(report),
       lists_marked: book.lists.size,
       last_score: book.lists.last().map(list => score_of(list)),
@@ -66,24 +67,15 @@ export query of_class(user: User, db: State, now: Now, class_id: Text) -> Overvi
   Overview { children, tricky_words: words.values() }
 }
 
-// With no own words, a child only has fewer words than their class if some are passed over.
-fn uses_plan(plan: Plan, book: Workbook, class_words: [Word]) -> Bool {
-  plan.list_length is not none
-    or not plan.own_words.is_empty()
-    or book.words.size < class_words.size
+fn uses_plan(plan: Plan, book: Workbook) -> Bool {
+  plan.list_length is not none or not plan.own_words.is_empty() or not book.passed_over.is_empty()
 }
 
-// `rows` goes by a word's key. `words` and the report both have the child's words, in the same
-// order.
-fn add_misses(
-  edit rows: Map<Text, TrickyWord>,
-  pupil: access.Pupil,
-  words: [Word],
-  report: [reports.WordReport],
-) {
-  for at, word in report {
+// `rows` goes by the key of each spelling.
+fn add_misses(edit rows: Map<Text, TrickyWord>, pupil: access.Pupil, report: [reports.WordReport]) {
+  for word in report {
     if word.times_missed == 0 { continue }
-    edit row = rows.get_or_insert(words[at].key(), TrickyWord { spelling: word.spelling })
+    edit row = rows.get_or_insert(typing.key(word.spelling), TrickyWord { spelling: word.spelling })
     row.times_missed += word.times_missed
     if word.stage is :missed {
       row.stuck.push(StuckChild {

@@ -46,7 +46,7 @@ export query of_child(user: User, db: State, child_id: Text) -> PlanDetails {
 
   pupil = access.pupil_to_manage(db, user, child_id)
   (plan, class_words) = (pupil.child.plan, access.words(db, user, pupil.class_id).for_children())
-  passed_over = choosing.passed_over(class_words, plan, access.workbook_of(db, pupil).so_far())
+  passed_over = access.workbook_of(db, pupil).passed_over
   PlanDetails {
     class_length: access.class(db, user, pupil.class_id).settings.list_length,
     own_length: plan.list_length,

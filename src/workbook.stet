@@ -1,15 +1,17 @@
 // All that a child's list and progress are worked out from.
-import ./choosing { Entry }
-import ./choosing_spec { has_more_to_learn, list_called_for }
+import ./choosing { Division, Entry }
+import ./choosing_spec { has_more_to_learn, is_passed_over, list_called_for, words_called_for }
 import ./history { standing_in }
 import ./progress { Mark, Progress }
 import ./spelling { Word }
 import ./state { Child, LateList, MarkedList, Plan, Settings }
 
+// The settings and the words are always the child's, as their plan has them.
 pub data Workbook {
   settings: Settings,
   words: List<Word>,
-  lists: List<MarkedList>,  // from the first on
+  passed_over: List<Word> = [],  // These are the class's, and aren't in `words`.
+  lists: List<MarkedList>,       // from the first on
   started_at: Moment,
   late_list: LateList? = none,
 }
@@ -19,19 +21,47 @@ pub type Timing = practicing | due | overdue | idle
 
 const day = 24h
 
+pub fn Workbook.of(
+  child: Child,
+  class_settings: Settings,
+  take class_words: List<Word>,
+  take lists: List<MarkedList>,
+) -> Workbook {
+  spec all = old class_words
+  claim result.words == words_called_for(result.history(), all, child.plan)
+  claim if all.all_distinct(word => word.key()) { result.words.all_distinct(word => word.key()) }
+  claim result.passed_over == all.filter(word => is_passed_over(result.history(), child.plan, word))
+
+  // Most children have their class's words, and are spared the search.
+  plan = child.plan
+  Division { words, passed_over } = if plan.own_words.is_empty() and plan.before_start.is_empty() {
+    prove all.count(word => is_passed_over(lists.map(list => list.marks), plan, word)) == 0
+    Division { words: class_words, passed_over: [] }
+  } else {
+    choosing.divide(class_words, plan, progress_in(lists))
+  }
+
+  list_length = plan.list_length else class_settings.list_length
+  Workbook {
+    settings: Settings { ..class_settings, list_length },
+    words,
+    passed_over,
+    lists,
+    started_at: child.added_at,
+    late_list: child.late_list,
+  }
+}
+
 pub spec fn Workbook.history(self) -> [List<Mark>] { @lists.map(list => list.marks) }
 
 pub fn Workbook.so_far(self) -> Progress {
   claim result.history == @history()
 
-  Progress.after(@lists.map(list => copy list.marks))
+  progress_in(@lists)
 }
 
-// Turns the class's settings and words into those of a child who has this plan.
-pub fn Workbook.follow(edit self, plan: Plan) {
-  if plan.list_length is some(length) { @settings.list_length = length }
-  if plan.own_words.is_empty() and plan.before_start.is_empty() { return }
-  @words = choosing.words_to_learn(@words, plan, @so_far())
+fn progress_in(lists: [MarkedList]) -> Progress {
+  Progress.after(lists.map(list => copy list.marks))
 }
 
 // Gives the record of this book's child for when they have this plan, and their class has these
@@ -48,7 +78,7 @@ pub fn Workbook.replan(self, child: Child, plan: Plan, class_words: [Word], now:
 
   so_far = @so_far()
   gains_list = so_far.has_mastered(@words)
-    and not so_far.has_mastered(choosing.words_to_learn(class_words, plan, so_far))
+    and not so_far.has_mastered(choosing.divide(class_words.list(), plan, so_far).words)
   if not gains_list { return Child { ..child, plan } }
   Child { ..child, plan, late_list: LateList { number: @lists.size + 1, given_at: now } }
 }
