@@ -139,74 +139,51 @@ pub State is saved_state.Stored {
   staff_role = Role.teacher.rank()  // The lowest rank for an export that takes `Staff`.
 
   // This runs after every change, whichever mutation, job or sign-up made it. If a rule is broken,
-  // nothing is saved. Each `proved require` has `stet prove` show that no change breaks its rule.
+  // nothing is saved. Each `proved require` has `stet prove` show that no change breaks its rule,
+  // and only does so here. Each rule's test is in rules.stet.
   fn rules(before: State, after: State, edit tx: saved_state.Tx) {
     // A new table won't compile until it's listed here.
-    State { names, classes, words, children, lists, invited_at: _ } = after
+    State { names: _, classes: _, words: _, children: _, lists: _, invited_at: _ } = after
 
-    only_own_name = names.all_changes(before.names, (member_id, _, _) => member_id == tx.user_id)
-    tx.guard_rule(
-      "only a teacher can set someone else's name",
-      only_own_name or tx.role >= Role.teacher.rank(),
+    tx.guard_rule("only a teacher can set someone else's name", only_own_name(before, after, tx))
+
+    classes_pass = tx.keeps_rule(
+      "only its teacher or an admin changes a class",
+      only_own_classes(before, after, tx),
     )
+    proved require classes_pass
 
-    only_own_classes = classes.all_old_rows(before.classes, class => acts_for(tx, class.teacher_id))
-      and classes.all_new_values(before.classes, class => class.teacher_id, id => acts_for(tx, id))
-    kept_classes = tx.keeps_rule("only its teacher or an admin changes a class", only_own_classes)
-    proved require kept_classes
-
-    only_own_words = words.all_changes(before.words, (class_id, _, _) => {
-      before.is_taught_by(tx, class_id) or after.is_taught_by(tx, class_id)
-    })
-
-    kept_words =
-      tx.keeps_rule("only its teacher or an admin changes a class's words", only_own_words)
-    proved require kept_words
-
-    only_own_children = children.all_old_rows(
-      before.children,
-      row => before.is_taught_by(tx, row.owner),
+    words_pass = tx.keeps_rule(
+      "only its teacher or an admin changes a class's words",
+      only_own_words(before, after, tx),
     )
-      and children.all_new_values(
-        before.children,
-        row => row.owner,
-        id => after.is_taught_by(tx, id),
-      )
-    kept_children = tx.keeps_rule(
+    proved require words_pass
+
+    children_pass = tx.keeps_rule(
       "only their teacher or an admin changes a child, or who their parents are",
-      only_own_children,
+      only_own_children(before, after, tx),
     )
-    proved require kept_children
+    proved require children_pass
 
-    has_room = children.all_new_values(
-      before.children,
-      row => row.owner,
-      id => children.count_by(it => it.class, id) <= max_children,
+    tx.guard_rule("a child only joins a class that has room", classes_have_room(before, after))
+
+    marks_pass = tx.keeps_rule(
+      "a list is marked once, and only goes when its child does",
+      marks_stay(before, after),
     )
-    tx.guard_rule("a child only joins a class that has room", has_room)
+    proved require marks_pass
 
-    marks_stay = lists.all_changes(before.lists, (key, old_list, new_list) => {
-      old_list is none or (new_list is none and not children.has(key.0))
-    })
+    markers_pass = tx.keeps_rule(
+      "only a child's parent or teacher marks their list",
+      only_own_lists(before, after, tx),
+    )
+    proved require markers_pass
 
-    kept_marks =
-      tx.keeps_rule("a list is marked once, and only goes when its child does", marks_stay)
-    proved require kept_marks
-
-    only_own_lists = lists.all_changes(before.lists, (key, _, new_list) => {
-      new_list is none or after.may_mark(tx, key.0)
-    })
-
-    kept_markers =
-      tx.keeps_rule("only a child's parent or teacher marks their list", only_own_lists)
-    proved require kept_markers
-
-    as_planned = lists.all_changes(before.lists, (key, _, new_list) => {
-      new_list is none or after.is_as_planned(key.0, key.1)
-    })
-
-    kept_plan = tx.keeps_rule("a marked list is the one that the child was set", as_planned)
-    proved require kept_plan
+    lists_pass = tx.keeps_rule(
+      "a marked list is the one that the child was set",
+      only_set_lists(before, after),
+    )
+    proved require lists_pass
   }
 
   fn invariants(before: State, after: State, edit checks: saved_state.Checks) {
