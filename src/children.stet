@@ -7,7 +7,7 @@ import ../share/typing
 import ./access
 import ./parents { Parent }
 import ./state { Child, State, database, max_children }
-import ./state_spec { Id, child_is_kept }
+import ./state_spec { Id, child_is_unchanged }
 
 pub type ChildName = state.ChildName
 
@@ -68,7 +68,9 @@ export mutation rename(user: User, edit db: State, id: Text, change: Edit<ChildN
 
 export mutation remove(user: User, edit db: State, seen: Seen<NamedChild>) {
   claim if succeeds { db.children.row(seen.value.id) is none }
-  claim every other: Id { other == seen.value.id or child_is_kept(old db, db, other) }
+  claim every other: Id {
+    other == seen.value.id or child_is_unchanged(old db, db, other)
+  }
 
   pupil = access.pupil_to_manage(db, user, seen.value.id)
   seen.check_unchanged(NamedChild { id: pupil.id, name: pupil.child.name })

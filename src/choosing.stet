@@ -148,27 +148,28 @@ fn top_up(
     entry.reason != reason and reason_for(entry.word, so_far, learned_by) == entry.reason
   }
 
-  spec kept = old list
-  claim kept.size <= list.size <= length
-  claim every i in 0..kept.size { list[i] == kept[i] }
-  claim every i in kept.size..list.size { list[i].reason == reason and words.has(list[i].word) }
+  spec placed = old list
+  claim placed.size <= list.size <= length
+  claim every i in 0..placed.size { list[i] == placed[i] }
+  claim every i in placed.size..list.size { list[i].reason == reason and words.has(list[i].word) }
   claim every entry in list { reason_for(entry.word, so_far, learned_by) == entry.reason }
-  claim if words.all_distinct(word => word.key()) and kept.all_distinct(entry => entry.word.key()) {
+  claim if words.all_distinct(word => word.key())
+      and placed.all_distinct(entry => entry.word.key()) {
     list.all_distinct(entry => entry.word.key())
   }
 
-  claim list == (kept + candidates(reason, words, so_far, learned_by)).first_items(length)
+  claim list == (placed + candidates(reason, words, so_far, learned_by)).first_items(length)
 
   claim list.size == length or every word in words {
     if reason_for(word, so_far, learned_by) == reason { is_listed(list, word) }
   }
 
   for at, word in words {
-    invariant every i in kept.size..list.size {
+    invariant every i in placed.size..list.size {
       any j in 0..at { list[i].word == words[j] }
     }
 
-    invariant list == kept + candidates(reason, words[..at], so_far, learned_by)
+    invariant list == placed + candidates(reason, words[..at], so_far, learned_by)
 
     if list.size == length { return }
     if reason_for(word, so_far, learned_by) == reason { list.push(Entry { word, reason }) }

@@ -6,7 +6,7 @@ import ./account
 import ./children
 import ./roles { Role }
 import ./state { Class, State }
-import ./state_spec { Id, child_is_kept, runs_class, weeks_are_kept }
+import ./state_spec { Id, child_is_unchanged, runs_class, weeks_are_unchanged }
 
 pub type Settings = state.Settings
 
@@ -47,7 +47,7 @@ export mutation add(_: Staff, edit db: State, edit tx: Tx, settings: Settings) -
 }
 
 export mutation update(user: User, edit db: State, id: Text, change: Edit<Settings>) -> Settings {
-  claim weeks_are_kept(old db, db)
+  claim weeks_are_unchanged(old db, db)
 
   var class = access.class(db, user, id)
   class.settings = change.over(class.settings)
@@ -76,7 +76,7 @@ export mutation delete(user: User, edit db: State, seen: Seen<ClassSummary>) {
   claim db.classes.differs_only_at((old db).classes, deleted)
   claim db.words.differs_only_at((old db).words, deleted)
   claim every child: Id {
-    (old db).children.row(child)?.owner == deleted or child_is_kept(old db, db, child)
+    (old db).children.row(child)?.owner == deleted or child_is_unchanged(old db, db, child)
   }
 
   id = seen.value.id

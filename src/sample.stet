@@ -57,7 +57,7 @@ export mutation load(_: Staff, edit db: State, edit tx: Tx) -> Text {
 fn save_lists(edit db: State, id: Str, book: Workbook) {
   proved require settings_for(db, id) == book.settings and class_words_for(db, id) == book.words
   proved require plan_of(db, id) == Plan {}
-  proved require went_as_set(book)
+  proved require has_the_lists_called_for(book)
   claim only_adds_lists(old db, db) and adds_only_set_lists(old db, db)
   claim every key: (Text, Int) {
     key.0 == id or identical(db.lists.row(key), (old db).lists.row(key))
@@ -86,13 +86,13 @@ fn save_lists(edit db: State, id: Str, book: Workbook) {
 }
 
 fn play_weeks(sample: SampleChild, words: [Word], teacher_id: Str, now: Moment) -> Workbook {
-  claim result.settings == settings and result.words == words and went_as_set(result)
+  claim result.settings == settings and result.words == words and has_the_lists_called_for(result)
 
   started_at = now - day * (sample.lists * 7 + sample.days_since_test)
   var book = Workbook { settings, words: words.list(), lists: [], started_at }
   var luck = random.new(sample.skill)
   for week in 1..=sample.lists {
-    invariant book.settings == settings and book.words == words and went_as_set(book)
+    invariant book.settings == settings and book.words == words and has_the_lists_called_for(book)
 
     spec before = book
     marks = book.open_list().map(entry => Mark {

@@ -1,7 +1,7 @@
 // What it takes to prove that the sample's lists keep `State.rules`, as any others have to.
 part of sample
 
-spec fn went_as_set(book: Workbook) -> Bool {
+spec fn has_the_lists_called_for(book: Workbook) -> Bool {
   every n, list in book.lists {
     not list.marks.is_empty()
       and entries_of(list.marks) == list_called_for(
@@ -23,10 +23,10 @@ spec fn adds_only_set_lists(before: State, after: State) -> Bool {
 spec fn only_adds_lists(before: State, after: State) -> Bool {
   identical(after, State { ..before, lists: after.lists })
     and after.lists.has_same_origin(before.lists)
-    and keeps_lists(before, after)
+    and lists_stay(before, after)
 }
 
-spec fn keeps_lists(before: State, after: State) -> Bool {
+spec fn lists_stay(before: State, after: State) -> Bool {
   every key: (Text, Int) {
     before.lists.row(key) is none or identical(after.lists.row(key), before.lists.row(key))
   }
@@ -38,7 +38,7 @@ proof fn set_lists_stay_set(before: State, after: State) {
     before.children.row(id) is none or after.children.row(id) == before.children.row(id)
   }
 
-  require keeps_lists(before, after)
+  require lists_stay(before, after)
   claim every key: (Text, Int) {
     if was_set(before, key.0, key.1) { was_set(after, key.0, key.1) }
   } by {

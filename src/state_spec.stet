@@ -40,7 +40,7 @@ pub spec fn may_see(db: State, user: User, child_id: Id) -> Bool {
 }
 
 // Whether the child's record and all of their lists are the same in both.
-pub spec fn child_is_kept(before: State, after: State, child_id: Id) -> Bool {
+pub spec fn child_is_unchanged(before: State, after: State, child_id: Id) -> Bool {
   identical(after.children.row(child_id), before.children.row(child_id))
     and every key: (Text, Int) {
       key.0 != child_id or identical(after.lists.row(key), before.lists.row(key))
@@ -216,7 +216,7 @@ pub proof fn same_lists_same_history(a: State, b: State) {
 }
 
 // Whether no child has gained a list, lost one, or had their test day moved.
-pub spec fn weeks_are_kept(before: State, after: State) -> Bool {
+pub spec fn weeks_are_unchanged(before: State, after: State) -> Bool {
   every id: Id {
     has_list(after, id) == has_list(before, id) and week_began(after, id) == week_began(before, id)
   }
@@ -284,7 +284,7 @@ pub proof fn others_are_untouched(
   count: Count,
 ) {
   require only_changes_record(before, after, planned), other != planned
-  claim child_is_kept(before, after, other)
+  claim child_is_unchanged(before, after, other)
   claim words_for(after, other, count) == words_for(before, other, count)
   claim list_after(after, other, count) == list_after(before, other, count)
   claim week_began(after, other) == week_began(before, other)

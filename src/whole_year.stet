@@ -3,7 +3,7 @@
 import ./choosing_spec {
   entries_of, is_due, is_passed_over, labeled, list_called_for, suits, words_called_for,
 }
-import ./history { standing_in }
+import ./history { standing_goes_by_key, standing_in }
 import ./progress { Mark }
 import ./spelling { Word, spec_key }
 import ./state { Plan }
@@ -12,7 +12,7 @@ import ./state { Plan }
 pub data Setup { words: List<Word>, length: Size, check_gap: Size, kept_places: Size }
 
 // `State.rules` asks this of each list as it's saved.
-spec fn went_as_set(history: [List<Mark>], setups: [Setup]) -> Bool {
+spec fn each_list_was_set(history: [List<Mark>], setups: [Setup]) -> Bool {
   setups.size == history.size and every n, setup in setups {
     setup.words.all_distinct(word => spec_key(word))
       and entries_of(history[n]) == list_called_for(
@@ -31,7 +31,7 @@ pub proof fn a_passed_check_never_comes_back(
   earlier: Int,
   later: Int,
 ) {
-  require went_as_set(history, setups), 0 <= earlier < later < history.size
+  require each_list_was_set(history, setups), 0 <= earlier < later < history.size
   claim every passed in history[earlier] {
     if passed.is_right and passed.reason is :check {
       every mark in history[later] { spec_key(mark.word) != spec_key(passed.word) }
@@ -54,7 +54,7 @@ pub proof fn a_mastered_word_was_right_in_two_lists(
   setups: [Setup],
   word: Word,
 ) {
-  require went_as_set(history, setups)
+  require each_list_was_set(history, setups)
   claim if standing_in(history, word) is :mastered { times_right(history, word) >= 2 }
 
   every_list_is_sound(history, setups)
@@ -116,7 +116,7 @@ pub proof fn a_passed_over_word_is_on_no_list(
   prove every other in words_called_for(history, class_words, plan) {
     spec_key(other) != spec_key(word)
   } by {
-    goes_by_key(history, other, word)
+    standing_goes_by_key(history, other, word)
   }
 }
 
@@ -149,11 +149,13 @@ proof fn a_set_list_is_sound(earlier: [List<Mark>], marks: [Mark], setup: Setup)
     == list_called_for(earlier, setup.words, setup.length, setup.check_gap, setup.kept_places)
   claim is_sound(earlier, marks)
 
-  has_no_repeats(earlier, setup.words, setup.length, setup.check_gap, setup.kept_places)
+  no_word_is_called_for_twice(
+    earlier, setup.words, setup.length, setup.check_gap, setup.kept_places,
+  )
   prove every i in 0..marks.size { entries_of(marks)[i].word == marks[i].word }
 }
 
-proof fn has_no_repeats(
+proof fn no_word_is_called_for_twice(
   history: [List<Mark>],
   words: [Word],
   length: Size,
@@ -173,7 +175,7 @@ proof fn has_no_repeats(
       if spec_key(a) == spec_key(b) { standing_in(history, a) == standing_in(history, b) }
     }
   } by {
-    goes_by_key(history, a, b)
+    standing_goes_by_key(history, a, b)
   }
 
   prove missed.all_distinct(entry => spec_key(entry.word))
@@ -185,7 +187,7 @@ proof fn has_no_repeats(
 }
 
 proof fn every_list_is_sound(history: [List<Mark>], setups: [Setup]) {
-  require went_as_set(history, setups)
+  require each_list_was_set(history, setups)
   claim are_sound(history)
 
   prove every n in 0..history.size { is_sound(history[..n], history[n]) } by {
@@ -216,10 +218,4 @@ proof fn untried_has_no_mark(history: [List<Mark>], word: Word) {
   }
 
   if history.size > 0 { untried_has_no_mark(history[..history.size - 1], word) }
-}
-
-proof fn goes_by_key(history: [List<Mark>], a: Word, b: Word) {
-  claim if spec_key(a) == spec_key(b) { standing_in(history, a) == standing_in(history, b) }
-
-  if history.size > 0 { goes_by_key(history[..history.size - 1], a, b) }
 }

@@ -137,7 +137,7 @@ fn save(
   if has_new_word {
     replan_children(edit db, user, class_id, revision, now)
   } else {
-    proof old_words_give_no_list(db, class_id, saved, revision.words)
+    proof known_words_give_no_list(db, class_id, saved, revision.words)
   }
 
   db.words.put(class_id, year)

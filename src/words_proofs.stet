@@ -14,7 +14,7 @@ spec fn is_ready(before: State, after: State, child_id: Id, words: [Word], now: 
   record_of(after, child_id) is some(child) and has_right_week(before, child_id, child, words, now)
 }
 
-proof fn old_words_give_no_list(db: State, class_id: Str, known: [Word], words: [Word]) {
+proof fn known_words_give_no_list(db: State, class_id: Str, known: [Word], words: [Word]) {
   require known == words_of(db, class_id)
   require every word in words {
     any other in known { spec_key(other) == spec_key(word) }
