@@ -114,7 +114,7 @@ test "with nothing ticked, a reload starts afresh" with scenarios, test_tabs {
 
 test "a change during the last question is refused once, whether or not the page has heard of it"
     with scenarios, test_tabs {
-  delay = each(0s, 20s)
+  (delay, is_reloaded) = (each(0s, 20s), each(false, true))
   play(() => {
     (here, tab) = begin_test(["ant", "bee", "cat"])
     tab.click("Finish the test")
@@ -122,6 +122,7 @@ test "a change during the last question is refused once, whether or not the page
     wait(delay)
     tab.click("Save marks")
     expect was_refused(here, tab) and shown_ticks(tab) == "ant+ cat+ dog"
+    if is_reloaded { tab.reload() }
     save(tab)
     expect tab.is_visible("2 out of 3")
   })
