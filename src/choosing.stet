@@ -1,7 +1,7 @@
 // Chooses which words a child has, and which of those are on their next list.
 import ./choosing_spec {
-  is_due, is_passed_over, is_waiting, labeled, list_called_for, places_kept, suits,
-  words_called_for,
+  has_more_to_learn, is_due, is_passed_over, is_waiting, labeled, list_called_for, places_kept,
+  suits, words_called_for,
 }
 import ./history { standing_in }
 import ./progress { Progress, Reason, Standing }
@@ -35,6 +35,20 @@ pub fn divide(take class_words: List<Word>, plan: Plan, so_far: Progress) -> Div
   }
 
   Division { words, passed_over }
+}
+
+// Whether `divide` would give them a word that they haven't mastered. A change to the class's words
+// may ask this for every child, so it copies none.
+pub fn has_words_left(class_words: [Word], plan: Plan, so_far: Progress) -> Bool {
+  claim result == has_more_to_learn(so_far.history, class_words, plan)
+
+  (own, before_start) = (keys_of(plan.own_words), Set.of(plan.before_start))
+  not so_far.has_mastered(plan.own_words) or class_words.any(word => {
+    (key, standing) = (word.key(), so_far.standing(word))
+    standing != :mastered
+      and not own.has(key)
+      and not (standing is :untried and before_start.has(key))
+  })
 }
 
 // `words` is the child's words, with their own first. Each kind takes its places in that order.

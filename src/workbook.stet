@@ -77,8 +77,7 @@ pub fn Workbook.replan(self, child: Child, plan: Plan, class_words: [Word], now:
   }
 
   so_far = @so_far()
-  gains_list = so_far.has_mastered(@words)
-    and not so_far.has_mastered(choosing.divide(class_words.list(), plan, so_far).words)
+  gains_list = so_far.has_mastered(@words) and choosing.has_words_left(class_words, plan, so_far)
   if not gains_list { return Child { ..child, plan } }
   Child { ..child, plan, late_list: LateList { number: @lists.size + 1, given_at: now } }
 }
