@@ -193,6 +193,10 @@ test "a change is told of even if it's undone, or if a tick comes after it"
   play_test([:tick(0), :change(change), middle, :change(undoing), end])
 }
 
+test "a change to the family is no change to the list" with scenarios, test_tabs {
+  play_test([:tick(0), :change(:edit_family)])
+}
+
 // It ends with as many saves as it should take.
 fn play_test(events: [Event]) {
   play(() => {

@@ -104,7 +104,8 @@ fn Who.among(self, ids: [Text]) -> Text {
 fn edit_family(tess: TestClient, oaks: Str, child_id: Str) {
   tess.send(Server.parents.add(child_id, "tess", "tess@example.com"))
   family = copy tess.send(Server.children.families(oaks))[0]
-  tess.send(Server.parents.remove(child_id, family.parents[0].id))
+  added = family.parents.last() else panic("she was just added")
+  tess.send(Server.parents.remove(child_id, added.id))
   _ = tess.send(Server.children.rename(child_id, Edit.of(family.child.name, "Mia")))
 }
 
