@@ -1,7 +1,7 @@
 # Notes
 
 ## Open questions
-None.
+- Should a save be refused if the list was emptied during the test, and then came back just as it was? Today it goes through, though any other change that's undone is refused once. The ticks still land on the list that they were made on.
 
 ## Rules that always hold
 ### Lists
@@ -53,7 +53,7 @@ README.md gives some more, under "Limits".
 - A child's next list can be tested as soon as the last is marked. An early test gets a reminder, and isn't refused. A list is overdue after ten whole days, and can still be marked.
 - Before it saves, the page names the missed words and asks.
 - Ticks that haven't been saved outlast a reload. They go if the person chooses to leave the test, or closes its tab.
-- If a list changes during a test, the next save is refused, and the one after goes through. Any change counts, even to a sentence or the order, and even if it's undone. Ticks stay on the words that are still there. With nothing ticked, a reload starts afresh.
+- If a list changes during a test, the next save is refused, and the one after goes through. Any change counts, even to a sentence or the order, and even if it's undone, apart from the open question above. Ticks stay on the words that are still there. With nothing ticked, a reload starts afresh.
 
 ### Plans
 - The overview says "Own plan" while a child has a length of their own, a word that's passed over or an own word.
